@@ -1,0 +1,20 @@
+# Notes
+
+## Open questions
+- **What if every two starts can be merged, but not all of them at once?** SPEC.md only says to return a pair that can never be merged. With forbidden moves, or with only some states as starts, there may be no sequence and no such pair. The answer is then `impossible`, after a finished search.
+- **How long may the search take?** It can need time that's exponential in the number of states, so the caller gives it an effort, which has a default. If that runs out before any sequence is known, the answer is `undecided`.
+- **May the caller choose the final state?** SPEC.md asks for "one known state", so any state will do, and the answer says which it is.
+
+## Rules that must always hold
+1. Wherever my machine started, the sequence leaves it in the one state that I was told.
+2. The sequence never makes a forbidden move, from any of my starts.
+3. The possibilities after each step are exactly the states that my machine could be in, and there are never more of them than before.
+4. If two of my starts can never be merged, I'm given such a pair, and I'm never given a pair that can be.
+5. If a sequence is called shortest, no shorter one exists.
+6. I'm never told that there's no sequence when there is one.
+
+## Other rules
+- A forbidden move is one input in one state. The table still needs a valid entry there, which is never used.
+- Two states are merged only by a sequence that makes no forbidden move from either.
+- The order of the starts and of the forbidden moves doesn't matter, and nor do repeats.
+- The same question always gets the same answer, since effort is counted in work and not in time.
