@@ -1,0 +1,68 @@
+// A slow, plain model of SPEC.md, and machines to try. It calls none of the package's code.
+
+import random
+import /src/machine { Move }
+
+pub data Sample { rows: List<List<Int>>, forbidden: List<Move> = [], starts: List<Int> }
+
+// Returns where the inputs lead from one state, or none if they make a forbidden move.
+pub fn Sample.run(self, start: Int, inputs: [Int]) -> Int? {
+  var state = start
+  for input in inputs {
+    if @forbidden.has(Move { state, input }) { return none }
+    state = @rows[state][input]
+  }
+
+  state
+}
+
+// Returns all the places that the inputs lead from these states, in ascending order.
+pub fn Sample.run_all(self, states: [Int], inputs: [Int]) -> List<Int>? {
+  var ends = List<Int>()
+  for state in states { ends.push(try @run(state, inputs)) }
+  up_to(@rows.size).filter(state => ends.has(state))
+}
+
+// Returns the fewest inputs that merge these states, by visiting every set that they can become.
+pub fn Sample.fewest_inputs(self, states: [Int]) -> Int? {
+  var queue = Deque<(List<Int>, Int)>(), seen = Set<List<Int>>()
+  queue.push_back((try @run_all(states, []), 0))
+  while queue.pop_front() is some((set, length)) {
+    if set.size == 1 { return length }
+    for input in 0..@rows[0].size {
+      if @run_all(set, [input]) is some(next) and seen.add(next) {
+        queue.push_back((next, length + 1))
+      }
+    }
+  }
+
+  none
+}
+
+pub fn up_to(count: Size) -> List<Int> { List.filled_by(count, n => n) }
+
+// Černý's machine, whose shortest reset has (size - 1)² inputs. Input 0 turns a wheel by one
+// place, and input 1 only moves state 0 to state 1.
+pub fn cerny(size: Size) -> List<List<Int>> {
+  List.filled_by(size, state => [(state + 1) % size, max(state, 1)])
+}
+
+// A small machine. Some of its inputs barely merge anything, which makes for long sequences, and
+// its starts are unsorted and may repeat.
+pub fn small_sample(seed: u64) -> Sample {
+  var rng = random.new(seed)
+  size = 1 + rng.below(9)
+  var rows = List.filled(size, List<Int>()), forbidden = List<Move>()
+  forbidden_in_twenty = rng.below(4)
+  for input in 0..1 + rng.below(3) {
+    var targets = up_to(size)
+    rng.shuffle(edit targets)
+    for _ in 0..rng.below(size + 1) { targets[rng.below(size)] = rng.below(size) }
+    for state, target in targets {
+      rows[state].push(target)
+      if rng.below(20) < forbidden_in_twenty { forbidden.push(Move { state, input }) }
+    }
+  }
+
+  Sample { rows, forbidden, starts: List.filled_by(1 + rng.below(3 * size), _ => rng.below(size)) }
+}
