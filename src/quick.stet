@@ -1,0 +1,73 @@
+// Builds a quick answer by merging the two nearest possibilities, again and again.
+
+import ./machine { Input, Machine, State, image }
+import ./pairs { Pairs }
+
+// A pair's merge can be blocked by a move that's forbidden in some third state. After this many
+// blocked pairs in a row the job is left to the search, since trying them all wouldn't be quick.
+const max_blocked_pairs = 100
+
+// Some inputs, and the states that the machine could be in after them.
+data Stretch { inputs: List<Input>, states: List<State> }
+
+// Returns a sequence that merges a set of states, or none if it got stuck, which doesn't mean that
+// there's no such sequence.
+pub fn quick_answer(machine: Machine, pairs: Pairs, starts: [State]) -> List<Input>? {
+  var inputs = List<Input>(), states = copy starts
+  while states.size > 1 {
+    merge = try merge_nearest(machine, pairs, states)
+    inputs.extend(merge.inputs)
+    states = merge.states
+  }
+
+  inputs
+}
+
+fn merge_nearest(machine: Machine, pairs: Pairs, states: [State]) -> Stretch? {
+  var is_possible = List.filled(machine.state_count, false), blocked = 0
+  for state in states { is_possible[state] = true }
+  for distance in 1..pairs.by_distance.size {
+    for pair in pairs.by_distance[distance] {
+      if not (is_possible[pair.a] and is_possible[pair.b]) { continue }
+      if merge_pair(machine, pairs, states, pair.a, pair.b) is some(merge) { return merge }
+      blocked += 1
+      if blocked >= max_blocked_pairs { return none }
+    }
+  }
+
+  none
+}
+
+// Merges two of the states in the fewest inputs, using only those that all the states allow.
+fn merge_pair(machine: Machine, pairs: Pairs, states: [State], a: State, b: State) -> Stretch? {
+  var merge = Stretch { inputs: [], states }, pair = (a, b)
+  for remaining in reverse 0..try pairs.distance(a, b) {
+    input = try input_toward(machine, pairs, merge.states, pair, remaining)
+    pair = try next_pair(machine, pair, input)
+    merge.states = try image(machine, merge.states, input)
+    merge.inputs.push(input)
+  }
+
+  merge
+}
+
+// Finds an input that all the states allow, and that leaves the pair at this distance.
+fn input_toward(
+  machine: Machine,
+  pairs: Pairs,
+  states: [State],
+  pair: (State, State),
+  distance: Int,
+) -> Input? {
+  for input in 0..machine.input_count {
+    (a, b) = next_pair(machine, pair, input) else continue
+    if pairs.distance(a, b) != distance { continue }
+    if states.all(state => machine.next(state, input) is not none) { return input }
+  }
+
+  none
+}
+
+fn next_pair(machine: Machine, pair: (State, State), input: Input) -> (State, State)? {
+  (try machine.next(pair.0, input), try machine.next(pair.1, input))
+}
