@@ -51,6 +51,17 @@ pub fn Pairs.unmergeable(self, states: [State]) -> (State, State)? {
   none
 }
 
+// Says whether every two of the states can be merged in `limit` inputs or fewer.
+pub fn Pairs.are_within(self, states: [State], limit: Int) -> Bool {
+  for at, b in states {
+    for a in states[..at] {
+      if not (@distance(a, b) is some(distance) and distance <= limit) { return false }
+    }
+  }
+
+  true
+}
+
 // Turns the table around: `result[input][target]` lists the states that may make that move.
 fn sources_of(machine: Machine) -> List<List<List<State>>> {
   var sources = List.filled(machine.input_count, List.filled(machine.state_count, List<State>()))

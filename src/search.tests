@@ -1,0 +1,32 @@
+import /tests/model { Sample, cerny, small_sample, up_to }
+import ./machine { as_set }
+
+fn search(sample: Sample, known: List<Input>?, effort: Size = 100_000_000) -> Finding {
+  machine = Machine(sample.rows, sample.forbidden)
+  improve(machine, Pairs.of(machine), as_set(sample.starts), known, effort)
+}
+
+test "with nothing to beat, it finds a shortest sequence or that there's none" {
+  for seed in 0..2000 {
+    sample = small_sample(u64(seed))
+    finding = search(sample, none)
+    expect finding.is_finished and finding.inputs?.size == sample.fewest_inputs(sample.starts)
+    if finding.inputs is some(inputs) { expect sample.run_all(sample.starts, inputs)?.size == 1 }
+  }
+}
+
+test "it beats a sequence that's just one input too long" {
+  sample = Sample { rows: cerny(3), starts: up_to(3) }
+  expect search(sample, [0, 1, 0, 0, 1]) == Finding { inputs: [1, 0, 0, 1], is_finished: true }
+}
+
+test "it confirms a sequence that's already shortest" {
+  sample = Sample { rows: cerny(3), starts: up_to(3) }
+  expect search(sample, [1, 0, 0, 1]) == Finding { inputs: [1, 0, 0, 1], is_finished: true }
+}
+
+test "when its effort runs out, it keeps what was known and isn't finished" {
+  sample = Sample { rows: cerny(3), starts: up_to(3) }
+  expect search(sample, [1, 0, 0, 1], 0) == Finding { inputs: [1, 0, 0, 1], is_finished: false }
+  expect search(sample, none, 0) == Finding { inputs: none, is_finished: false }
+}
