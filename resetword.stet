@@ -3,10 +3,64 @@
 
 pub module
 
-import ./src/machine as machines
+import ./src/machine as machines { as_set }
+import ./src/pairs { Pairs }
+import ./src/plan as plans { follow }
+import ./src/quick { quick_answer }
+import ./src/search { improve }
 
 pub type State = machines.State
 pub type Input = machines.Input
 pub type Move = machines.Move
 pub type Machine = machines.Machine
 pub type TableError = machines.TableError
+pub type Plan = plans.Plan
+
+pub type Outcome =
+  // The search finished, so no sequence is shorter than this.
+  | shortest(Plan)
+  // This works, but the search ran out of effort, so a shorter one may exist.
+  | best_found(Plan)
+  // No sequence takes these two starts to one state.
+  | never_merge(State, State)
+  // Every two starts can be merged, but the search finished, and no sequence merges them all.
+  | impossible
+  // Every two starts can be merged, but the search ran out of effort before it found a sequence.
+  | undecided
+
+pub type StartsError = no_starts | unknown_start(State)
+
+StartsError is Shown {
+  fn text(self) -> Text {
+    match self {
+      :no_starts => "there are no starting states"
+      :unknown_start(state) => "starting state {state} isn't in the table"
+    }
+  }
+}
+
+// Enough for a search of about a second.
+pub const default_effort = 1_000_000_000
+
+// Finds inputs that take the machine from any of the starts to one state, with no forbidden move.
+// `effort` limits the search for a shorter sequence, in units of about one table lookup. The pairs
+// and the quick answer are always worked out.
+pub fn find_reset(machine: Machine, starts: [State], effort: Size = default_effort) -> Outcome
+    fails StartsError {
+  if starts.is_empty() { fail :no_starts }
+  for start in starts {
+    if not machine.has_state(start) { fail :unknown_start(start) }
+  }
+
+  states = as_set(starts)
+  pairs = Pairs.of(machine)
+  if pairs.unmergeable(states) is some((a, b)) { return :never_merge(a, b) }
+
+  finding = improve(machine, pairs, states, quick_answer(machine, pairs, states), effort)
+  inputs = finding.inputs else {
+    return if finding.is_finished { :impossible } else { :undecided }
+  }
+
+  plan = follow(machine, starts, inputs) else panic("a sequence that was found resets the machine")
+  if finding.is_finished { :shortest(plan) } else { :best_found(plan) }
+}

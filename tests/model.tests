@@ -44,7 +44,7 @@ pub fn up_to(count: Size) -> List<Int> { List.filled_by(count, n => n) }
 // Černý's machine, whose shortest reset has (size - 1)² inputs. Input 0 turns a wheel by one
 // place, and input 1 only moves state 0 to state 1.
 pub fn cerny(size: Size) -> List<List<Int>> {
-  List.filled_by(size, state => [(state + 1) % size, max(state, 1)])
+  List.filled_by(size, state => [(state + 1) % size, max(state, 1) % size])
 }
 
 // A small machine. Some of its inputs barely merge anything, which makes for long sequences, and

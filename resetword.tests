@@ -1,0 +1,105 @@
+import ./tests/model { Sample, cerny, small_sample, up_to }
+
+fn outcome_of(sample: Sample, effort: Size = default_effort) -> Outcome {
+  find_reset(Machine(sample.rows, sample.forbidden), sample.starts, effort)
+}
+
+// Checks all that an outcome says against the model.
+fn expect_true_of(sample: Sample, outcome: Outcome) {
+  starts = Set.of(sample.starts)
+  has_bad_pair = starts.any(a => starts.any(b => a < b and sample.fewest_inputs([a, b]) is none))
+  expect has_bad_pair == (outcome is :never_merge(_, _))
+
+  match outcome {
+    :shortest(plan) => {
+      expect_works(sample, plan)
+      expect sample.fewest_inputs(sample.starts) == plan.inputs.size
+    }
+    :best_found(plan) => expect_works(sample, plan)
+    :never_merge(a, b) => {
+      expect a < b and starts.has(a) and starts.has(b) and sample.fewest_inputs([a, b]) is none
+    }
+    :impossible => expect sample.fewest_inputs(sample.starts) is none
+    :undecided => {}
+  }
+}
+
+fn expect_works(sample: Sample, plan: Plan) {
+  expect sample.starts.all(start => sample.run(start, plan.inputs) == plan.final_state)
+  expect plan.possibilities.size == plan.inputs.size + 1
+  for step, states in plan.possibilities {
+    expect sample.run_all(sample.starts, plan.inputs[..step]) == states
+  }
+}
+
+test "small machines get a final answer, which the model agrees with" {
+  for seed in 0..2000 {
+    sample = small_sample(u64(seed))
+    outcome = outcome_of(sample)
+    expect outcome is :shortest(_) | :never_merge(_, _) | :impossible
+    expect_true_of(sample, outcome)
+  }
+}
+
+test "an answer is true wherever the effort runs out" (seed: u64, effort: u16) {
+  sample = small_sample(seed)
+  expect_true_of(sample, outcome_of(sample, effort))
+}
+
+test "every machine with three states and two inputs gets a true answer" {
+  // Each of the six moves takes two bits, which give its target or else forbid it.
+  for code in 0..1 << 12 {
+    var sample = Sample { rows: [[0, 0], [0, 0], [0, 0]], starts: [0, 1, 2] }
+    for at in 0..6 {
+      move = Move { state: at / 2, input: at % 2 }
+      match (code >> (2 * at)) & 3 {
+        3 => sample.forbidden.push(move)
+        target => sample.rows[move.state][move.input] = target
+      }
+    }
+
+    for effort in [0, 500, default_effort] { expect_true_of(sample, outcome_of(sample, effort)) }
+  }
+}
+
+test "Černý's machines take their known number of inputs" {
+  size = each(1..=14)
+  expect outcome_of(Sample { rows: cerny(size), starts: up_to(size) }) is :shortest(plan)
+    and plan.inputs.size == (size - 1) * (size - 1)
+}
+
+test "one start needs no inputs, even if the machine has none" {
+  expect find_reset(Machine([[], []]), [1, 1], effort: 0)
+    == :shortest(Plan { inputs: [], possibilities: [[1]], final_state: 1 })
+}
+
+test "two starts that only ever swap places are returned" {
+  expect find_reset(Machine([[1], [2], [1]]), [2, 1]) == :never_merge(1, 2)
+}
+
+test "states that can't be merged don't matter unless they're starts" {
+  expect find_reset(Machine([[0], [0], [2]]), [0, 1]) is :shortest(plan) and plan.inputs == [0]
+}
+
+test "it can be impossible though every two starts can be merged" {
+  // Each input sends two of the starts to the trap 3, and the other to the trap 4.
+  machine = Machine([[4, 3, 3], [3, 4, 3], [3, 3, 4], [3, 3, 3], [4, 4, 4]])
+  expect find_reset(machine, [0, 1, 2]) == :impossible
+  expect find_reset(machine, [0, 1, 2], effort: 0) == :undecided
+}
+
+test "the search finds a way where the quick answer falls into a trap" {
+  // Input 0 merges 0 and 1 at once, but strands 2 in state 3. Input 1 takes the long way round.
+  machine = Machine([[0, 0], [0, 4], [3, 1], [3, 3], [4, 0]])
+  expect find_reset(machine, [0, 1, 2], effort: 0) == :undecided
+  expect find_reset(machine, [0, 1, 2]) is :shortest(plan) and plan.inputs.size == 3
+}
+
+test "the starts have to be states, and there has to be one" {
+  machine = Machine(cerny(3))
+  expect find_reset(machine, []) fails :no_starts
+  expect find_reset(machine, [0, 3]) fails :unknown_start(3)
+  expect find_reset(machine, [-1]) fails :unknown_start(-1)
+  expect "{StartsError.no_starts}" == "there are no starting states"
+  expect "{StartsError.unknown_start(3)}" == "starting state 3 isn't in the table"
+}
