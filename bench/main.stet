@@ -1,0 +1,53 @@
+// Times the package on easy and hard machines, first with no search and then with the default one.
+
+import random
+import resetword { Machine, Move, Outcome, State, default_effort, find_reset }
+
+fn random_rows(size: Size, input_count: Size) -> List<List<State>> {
+  var rng = random.new(1)
+  List.filled_by(size, _ => List.filled_by(input_count, _ => rng.below(size)))
+}
+
+// A random machine in which one state in ten forbids its last input.
+fn partly_forbidden(size: Size) -> Machine {
+  Machine(random_rows(size, 3), List.filled_by(size / 10, state => Move { state, input: 2 }))
+}
+
+// The hardest known kind that has no forbidden moves. It needs (size - 1)² inputs.
+fn cerny(size: Size) -> Machine {
+  Machine(List.filled_by(size, state => [(state + 1) % size, max(state, 1)]))
+}
+
+// A slider with a stop at each end.
+fn slider(size: Size) -> Machine {
+  Machine(List.filled_by(size, state => [max(state - 1, 0), min(state + 1, size - 1)]))
+}
+
+fn summary(outcome: Outcome) -> Text {
+  match outcome {
+    :shortest(plan) => "{plan.inputs.size} inputs, shortest"
+    :best_found(plan) => "{plan.inputs.size} inputs"
+    :never_merge(a, b) => "{a} and {b} never merge"
+    :impossible => "impossible"
+    :undecided => "undecided"
+  }
+}
+
+fn timed(machine: Machine, effort: Size) -> Text {
+  start = Clock.monotonic()
+  outcome = find_reset(machine, machine.states(), effort)
+  "{summary(outcome)} ({(Clock.monotonic() - start).ms()} ms)"
+}
+
+fn report(kind: Str, machine: Machine) {
+  name = "{kind} {machine.state_count} x {machine.input_count}"
+  Console.print(name.pad_end(24) + timed(machine, 0).pad_end(30) + timed(machine, default_effort))
+}
+
+fn main() {
+  for size in [50, 100, 150, 200, 1000, 10_000] { report("random", Machine(random_rows(size, 2))) }
+  report("random", Machine(random_rows(300, 20)))
+  for size in [50, 1000] { report("forbidden", partly_forbidden(size)) }
+  for size in [20, 30, 300] { report("Cerny", cerny(size)) }
+  report("slider", slider(3000))
+}
