@@ -51,15 +51,19 @@ pub fn Pairs.unmergeable(self, states: [State]) -> (State, State)? {
   none
 }
 
-// Says whether every two of the states can be merged in `limit` inputs or fewer.
-pub fn Pairs.are_within(self, states: [State], limit: Int) -> Bool {
+// Adds up the distances between every two of the states, as a measure of how hard they are to
+// merge. Returns none if two of them can't be merged in `limit` inputs or fewer.
+pub fn Pairs.spread(self, states: [State], limit: Int) -> Int? {
+  var total = 0
   for at, b in states {
     for a in states[..at] {
-      if not (@distance(a, b) is some(distance) and distance <= limit) { return false }
+      distance = try @distance(a, b)
+      if distance > limit { return none }
+      total += distance
     }
   }
 
-  true
+  total
 }
 
 // Turns the table around: `result[input][target]` lists the states that may make that move.

@@ -1,7 +1,14 @@
 // Searches sets of states, breadth first, for a shorter sequence than the best that's known.
+//
+// A search of every set would give nothing until it finished, and on a large machine it never
+// would. So this makes sweeps that keep only the most promising sets at each length, and widens
+// them until one has room for every set. That one finishes the search.
 
 import ./machine { Input, Machine, State, image }
 import ./pairs { Pairs }
+
+// How many times wider each sweep is than the last.
+const widening = 4
 
 // The best sequence that's known. If the search is finished, there's none shorter, and if it's
 // finished with no sequence, there's none at all.
@@ -17,32 +24,44 @@ pub fn improve(
 ) -> Finding {
   if starts.size <= 1 { return Finding { inputs: [], is_finished: true } }
 
-  var budget = Budget { left: effort }
-  found = sweep(machine, pairs, starts, known?.size else Int.max_value(), edit budget) catch _ {
-    return Finding { inputs: known, is_finished: false }
-  }
+  var best = known, budget = Budget { left: effort }, width: Size = 1
+  loop {
+    to_beat = best?.size else Int.max_value()
+    finding = sweep(machine, pairs, starts, to_beat, width, edit budget) catch OutOfEffort(_) {
+      return Finding { inputs: best, is_finished: false }
+    }
 
-  Finding { inputs: found else known, is_finished: true }
+    if finding.inputs is not none { best = finding.inputs }
+    if finding.is_finished { return Finding { inputs: best, is_finished: true } }
+    width *= widening
+  }
 }
 
-// Looks for a sequence of fewer than `to_beat` inputs that merges two or more states.
+// Looks for a sequence of fewer than `to_beat` inputs that merges two or more states. It's only
+// finished if `width` never made it drop a set.
 fn sweep(
   machine: Machine,
   pairs: Pairs,
   starts: [State],
   to_beat: Int,
+  width: Size,
   edit budget: Budget,
-) -> List<Input>? {
-  var tree = Tree(starts)
+) -> Finding {
+  var tree = Tree(starts), is_finished = true
   for length in 1..to_beat {
     if tree.grow(machine, pairs, to_beat - 1 - length, edit budget) is some(last) {
-      return tree.inputs_through(last)
+      return Finding { inputs: tree.inputs_through(last), is_finished }
     }
 
     if tree.frontier.is_empty() { break }
+    if tree.frontier.size > width {
+      tree.frontier.sort_by_int(leaf => leaf.spread)
+      tree.frontier.truncate(width)
+      is_finished = false
+    }
   }
 
-  none
+  Finding { inputs: none, is_finished }
 }
 
 // The sets that a sweep has reached, each of which is known by its position in `sets`.
@@ -51,31 +70,34 @@ type Tree {
   // How each set was first reached, apart from the starts, so `links[at - 1]` leads to set `at`.
   links: List<Link>,
   // The sets that are still to be tried with each input.
-  frontier: List<Size>,
+  frontier: List<Leaf>,
 }
 
 data Link { from: Size, input: Input }
+data Leaf { at: Size, spread: Int }
 
 fn Tree.new(starts: [State]) -> Tree {
   var sets = Set<List<State>>()
   sets.add(starts)
-  Tree { sets, links: [], frontier: [0] }
+  Tree { sets, links: [], frontier: [Leaf { at: 0, spread: 0 }] }  // It's never ranked.
 }
 
 // Moves the frontier on by one input, leaving out the sets that can't be merged within `spare`
 // more. If an input leaves just one state, it stops there and returns that link.
 fn Tree.grow(edit self, machine: Machine, pairs: Pairs, spare: Int, edit budget: Budget) -> Link? {
   parents = replace(edit @frontier, [])
-  for from in parents {
+  for parent in parents {
+    from = parent.at
     for input in 0..machine.input_count {
       budget.spend(cost_of_a_set + @sets.key_at(from).size)
       states = image(machine, @sets.key_at(from), input) else continue
       if states.size <= 1 { return Link { from, input } }
 
       budget.spend(states.size * (states.size - 1) / 2)
-      if pairs.are_within(states, spare) and @sets.put(states) {
+      spread = pairs.spread(states, spare) else continue
+      if @sets.put(states) {
         @links.push(Link { from, input })
-        @frontier.push(@links.size)
+        @frontier.push(Leaf { at: @links.size, spread })
       }
     }
   }

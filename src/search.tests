@@ -1,3 +1,4 @@
+import random
 import /tests/model { Sample, cerny, small_sample, up_to }
 import ./machine { as_set }
 
@@ -29,4 +30,21 @@ test "when its effort runs out, it keeps what was known and isn't finished" {
   sample = Sample { rows: cerny(3), starts: up_to(3) }
   expect search(sample, [1, 0, 0, 1], 0) == Finding { inputs: [1, 0, 0, 1], is_finished: false }
   expect search(sample, none, 0) == Finding { inputs: none, is_finished: false }
+}
+
+test "more effort gives shorter sequences, even where the search can't finish" {
+  var rng = random.new(1)
+  sample = Sample {
+    rows: List.filled_by(200, _ => [rng.below(200), rng.below(200)]),
+    starts: up_to(200),
+  }
+
+  var longer = Int.max_value()
+  for effort in [200_000, 10_000_000] {
+    finding = search(sample, none, effort)
+    inputs = finding.inputs else panic("even a narrow sweep resets this machine")
+    expect not finding.is_finished and inputs.size < longer
+    expect sample.run_all(sample.starts, inputs)?.size == 1
+    longer = inputs.size
+  }
 }
