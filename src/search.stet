@@ -1,8 +1,8 @@
 // Searches sets of states, breadth first, for a shorter sequence than the best that's known.
 //
-// A search of every set would give nothing until it finished, and on a large machine it never
-// would. So this makes sweeps that keep only the most promising sets at each length, and widens
-// them until one has room for every set. That one finishes the search.
+// A search of every set gives nothing until it finishes, and on a large machine it never does. So
+// half of the effort goes to sweeps that keep only the most promising sets at each length, each
+// wider than the last. The search is finished by the first sweep that has room for every set.
 
 import ./machine { Input, Machine, State, image }
 import ./pairs { Pairs }
@@ -24,29 +24,31 @@ pub fn improve(
 ) -> Finding {
   if starts.size <= 1 { return Finding { inputs: [], is_finished: true } }
 
-  var best = known, budget = Budget { left: effort }, width: Size = 1
+  var best = Finding { inputs: known, is_finished: false }
+  var budget = Budget { left: effort / 2 }, width = 1
   loop {
-    to_beat = best?.size else Int.max_value()
-    finding = sweep(machine, pairs, starts, to_beat, width, edit budget) catch OutOfEffort(_) {
-      return Finding { inputs: best, is_finished: false }
-    }
-
-    if finding.inputs is not none { best = finding.inputs }
-    if finding.is_finished { return Finding { inputs: best, is_finished: true } }
+    best = sweep(machine, pairs, starts, best.inputs, width, edit budget) catch _ { break }
+    if best.is_finished { return best }
     width *= widening
   }
+
+  // A narrow sweep can wander for as long as it's allowed, and miss a short sequence. So the other
+  // half is kept for a sweep that drops nothing.
+  budget = Budget { left: effort - effort / 2 }
+  sweep(machine, pairs, starts, best.inputs, Int.max_value(), edit budget) catch _ { best }
 }
 
-// Looks for a sequence of fewer than `to_beat` inputs that merges two or more states. It's only
+// Looks for a sequence that merges two or more states in fewer inputs than `known` does. It's only
 // finished if `width` never made it drop a set.
 fn sweep(
   machine: Machine,
   pairs: Pairs,
   starts: [State],
-  to_beat: Int,
-  width: Size,
+  known: List<Input>?,
+  width: Int,
   edit budget: Budget,
-) -> Finding {
+) -> Finding fails OutOfEffort {
+  to_beat = known?.size else Int.max_value()
   var tree = Tree(starts), is_finished = true
   for length in 1..to_beat {
     if tree.grow(machine, pairs, to_beat - 1 - length, edit budget) is some(last) {
@@ -61,7 +63,7 @@ fn sweep(
     }
   }
 
-  Finding { inputs: none, is_finished }
+  Finding { inputs: known, is_finished }
 }
 
 // The sets that a sweep has reached, each of which is known by its position in `sets`.

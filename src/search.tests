@@ -1,6 +1,6 @@
 import random
 import /tests/model { Sample, cerny, small_sample, up_to }
-import ./machine { as_set }
+import ./machine { Move, as_set }
 
 fn search(sample: Sample, known: List<Input>?, effort: Size = 100_000_000) -> Finding {
   machine = Machine(sample.rows, sample.forbidden)
@@ -47,4 +47,18 @@ test "more effort gives shorter sequences, even where the search can't finish" {
     expect sample.run_all(sample.starts, inputs)?.size == 1
     longer = inputs.size
   }
+}
+
+test "narrow sweeps that wander don't hide a short sequence" {
+  // Inputs 0 and 1 shuffle the states. Input 2 merges them all, but it's only allowed in the states
+  // that a combination leads to, so no set looks much more promising than another.
+  var rng = random.new(1), left = up_to(60), right = up_to(60)
+  rng.shuffle(edit left)
+  rng.shuffle(edit right)
+  var lock = Sample { rows: up_to(60).map(n => [left[n], right[n], 0]), starts: up_to(30) }
+  open = lock.run_all(lock.starts, [0, 1, 1, 0, 1, 0, 0, 0, 1, 1]) else panic("nothing's forbidden")
+  lock.forbidden = up_to(60).filter(n => not open.has(n)).map(state => Move { state, input: 2 })
+
+  finding = search(lock, none, 10_000_000)
+  expect finding.is_finished and finding.inputs?.size == 11
 }
