@@ -63,7 +63,7 @@ fn sweep(
     }
   }
 
-  Finding { inputs: known, is_finished }
+  Finding { inputs: copy known, is_finished }
 }
 
 // The sets that a sweep has reached, each of which is known by its position in `sets`.

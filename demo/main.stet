@@ -1,0 +1,56 @@
+// Plugs arrive on a belt with their pins facing any way, and there's no sensor to tell which. This
+// chooses the stations to put along the belt, so that every plug leaves facing the same way.
+
+import resetword { Machine, Move, State, find_reset }
+
+type Facing = up | right | down | left
+type Station = tall_fence | low_fence | paddle
+
+table after(station: Station, facing: Facing) -> Facing {
+  // A tall fence gives any plug a quarter turn.
+  :tall_fence | :up             => :right
+  :tall_fence | :right          => :down
+  :tall_fence | :down           => :left
+  :tall_fence | :left           => :up
+  // A low fence only catches pins that point down.
+  :low_fence  | :down           => :left
+  // A paddle stands up a plug that's on its side.
+  :paddle     | :left or :right => :up
+  _           | _               => facing
+}
+
+fn belt(forbidden: [(Station, Facing)]) -> Machine {
+  Machine(
+    Facing.all.map(facing => Station.all.map(station => Int(after(station, facing)))),
+    forbidden.map(((station, facing)) => Move { state: Int(facing), input: Int(station) }),
+  )
+}
+
+fn names(states: [State]) -> Text { states.map(state => Facing.all[state].name).join(", ") }
+
+fn print_layout(title: Str, machine: Machine) {
+  Console.print(title)
+  outcome = find_reset(machine, machine.states())
+  match outcome {
+    :shortest(plan) | :best_found(plan) => {
+      for step, states in plan.possibilities {
+        station = if step == 0 { "arriving" } else { Station.all[plan.inputs[step - 1]].name }
+        Console.print("  {station.pad_end(12)}{names(states)}")
+      }
+
+      if outcome is :shortest(_) { Console.print("  No layout has fewer stations.") }
+    }
+    :never_merge(a, b) => Console.print("  These can never be lined up: {names([a, b])}.")
+    :impossible => Console.print("  No layout lines them all up.")
+    :undecided => Console.print("  The search needs more effort.")
+  }
+}
+
+fn main() {
+  print_layout("Sturdy plugs", belt([]))
+  print_layout("If the paddle would bend pins that point up", belt([(:paddle, :up)]))
+  print_layout("If the fences would snap pins that point down", belt([
+    (:tall_fence, :down),
+    (:low_fence, :down),
+  ]))
+}

@@ -1,0 +1,25 @@
+import system { FakeLog, FakeStdout }
+
+test "forbidden moves make the belt longer, and then rule it out" {
+  var stdout = FakeStdout.new()
+  code = with Console = edit stdout, Log = FakeLog.new() { main() }
+  expect code == 0
+  expect stdout.out.utf8_lossy() == """
+    Sturdy plugs
+      arriving    up, right, down, left
+      low_fence   up, right, left
+      paddle      up
+      No layout has fewer stations.
+    If the paddle would bend pins that point up
+      arriving    up, right, down, left
+      low_fence   up, right, left
+      tall_fence  up, right, down
+      tall_fence  right, down, left
+      low_fence   right, left
+      paddle      up
+      No layout has fewer stations.
+    If the fences would snap pins that point down
+      These can never be lined up: up, down.
+
+    """
+}
