@@ -47,6 +47,13 @@ pub const default_effort = 1_000_000_000
 // and the quick answer are always worked out.
 pub fn find_reset(machine: Machine, starts: [State], effort: Size = default_effort) -> Outcome
     fails StartsError {
+  claim succeeds == (starts.size > 0 and every start in starts { 0 <= start < machine.state_count })
+
+  // A sequence ends in one state with no forbidden move, and its possibilities are exact.
+  claim if succeeds and result is :shortest(plan) | :best_found(plan) {
+    plan.works(machine, starts) and plan.shows_possibilities(machine, starts)
+  }
+
   if starts.is_empty() { fail :no_starts }
   for start in starts {
     if not machine.has_state(start) { fail :unknown_start(start) }

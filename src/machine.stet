@@ -32,9 +32,29 @@ pub type Machine {
   pub readonly input_count: Size,
   targets: List<List<State?>>,
 }
+  claim @targets.size == @state_count
+  claim every row in @targets {
+    row.size == @input_count and every target in row {
+      if target is some(to) { 0 <= to < @state_count }
+    }
+  }
 
 // Makes a machine in which an input takes a state to `rows[state][input]`.
 pub fn Machine.new(rows: [List<State>], forbidden: [Move] = []) -> Machine fails TableError {
+  claim succeeds == is_table(rows, forbidden)
+
+  // The machine makes the table's moves, apart from the forbidden ones.
+  claim if succeeds {
+    result.state_count == rows.size
+      and result.input_count == rows[0].size
+      and every state, row in rows {
+        every input, target in row {
+          result.step(state, input)
+            == if forbids(forbidden, state, input) { broken } else { target }
+        }
+      }
+  }
+
   if rows.is_empty() { fail :no_states }
   input_count = rows[0].size
   for state, row in rows {
@@ -45,7 +65,15 @@ pub fn Machine.new(rows: [List<State>], forbidden: [Move] = []) -> Machine fails
   }
 
   var targets = rows.map(row => row.map(target => some(target)))
-  for move in forbidden {
+  for at, move in forbidden {
+    invariant targets.size == rows.size and every row in targets { row.size == input_count }
+    invariant every state, row in rows {
+      every input, target in row {
+        targets[state][input]
+          == if forbids(forbidden[..at], state, input) { none } else { some(target) }
+      }
+    }
+
     if not (0 <= move.state < rows.size and 0 <= move.input < input_count) {
       fail :unknown_forbidden_move(move)
     }
@@ -63,6 +91,8 @@ pub fn Machine.states(self) -> List<State> { List.filled_by(@state_count, state 
 
 // Returns where a move leads, or none if it's forbidden or isn't in the table.
 pub fn Machine.next(self, state: State, input: Input) -> State? {
+  claim (result else broken) == @step(state, input) and result != broken
+
   row = try @targets.get(state)
   try row.get(input)
 }
@@ -70,6 +100,10 @@ pub fn Machine.next(self, state: State, input: Input) -> State? {
 // Returns the states that the machine could be in after an input, in ascending order, or none if
 // the input is forbidden in any of the states that it could be in now.
 pub fn image(machine: Machine, states: [State], input: Input) -> List<State>? {
+  claim (result is none) == any state in states { machine.step(state, input) == broken }
+  claim if result is some(after) { is_ascending(after) and after.size <= states.size }
+  claim if result is some(after) { machine.takes(states, input, after) }
+
   var targets = List<State>()
   targets.reserve(states.size)
   for state in states { targets.push(try machine.next(state, input)) }
@@ -78,7 +112,56 @@ pub fn image(machine: Machine, states: [State], input: Input) -> List<State>? {
 
 // Sorts the states and drops repeats, so that equal sets are equal lists.
 pub fn as_set(take states: List<State>) -> List<State> {
+  claim is_ascending(result) and result.size <= (old states).size
+  claim have_same_states(result, old states)
+
   states.sort()
   states.dedup()
   states
+}
+
+// The package's claims are written in the terms below.
+
+// Where a forbidden move leads, or one that isn't in the table. No move leads out of it.
+pub const broken = -1
+
+pub spec fn Machine.step(self, state: Int, input: Int) -> Int {
+  claim result == broken
+    or (0 <= result < @state_count and 0 <= state < @state_count and 0 <= input < @input_count)
+
+  if not (0 <= state < @targets.size and 0 <= input < @targets[state].size) { return broken }
+  @targets[state][input] else broken
+}
+
+pub spec fn Machine.run(self, start: Int, inputs: [Int]) -> Int {
+  if inputs.size == 0 { start } else { @run(@step(start, inputs[0]), inputs[1..]) }
+}
+
+// Whether `after` has just the states that an input leads to from those in `before`.
+pub spec fn Machine.takes(self, before: [Int], input: Int, after: [Int]) -> Bool {
+  (every state in before { after.has(@step(state, input)) }) and every target in after {
+    any state in before { @step(state, input) == target }
+  }
+}
+
+pub spec fn is_ascending(states: [Int]) -> Bool {
+  every at in 1..states.size { states[at - 1] < states[at] }
+}
+
+pub spec fn have_same_states(a: [Int], b: [Int]) -> Bool {
+  (every state in a { b.has(state) }) and every state in b { a.has(state) }
+}
+
+spec fn is_table(rows: [List<Int>], forbidden: [Move]) -> Bool {
+  rows.size > 0
+    and (every row in rows {
+      row.size == rows[0].size and every to in row { 0 <= to < rows.size }
+    })
+    and every move in forbidden {
+      0 <= move.state < rows.size and 0 <= move.input < rows[0].size
+    }
+}
+
+spec fn forbids(forbidden: [Move], state: Int, input: Int) -> Bool {
+  any move in forbidden { move.state == state and move.input == input }
 }

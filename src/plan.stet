@@ -1,6 +1,6 @@
 // A reset sequence, with what's known about the machine after each of its steps.
 
-import ./machine { Input, Machine, State, as_set, image }
+import ./machine { Input, Machine, State, as_set, broken, image, is_ascending }
 
 pub data Plan {
   inputs: List<Input>,
@@ -13,11 +13,84 @@ pub data Plan {
 // Follows the inputs from every start. Returns none if they make a forbidden move, or don't end in
 // one state.
 pub fn follow(machine: Machine, starts: [State], take inputs: List<Input>) -> Plan? {
+  proved require not starts.has(broken)
+  claim if result is some(plan) { plan.inputs == old inputs }
+  claim if result is some(plan) { plan.works(machine, starts) }
+  claim if result is some(plan) { plan.shows_possibilities(machine, starts) }
+
   var possibilities: List<List<State>> = [as_set(starts)]
   for step, input in inputs {
-    possibilities.push(try image(machine, possibilities[step], input))
+    invariant possibilities.size == step + 1
+    invariant are_possibilities(machine, starts, inputs, possibilities)
+
+    after = try image(machine, possibilities[step], input)
+    proof one_step_on(machine, starts, inputs, step, possibilities[step], after)
+    possibilities.push(after)
   }
 
   [final_state] = possibilities[inputs.size] else return none
   Plan { inputs, possibilities, final_state }
+}
+
+// From every start, the inputs end in the final state, and make no forbidden move on the way.
+pub spec fn Plan.works(self, machine: Machine, starts: [Int]) -> Bool {
+  every start in starts {
+    machine.run(start, @inputs) == @final_state
+      and every n in 0..=@inputs.size { machine.run(start, @inputs[..n]) != broken }
+  }
+}
+
+pub spec fn Plan.shows_possibilities(self, machine: Machine, starts: [Int]) -> Bool {
+  @possibilities.size == @inputs.size + 1
+    and are_possibilities(machine, starts, @inputs, @possibilities)
+}
+
+// Each list is right for the inputs before it, and is no longer than the last.
+spec fn are_possibilities(
+  machine: Machine,
+  starts: [Int],
+  inputs: [Int],
+  lists: [List<Int>],
+) -> Bool {
+  lists.size <= inputs.size + 1
+    and (every n, states in lists { are_ends(machine, starts, inputs[..n], states) })
+    and every n in 1..lists.size { lists[n].size <= lists[n - 1].size }
+}
+
+// Whether `ends` lists just the states that the inputs lead to, each once.
+spec fn are_ends(machine: Machine, starts: [Int], inputs: [Int], ends: [Int]) -> Bool {
+  is_ascending(ends)
+    and not ends.has(broken)
+    and (every start in starts { ends.has(machine.run(start, inputs)) })
+    and every end in ends {
+      any start in starts { machine.run(start, inputs) == end }
+    }
+}
+
+proof fn one_step_on(
+  machine: Machine,
+  starts: [Int],
+  inputs: [Int],
+  n: Int,
+  before: [Int],
+  after: [Int],
+) {
+  require 0 <= n < inputs.size, are_ends(machine, starts, inputs[..n], before)
+  require machine.takes(before, inputs[n], after), is_ascending(after), not after.has(broken)
+  claim are_ends(machine, starts, inputs[..n + 1], after)
+
+  prove inputs[..n + 1] == inputs[..n] + [inputs[n]]
+  prove every start in starts {
+    machine.run(start, inputs[..n + 1]) == machine.step(machine.run(start, inputs[..n]), inputs[n])
+  } by {
+    last_input(machine, start, inputs[..n], inputs[n])
+  }
+}
+
+proof fn last_input(machine: Machine, start: Int, inputs: [Int], last: Int) {
+  claim machine.run(start, inputs + [last]) == machine.step(machine.run(start, inputs), last)
+
+  if inputs.size > 0 {
+    last_input(machine, machine.step(start, inputs[0]), inputs[1..], last)
+  }
 }
