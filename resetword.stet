@@ -4,6 +4,7 @@
 pub module
 
 import ./src/machine as machines { as_set }
+import ./src/merging { can_join }
 import ./src/pairs { Pairs }
 import ./src/plan as plans { follow }
 import ./src/quick { quick_answer }
@@ -52,6 +53,17 @@ pub fn find_reset(machine: Machine, starts: [State], effort: Size = default_effo
   // A sequence ends in one state with no forbidden move, and its possibilities are exact.
   claim if succeeds and result is :shortest(plan) | :best_found(plan) {
     plan.works(machine, starts) and plan.shows_possibilities(machine, starts)
+  }
+
+  // A pair is returned exactly when two starts can never be merged, and it's such a pair.
+  claim if succeeds {
+    if result is :never_merge(a, b) {
+      starts.has(a) and starts.has(b) and not can_join(machine, a, b)
+    } else {
+      every a in starts {
+        every b in starts { can_join(machine, a, b) }
+      }
+    }
   }
 
   if starts.is_empty() { fail :no_starts }

@@ -1,7 +1,10 @@
 // Finds how to merge each pair of states, by searching backward from the pairs that are already
 // one state. It takes time proportional to the number of pairs times the number of inputs.
 
-import ./machine { Machine, State }
+part proofs/pairs
+
+import ./machine { Input, Machine, State }
+import ./merging { Sequence, can_join, joined_after, joined_by, joins, stays_broken }
 
 // Pairs and distances are narrow, since they're most of the memory that a large machine takes.
 pub data Pair { a: u32, b: u32 }
@@ -15,33 +18,74 @@ pub type Pairs {
 }
 
 pub fn Pairs.of(machine: Machine) -> Pairs {
+  claim result.are_for(machine)
+
   sources = sources_of(machine)
   var distances = Distances(machine.state_count), by_distance = List<List<Pair>>()
   var level = List.filled_by(machine.state_count, state => Pair { a: u32(state), b: u32(state) })
+  proof first_level(machine, distances, level)
   while not level.is_empty() {
+    invariant distances.end_with(machine, level, by_distance.size)
+    invariant distances.are_complete_below(machine, by_distance.size)
+
+    spec before = distances
     var farther = List<Pair>()
     distance = u32(by_distance.size + 1)
-    for into in sources {
-      for pair in level {
+    for input, into in sources {
+      invariant distances.end_with(machine, farther, distance)
+      invariant distances.extend(before, distance)
+      invariant every done in 0..input {
+        every pair in level { distances.cover(machine, pair, done) }
+      }
+
+      for at, pair in level {
+        invariant distances.end_with(machine, farther, distance)
+        invariant distances.extend(before, distance)
+        invariant every done in 0..input {
+          every other in level { distances.cover(machine, other, done) }
+        }
+
+        invariant every done in 0..at { distances.cover(machine, level[done], input) }
+
+        spec was = distances
+        spec listed = farther
         distances.reach(into[pair.a], into[pair.b], distance, edit farther)
+        proof pair_done(machine, was, distances, listed, farther, into, input, pair, distance)
       }
     }
 
+    proof level_done(machine, before, distances, level, by_distance.size)
     by_distance.push(level)
     level = farther
   }
 
+  proof last_level(machine, distances, level, by_distance.size)
   Pairs { distances, by_distance }
 }
 
 // Returns the fewest inputs that take a and b to one state, or none if no sequence does.
 pub fn Pairs.distance(self, a: State, b: State) -> Int? {
+  claim match result {
+    some(found) => @distances.have(a, b) and found == @distances.at(a, b)
+    none => not @distances.have(a, b)
+  }
+
   distance = @distances.get(a, b)
   if distance == unreached { none } else { Int(distance) }
 }
 
 // Returns two of the states that can never be merged, if there are any.
 pub fn Pairs.unmergeable(self, states: [State]) -> (State, State)? {
+  claim if result is some((a, b)) {
+    states.has(a) and states.has(b) and not @distances.have(a, b)
+  }
+
+  claim if result is none {
+    every j in 0..states.size {
+      every i in 0..j { @distances.have(states[i], states[j]) }
+    }
+  }
+
   for at, b in states {
     for a in states[..at] {
       if @distance(a, b) is none { return (a, b) }
@@ -68,11 +112,22 @@ pub fn Pairs.spread(self, states: [State], limit: Int) -> Int? {
 
 // Turns the table around: `result[input][target]` lists the states that may make that move.
 fn sources_of(machine: Machine) -> List<List<List<State>>> {
-  var sources = List.filled(machine.input_count, List.filled(machine.state_count, List<State>()))
+  claim result.size == machine.input_count
+  claim every input, into in result { are_sources(machine, input, into, machine.state_count) }
+
+  var sources = List<List<List<State>>>()
   for input in 0..machine.input_count {
+    invariant sources.size == input
+    invariant every done, into in sources { are_sources(machine, done, into, machine.state_count) }
+
+    var into = List.filled(machine.state_count, List<State>())
     for state in 0..machine.state_count {
-      if machine.next(state, input) is some(target) { sources[input][target].push(state) }
+      invariant are_sources(machine, input, into, state)
+
+      if machine.next(state, input) is some(target) { into[target].push(state) }
     }
+
+    sources.push(into)
   }
 
   sources
@@ -82,6 +137,8 @@ fn sources_of(machine: Machine) -> List<List<List<State>>> {
 type Distances { rows: List<List<u32>> }
 
 fn Distances.new(state_count: Size) -> Distances {
+  claim result.are_new(state_count)
+
   Distances {
     rows: List.filled_by(state_count, high => List.filled_by(high + 1, low => if low == high {
       0
@@ -91,7 +148,22 @@ fn Distances.new(state_count: Size) -> Distances {
   }
 }
 
-fn Distances.get(self, a: State, b: State) -> u32 { @rows[max(a, b)][min(a, b)] }
+fn Distances.get(self, a: State, b: State) -> u32 {
+  claim result == @at(a, b) and result == @at(b, a)
+
+  @rows[max(a, b)][min(a, b)]
+}
+
+fn Distances.set(edit self, a: State, b: State, distance: u32) {
+  claim @rows.size == old @rows.size and @at(a, b) == distance and @at(b, a) == distance
+  claim every x in 0..@rows.size {
+    every y in 0..@rows.size {
+      is_either_way(x, y, a, b) or @at(x, y) == (old self).at(x, y)
+    }
+  }
+
+  @rows[max(a, b)][min(a, b)] = distance
+}
 
 // Gives `distance` to each unreached pair of a left and a right state, and adds it to `reached`.
 fn Distances.reach(
@@ -102,11 +174,27 @@ fn Distances.reach(
   edit reached: List<Pair>,
 ) {
   require distance != unreached
+  claim @add_only(old self, old reached, reached, lefts, rights, distance)
+  claim every a in lefts {
+    every b in rights { @have(a, b) }
+  }
 
-  for a in lefts {
-    for b in rights {
+  for i, a in lefts {
+    invariant @add_only(old self, old reached, reached, lefts, rights, distance)
+    invariant every done in 0..i {
+      every b in rights { @have(lefts[done], b) }
+    }
+
+    for j, b in rights {
+      invariant @add_only(old self, old reached, reached, lefts, rights, distance)
+      invariant every done in 0..i {
+        every right in rights { @have(lefts[done], right) }
+      }
+
+      invariant every done in 0..j { @have(a, rights[done]) }
+
       if @get(a, b) == unreached {
-        @rows[max(a, b)][min(a, b)] = distance
+        @set(a, b, distance)
         reached.push(Pair { a: u32(a), b: u32(b) })
       }
     }

@@ -1,0 +1,243 @@
+// Why the backward search gives a distance to just the pairs that can be merged, and never one that
+// some sequence beats.
+
+part of pairs
+
+// What the rest of the package relies on.
+pub spec fn Pairs.are_for(self, machine: Machine) -> Bool { @distances.are_for(machine) }
+
+spec fn Distances.are_for(self, machine: Machine) -> Bool {
+  every a in 0..machine.state_count {
+    every b in 0..machine.state_count {
+      @have(a, b) == can_join(machine, a, b)
+        and @at(a, b) == @at(b, a)
+        and @at(a, a) == 0
+        and every sequence: Sequence {
+          if joins(machine, a, b, sequence.inputs) { @at(a, b) <= sequence.inputs.size }
+        }
+    }
+  }
+}
+
+spec fn Distances.at(self, a: Int, b: Int) -> Int {
+  claim 0 <= result <= unreached
+  claim result == unreached or (0 <= a < @rows.size and 0 <= b < @rows.size)
+
+  low = min(a, b)
+  high = max(a, b)
+  if 0 <= low and high < @rows.size and low < @rows[high].size {
+    @rows[high][low]
+  } else {
+    unreached
+  }
+}
+
+spec fn Distances.have(self, a: Int, b: Int) -> Bool { @at(a, b) != unreached }
+
+spec fn is_either_way(x: Int, y: Int, a: Int, b: Int) -> Bool {
+  (x == a and y == b) or (x == b and y == a)
+}
+
+spec fn lists(level: [Pair], a: Int, b: Int) -> Bool {
+  any pair in level { is_either_way(pair.a, pair.b, a, b) }
+}
+
+// `into[target]` has just the states below `limit` that the input takes there.
+spec fn are_sources(machine: Machine, input: Int, into: [List<Int>], limit: Int) -> Bool {
+  into.size == machine.state_count
+    and (every target, states in into {
+      every state in states { machine.step(state, input) == target }
+    })
+    and every state in 0..limit {
+      if machine.step(state, input) >= 0 { into[machine.step(state, input)].has(state) }
+    }
+}
+
+spec fn Distances.are_new(self, size: Int) -> Bool {
+  @rows.size == size and every a in 0..size {
+    every b in 0..size {
+      @at(a, b) == if a == b { 0 } else { unreached }
+    }
+  }
+}
+
+// Every pair that's reached can be merged, none is farther than `distance`, and `level` lists those
+// that are that far.
+spec fn Distances.end_with(self, machine: Machine, level: [Pair], distance: Int) -> Bool {
+  @rows.size == machine.state_count
+    and (every pair in level { @have(pair.a, pair.b) })
+    and every a in 0..@rows.size {
+      every b in 0..@rows.size {
+        if @have(a, b) {
+          can_join(machine, a, b)
+            and @at(a, b) <= distance
+            and (@at(a, b) < distance or lists(level, a, b))
+        }
+      }
+    }
+}
+
+// A pair is at most one farther than any that it leads to, of those nearer than `distance`.
+spec fn Distances.are_complete_below(self, machine: Machine, distance: Int) -> Bool {
+  (every a in 0..machine.state_count { @at(a, a) == 0 }) and every a in 0..machine.state_count {
+    every b in 0..machine.state_count {
+      every input in 0..machine.input_count { @is_complete_at(machine, a, b, input, distance) }
+    }
+  }
+}
+
+spec fn Distances.is_complete_at(
+  self,
+  machine: Machine,
+  a: Int,
+  b: Int,
+  input: Int,
+  distance: Int,
+) -> Bool {
+  next = @at(machine.step(a, input), machine.step(b, input))
+  if next != unreached and next < distance { @have(a, b) and @at(a, b) <= next + 1 } else { true }
+}
+
+// The only changes since `before` gave `distance` to pairs that had none.
+spec fn Distances.extend(self, before: Distances, distance: Int) -> Bool {
+  @rows.size == before.rows.size and every a in 0..@rows.size {
+    every b in 0..@rows.size {
+      @at(a, b) == before.at(a, b) or (not before.have(a, b) and @at(a, b) == distance)
+    }
+  }
+}
+
+// And each of those pairs has a left and a right state, and was added to the list.
+spec fn Distances.add_only(
+  self,
+  before: Distances,
+  listed: [Pair],
+  reached: [Pair],
+  lefts: [Int],
+  rights: [Int],
+  distance: Int,
+) -> Bool {
+  @extend(before, distance)
+    and listed.is_prefix_of(reached)
+    and (every at in listed.size..reached.size { @have(reached[at].a, reached[at].b) })
+    and every a in 0..@rows.size {
+      every b in 0..@rows.size {
+        if @at(a, b) != before.at(a, b) {
+          lists(reached, a, b)
+            and ((lefts.has(a) and rights.has(b)) or (lefts.has(b) and rights.has(a)))
+        }
+      }
+    }
+}
+
+// Every pair that the input takes to this one has been reached.
+spec fn Distances.cover(self, machine: Machine, pair: Pair, input: Int) -> Bool {
+  every a in 0..machine.state_count {
+    every b in 0..machine.state_count {
+      if machine.step(a, input) == pair.a and machine.step(b, input) == pair.b { @have(a, b) }
+    }
+  }
+}
+
+proof fn first_level(machine: Machine, distances: Distances, level: [Pair]) {
+  require distances.are_new(machine.state_count), level.size == machine.state_count
+  require every state, pair in level { pair.a == state and pair.b == state }
+  claim distances.end_with(machine, level, 0) and distances.are_complete_below(machine, 0)
+
+  prove every a in 0..machine.state_count { can_join(machine, a, a) and lists(level, a, a) } by {
+    joined_by(machine, a, a, Sequence { inputs: [] })
+    prove level[a].a == a
+  }
+}
+
+proof fn pair_done(
+  machine: Machine,
+  before: Distances,
+  after: Distances,
+  listed: [Pair],
+  reached: [Pair],
+  into: [List<Int>],
+  input: Int,
+  pair: Pair,
+  distance: Int,
+) {
+  require are_sources(machine, input, into, machine.state_count)
+  require before.end_with(machine, listed, distance), before.have(pair.a, pair.b)
+  require after.add_only(before, listed, reached, into[pair.a], into[pair.b], distance)
+  require every a in into[pair.a] {
+    every b in into[pair.b] { after.have(a, b) }
+  }
+
+  claim after.end_with(machine, reached, distance)
+  claim after.cover(machine, pair, input)
+
+  prove every a in into[pair.a] {
+    every b in into[pair.b] { can_join(machine, a, b) and can_join(machine, b, a) }
+  } by {
+    joined_after(machine, a, b, input)
+  }
+}
+
+proof fn level_done(
+  machine: Machine,
+  before: Distances,
+  after: Distances,
+  level: [Pair],
+  distance: Int,
+) {
+  require before.end_with(machine, level, distance), before.are_complete_below(machine, distance)
+  require after.extend(before, distance + 1)
+  require every input in 0..machine.input_count {
+    every pair in level { after.cover(machine, pair, input) }
+  }
+
+  claim after.are_complete_below(machine, distance + 1)
+}
+
+proof fn last_level(machine: Machine, distances: Distances, level: [Pair], distance: Int) {
+  require level.size == 0, distances.end_with(machine, level, distance)
+  require distances.are_complete_below(machine, distance)
+  claim distances.are_for(machine)
+
+  prove every a in 0..machine.state_count {
+    every b in 0..machine.state_count {
+      every sequence: Sequence {
+        if joins(machine, a, b, sequence.inputs) {
+          distances.have(a, b) and distances.at(a, b) <= sequence.inputs.size
+        }
+      }
+    }
+  } by {
+    never_beaten(machine, distances, level, distance, a, b, sequence.inputs)
+  }
+}
+
+proof fn never_beaten(
+  machine: Machine,
+  distances: Distances,
+  level: [Pair],
+  distance: Int,
+  a: Int,
+  b: Int,
+  inputs: [Int],
+) {
+  require level.size == 0, distances.end_with(machine, level, distance)
+  require distances.are_complete_below(machine, distance)
+  require 0 <= a < machine.state_count, 0 <= b < machine.state_count, joins(machine, a, b, inputs)
+  decreases inputs.size
+  claim distances.have(a, b) and distances.at(a, b) <= inputs.size
+
+  if inputs.size > 0 {
+    stays_broken(machine, inputs[1..])
+    never_beaten(
+      machine,
+      distances,
+      level,
+      distance,
+      machine.step(a, inputs[0]),
+      machine.step(b, inputs[0]),
+      inputs[1..],
+    )
+    prove distances.is_complete_at(machine, a, b, inputs[0], distance)
+  }
+}
