@@ -4,7 +4,7 @@
 pub module
 
 import ./src/machine as machines { as_set }
-import ./src/merging { can_join }
+import ./src/merging { can_join, can_reset, needs, order_is_ignored }
 import ./src/pairs { Pairs }
 import ./src/plan as plans { follow }
 import ./src/quick { quick_answer }
@@ -66,12 +66,19 @@ pub fn find_reset(machine: Machine, starts: [State], effort: Size = default_effo
     }
   }
 
+  // Nothing beats a sequence that's called shortest, and what's called impossible is.
+  claim if succeeds and result is :shortest(plan) { needs(machine, starts, plan.inputs.size) }
+  claim if succeeds and result is :impossible | :never_merge(_, _) {
+    not can_reset(machine, starts)
+  }
+
   if starts.is_empty() { fail :no_starts }
   for start in starts {
     if not machine.has_state(start) { fail :unknown_start(start) }
   }
 
   states = as_set(starts)
+  proof order_is_ignored(machine, states, starts)
   pairs = Pairs.of(machine)
   if pairs.unmergeable(states) is some((a, b)) { return :never_merge(a, b) }
 

@@ -1,6 +1,6 @@
 // What it means for inputs to merge states. Only claims and proofs use this module.
 
-import ./machine { Machine, broken }
+import ./machine { Machine, broken, have_same_states }
 
 // Any inputs at all, of any length.
 pub spec data Sequence { inputs: List<Int> }
@@ -12,6 +12,24 @@ pub spec fn joins(machine: Machine, a: Int, b: Int, inputs: [Int]) -> Bool {
 
 pub spec fn can_join(machine: Machine, a: Int, b: Int) -> Bool {
   any sequence: Sequence { joins(machine, a, b, sequence.inputs) }
+}
+
+// Whether the inputs take all of the states to the same one, with no forbidden move from any.
+pub spec fn resets(machine: Machine, states: [Int], inputs: [Int]) -> Bool {
+  every a in states {
+    every b in states { joins(machine, a, b, inputs) }
+  }
+}
+
+// Whether it takes at least `length` inputs to reset the states, if it can be done at all.
+pub spec fn needs(machine: Machine, states: [Int], length: Int) -> Bool {
+  every sequence: Sequence {
+    if resets(machine, states, sequence.inputs) { sequence.inputs.size >= length }
+  }
+}
+
+pub spec fn can_reset(machine: Machine, states: [Int]) -> Bool {
+  any sequence: Sequence { resets(machine, states, sequence.inputs) }
 }
 
 pub proof fn stays_broken(machine: Machine, inputs: [Int]) {
@@ -43,5 +61,91 @@ pub proof fn joined_after(machine: Machine, a: Int, b: Int, input: Int) {
     first_input(machine, a, input, rest.inputs)
     first_input(machine, b, input, rest.inputs)
     joined_by(machine, a, b, Sequence { inputs: [input] + rest.inputs })
+  }
+}
+
+// One input brings a set at most one step nearer to being reset.
+pub proof fn needs_after(machine: Machine, before: [Int], input: Int, after: [Int], length: Int) {
+  require machine.takes(before, input, after), needs(machine, before, length + 1)
+  claim needs(machine, after, length)
+
+  prove every rest: Sequence {
+    if resets(machine, after, rest.inputs) { rest.inputs.size >= length }
+  } by {
+    whole = Sequence { inputs: [input] + rest.inputs }
+    prove every state in before {
+      machine.run(state, whole.inputs) == machine.run(machine.step(state, input), rest.inputs)
+    } by {
+      first_input(machine, state, input, rest.inputs)
+    }
+
+    prove resets(machine, before, whole.inputs)
+  }
+}
+
+// Whether every reset of the states that begins with `first` takes at least `length` inputs.
+pub spec fn needs_through(machine: Machine, states: [Int], first: Int, length: Int) -> Bool {
+  every sequence: Sequence {
+    if sequence.inputs.size > 0
+        and sequence.inputs[0] == first
+        and resets(machine, states, sequence.inputs) {
+      sequence.inputs.size >= length
+    }
+  }
+}
+
+pub proof fn needs_before(machine: Machine, before: [Int], input: Int, after: [Int], length: Int) {
+  require machine.takes(before, input, after), needs(machine, after, length)
+  claim needs_through(machine, before, input, length + 1)
+
+  prove every whole: Sequence {
+    if whole.inputs.size > 0
+        and whole.inputs[0] == input
+        and resets(machine, before, whole.inputs) {
+      whole.inputs.size > length
+    }
+  } by {
+    rest = Sequence { inputs: whole.inputs[1..] }
+    prove every state in before {
+      machine.run(state, whole.inputs) == machine.run(machine.step(state, input), rest.inputs)
+    }
+
+    prove resets(machine, after, rest.inputs)
+  }
+}
+
+pub proof fn no_way_through(machine: Machine, states: [Int], input: Int, length: Int) {
+  require any state in states { machine.step(state, input) == broken }
+  claim needs_through(machine, states, input, length)
+
+  prove every whole: Sequence {
+    if whole.inputs.size > 0 and whole.inputs[0] == input {
+      not resets(machine, states, whole.inputs)
+    }
+  } by {
+    stays_broken(machine, whole.inputs[1..])
+  }
+}
+
+// A reset of two different states has to begin with one of the machine's inputs.
+pub proof fn needs_by_first_input(machine: Machine, states: [Int], length: Int) {
+  require states.size >= 2, states[0] != states[1]
+  require every input in 0..machine.input_count { needs_through(machine, states, input, length) }
+  claim needs(machine, states, length)
+
+  prove every whole: Sequence {
+    if resets(machine, states, whole.inputs) { whole.inputs.size >= length }
+  } by {
+    prove joins(machine, states[0], states[1], whole.inputs)
+    prove whole.inputs.size > 0
+    stays_broken(machine, whole.inputs[1..])
+    prove needs_through(machine, states, whole.inputs[0], length)
+  }
+}
+
+pub proof fn order_is_ignored(machine: Machine, a: [Int], b: [Int]) {
+  require have_same_states(a, b)
+  claim every sequence: Sequence {
+    resets(machine, a, sequence.inputs) == resets(machine, b, sequence.inputs)
   }
 }

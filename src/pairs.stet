@@ -4,7 +4,9 @@
 part proofs/pairs
 
 import ./machine { Input, Machine, State }
-import ./merging { Sequence, can_join, joined_after, joined_by, joins, stays_broken }
+import ./merging {
+  Sequence, can_join, joined_after, joined_by, joins, needs, can_reset, resets, stays_broken,
+}
 
 // Pairs and distances are narrow, since they're most of the memory that a large machine takes.
 pub data Pair { a: u32, b: u32 }
@@ -96,13 +98,15 @@ pub fn Pairs.unmergeable(self, states: [State]) -> (State, State)? {
 }
 
 // Adds up the distances between every two of the states, as a measure of how hard they are to
-// merge. Returns none if two of them can't be merged in `limit` inputs or fewer.
-pub fn Pairs.spread(self, states: [State], limit: Int) -> Int? {
+// merge. Returns none if two of them can't be merged, or take more than `limit` inputs.
+pub fn Pairs.spread(self, states: [State], limit: Int?) -> Int? {
+  claim if result is none { @rule_out(states, limit) }
+
   var total = 0
   for at, b in states {
     for a in states[..at] {
       distance = try @distance(a, b)
-      if distance > limit { return none }
+      if limit is some(most) and distance > most { return none }
       total += distance
     }
   }

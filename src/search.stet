@@ -4,8 +4,14 @@
 // half of the effort goes to sweeps that keep only the most promising sets at each length, each
 // wider than the last. The search is finished by the first sweep that has room for every set.
 
-import ./machine { Input, Machine, State, image }
-import ./pairs { Pairs }
+part proofs/search
+
+import ./machine { Input, Machine, State, broken, image, is_ascending }
+import ./merging {
+  Sequence, can_reset, joins, needs, needs_after, needs_before, needs_by_first_input, needs_through,
+  no_way_through, resets,
+}
+import ./pairs { Pairs, ruled_out }
 
 // How many times wider each sweep is than the last.
 const widening = 4
@@ -13,6 +19,13 @@ const widening = 4
 // The best sequence that's known. If the search is finished, there's none shorter, and if it's
 // finished with no sequence, there's none at all.
 pub data Finding { inputs: List<Input>?, is_finished: Bool }
+
+pub spec fn Finding.is_true_of(self, machine: Machine, starts: [Int]) -> Bool {
+  not @is_finished or match @inputs {
+    some(inputs) => needs(machine, starts, inputs.size)
+    none => not can_reset(machine, starts)
+  }
+}
 
 // Looks for a sequence that merges a set of states in fewer inputs than `known` does.
 pub fn improve(
@@ -22,11 +35,16 @@ pub fn improve(
   take known: List<Input>?,
   effort: Size,
 ) -> Finding {
+  proved require pairs.are_for(machine) and is_ascending(starts)
+  claim result.is_true_of(machine, starts)
+
   if starts.size <= 1 { return Finding { inputs: [], is_finished: true } }
 
   var best = Finding { inputs: known, is_finished: false }
   var budget = Budget { left: effort / 2 }, width = 1
   loop {
+    invariant not best.is_finished
+
     best = sweep(machine, pairs, starts, best.inputs, width, edit budget) catch _ { break }
     if best.is_finished { return best }
     width *= widening
@@ -48,14 +66,27 @@ fn sweep(
   width: Int,
   edit budget: Budget,
 ) -> Finding fails OutOfEffort {
-  to_beat = known?.size else Int.max_value()
-  var tree = Tree(starts), is_finished = true
-  for length in 1..to_beat {
-    if tree.grow(machine, pairs, to_beat - 1 - length, edit budget) is some(last) {
-      return Finding { inputs: tree.inputs_through(last), is_finished }
+  proved require pairs.are_for(machine) and has_two(starts)
+  claim if succeeds { result.is_true_of(machine, starts) }
+
+  var tree = Tree(starts), length = 1, is_finished = true
+  spec to_beat = known?.size
+  proof first_level(machine, starts, tree, to_beat)
+  while not tree.frontier.is_empty() {
+    invariant tree.is_sound() and length >= 1
+    invariant if is_finished { tree.has_searched(machine, starts, length - 1, to_beat) }
+
+    // How many more inputs could follow these, in a sequence that's still worth having.
+    spare = known.map(inputs => inputs.size - 1 - length)
+    if spare is some(count) and count < 0 { break }
+
+    spec before = tree
+    if tree.grow(machine, pairs, spare, edit budget) is some(last) {
+      return Finding { inputs: tree.inputs_through(last, length), is_finished }
     }
 
-    if tree.frontier.is_empty() { break }
+    proof level_done(machine, pairs, starts, before, tree, length - 1, to_beat, spare)
+    length += 1
     if tree.frontier.size > width {
       tree.frontier.sort_by_int(leaf => leaf.spread)
       tree.frontier.truncate(width)
@@ -63,6 +94,7 @@ fn sweep(
     }
   }
 
+  proof last_level(machine, starts, tree, length - 1, to_beat)
   Finding { inputs: copy known, is_finished }
 }
 
@@ -79,6 +111,9 @@ data Link { from: Size, input: Input }
 data Leaf { at: Size, spread: Int }
 
 fn Tree.new(starts: [State]) -> Tree {
+  claim result.sets.size == 1 and result.set(0) == starts
+  claim result.frontier.size == 1 and result.frontier[0].at == 0
+
   var sets = Set<List<State>>()
   sets.add(starts)
   Tree { sets, links: [], frontier: [Leaf { at: 0, spread: 0 }] }  // It's never ranked.
@@ -86,36 +121,87 @@ fn Tree.new(starts: [State]) -> Tree {
 
 // Moves the frontier on by one input, leaving out the sets that can't be merged within `spare`
 // more. If an input leaves just one state, it stops there and returns that link.
-fn Tree.grow(edit self, machine: Machine, pairs: Pairs, spare: Int, edit budget: Budget) -> Link? {
+fn Tree.grow(edit self, machine: Machine, pairs: Pairs, spare: Int?, edit budget: Budget) -> Link? {
+  proved require @is_sound()
+  claim if succeeds and result is none { @is_level_after(old self, machine, pairs, spare) }
+
   parents = replace(edit @frontier, [])
-  for parent in parents {
+  for at, parent in parents {
+    invariant @grew_from(old self, machine)
+    invariant every done in 0..at {
+      every input in 0..machine.input_count {
+        @has_tried(machine, pairs, (old self).set(parents[done].at), input, spare)
+      }
+    }
+
     from = parent.at
     for input in 0..machine.input_count {
-      budget.spend(cost_of_a_set + @sets.key_at(from).size)
-      states = image(machine, @sets.key_at(from), input) else continue
-      if states.size <= 1 { return Link { from, input } }
-
-      budget.spend(states.size * (states.size - 1) / 2)
-      spread = pairs.spread(states, spare) else continue
-      if @sets.put(states) {
-        @links.push(Link { from, input })
-        @frontier.push(Leaf { at: @links.size, spread })
+      invariant @grew_from(old self, machine)
+      invariant every done in 0..at {
+        every other in 0..machine.input_count {
+          @has_tried(machine, pairs, (old self).set(parents[done].at), other, spare)
+        }
       }
+
+      invariant every done in 0..input {
+        @has_tried(machine, pairs, (old self).set(from), done, spare)
+      }
+
+      link = Link { from, input }
+      spec before = self
+      if @follow(machine, pairs, link, spare, edit budget) is :merged { return link }
+      proof link_done(machine, pairs, old self, before, self, link, spare)
     }
   }
 
   none
 }
 
-// Returns the inputs that lead from the starts to the far end of a link.
-fn Tree.inputs_through(self, last: Link) -> List<Input> {
-  var inputs: List<Input> = [last.input], at = last.from
-  while at > 0 {
-    inputs.push(@links[at - 1].input)
-    at = @links[at - 1].from
+type Progress = merged | not_merged
+
+// Adds the set that a link leads to, if it's allowed, new and worth going on from.
+fn Tree.follow(
+  edit self,
+  machine: Machine,
+  pairs: Pairs,
+  link: Link,
+  spare: Int?,
+  edit budget: Budget,
+) -> Progress {
+  proved require link.from < @sets.size
+  claim if succeeds and result is :not_merged {
+    @has_tried(machine, pairs, (old self).set(link.from), link.input, spare)
   }
 
-  inputs.reverse()
+  claim if succeeds {
+    @has_no_more(old self) or @has_one_more(old self, machine, link)
+  }
+
+  budget.spend(cost_of_a_set + @sets.key_at(link.from).size)
+  states = image(machine, @sets.key_at(link.from), link.input) else return :not_merged
+  if states.size <= 1 { return :merged }
+
+  budget.spend(states.size * (states.size - 1) / 2)
+  spec after = StateSet { states }
+  if pairs.spread(states, spare) is some(spread) and @sets.put(states) {
+    @links.push(link)
+    @frontier.push(Leaf { at: @sets.size - 1, spread })
+  }
+
+  proof tried(machine, pairs, self, (old self).set(link.from), link.input, after, spare)
+  :not_merged
+}
+
+// Returns the `length` inputs that lead from the starts to the far end of a link.
+fn Tree.inputs_through(self, last: Link, length: Size) -> List<Input> {
+  claim result.size == length
+
+  var inputs = List.filled(length, last.input), link = last
+  for step in reverse 0..length - 1 {
+    link = @links[link.from - 1]
+    inputs[step] = link.input
+  }
+
   inputs
 }
 

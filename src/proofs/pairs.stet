@@ -6,6 +6,22 @@ part of pairs
 // What the rest of the package relies on.
 pub spec fn Pairs.are_for(self, machine: Machine) -> Bool { @distances.are_for(machine) }
 
+pub spec fn Pairs.rule_out(self, states: [Int], limit: Int?) -> Bool {
+  any a in states {
+    any b in states {
+      not @distances.have(a, b) or (limit is some(most) and @distances.at(a, b) > most)
+    }
+  }
+}
+
+// A set takes at least as long to reset as any of its pairs does to merge.
+pub proof fn ruled_out(machine: Machine, pairs: Pairs, states: [Int], limit: Int?, length: Int) {
+  require pairs.are_for(machine), pairs.rule_out(states, limit)
+  require every state in states { 0 <= state < machine.state_count }
+  require if limit is some(most) { length <= most + 1 }
+  claim needs(machine, states, length)
+}
+
 spec fn Distances.are_for(self, machine: Machine) -> Bool {
   every a in 0..machine.state_count {
     every b in 0..machine.state_count {
