@@ -1,2 +1,62 @@
 # resetword
-Finds an input sequence that brings a machine to one known state from wherever it started, without ever looking at it.
+Finds an input sequence that brings a machine to one known state from wherever it started, without ever looking at it. Use it for a device that has lost its place, or for parts that arrive on a belt facing any way.
+
+Add it to your project with `stet add PATH/TO/THIS/FOLDER local/resetword`.
+
+```stet
+import local/resetword { Machine, Move, find_reset }
+
+fn main() {
+  // There's a row for each state and a column for each input, both counted from 0. Here input 0
+  // turns a wheel by one place, and input 1 nudges state 0 to state 1 but would jam in state 2.
+  machine = Machine([[1, 1], [2, 1], [3, 2], [0, 3]], forbidden: [Move { state: 2, input: 1 }])
+
+  match find_reset(machine, starts: [2, 3]) {
+    :shortest(plan) | :best_found(plan) => {
+      Console.print("{plan.inputs}")         // [0, 0, 1]
+      Console.print("{plan.possibilities}")  // [[2, 3], [0, 3], [0, 1], [1]]
+      Console.print("{plan.final_state}")    // 1
+    }
+    :never_merge(a, b) => Console.print("{a} and {b} can never be merged")
+    :impossible => Console.print("there's no such sequence")
+    :undecided => Console.print("try again with more effort")
+  }
+}
+```
+
+If the machine could have started anywhere, pass `machine.states()` as the starts. demo/main.stet lines up plugs on a belt, and shows how to give states and inputs names of your own.
+
+| Outcome | What it means |
+|-|-|
+| `:shortest(plan)` | The plan works, and a finished search found nothing shorter. |
+| `:best_found(plan)` | The plan works, but the search ran out of effort, so a shorter one may exist. |
+| `:never_merge(a, b)` | No sequence takes these two starts to one state. |
+| `:impossible` | Every two starts can be merged, but a finished search found no way to merge them all. |
+| `:undecided` | Every two starts can be merged, but the search ran out of effort before any sequence was found. |
+
+`Machine` fails with a `TableError` if the table is empty or uneven, or if a target or a forbidden move is outside it. `find_reset` fails with a `StartsError` if there are no starts, or one is outside the table.
+
+## How it works, and what it costs
+1. It finds the shortest way to merge each pair of states. That always takes about 6n² bytes for n states, and time proportional to n² times the number of inputs. For 10,000 states and 2 inputs, that's 600 MB and 4 seconds.
+2. It builds a quick answer by merging the nearest two possibilities, again and again.
+3. It searches sets of states for a shorter one. That can take exponential time, so `find_reset(machine, starts, effort: n)` limits it to about n table lookups. The default, `default_effort`, is a billion, which takes about a second and up to a few hundred MB. Both grow with the effort. An effort of 0 gives just the quick answer.
+
+These are from bench/main.stet, with every state as a start.
+
+| Machine, with 2 inputs | Quick answer | With the default effort |
+|-|-|-|
+| Random, 100 states | 41 inputs | 25, shortest, in 0.03 s |
+| Random, 1,000 states | 134 inputs | 92, in 1.1 s |
+| Černý's hard case, 30 states | 1,447 inputs | 871, in 0.9 s (the shortest is 841) |
+| A slider, 3,000 states | 2,999 inputs | 2,999, shortest, in 0.06 s |
+
+## What's proved
+These hold for every call that returns.
+- A machine makes exactly the moves in your table, less the forbidden ones. Tables and starts are refused for the reasons above, and no others.
+- `:never_merge` is returned exactly when some two starts can never be merged, and its states are two such starts.
+- No sequence that works is shorter than one that's called `:shortest`.
+- If the outcome is `:impossible` or `:never_merge`, no sequence of any length works.
+
+**Checked on every call:** a plan ends in its final state from every start, and never makes a forbidden move. Each sequence is followed from all the starts before it's returned, and a bad one would be a panic. That check is proved, and so is the fact that the possibilities it lists are exactly the states that the machine could be in, and never grow in number.
+
+**Only tested,** against a slow model on thousands of small machines and on a few large ones: that calls end without a panic, that the search finishes when it has enough effort, and that an unfinished search still shortens the answer.
