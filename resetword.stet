@@ -4,7 +4,7 @@
 pub module
 
 import ./src/machine as machines { as_set }
-import ./src/merging { can_join, can_reset, needs, order_is_ignored }
+import ./src/merging { can_join, can_reset, needs }
 import ./src/pairs { Pairs }
 import ./src/plan as plans { follow }
 import ./src/quick { quick_answer }
@@ -78,7 +78,6 @@ pub fn find_reset(machine: Machine, starts: [State], effort: Size = default_effo
   }
 
   states = as_set(starts)
-  proof order_is_ignored(machine, states, starts)
   pairs = Pairs.of(machine)
   if pairs.unmergeable(states) is some((a, b)) { return :never_merge(a, b) }
 

@@ -1,6 +1,6 @@
 // What it means for inputs to merge states. Only claims and proofs use this module.
 
-import ./machine { Machine, broken, have_same_states }
+import ./machine { Machine, broken }
 
 // Any inputs at all, of any length.
 pub spec data Sequence { inputs: List<Int> }
@@ -41,8 +41,6 @@ pub proof fn stays_broken(machine: Machine, inputs: [Int]) {
 pub proof fn joined_by(machine: Machine, a: Int, b: Int, sequence: Sequence) {
   require joins(machine, a, b, sequence.inputs)
   claim can_join(machine, a, b) and can_join(machine, b, a)
-
-  prove joins(machine, b, a, sequence.inputs)
 }
 
 pub proof fn first_input(machine: Machine, start: Int, first: Int, rest: [Int]) {
@@ -97,21 +95,6 @@ pub spec fn needs_through(machine: Machine, states: [Int], first: Int, length: I
 pub proof fn needs_before(machine: Machine, before: [Int], input: Int, after: [Int], length: Int) {
   require machine.takes(before, input, after), needs(machine, after, length)
   claim needs_through(machine, before, input, length + 1)
-
-  prove every whole: Sequence {
-    if whole.inputs.size > 0
-        and whole.inputs[0] == input
-        and resets(machine, before, whole.inputs) {
-      whole.inputs.size > length
-    }
-  } by {
-    rest = Sequence { inputs: whole.inputs[1..] }
-    prove every state in before {
-      machine.run(state, whole.inputs) == machine.run(machine.step(state, input), rest.inputs)
-    }
-
-    prove resets(machine, after, rest.inputs)
-  }
 }
 
 pub proof fn no_way_through(machine: Machine, states: [Int], input: Int, length: Int) {
@@ -136,16 +119,7 @@ pub proof fn needs_by_first_input(machine: Machine, states: [Int], length: Int) 
   prove every whole: Sequence {
     if resets(machine, states, whole.inputs) { whole.inputs.size >= length }
   } by {
-    prove joins(machine, states[0], states[1], whole.inputs)
-    prove whole.inputs.size > 0
     stays_broken(machine, whole.inputs[1..])
     prove needs_through(machine, states, whole.inputs[0], length)
-  }
-}
-
-pub proof fn order_is_ignored(machine: Machine, a: [Int], b: [Int]) {
-  require have_same_states(a, b)
-  claim every sequence: Sequence {
-    resets(machine, a, sequence.inputs) == resets(machine, b, sequence.inputs)
   }
 }

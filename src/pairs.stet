@@ -3,10 +3,8 @@
 
 part proofs/pairs
 
-import ./machine { Input, Machine, State }
-import ./merging {
-  Sequence, can_join, joined_after, joined_by, joins, needs, can_reset, resets, stays_broken,
-}
+import ./machine { Machine, State }
+import ./merging { Sequence, can_join, joined_after, joins, needs, stays_broken }
 
 // Pairs and distances are narrow, since they're most of the memory that a large machine takes.
 pub data Pair { a: u32, b: u32 }
@@ -25,9 +23,10 @@ pub fn Pairs.of(machine: Machine) -> Pairs {
   sources = sources_of(machine)
   var distances = Distances(machine.state_count), by_distance = List<List<Pair>>()
   var level = List.filled_by(machine.state_count, state => Pair { a: u32(state), b: u32(state) })
-  proof first_level(machine, distances, level)
   while not level.is_empty() {
     invariant distances.end_with(machine, level, by_distance.size)
+
+    // No pair has been missed that leads to one in an earlier level.
     invariant distances.are_complete_below(machine, by_distance.size)
 
     spec before = distances
@@ -36,13 +35,8 @@ pub fn Pairs.of(machine: Machine) -> Pairs {
     for input, into in sources {
       invariant distances.end_with(machine, farther, distance)
       invariant distances.extend(before, distance)
-      invariant every done in 0..input {
-        every pair in level { distances.cover(machine, pair, done) }
-      }
 
       for at, pair in level {
-        invariant distances.end_with(machine, farther, distance)
-        invariant distances.extend(before, distance)
         invariant every done in 0..input {
           every other in level { distances.cover(machine, other, done) }
         }
@@ -121,13 +115,8 @@ fn sources_of(machine: Machine) -> List<List<List<State>>> {
 
   var sources = List<List<List<State>>>()
   for input in 0..machine.input_count {
-    invariant sources.size == input
-    invariant every done, into in sources { are_sources(machine, done, into, machine.state_count) }
-
     var into = List.filled(machine.state_count, List<State>())
     for state in 0..machine.state_count {
-      invariant are_sources(machine, input, into, state)
-
       if machine.next(state, input) is some(target) { into[target].push(state) }
     }
 
@@ -183,20 +172,10 @@ fn Distances.reach(
     every b in rights { @have(a, b) }
   }
 
-  for i, a in lefts {
+  for a in lefts {
     invariant @add_only(old self, old reached, reached, lefts, rights, distance)
-    invariant every done in 0..i {
-      every b in rights { @have(lefts[done], b) }
-    }
 
-    for j, b in rights {
-      invariant @add_only(old self, old reached, reached, lefts, rights, distance)
-      invariant every done in 0..i {
-        every right in rights { @have(lefts[done], right) }
-      }
-
-      invariant every done in 0..j { @have(a, rights[done]) }
-
+    for b in rights {
       if @get(a, b) == unreached {
         @set(a, b, distance)
         reached.push(Pair { a: u32(a), b: u32(b) })

@@ -20,7 +20,6 @@ pub fn follow(machine: Machine, starts: [State], take inputs: List<Input>) -> Pl
 
   var possibilities: List<List<State>> = [as_set(starts)]
   for step, input in inputs {
-    invariant possibilities.size == step + 1
     invariant are_possibilities(machine, starts, inputs, possibilities)
 
     after = try image(machine, possibilities[step], input)
@@ -79,7 +78,6 @@ proof fn one_step_on(
   require machine.takes(before, inputs[n], after), is_ascending(after), not after.has(broken)
   claim are_ends(machine, starts, inputs[..n + 1], after)
 
-  prove inputs[..n + 1] == inputs[..n] + [inputs[n]]
   prove every start in starts {
     machine.run(start, inputs[..n + 1]) == machine.step(machine.run(start, inputs[..n]), inputs[n])
   } by {

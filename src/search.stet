@@ -8,7 +8,7 @@ part proofs/search
 
 import ./machine { Input, Machine, State, broken, image, is_ascending }
 import ./merging {
-  Sequence, can_reset, joins, needs, needs_after, needs_before, needs_by_first_input, needs_through,
+  Sequence, can_reset, needs, needs_after, needs_before, needs_by_first_input, needs_through,
   no_way_through, resets,
 }
 import ./pairs { Pairs, ruled_out }
@@ -43,8 +43,6 @@ pub fn improve(
   var best = Finding { inputs: known, is_finished: false }
   var budget = Budget { left: effort / 2 }, width = 1
   loop {
-    invariant not best.is_finished
-
     best = sweep(machine, pairs, starts, best.inputs, width, edit budget) catch _ { break }
     if best.is_finished { return best }
     width *= widening
@@ -71,9 +69,7 @@ fn sweep(
 
   var tree = Tree(starts), length = 1, is_finished = true
   spec to_beat = known?.size
-  proof first_level(machine, starts, tree, to_beat)
   while not tree.frontier.is_empty() {
-    invariant tree.is_sound() and length >= 1
     invariant if is_finished { tree.has_searched(machine, starts, length - 1, to_beat) }
 
     // How many more inputs could follow these, in a sequence that's still worth having.
@@ -128,15 +124,9 @@ fn Tree.grow(edit self, machine: Machine, pairs: Pairs, spare: Int?, edit budget
   parents = replace(edit @frontier, [])
   for at, parent in parents {
     invariant @grew_from(old self, machine)
-    invariant every done in 0..at {
-      every input in 0..machine.input_count {
-        @has_tried(machine, pairs, (old self).set(parents[done].at), input, spare)
-      }
-    }
 
     from = parent.at
     for input in 0..machine.input_count {
-      invariant @grew_from(old self, machine)
       invariant every done in 0..at {
         every other in 0..machine.input_count {
           @has_tried(machine, pairs, (old self).set(parents[done].at), other, spare)
@@ -148,9 +138,7 @@ fn Tree.grow(edit self, machine: Machine, pairs: Pairs, spare: Int?, edit budget
       }
 
       link = Link { from, input }
-      spec before = self
       if @follow(machine, pairs, link, spare, edit budget) is :merged { return link }
-      proof link_done(machine, pairs, old self, before, self, link, spare)
     }
   }
 
@@ -182,13 +170,11 @@ fn Tree.follow(
   if states.size <= 1 { return :merged }
 
   budget.spend(states.size * (states.size - 1) / 2)
-  spec after = StateSet { states }
   if pairs.spread(states, spare) is some(spread) and @sets.put(states) {
     @links.push(link)
     @frontier.push(Leaf { at: @sets.size - 1, spread })
   }
 
-  proof tried(machine, pairs, self, (old self).set(link.from), link.input, after, spare)
   :not_merged
 }
 

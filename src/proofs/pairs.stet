@@ -155,17 +155,6 @@ spec fn Distances.cover(self, machine: Machine, pair: Pair, input: Int) -> Bool 
   }
 }
 
-proof fn first_level(machine: Machine, distances: Distances, level: [Pair]) {
-  require distances.are_new(machine.state_count), level.size == machine.state_count
-  require every state, pair in level { pair.a == state and pair.b == state }
-  claim distances.end_with(machine, level, 0) and distances.are_complete_below(machine, 0)
-
-  prove every a in 0..machine.state_count { can_join(machine, a, a) and lists(level, a, a) } by {
-    joined_by(machine, a, a, Sequence { inputs: [] })
-    prove level[a].a == a
-  }
-}
-
 proof fn pair_done(
   machine: Machine,
   before: Distances,
@@ -254,6 +243,5 @@ proof fn never_beaten(
       machine.step(b, inputs[0]),
       inputs[1..],
     )
-    prove distances.is_complete_at(machine, a, b, inputs[0], distance)
   }
 }

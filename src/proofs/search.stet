@@ -122,69 +122,6 @@ spec fn Tree.has_searched(
     and every rest: Length { @is_on_track(machine, starts, depth, rest.count, to_beat) }
 }
 
-proof fn on_track(
-  machine: Machine,
-  starts: [Int],
-  tree: Tree,
-  depth: Int,
-  rest: Length,
-  to_beat: Int?,
-) {
-  require tree.has_searched(machine, starts, depth, to_beat)
-  claim tree.is_on_track(machine, starts, depth, rest.count, to_beat)
-}
-
-proof fn two_need_one(machine: Machine, states: [Int]) {
-  require has_two(states)
-  claim needs(machine, states, 1)
-
-  needs_by_first_input(machine, states, 1)
-}
-
-proof fn first_level(machine: Machine, starts: [Int], tree: Tree, to_beat: Int?) {
-  require has_two(starts), tree.sets.size == 1, tree.set(0) == starts
-  require tree.frontier.size == 1, tree.frontier[0].at == 0
-  claim tree.is_sound() and tree.has_searched(machine, starts, 0, to_beat)
-
-  two_need_one(machine, starts)
-}
-
-proof fn tried(
-  machine: Machine,
-  pairs: Pairs,
-  tree: Tree,
-  states: [Int],
-  input: Int,
-  after: StateSet,
-  spare: Int?,
-) {
-  require machine.takes(states, input, after.states)
-  require pairs.rule_out(after.states, spare)
-    or any at in 0..tree.sets.size { tree.set(at) == after.states }
-  claim tree.has_tried(machine, pairs, states, input, spare)
-}
-
-proof fn link_done(
-  machine: Machine,
-  pairs: Pairs,
-  first: Tree,
-  before: Tree,
-  after: Tree,
-  link: Link,
-  spare: Int?,
-) {
-  require before.grew_from(first, machine), link.from < first.sets.size
-  require after.has_no_more(before) or after.has_one_more(before, machine, link)
-  claim after.grew_from(first, machine)
-  claim every at in 0..first.sets.size {
-    every input in 0..machine.input_count {
-      if before.has_tried(machine, pairs, first.set(at), input, spare) {
-        after.has_tried(machine, pairs, first.set(at), input, spare)
-      }
-    }
-  }
-}
-
 proof fn tried_needs(
   machine: Machine,
   pairs: Pairs,
@@ -206,16 +143,9 @@ proof fn tried_needs(
         needs_through(machine, states, input, length + 1)
       }
     } by {
+      // This is why the pairs' distances may be used to leave a set out.
       ruled_out(machine, pairs, after.states, spare, length)
       needs_before(machine, states, input, after.states, length)
-    }
-
-    prove every at in 0..tree.sets.size {
-      if machine.takes(states, input, tree.set(at)) {
-        needs_through(machine, states, input, length + 1)
-      }
-    } by {
-      needs_before(machine, states, input, tree.set(at), length)
     }
   }
 }
@@ -238,8 +168,6 @@ proof fn stays_on_track(
   claim after.is_on_track(machine, starts, depth + 1, rest, to_beat)
 
   if rest >= 0 and needs(machine, starts, depth + 1 + rest) {
-    on_track(machine, starts, before, depth, Length { count: rest + 1 }, to_beat)
-    prove before.all_need(machine, rest + 1)
     prove every at in 0..after.sets.size {
       every link: Link {
         if link.from < before.sets.size
@@ -251,10 +179,7 @@ proof fn stays_on_track(
       needs_after(machine, before.set(link.from), link.input, after.set(at), rest)
     }
 
-    prove after.all_need(machine, rest)
-
     if beats(depth + 1 + rest, to_beat) and after.leaves_need(machine, rest + 1) {
-      prove after.all_need(machine, rest + 1)
       prove every leaf in before.frontier { needs(machine, before.set(leaf.at), rest + 2) } by {
         prove every input in 0..machine.input_count {
           needs_through(machine, before.set(leaf.at), input, rest + 2)
@@ -299,11 +224,6 @@ proof fn level_done(
     } by {
       stays_on_track(machine, pairs, starts, before, after, depth, rest.count, to_beat, spare)
     }
-
-    stays_on_track(machine, pairs, starts, before, after, depth, 0, to_beat, spare)
-    prove every leaf in after.frontier { needs(machine, after.set(leaf.at), 1) } by {
-      two_need_one(machine, after.set(leaf.at))
-    }
   }
 }
 
@@ -322,10 +242,7 @@ proof fn dead_end(
   decreases rest
   claim needs(machine, starts, depth + rest + 1)
 
-  if rest > 0 {
-    dead_end(machine, starts, tree, depth, rest - 1, to_beat)
-    on_track(machine, starts, tree, depth, Length { count: rest }, to_beat)
-  }
+  if rest > 0 { dead_end(machine, starts, tree, depth, rest - 1, to_beat) }
 }
 
 proof fn last_level(machine: Machine, starts: [Int], tree: Tree, depth: Int, to_beat: Int?) {
