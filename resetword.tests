@@ -103,3 +103,19 @@ test "the starts have to be states, and there has to be one" {
   expect "{StartsError.no_starts}" == "there are no starting states"
   expect "{StartsError.unknown_start(3)}" == "starting state 3 isn't in the table"
 }
+
+test "the search finds a way where every pair's shortest merge is blocked" {
+  // Input 0 merges every state but the last, which forbids it. Input 1 moves the last state to
+  // 0, but is forbidden in 1. Only input 2, which swaps 1 for a spare state, is safe at first.
+  spare = 20
+  last = 21
+  sample = Sample {
+    rows: up_to(last + 1)
+      .map(n => [0, if n == last { 0 } else { n }, if n == 1 { spare } else { n }]),
+    forbidden: [Move { state: last, input: 0 }, Move { state: 1, input: 1 }],
+    starts: up_to(spare) + [last],
+  }
+
+  expect outcome_of(sample, 0) == :undecided
+  expect outcome_of(sample) is :shortest(plan) and plan.inputs == [2, 1, 0]
+}
