@@ -1,4 +1,5 @@
-import ./tests/model { Sample, cerny, small_sample, up_to }
+import random
+import ./tests/model { Sample, cerny, random_sample, small_sample, up_to }
 
 fn outcome_of(sample: Sample, effort: Size = default_effort) -> Outcome {
   find_reset(Machine(sample.rows, sample.forbidden), sample.starts, effort)
@@ -59,6 +60,60 @@ test "every machine with three states and two inputs gets a true answer" {
     }
 
     for effort in [0, 500, default_effort] { expect_true_of(sample, outcome_of(sample, effort)) }
+  }
+}
+
+// These stop the search before it starts, in a narrow sweep and in a wide one.
+const efforts: List<Size> = [0, 500, 5000, 50_000]
+
+fn shuffled_with_repeats<T: Owned + Copy>(items: [T], edit rng: random.Rng) -> List<T> {
+  var mixed = items + items.filter(_ => rng.below(2) == 0)
+  rng.shuffle(edit mixed)
+  mixed
+}
+
+test "the order of the starts and of the forbidden moves doesn't matter, and nor do repeats" {
+  var rng = random.new(1)
+  for seed in 0..500 {
+    sample = random_sample(u64(seed), max_states: 15)
+    mixed = Sample {
+      rows: sample.rows,
+      forbidden: shuffled_with_repeats(sample.forbidden, edit rng),
+      starts: shuffled_with_repeats(sample.starts, edit rng),
+    }
+
+    for effort in efforts {
+      expect outcome_of(mixed, effort) == outcome_of(sample, effort)
+    }
+  }
+}
+
+test "with nothing forbidden, a machine that can be reset gets a plan at any effort" {
+  for seed in 0..1000 {
+    sample = Sample { ..small_sample(u64(seed)), forbidden: [] }
+    everywhere = Sample { ..sample, starts: up_to(sample.rows.size) }
+    can_be_reset = sample.fewest_inputs(everywhere.starts) is not none
+    for effort in efforts {
+      if can_be_reset {
+        expect outcome_of(everywhere, effort) is :shortest(_) | :best_found(_)
+        expect outcome_of(sample, effort) is :shortest(_) | :best_found(_)
+      } else {
+        expect outcome_of(everywhere, effort) is :never_merge(_, _)
+      }
+    }
+  }
+}
+
+test "no effort gives a longer plan than an effort of 0 does" {
+  for seed in 0..300 {
+    sample = random_sample(u64(seed), max_states: 30)
+    if outcome_of(sample, 0) is :shortest(quick) | :best_found(quick) {
+      for effort in efforts {
+        expect outcome_of(sample, effort) is :shortest(plan) | :best_found(plan)
+          and plan.inputs.size <= quick.inputs.size
+          and sample.run_all(sample.starts, plan.inputs) == [plan.final_state]
+      }
+    }
   }
 }
 

@@ -47,11 +47,14 @@ pub fn cerny(size: Size) -> List<List<Int>> {
   List.filled_by(size, state => [(state + 1) % size, max(state, 1) % size])
 }
 
-// A small machine. Some of its inputs barely merge anything, which makes for long sequences, and
-// its starts are unsorted and may repeat.
-pub fn small_sample(seed: u64) -> Sample {
+// A machine that's small enough for `fewest_inputs`.
+pub fn small_sample(seed: u64) -> Sample { random_sample(seed, max_states: 9) }
+
+// Some of this machine's inputs barely merge anything, which makes for long sequences, and its
+// starts are unsorted and may repeat.
+pub fn random_sample(seed: u64, max_states: Size) -> Sample {
   var rng = random.new(seed)
-  size = 1 + rng.below(9)
+  size = 1 + rng.below(max_states)
   var rows = List.filled(size, List<Int>()), forbidden = List<Move>()
   forbidden_in_twenty = rng.below(4)
   for input in 0..1 + rng.below(3) {
