@@ -133,6 +133,10 @@ pub spec fn Machine.step(self, state: Int, input: Int) -> Int {
   @targets[state][input] else broken
 }
 
+pub spec fn Machine.has_states(self, states: [Int]) -> Bool {
+  every state in states { 0 <= state < @state_count }
+}
+
 pub spec fn Machine.run(self, start: Int, inputs: [Int]) -> Int {
   if inputs.size == 0 { start } else { @run(@step(start, inputs[0]), inputs[1..]) }
 }

@@ -47,6 +47,35 @@ pub proof fn first_input(machine: Machine, start: Int, first: Int, rest: [Int]) 
   claim machine.run(start, [first] + rest) == machine.run(machine.step(start, first), rest)
 }
 
+pub proof fn in_two_parts(machine: Machine, start: Int, first: [Int], second: [Int]) {
+  claim machine.run(start, first + second) == machine.run(machine.run(start, first), second)
+
+  if first.size > 0 {
+    in_two_parts(machine, machine.step(start, first[0]), first[1..], second)
+  }
+}
+
+// Whether the inputs take each of the states in `before` to one that's in `after`.
+pub spec fn carries(machine: Machine, before: [Int], inputs: [Int], after: [Int]) -> Bool {
+  every state in before { after.has(machine.run(state, inputs)) }
+}
+
+pub proof fn carried_on(
+  machine: Machine,
+  starts: [Int],
+  first: [Int],
+  middle: [Int],
+  second: [Int],
+  ends: [Int],
+) {
+  require carries(machine, starts, first, middle), carries(machine, middle, second, ends)
+  claim carries(machine, starts, first + second, ends)
+
+  prove every start in starts { ends.has(machine.run(start, first + second)) } by {
+    in_two_parts(machine, start, first, second)
+  }
+}
+
 pub proof fn joined_after(machine: Machine, a: Int, b: Int, input: Int) {
   require can_join(machine, machine.step(a, input), machine.step(b, input))
   claim can_join(machine, a, b) and can_join(machine, b, a)

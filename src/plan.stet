@@ -1,6 +1,7 @@
 // A reset sequence, with what's known about the machine after each of its steps.
 
 import ./machine { Input, Machine, State, as_set, broken, image, is_ascending }
+import ./merging { in_two_parts, resets, stays_broken }
 
 pub data Plan {
   inputs: List<Input>,
@@ -14,6 +15,7 @@ pub data Plan {
 // one state.
 pub fn follow(machine: Machine, starts: [State], take inputs: List<Input>) -> Plan? {
   proved require not starts.has(broken)
+  claim (result is not none) == (starts.size > 0 and resets(machine, starts, old inputs))
   claim if result is some(plan) { plan.inputs == old inputs }
   claim if result is some(plan) { plan.works(machine, starts) }
   claim if result is some(plan) { plan.shows_possibilities(machine, starts) }
@@ -22,6 +24,7 @@ pub fn follow(machine: Machine, starts: [State], take inputs: List<Input>) -> Pl
   for step, input in inputs {
     invariant are_possibilities(machine, starts, inputs, possibilities)
 
+    proof safe_so_far(machine, starts, inputs, step, possibilities[step])
     after = try image(machine, possibilities[step], input)
     proof one_step_on(machine, starts, inputs, step, possibilities[step], after)
     possibilities.push(after)
@@ -81,14 +84,23 @@ proof fn one_step_on(
   prove every start in starts {
     machine.run(start, inputs[..n + 1]) == machine.step(machine.run(start, inputs[..n]), inputs[n])
   } by {
-    last_input(machine, start, inputs[..n], inputs[n])
+    in_two_parts(machine, start, inputs[..n], [inputs[n]])
   }
 }
 
-proof fn last_input(machine: Machine, start: Int, inputs: [Int], last: Int) {
-  claim machine.run(start, inputs + [last]) == machine.step(machine.run(start, inputs), last)
+// A forbidden move is never undone, so inputs that reset the starts make none on the way.
+proof fn safe_so_far(machine: Machine, starts: [Int], inputs: [Int], n: Int, states: [Int]) {
+  require 0 <= n < inputs.size, are_ends(machine, starts, inputs[..n], states)
+  claim if resets(machine, starts, inputs) {
+    every state in states { machine.step(state, inputs[n]) != broken }
+  }
 
-  if inputs.size > 0 {
-    last_input(machine, machine.step(start, inputs[0]), inputs[1..], last)
+  prove every start in starts {
+    if machine.run(start, inputs) != broken {
+      machine.step(machine.run(start, inputs[..n]), inputs[n]) != broken
+    }
+  } by {
+    in_two_parts(machine, start, inputs[..n], inputs[n..])
+    stays_broken(machine, inputs[n + 1..])
   }
 }

@@ -1,6 +1,7 @@
 // Builds a quick answer by merging the two nearest possibilities, again and again.
 
 import ./machine { Input, Machine, State, image }
+import ./merging { carried_on, carries, resets }
 import ./pairs { Pairs }
 
 // A pair's merge can be blocked by a move that's forbidden in some third state. After this many
@@ -10,12 +11,22 @@ const max_blocked_pairs = 100
 // Some inputs, and the states that the machine could be in after them.
 data Stretch { inputs: List<Input>, states: List<State> }
 
+spec fn Stretch.leads_from(self, machine: Machine, before: [Int]) -> Bool {
+  carries(machine, before, @inputs, @states) and machine.has_states(@states)
+}
+
 // Returns a sequence that merges a set of states, or none if it got stuck, which doesn't mean that
 // there's no such sequence.
 pub fn quick_answer(machine: Machine, pairs: Pairs, starts: [State]) -> List<Input>? {
+  proved require machine.has_states(starts)
+  claim if result is some(inputs) { resets(machine, starts, inputs) }
+
   var inputs = List<Input>(), states = copy starts
   while states.size > 1 {
+    invariant carries(machine, starts, inputs, states) and machine.has_states(states)
+
     merge = try merge_nearest(machine, pairs, states)
+    proof carried_on(machine, starts, inputs, states, merge.inputs, merge.states)
     inputs.extend(merge.inputs)
     states = merge.states
   }
@@ -24,6 +35,9 @@ pub fn quick_answer(machine: Machine, pairs: Pairs, starts: [State]) -> List<Inp
 }
 
 fn merge_nearest(machine: Machine, pairs: Pairs, states: [State]) -> Stretch? {
+  proved require machine.has_states(states)
+  claim if result is some(merge) { merge.leads_from(machine, states) }
+
   var is_possible = List.filled(machine.state_count, false), blocked = 0
   for state in states { is_possible[state] = true }
   for distance in 1..pairs.by_distance.size {
@@ -40,12 +54,19 @@ fn merge_nearest(machine: Machine, pairs: Pairs, states: [State]) -> Stretch? {
 
 // Merges two of the states in the fewest inputs, using only those that all the states allow.
 fn merge_pair(machine: Machine, pairs: Pairs, states: [State], a: State, b: State) -> Stretch? {
+  proved require machine.has_states(states)
+  claim if result is some(merge) { merge.leads_from(machine, states) }
+
   var merge = Stretch { inputs: [], states }, pair = (a, b)
   for remaining in reverse 0..try pairs.distance(a, b) {
+    invariant merge.leads_from(machine, states)
+
+    spec before = merge
     input = try input_toward(machine, pairs, merge.states, pair, remaining)
     pair = try next_pair(machine, pair, input)
     merge.states = try image(machine, merge.states, input)
     merge.inputs.push(input)
+    proof carried_on(machine, states, before.inputs, before.states, [input], merge.states)
   }
 
   merge
