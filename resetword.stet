@@ -4,7 +4,7 @@
 pub module
 
 import ./src/machine as machines { as_set }
-import ./src/merging { can_join, can_reset, needs }
+import ./src/merging { can_join, can_reset, needs, resets }
 import ./src/pairs { Pairs }
 import ./src/plan as plans { follow }
 import ./src/quick { quick_answer }
@@ -86,6 +86,7 @@ pub fn find_reset(machine: Machine, starts: [State], effort: Size = default_effo
     return if finding.is_finished { :impossible } else { :undecided }
   }
 
-  plan = follow(machine, starts, inputs) else panic("a sequence that was found resets the machine")
+  prove resets(machine, starts, inputs)
+  plan = follow(machine, starts, inputs) else never
   if finding.is_finished { :shortest(plan) } else { :best_found(plan) }
 }

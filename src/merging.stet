@@ -91,6 +91,17 @@ pub proof fn joined_after(machine: Machine, a: Int, b: Int, input: Int) {
   }
 }
 
+pub proof fn reset_before(machine: Machine, before: [Int], input: Int, after: [Int], rest: [Int]) {
+  require machine.takes(before, input, after), resets(machine, after, rest)
+  claim resets(machine, before, [input] + rest)
+
+  prove every state in before {
+    machine.run(state, [input] + rest) == machine.run(machine.step(state, input), rest)
+  } by {
+    first_input(machine, state, input, rest)
+  }
+}
+
 // One input brings a set at most one step nearer to being reset.
 pub proof fn needs_after(machine: Machine, before: [Int], input: Int, after: [Int], length: Int) {
   require machine.takes(before, input, after), needs(machine, before, length + 1)
@@ -100,12 +111,7 @@ pub proof fn needs_after(machine: Machine, before: [Int], input: Int, after: [In
     if resets(machine, after, rest.inputs) { rest.inputs.size >= length }
   } by {
     whole = Sequence { inputs: [input] + rest.inputs }
-    prove every state in before {
-      machine.run(state, whole.inputs) == machine.run(machine.step(state, input), rest.inputs)
-    } by {
-      first_input(machine, state, input, rest.inputs)
-    }
-
+    reset_before(machine, before, input, after, rest.inputs)
     prove resets(machine, before, whole.inputs)
   }
 }

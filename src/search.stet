@@ -4,12 +4,12 @@
 // half of the effort goes to sweeps that keep only the most promising sets at each length, each
 // wider than the last. The search is finished by the first sweep that has room for every set.
 
-part proofs/search
+part proofs/links, proofs/search
 
 import ./machine { Input, Machine, State, broken, image, is_ascending }
 import ./merging {
   Sequence, can_reset, needs, needs_after, needs_before, needs_by_first_input, needs_through,
-  no_way_through, resets,
+  no_way_through, reset_before, resets,
 }
 import ./pairs { Pairs, ruled_out }
 
@@ -21,10 +21,15 @@ const widening = 4
 pub data Finding { inputs: List<Input>?, is_finished: Bool }
 
 pub spec fn Finding.is_true_of(self, machine: Machine, starts: [Int]) -> Bool {
-  not @is_finished or match @inputs {
-    some(inputs) => needs(machine, starts, inputs.size)
-    none => not can_reset(machine, starts)
-  }
+  works_if_any(machine, starts, @inputs)
+    and (not @is_finished or match @inputs {
+      some(inputs) => needs(machine, starts, inputs.size)
+      none => not can_reset(machine, starts)
+    })
+}
+
+pub spec fn works_if_any(machine: Machine, starts: [Int], known: List<Int>?) -> Bool {
+  if known is some(inputs) { resets(machine, starts, inputs) } else { true }
 }
 
 // Looks for a sequence that merges a set of states in fewer inputs than `known` does.
@@ -36,6 +41,7 @@ pub fn improve(
   effort: Size,
 ) -> Finding {
   proved require pairs.are_for(machine) and is_ascending(starts)
+  proved require machine.has_states(starts) and works_if_any(machine, starts, known)
   claim result.is_true_of(machine, starts)
 
   if starts.size <= 1 { return Finding { inputs: [], is_finished: true } }
@@ -43,6 +49,8 @@ pub fn improve(
   var best = Finding { inputs: known, is_finished: false }
   var budget = Budget { left: effort / 2 }, width = 1
   loop {
+    invariant best.is_true_of(machine, starts)
+
     best = sweep(machine, pairs, starts, best.inputs, width, edit budget) catch _ { break }
     if best.is_finished { return best }
     width *= widening
@@ -64,13 +72,14 @@ fn sweep(
   width: Int,
   edit budget: Budget,
 ) -> Finding fails OutOfEffort {
-  proved require pairs.are_for(machine) and has_two(starts)
+  proved require pairs.are_for(machine) and has_two(starts) and works_if_any(machine, starts, known)
   claim if succeeds { result.is_true_of(machine, starts) }
 
   var tree = Tree(starts), length = 1, is_finished = true
   spec to_beat = known?.size
   while not tree.frontier.is_empty() {
     invariant if is_finished { tree.has_searched(machine, starts, length - 1, to_beat) }
+    invariant tree.is_linked(machine) and tree.set(0) == starts and tree.reaches(length - 1)
 
     // How many more inputs could follow these, in a sequence that's still worth having.
     spare = known.map(inputs => inputs.size - 1 - length)
@@ -78,7 +87,7 @@ fn sweep(
 
     spec before = tree
     if tree.grow(machine, pairs, spare, edit budget) is some(last) {
-      return Finding { inputs: tree.inputs_through(last, length), is_finished }
+      return Finding { inputs: tree.inputs_through(machine, last, length), is_finished }
     }
 
     proof level_done(machine, pairs, starts, before, tree, length - 1, to_beat, spare)
@@ -101,6 +110,8 @@ type Tree {
   links: List<Link>,
   // The sets that are still to be tried with each input.
   frontier: List<Leaf>,
+  // How many links lead from the starts to each set.
+  depths: ProofOnly<List<Size>> = proof_only([0]),
 }
 
 data Link { from: Size, input: Input }
@@ -109,6 +120,7 @@ data Leaf { at: Size, spread: Int }
 fn Tree.new(starts: [State]) -> Tree {
   claim result.sets.size == 1 and result.set(0) == starts
   claim result.frontier.size == 1 and result.frontier[0].at == 0
+  claim result.links.size == 0 and result.depths == [0]
 
   var sets = Set<List<State>>()
   sets.add(starts)
@@ -118,12 +130,20 @@ fn Tree.new(starts: [State]) -> Tree {
 // Moves the frontier on by one input, leaving out the sets that can't be merged within `spare`
 // more. If an input leaves just one state, it stops there and returns that link.
 fn Tree.grow(edit self, machine: Machine, pairs: Pairs, spare: Int?, edit budget: Budget) -> Link? {
-  proved require @is_sound()
+  proved require @is_sound() and @is_linked(machine)
+  claim if succeeds { @is_linked(machine) and @keeps_sets_of(old self) }
+  claim if succeeds { @is_one_deeper_than(old self) }
+  claim if succeeds and result is some(last) {
+    resets(machine, (old self).set(last.from), [last.input])
+      and any leaf in old @frontier { leaf.at == last.from }
+  }
+
   claim if succeeds and result is none { @is_level_after(old self, machine, pairs, spare) }
 
   parents = replace(edit @frontier, [])
   for at, parent in parents {
     invariant @grew_from(old self, machine)
+    invariant @is_linked(machine) and @is_one_deeper_than(old self)
 
     from = parent.at
     for input in 0..machine.input_count {
@@ -156,7 +176,12 @@ fn Tree.follow(
   spare: Int?,
   edit budget: Budget,
 ) -> Progress {
-  proved require link.from < @sets.size
+  proved require link.from < @sets.size and @is_linked(machine)
+  claim if succeeds { @is_linked(machine) }
+  claim if succeeds and result is :merged {
+    resets(machine, (old self).set(link.from), [link.input])
+  }
+
   claim if succeeds and result is :not_merged {
     @has_tried(machine, pairs, (old self).set(link.from), link.input, spare)
   }
@@ -172,6 +197,7 @@ fn Tree.follow(
   budget.spend(states.size * (states.size - 1) / 2)
   if pairs.spread(states, spare) is some(spread) and @sets.put(states) {
     @links.push(link)
+    @depths = proof_only(@depths + [@depths[link.from] + 1])
     @frontier.push(Leaf { at: @sets.size - 1, spread })
   }
 
@@ -179,13 +205,20 @@ fn Tree.follow(
 }
 
 // Returns the `length` inputs that lead from the starts to the far end of a link.
-fn Tree.inputs_through(self, last: Link, length: Size) -> List<Input> {
-  claim result.size == length
+fn Tree.inputs_through(self, machine: Machine, last: Link, length: Size) -> List<Input> {
+  proved require @is_linked(machine) and last.from < @sets.size and @depth(last.from) == length - 1
+  proved require resets(machine, @set(last.from), [last.input])
+  claim result.size == length and resets(machine, @set(0), result)
 
   var inputs = List.filled(length, last.input), link = last
   for step in reverse 0..length - 1 {
+    invariant inputs.size == length and link.from < @sets.size and @depth(link.from) == step
+    invariant resets(machine, @set(link.from), inputs[step..])
+
+    spec after = @set(link.from)
     link = @links[link.from - 1]
     inputs[step] = link.input
+    proof reset_before(machine, @set(link.from), link.input, after, inputs[step + 1..])
   }
 
   inputs

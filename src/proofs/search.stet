@@ -40,7 +40,10 @@ spec fn Tree.keeps_sets_of(self, before: Tree) -> Bool {
 }
 
 spec fn Tree.has_no_more(self, before: Tree) -> Bool {
-  @sets.size == before.sets.size and @keeps_sets_of(before) and @frontier == before.frontier
+  @sets.size == before.sets.size
+    and @keeps_sets_of(before)
+    and @frontier == before.frontier
+    and @depths == before.depths
 }
 
 spec fn Tree.has_one_more(self, before: Tree, machine: Machine, link: Link) -> Bool {
@@ -48,6 +51,7 @@ spec fn Tree.has_one_more(self, before: Tree, machine: Machine, link: Link) -> B
   @sets.size == at + 1
     and @keeps_sets_of(before)
     and has_two(@set(at))
+    and @depths == before.depths + [before.depth(link.from) + 1]
     and machine.takes(before.set(link.from), link.input, @set(at))
     and @frontier.size == before.frontier.size + 1
     and before.frontier.is_prefix_of(@frontier)
