@@ -14,6 +14,12 @@ pub spec fn can_join(machine: Machine, a: Int, b: Int) -> Bool {
   any sequence: Sequence { joins(machine, a, b, sequence.inputs) }
 }
 
+pub spec fn can_join_in(machine: Machine, a: Int, b: Int, length: Int) -> Bool {
+  any sequence: Sequence {
+    sequence.inputs.size == length and joins(machine, a, b, sequence.inputs)
+  }
+}
+
 // Whether the inputs take all of the states to the same one, with no forbidden move from any.
 pub spec fn resets(machine: Machine, states: [Int], inputs: [Int]) -> Bool {
   every a in states {
@@ -40,7 +46,8 @@ pub proof fn stays_broken(machine: Machine, inputs: [Int]) {
 
 pub proof fn joined_by(machine: Machine, a: Int, b: Int, sequence: Sequence) {
   require joins(machine, a, b, sequence.inputs)
-  claim can_join(machine, a, b) and can_join(machine, b, a)
+  claim can_join_in(machine, a, b, sequence.inputs.size)
+  claim can_join_in(machine, b, a, sequence.inputs.size)
 }
 
 pub proof fn first_input(machine: Machine, start: Int, first: Int, rest: [Int]) {
@@ -76,13 +83,14 @@ pub proof fn carried_on(
   }
 }
 
-pub proof fn joined_after(machine: Machine, a: Int, b: Int, input: Int) {
-  require can_join(machine, machine.step(a, input), machine.step(b, input))
-  claim can_join(machine, a, b) and can_join(machine, b, a)
+pub proof fn joined_after(machine: Machine, a: Int, b: Int, input: Int, length: Int) {
+  require can_join_in(machine, machine.step(a, input), machine.step(b, input), length - 1)
+  claim can_join_in(machine, a, b, length) and can_join_in(machine, b, a, length)
 
   prove every rest: Sequence {
-    if joins(machine, machine.step(a, input), machine.step(b, input), rest.inputs) {
-      can_join(machine, a, b) and can_join(machine, b, a)
+    if rest.inputs.size == length - 1
+        and joins(machine, machine.step(a, input), machine.step(b, input), rest.inputs) {
+      can_join_in(machine, a, b, length) and can_join_in(machine, b, a, length)
     }
   } by {
     first_input(machine, a, input, rest.inputs)

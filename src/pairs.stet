@@ -4,7 +4,9 @@
 part proofs/pairs
 
 import ./machine { Machine, State }
-import ./merging { Sequence, can_join, joined_after, joins, needs, stays_broken }
+import ./merging {
+  Sequence, can_join, can_join_in, joined_after, joined_by, joins, needs, stays_broken,
+}
 
 // Pairs and distances are narrow, since they're most of the memory that a large machine takes.
 pub data Pair { a: u32, b: u32 }
@@ -23,8 +25,11 @@ pub fn Pairs.of(machine: Machine) -> Pairs {
   sources = sources_of(machine)
   var distances = Distances(machine.state_count), by_distance = List<List<Pair>>()
   var level = List.filled_by(machine.state_count, state => Pair { a: u32(state), b: u32(state) })
+  proof first_level(machine)
   while not level.is_empty() {
     invariant distances.end_with(machine, level, by_distance.size)
+
+    invariant distances.are_listed_in(by_distance)
 
     // No pair has been missed that leads to one in an earlier level.
     invariant distances.are_complete_below(machine, by_distance.size)
@@ -51,6 +56,7 @@ pub fn Pairs.of(machine: Machine) -> Pairs {
     }
 
     proof level_done(machine, before, distances, level, by_distance.size)
+    proof level_listed(machine, before, distances, by_distance, level)
     by_distance.push(level)
     level = farther
   }

@@ -1,10 +1,21 @@
-// Why the backward search gives a distance to just the pairs that can be merged, and never one that
-// some sequence beats.
+// Why the backward search gives a distance to just the pairs that can be merged, and why that's the
+// length of their shortest merge.
 
 part of pairs
 
 // What the rest of the package relies on.
-pub spec fn Pairs.are_for(self, machine: Machine) -> Bool { @distances.are_for(machine) }
+pub spec fn Pairs.are_for(self, machine: Machine) -> Bool {
+  @distances.are_for(machine)
+    and @distances.are_listed_in(@by_distance)
+    and every a in 0..machine.state_count {
+      every b in 0..machine.state_count {
+        if @have(a, b) { @at(a, b) < @by_distance.size }
+      }
+    }
+}
+
+pub spec fn Pairs.have(self, a: Int, b: Int) -> Bool { @distances.have(a, b) }
+pub spec fn Pairs.at(self, a: Int, b: Int) -> Int { @distances.at(a, b) }
 
 pub spec fn Pairs.rule_out(self, states: [Int], limit: Int?) -> Bool {
   any a in states {
@@ -23,9 +34,10 @@ pub proof fn ruled_out(machine: Machine, pairs: Pairs, states: [Int], limit: Int
 }
 
 spec fn Distances.are_for(self, machine: Machine) -> Bool {
-  every a in 0..machine.state_count {
+  @rows.size == machine.state_count and every a in 0..machine.state_count {
     every b in 0..machine.state_count {
       @have(a, b) == can_join(machine, a, b)
+        and (not @have(a, b) or can_join_in(machine, a, b, @at(a, b)))
         and @at(a, b) == @at(b, a)
         and @at(a, a) == 0
         and every sequence: Sequence {
@@ -58,6 +70,19 @@ spec fn lists(level: [Pair], a: Int, b: Int) -> Bool {
   any pair in level { is_either_way(pair.a, pair.b, a, b) }
 }
 
+// Each level lists just the pairs that are that far.
+spec fn Distances.are_listed_in(self, levels: [List<Pair>]) -> Bool {
+  (every distance, level in levels { @are_at(level, distance) }) and every a in 0..@rows.size {
+    every b in 0..@rows.size {
+      if @have(a, b) and @at(a, b) < levels.size { lists(levels[@at(a, b)], a, b) }
+    }
+  }
+}
+
+spec fn Distances.are_at(self, level: [Pair], distance: Int) -> Bool {
+  every pair in level { @have(pair.a, pair.b) and @at(pair.a, pair.b) == distance }
+}
+
 // `into[target]` has just the states below `limit` that the input takes there.
 spec fn are_sources(machine: Machine, input: Int, into: [List<Int>], limit: Int) -> Bool {
   into.size == machine.state_count
@@ -77,20 +102,18 @@ spec fn Distances.are_new(self, size: Int) -> Bool {
   }
 }
 
-// Every pair that's reached can be merged, none is farther than `distance`, and `level` lists those
-// that are that far.
+// Every pair that's reached has a merge as long as its distance, none is farther than `distance`,
+// and `level` lists those that are that far.
 spec fn Distances.end_with(self, machine: Machine, level: [Pair], distance: Int) -> Bool {
-  @rows.size == machine.state_count
-    and (every pair in level { @have(pair.a, pair.b) })
-    and every a in 0..@rows.size {
-      every b in 0..@rows.size {
-        if @have(a, b) {
-          can_join(machine, a, b)
-            and @at(a, b) <= distance
-            and (@at(a, b) < distance or lists(level, a, b))
-        }
+  @rows.size == machine.state_count and @are_at(level, distance) and every a in 0..@rows.size {
+    every b in 0..@rows.size {
+      if @have(a, b) {
+        can_join_in(machine, a, b, @at(a, b))
+          and @at(a, b) <= distance
+          and (@at(a, b) < distance or lists(level, a, b))
       }
     }
+  }
 }
 
 // A pair is at most one farther than any that it leads to, of those nearer than `distance`.
@@ -135,7 +158,7 @@ spec fn Distances.add_only(
 ) -> Bool {
   @extend(before, distance)
     and listed.is_prefix_of(reached)
-    and (every at in listed.size..reached.size { @have(reached[at].a, reached[at].b) })
+    and (every at in listed.size..reached.size { @at(reached[at].a, reached[at].b) == distance })
     and every a in 0..@rows.size {
       every b in 0..@rows.size {
         if @at(a, b) != before.at(a, b) {
@@ -155,6 +178,12 @@ spec fn Distances.cover(self, machine: Machine, pair: Pair, input: Int) -> Bool 
   }
 }
 
+proof fn first_level(machine: Machine) {
+  claim every a in 0..machine.state_count { can_join_in(machine, a, a, 0) } by {
+    joined_by(machine, a, a, Sequence { inputs: [] })
+  }
+}
+
 proof fn pair_done(
   machine: Machine,
   before: Distances,
@@ -167,7 +196,8 @@ proof fn pair_done(
   distance: Int,
 ) {
   require are_sources(machine, input, into, machine.state_count)
-  require before.end_with(machine, listed, distance), before.have(pair.a, pair.b)
+  require before.end_with(machine, listed, distance)
+  require before.at(pair.a, pair.b) == distance - 1, distance < unreached
   require after.add_only(before, listed, reached, into[pair.a], into[pair.b], distance)
   require every a in into[pair.a] {
     every b in into[pair.b] { after.have(a, b) }
@@ -177,9 +207,11 @@ proof fn pair_done(
   claim after.cover(machine, pair, input)
 
   prove every a in into[pair.a] {
-    every b in into[pair.b] { can_join(machine, a, b) and can_join(machine, b, a) }
+    every b in into[pair.b] {
+      can_join_in(machine, a, b, distance) and can_join_in(machine, b, a, distance)
+    }
   } by {
-    joined_after(machine, a, b, input)
+    joined_after(machine, a, b, input, distance)
   }
 }
 
@@ -197,6 +229,18 @@ proof fn level_done(
   }
 
   claim after.are_complete_below(machine, distance + 1)
+}
+
+proof fn level_listed(
+  machine: Machine,
+  before: Distances,
+  after: Distances,
+  levels: [List<Pair>],
+  level: [Pair],
+) {
+  require before.end_with(machine, level, levels.size), before.are_listed_in(levels)
+  require after.extend(before, levels.size + 1)
+  claim after.are_listed_in(levels + [level])
 }
 
 proof fn last_level(machine: Machine, distances: Distances, level: [Pair], distance: Int) {
