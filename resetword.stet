@@ -4,7 +4,7 @@
 pub module
 
 import ./src/machine as machines { as_set }
-import ./src/merging { can_join, can_reset, needs, resets }
+import ./src/merging { can_join, can_reset, needs, no_traps_if_reset, resets }
 import ./src/pairs { Pairs }
 import ./src/plan as plans { follow }
 import ./src/quick { quick_answer }
@@ -72,11 +72,26 @@ pub fn find_reset(machine: Machine, starts: [State], effort: Size = default_effo
     not can_reset(machine, starts)
   }
 
+  // With nothing forbidden, a machine that can be reset as a whole gets a plan at any effort. And
+  // if every state is a start, the only other outcome is a pair.
+  claim if succeeds
+      and machine.forbids_nothing()
+      and can_reset(machine, range_list(0, machine.state_count)) {
+    result is :shortest(_) | :best_found(_)
+  }
+
+  claim if succeeds
+      and machine.forbids_nothing()
+      and every state in 0..machine.state_count { starts.has(state) } {
+    result is :shortest(_) | :best_found(_) | :never_merge(_, _)
+  }
+
   if starts.is_empty() { fail :no_starts }
   for start in starts {
     if not machine.has_state(start) { fail :unknown_start(start) }
   }
 
+  proof no_traps_if_reset(machine)
   states = as_set(starts)
   pairs = Pairs.of(machine)
   if pairs.unmergeable(states) is some((a, b)) { return :never_merge(a, b) }

@@ -55,6 +55,8 @@ pub fn Machine.new(rows: [List<State>], forbidden: [Move] = []) -> Machine fails
       }
   }
 
+  claim if succeeds { result.forbids_nothing() == (forbidden.size == 0) }
+
   if rows.is_empty() { fail :no_states }
   input_count = rows[0].size
   for state, row in rows {
@@ -87,7 +89,11 @@ pub fn Machine.new(rows: [List<State>], forbidden: [Move] = []) -> Machine fails
 pub fn Machine.has_state(self, state: State) -> Bool { 0 <= state < @state_count }
 
 // Lists every state, for a machine that could have started anywhere.
-pub fn Machine.states(self) -> List<State> { List.filled_by(@state_count, state => state) }
+pub fn Machine.states(self) -> List<State> {
+  claim result == range_list(0, @state_count)
+
+  List.filled_by(@state_count, state => state)
+}
 
 // Returns where a move leads, or none if it's forbidden or isn't in the table.
 pub fn Machine.next(self, state: State, input: Input) -> State? {
@@ -135,6 +141,12 @@ pub spec fn Machine.step(self, state: Int, input: Int) -> Int {
 
 pub spec fn Machine.has_states(self, states: [Int]) -> Bool {
   every state in states { 0 <= state < @state_count }
+}
+
+pub spec fn Machine.forbids_nothing(self) -> Bool {
+  every state in 0..@state_count {
+    every input in 0..@input_count { @step(state, input) != broken }
+  }
 }
 
 pub spec fn Machine.run(self, start: Int, inputs: [Int]) -> Int {

@@ -38,6 +38,13 @@ pub spec fn can_reset(machine: Machine, states: [Int]) -> Bool {
   any sequence: Sequence { resets(machine, states, sequence.inputs) }
 }
 
+// Whether no input is ever forbidden, and no input leads to a pair that can't be merged.
+pub spec fn has_no_traps(machine: Machine) -> Bool {
+  machine.forbids_nothing() and every a in 0..machine.state_count {
+    every b in 0..machine.state_count { can_join(machine, a, b) }
+  }
+}
+
 pub proof fn stays_broken(machine: Machine, inputs: [Int]) {
   claim machine.run(broken, inputs) == broken
 
@@ -48,6 +55,15 @@ pub proof fn joined_by(machine: Machine, a: Int, b: Int, sequence: Sequence) {
   require joins(machine, a, b, sequence.inputs)
   claim can_join_in(machine, a, b, sequence.inputs.size)
   claim can_join_in(machine, b, a, sequence.inputs.size)
+}
+
+pub proof fn no_traps_if_reset(machine: Machine) {
+  claim if machine.forbids_nothing() and can_reset(machine, range_list(0, machine.state_count)) {
+    has_no_traps(machine)
+  }
+
+  all = range_list(0, machine.state_count)
+  prove every state in 0..machine.state_count { all[state] == state }
 }
 
 pub proof fn first_input(machine: Machine, start: Int, first: Int, rest: [Int]) {

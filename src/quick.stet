@@ -1,8 +1,8 @@
 // Builds a quick answer by merging the two nearest possibilities, again and again.
 
-import ./machine { Input, Machine, State, image }
-import ./merging { carried_on, carries, resets }
-import ./pairs { Pairs }
+import ./machine { Input, Machine, State, broken, image, is_ascending }
+import ./merging { carried_on, carries, has_no_traps, resets }
+import ./pairs { Pair, Pairs, is_listed, one_nearer }
 
 // A pair's merge can be blocked by a move that's forbidden in some third state. After this many
 // blocked pairs in a row the job is left to the search, since trying them all wouldn't be quick.
@@ -12,18 +12,22 @@ const max_blocked_pairs = 100
 data Stretch { inputs: List<Input>, states: List<State> }
 
 spec fn Stretch.leads_from(self, machine: Machine, before: [Int]) -> Bool {
-  carries(machine, before, @inputs, @states) and machine.has_states(@states)
+  carries(machine, before, @inputs, @states)
+    and machine.has_states(@states)
+    and is_ascending(@states)
 }
 
 // Returns a sequence that merges a set of states, or none if it got stuck, which doesn't mean that
 // there's no such sequence.
 pub fn quick_answer(machine: Machine, pairs: Pairs, starts: [State]) -> List<Input>? {
-  proved require machine.has_states(starts)
+  proved require pairs.are_for(machine) and machine.has_states(starts) and is_ascending(starts)
+  claim if has_no_traps(machine) { result is not none }
   claim if result is some(inputs) { resets(machine, starts, inputs) }
 
   var inputs = List<Input>(), states = copy starts
   while states.size > 1 {
     invariant carries(machine, starts, inputs, states) and machine.has_states(states)
+    invariant is_ascending(states)
 
     merge = try merge_nearest(machine, pairs, states)
     proof carried_on(machine, starts, inputs, states, merge.inputs, merge.states)
@@ -35,13 +39,23 @@ pub fn quick_answer(machine: Machine, pairs: Pairs, starts: [State]) -> List<Inp
 }
 
 fn merge_nearest(machine: Machine, pairs: Pairs, states: [State]) -> Stretch? {
-  proved require machine.has_states(states)
+  proved require pairs.are_for(machine) and machine.has_states(states) and is_ascending(states)
+  proved require states.size > 1
+  claim if has_no_traps(machine) { result is not none }
   claim if result is some(merge) { merge.leads_from(machine, states) }
 
   var is_possible = List.filled(machine.state_count, false), blocked = 0
   for state in states { is_possible[state] = true }
+  prove every state in 0..machine.state_count { is_possible[state] == states.has(state) }
   for distance in 1..pairs.by_distance.size {
-    for pair in pairs.by_distance[distance] {
+    // With no traps, the first pair that's tried is merged.
+    invariant if has_no_traps(machine) {
+      every nearer in 1..distance { has_none_of(states, pairs.by_distance[nearer]) }
+    }
+
+    for at, pair in pairs.by_distance[distance] {
+      invariant if has_no_traps(machine) { has_none_of(states, pairs.by_distance[distance][..at]) }
+
       if not (is_possible[pair.a] and is_possible[pair.b]) { continue }
       if merge_pair(machine, pairs, states, pair.a, pair.b) is some(merge) { return merge }
       blocked += 1
@@ -49,19 +63,28 @@ fn merge_nearest(machine: Machine, pairs: Pairs, states: [State]) -> Stretch? {
     }
   }
 
+  proof is_listed(machine, pairs, states[0], states[1])
   none
+}
+
+spec fn has_none_of(states: [Int], level: [Pair]) -> Bool {
+  every pair in level { not (states.has(pair.a) and states.has(pair.b)) }
 }
 
 // Merges two of the states in the fewest inputs, using only those that all the states allow.
 fn merge_pair(machine: Machine, pairs: Pairs, states: [State], a: State, b: State) -> Stretch? {
-  proved require machine.has_states(states)
+  proved require pairs.are_for(machine) and machine.has_states(states) and is_ascending(states)
+  proved require states.has(a) and states.has(b) and a != b
+  claim if has_no_traps(machine) { result is not none }
   claim if result is some(merge) { merge.leads_from(machine, states) }
 
   var merge = Stretch { inputs: [], states }, pair = (a, b)
   for remaining in reverse 0..try pairs.distance(a, b) {
     invariant merge.leads_from(machine, states)
+    invariant pairs.have(pair.0, pair.1) and pairs.at(pair.0, pair.1) == remaining
 
     spec before = merge
+    proof one_nearer(machine, pairs, pair.0, pair.1)
     input = try input_toward(machine, pairs, merge.states, pair, remaining)
     pair = try next_pair(machine, pair, input)
     merge.states = try image(machine, merge.states, input)
@@ -80,6 +103,18 @@ fn input_toward(
   pair: (State, State),
   distance: Int,
 ) -> Input? {
+  proved require pairs.are_for(machine) and machine.has_states(states)
+  claim if result is some(input) {
+    pairs.leave_at(machine, pair.0, pair.1, input, distance)
+      and every state in states { machine.step(state, input) != broken }
+  }
+
+  claim if result is none and machine.forbids_nothing() {
+    every input in 0..machine.input_count {
+      not pairs.leave_at(machine, pair.0, pair.1, input, distance)
+    }
+  }
+
   for input in 0..machine.input_count {
     (a, b) = next_pair(machine, pair, input) else continue
     if pairs.distance(a, b) != distance { continue }

@@ -32,6 +32,10 @@ pub spec fn works_if_any(machine: Machine, starts: [Int], known: List<Int>?) -> 
   if known is some(inputs) { resets(machine, starts, inputs) } else { true }
 }
 
+pub spec fn Finding.is_no_worse_than(self, known: List<Int>?) -> Bool {
+  if known is some(before) { @inputs is some(inputs) and inputs.size <= before.size } else { true }
+}
+
 // Looks for a sequence that merges a set of states in fewer inputs than `known` does.
 pub fn improve(
   machine: Machine,
@@ -42,14 +46,14 @@ pub fn improve(
 ) -> Finding {
   proved require pairs.are_for(machine) and is_ascending(starts)
   proved require machine.has_states(starts) and works_if_any(machine, starts, known)
-  claim result.is_true_of(machine, starts)
+  claim result.is_true_of(machine, starts) and result.is_no_worse_than(old known)
 
   if starts.size <= 1 { return Finding { inputs: [], is_finished: true } }
 
   var best = Finding { inputs: known, is_finished: false }
   var budget = Budget { left: effort / 2 }, width = 1
   loop {
-    invariant best.is_true_of(machine, starts)
+    invariant best.is_true_of(machine, starts) and best.is_no_worse_than(old known)
 
     best = sweep(machine, pairs, starts, best.inputs, width, edit budget) catch _ { break }
     if best.is_finished { return best }
@@ -73,7 +77,9 @@ fn sweep(
   edit budget: Budget,
 ) -> Finding fails OutOfEffort {
   proved require pairs.are_for(machine) and has_two(starts) and works_if_any(machine, starts, known)
-  claim if succeeds { result.is_true_of(machine, starts) }
+  claim if succeeds {
+    result.is_true_of(machine, starts) and result.is_no_worse_than(known)
+  }
 
   var tree = Tree(starts), length = 1, is_finished = true
   spec to_beat = known?.size

@@ -33,6 +33,46 @@ pub proof fn ruled_out(machine: Machine, pairs: Pairs, states: [Int], limit: Int
   claim needs(machine, states, length)
 }
 
+// Whether the input takes a pair to one whose shortest merge has `distance` inputs.
+pub spec fn Pairs.leave_at(
+  self,
+  machine: Machine,
+  a: Int,
+  b: Int,
+  input: Int,
+  distance: Int,
+) -> Bool {
+  @have(machine.step(a, input), machine.step(b, input))
+    and @at(machine.step(a, input), machine.step(b, input)) == distance
+}
+
+// The first input of a pair's shortest merge brings it one nearer.
+pub proof fn one_nearer(machine: Machine, pairs: Pairs, a: Int, b: Int) {
+  require pairs.are_for(machine), pairs.have(a, b), pairs.at(a, b) > 0
+  claim any input in 0..machine.input_count {
+    pairs.leave_at(machine, a, b, input, pairs.at(a, b) - 1)
+  }
+
+  prove every merge: Sequence {
+    if merge.inputs.size == pairs.at(a, b) and joins(machine, a, b, merge.inputs) {
+      pairs.leave_at(machine, a, b, merge.inputs[0], pairs.at(a, b) - 1)
+    }
+  } by {
+    first = merge.inputs[0]
+    rest = Sequence { inputs: merge.inputs[1..] }
+    stays_broken(machine, rest.inputs)
+    joined_by(machine, machine.step(a, first), machine.step(b, first), rest)
+    joined_after(machine, a, b, first, pairs.at(machine.step(a, first), machine.step(b, first)) + 1)
+  }
+}
+
+pub proof fn is_listed(machine: Machine, pairs: Pairs, a: Int, b: Int) {
+  require pairs.are_for(machine), 0 <= a < b < machine.state_count
+  claim if can_join(machine, a, b) {
+    1 <= pairs.at(a, b) < pairs.by_distance.size and lists(pairs.by_distance[pairs.at(a, b)], a, b)
+  }
+}
+
 spec fn Distances.are_for(self, machine: Machine) -> Bool {
   @rows.size == machine.state_count and every a in 0..machine.state_count {
     every b in 0..machine.state_count {
