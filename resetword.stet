@@ -86,6 +86,20 @@ pub fn find_reset(machine: Machine, starts: [State], effort: Size = default_effo
     result is :shortest(_) | :best_found(_) | :never_merge(_, _)
   }
 
+  // An effort of 0 gives the quick answer, and no effort gives a longer one.
+  claim if succeeds and result is not :never_merge(_, _) {
+    quick = quick_answer(machine, Pairs.of(machine), as_set(starts))
+    if result is :shortest(plan) | :best_found(plan) {
+      if quick is some(inputs) {
+        plan.inputs.size <= inputs.size and (effort > 0 or plan.inputs == inputs)
+      } else {
+        effort > 0
+      }
+    } else {
+      quick is none
+    }
+  }
+
   if starts.is_empty() { fail :no_starts }
   for start in starts {
     if not machine.has_state(start) { fail :unknown_start(start) }

@@ -23,6 +23,7 @@ pub fn quick_answer(machine: Machine, pairs: Pairs, starts: [State]) -> List<Inp
   proved require pairs.are_for(machine) and machine.has_states(starts) and is_ascending(starts)
   claim if has_no_traps(machine) { result is not none }
   claim if result is some(inputs) { resets(machine, starts, inputs) }
+  claim if starts.size <= 1 { result is some(inputs) and inputs.size == 0 }
 
   var inputs = List<Input>(), states = copy starts
   while states.size > 1 {

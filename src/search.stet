@@ -47,6 +47,7 @@ pub fn improve(
   proved require pairs.are_for(machine) and is_ascending(starts)
   proved require machine.has_states(starts) and works_if_any(machine, starts, known)
   claim result.is_true_of(machine, starts) and result.is_no_worse_than(old known)
+  claim if effort == 0 and starts.size > 1 { result.inputs == old known }
 
   if starts.size <= 1 { return Finding { inputs: [], is_finished: true } }
 
@@ -54,6 +55,7 @@ pub fn improve(
   var budget = Budget { left: effort / 2 }, width = 1
   loop {
     invariant best.is_true_of(machine, starts) and best.is_no_worse_than(old known)
+    invariant if effort == 0 { budget.left == 0 and best.inputs == old known }
 
     best = sweep(machine, pairs, starts, best.inputs, width, edit budget) catch _ { break }
     if best.is_finished { return best }
@@ -80,6 +82,8 @@ fn sweep(
   claim if succeeds {
     result.is_true_of(machine, starts) and result.is_no_worse_than(known)
   }
+
+  claim if succeeds and old budget.left == 0 { budget.left == 0 and result.inputs == known }
 
   var tree = Tree(starts), length = 1, is_finished = true
   spec to_beat = known?.size
@@ -139,6 +143,10 @@ fn Tree.grow(edit self, machine: Machine, pairs: Pairs, spare: Int?, edit budget
   proved require @is_sound() and @is_linked(machine)
   claim if succeeds { @is_linked(machine) and @keeps_sets_of(old self) }
   claim if succeeds { @is_one_deeper_than(old self) }
+
+  // Nothing is found for free.
+  claim budget.left <= old budget.left
+  claim if succeeds and (result is not none or @frontier.size > 0) { budget.left < old budget.left }
   claim if succeeds and result is some(last) {
     resets(machine, (old self).set(last.from), [last.input])
       and any leaf in old @frontier { leaf.at == last.from }
@@ -184,6 +192,7 @@ fn Tree.follow(
 ) -> Progress {
   proved require link.from < @sets.size and @is_linked(machine)
   claim if succeeds { @is_linked(machine) }
+  claim if succeeds { budget.left < old budget.left } else { budget.left <= old budget.left }
   claim if succeeds and result is :merged {
     resets(machine, (old self).set(link.from), [link.input])
   }
