@@ -1,6 +1,7 @@
 // Rules that compare two calls. Nothing imports this file, but `stet prove` proves it.
 
-import ./resetword { Machine, State, find_reset }
+import ./resetword { Machine, Move, State, find_reset }
+import ./src/machine as machines { as_set, have_same_states, same_set }
 
 // If an effort of 0 gives a plan, so does every other, and it's no longer.
 pub proof fn no_longer_than_at_effort_0(machine: Machine, starts: [State], effort: Size) {
@@ -9,4 +10,20 @@ pub proof fn no_longer_than_at_effort_0(machine: Machine, starts: [State], effor
       outcome is :shortest(plan) | :best_found(plan) and plan.inputs.size <= quick.inputs.size
     }
   }
+}
+
+// The order of the starts doesn't matter, and nor do repeats.
+pub proof fn starts_are_a_set(machine: Machine, starts: [State], mixed: [State], effort: Size) {
+  require have_same_states(starts, mixed)
+  claim if find_reset(machine, starts, effort) returns outcome {
+    if find_reset(machine, mixed, effort) returns other { outcome == other }
+  }
+
+  same_set(as_set(starts), as_set(mixed))
+}
+
+// The same goes for the forbidden moves.
+pub proof fn forbidden_moves_are_a_set(rows: [List<State>], forbidden: [Move], mixed: [Move]) {
+  require (every move in forbidden { mixed.has(move) }), every move in mixed { forbidden.has(move) }
+  claim if Machine(rows, forbidden) returns machine { Machine(rows, mixed) == machine }
 }

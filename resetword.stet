@@ -3,7 +3,7 @@
 
 pub module
 
-import ./src/machine as machines { as_set }
+import ./src/machine as machines { as_set, is_ascending }
 import ./src/merging { can_join, can_reset, needs, no_traps_if_reset, resets }
 import ./src/pairs { Pairs }
 import ./src/plan as plans { follow }
@@ -100,13 +100,21 @@ pub fn find_reset(machine: Machine, starts: [State], effort: Size = default_effo
     }
   }
 
+  // Only the set of starts matters.
+  claim if succeeds { result == outcome_for(machine, as_set(starts), effort) }
+
   if starts.is_empty() { fail :no_starts }
   for start in starts {
     if not machine.has_state(start) { fail :unknown_start(start) }
   }
 
   proof no_traps_if_reset(machine)
-  states = as_set(starts)
+  outcome_for(machine, as_set(starts), effort)
+}
+
+fn outcome_for(machine: Machine, states: [State], effort: Size) -> Outcome {
+  proved require states.size > 0 and machine.has_states(states) and is_ascending(states)
+
   pairs = Pairs.of(machine)
   if pairs.unmergeable(states) is some((a, b)) { return :never_merge(a, b) }
 
@@ -115,7 +123,7 @@ pub fn find_reset(machine: Machine, starts: [State], effort: Size = default_effo
     return if finding.is_finished { :impossible } else { :undecided }
   }
 
-  prove resets(machine, starts, inputs)
-  plan = follow(machine, starts, inputs) else never
+  prove resets(machine, states, inputs)
+  plan = follow(machine, states, inputs) else never
   if finding.is_finished { :shortest(plan) } else { :best_found(plan) }
 }

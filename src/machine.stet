@@ -168,6 +168,13 @@ pub spec fn have_same_states(a: [Int], b: [Int]) -> Bool {
   (every state in a { b.has(state) }) and every state in b { a.has(state) }
 }
 
+pub proof fn same_set(a: [Int], b: [Int]) {
+  require is_ascending(a), is_ascending(b), have_same_states(a, b)
+  claim a == b
+
+  same_members_sorted(a, b, (x, y) => x < y)
+}
+
 spec fn is_table(rows: [List<Int>], forbidden: [Move]) -> Bool {
   rows.size > 0
     and (every row in rows {
