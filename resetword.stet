@@ -3,10 +3,12 @@
 
 pub module
 
+must terminate
+
 import ./src/machine as machines { as_set, is_ascending }
 import ./src/merging { can_join, can_reset, needs, no_traps_if_reset, resets }
 import ./src/pairs { Pairs }
-import ./src/plan as plans { follow }
+import ./src/plan as plans { follow, for_same_starts }
 import ./src/quick { quick_answer }
 import ./src/search { improve }
 
@@ -48,6 +50,7 @@ pub const default_effort = 1_000_000_000
 // and the quick answer are always worked out.
 pub fn find_reset(machine: Machine, starts: [State], effort: Size = default_effort) -> Outcome
     fails StartsError {
+  claim terminates
   claim succeeds == (starts.size > 0 and every start in starts { 0 <= start < machine.state_count })
 
   // A sequence ends in one state with no forbidden move, and its possibilities are exact.
@@ -109,7 +112,13 @@ pub fn find_reset(machine: Machine, starts: [State], effort: Size = default_effo
   }
 
   proof no_traps_if_reset(machine)
-  outcome_for(machine, as_set(starts), effort)
+  states = as_set(starts)
+  outcome = outcome_for(machine, states, effort)
+  proof if outcome is :shortest(plan) | :best_found(plan) {
+    for_same_starts(plan, machine, states, starts)
+  }
+
+  outcome
 }
 
 fn outcome_for(machine: Machine, states: [State], effort: Size) -> Outcome {

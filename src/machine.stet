@@ -109,6 +109,9 @@ pub fn image(machine: Machine, states: [State], input: Input) -> List<State>? {
   claim (result is none) == any state in states { machine.step(state, input) == broken }
   claim if result is some(after) { is_ascending(after) and after.size <= states.size }
   claim if result is some(after) { machine.takes(states, input, after) }
+  claim if result is some(after) and after.size == states.size {
+    states.all_distinct(state => machine.step(state, input))
+  }
 
   var targets = List<State>()
   targets.reserve(states.size)
@@ -120,9 +123,11 @@ pub fn image(machine: Machine, states: [State], input: Input) -> List<State>? {
 pub fn as_set(take states: List<State>) -> List<State> {
   claim is_ascending(result) and result.size <= (old states).size
   claim have_same_states(result, old states)
+  claim if result.size == (old states).size { (old states).all_distinct(state => state) }
 
   states.sort()
   states.dedup()
+  proof pigeonhole(states, state => state, old states)
   states
 }
 

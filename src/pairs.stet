@@ -27,6 +27,7 @@ pub fn Pairs.of(machine: Machine) -> Pairs {
   var level = List.filled_by(machine.state_count, state => Pair { a: u32(state), b: u32(state) })
   proof first_level(machine)
   while not level.is_empty() {
+    decreases distances.unreached_count() + level.size
     invariant distances.end_with(machine, level, by_distance.size)
 
     invariant distances.are_listed_in(by_distance)
@@ -40,6 +41,7 @@ pub fn Pairs.of(machine: Machine) -> Pairs {
     for input, into in sources {
       invariant distances.end_with(machine, farther, distance)
       invariant distances.extend(before, distance)
+      invariant distances.unreached_count() + farther.size == before.unreached_count()
 
       for at, pair in level {
         invariant every done in 0..input {
@@ -155,6 +157,8 @@ fn Distances.get(self, a: State, b: State) -> u32 {
 
 fn Distances.set(edit self, a: State, b: State, distance: u32) {
   claim @rows.size == old @rows.size and @at(a, b) == distance and @at(b, a) == distance
+  claim @unreached_count()
+    == (old self).unreached_count() - Int(not (old self).have(a, b)) + Int(not @have(a, b))
   claim every x in 0..@rows.size {
     every y in 0..@rows.size {
       is_either_way(x, y, a, b) or @at(x, y) == (old self).at(x, y)
@@ -174,12 +178,14 @@ fn Distances.reach(
 ) {
   require distance != unreached
   claim @add_only(old self, old reached, reached, lefts, rights, distance)
+  claim @unreached_count() + reached.size == (old self).unreached_count() + (old reached).size
   claim every a in lefts {
     every b in rights { @have(a, b) }
   }
 
   for a in lefts {
     invariant @add_only(old self, old reached, reached, lefts, rights, distance)
+    invariant @unreached_count() + reached.size == (old self).unreached_count() + (old reached).size
 
     for b in rights {
       if @get(a, b) == unreached {

@@ -1,6 +1,6 @@
 // A reset sequence, with what's known about the machine after each of its steps.
 
-import ./machine { Input, Machine, State, as_set, broken, image, is_ascending }
+import ./machine { Input, Machine, State, as_set, broken, have_same_states, image, is_ascending }
 import ./merging { in_two_parts, resets, stays_broken }
 
 pub data Plan {
@@ -45,6 +45,12 @@ pub spec fn Plan.works(self, machine: Machine, starts: [Int]) -> Bool {
 pub spec fn Plan.shows_possibilities(self, machine: Machine, starts: [Int]) -> Bool {
   @possibilities.size == @inputs.size + 1
     and are_possibilities(machine, starts, @inputs, @possibilities)
+}
+
+pub proof fn for_same_starts(plan: Plan, machine: Machine, starts: [Int], others: [Int]) {
+  require have_same_states(starts, others)
+  require plan.works(machine, starts), plan.shows_possibilities(machine, starts)
+  claim plan.works(machine, others) and plan.shows_possibilities(machine, others)
 }
 
 // Each list is right for the inputs before it, and is no longer than the last.

@@ -27,6 +27,7 @@ pub fn quick_answer(machine: Machine, pairs: Pairs, starts: [State]) -> List<Inp
 
   var inputs = List<Input>(), states = copy starts
   while states.size > 1 {
+    decreases states.size
     invariant carries(machine, starts, inputs, states) and machine.has_states(states)
     invariant is_ascending(states)
 
@@ -43,7 +44,9 @@ fn merge_nearest(machine: Machine, pairs: Pairs, states: [State]) -> Stretch? {
   proved require pairs.are_for(machine) and machine.has_states(states) and is_ascending(states)
   proved require states.size > 1
   claim if has_no_traps(machine) { result is not none }
-  claim if result is some(merge) { merge.leads_from(machine, states) }
+  claim if result is some(merge) {
+    merge.leads_from(machine, states) and merge.states.size < states.size
+  }
 
   var is_possible = List.filled(machine.state_count, false), blocked = 0
   for state in states { is_possible[state] = true }
@@ -77,12 +80,16 @@ fn merge_pair(machine: Machine, pairs: Pairs, states: [State], a: State, b: Stat
   proved require pairs.are_for(machine) and machine.has_states(states) and is_ascending(states)
   proved require states.has(a) and states.has(b) and a != b
   claim if has_no_traps(machine) { result is not none }
-  claim if result is some(merge) { merge.leads_from(machine, states) }
+  claim if result is some(merge) {
+    merge.leads_from(machine, states) and merge.states.size < states.size
+  }
 
   var merge = Stretch { inputs: [], states }, pair = (a, b)
   for remaining in reverse 0..try pairs.distance(a, b) {
     invariant merge.leads_from(machine, states)
     invariant pairs.have(pair.0, pair.1) and pairs.at(pair.0, pair.1) == remaining
+    invariant merge.states.has(pair.0) and merge.states.has(pair.1)
+    invariant merge.states.size + Int(pair.0 == pair.1) <= states.size
 
     spec before = merge
     proof one_nearer(machine, pairs, pair.0, pair.1)

@@ -54,6 +54,7 @@ pub fn improve(
   var best = Finding { inputs: known, is_finished: false }
   var budget = Budget { left: effort / 2 }, width = 1
   loop {
+    decreases budget.left
     invariant best.is_true_of(machine, starts) and best.is_no_worse_than(old known)
     invariant if effort == 0 { budget.left == 0 and best.inputs == old known }
 
@@ -84,10 +85,12 @@ fn sweep(
   }
 
   claim if succeeds and old budget.left == 0 { budget.left == 0 and result.inputs == known }
+  claim if succeeds and not result.is_finished { budget.left < old budget.left }
 
   var tree = Tree(starts), length = 1, is_finished = true
   spec to_beat = known?.size
   while not tree.frontier.is_empty() {
+    decreases (budget.left, tree.frontier.size)
     invariant if is_finished { tree.has_searched(machine, starts, length - 1, to_beat) }
     invariant tree.is_linked(machine) and tree.set(0) == starts and tree.reaches(length - 1)
 

@@ -102,6 +102,12 @@ spec fn Distances.at(self, a: Int, b: Int) -> Int {
 
 spec fn Distances.have(self, a: Int, b: Int) -> Bool { @at(a, b) != unreached }
 
+spec fn Distances.unreached_count(self) -> Int {
+  claim result >= 0
+
+  @rows.sum(row => row.count(distance => distance == unreached))
+}
+
 spec fn is_either_way(x: Int, y: Int, a: Int, b: Int) -> Bool {
   (x == a and y == b) or (x == b and y == a)
 }
