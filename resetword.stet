@@ -3,11 +3,12 @@
 
 pub module
 
+must only panic explicitly
 must terminate
 
 import ./src/machine as machines { as_set, is_ascending }
-import ./src/merging { can_join, can_reset, needs, no_traps_if_reset, resets }
-import ./src/pairs { Pairs }
+import ./src/merging { can_join, can_reset, needs, no_traps_if_reset }
+import ./src/pairs { Pairs, too_large }
 import ./src/plan as plans { follow, for_same_starts }
 import ./src/quick { quick_answer }
 import ./src/search { improve }
@@ -51,6 +52,7 @@ pub const default_effort = 1_000_000_000
 pub fn find_reset(machine: Machine, starts: [State], effort: Size = default_effort) -> Outcome
     fails StartsError {
   claim terminates
+  claim never panics except [too_large]
   claim succeeds == (starts.size > 0 and every start in starts { 0 <= start < machine.state_count })
 
   // A sequence ends in one state with no forbidden move, and its possibilities are exact.
@@ -132,7 +134,6 @@ fn outcome_for(machine: Machine, states: [State], effort: Size) -> Outcome {
     return if finding.is_finished { :impossible } else { :undecided }
   }
 
-  prove resets(machine, states, inputs)
   plan = follow(machine, states, inputs) else never
   if finding.is_finished { :shortest(plan) } else { :best_found(plan) }
 }

@@ -13,6 +13,17 @@ pub data Pair { a: u32, b: u32 }
 
 const unreached: u32 = 0xffff_ffff
 
+// The most states whose pairs number less than `unreached`, so that every distance is sure to fit.
+pub const max_safe_states = 92_682
+
+// Ends a call in which a state or a distance doesn't fit in 32 bits. A machine would have to need
+// tens of gigabytes to get here, so this is treated like running out of memory.
+pub fn too_large(machine: Machine) -> never {
+  proved require machine.state_count > max_safe_states
+
+  panic("a machine of {machine.state_count} states is too large for the table of pairs")
+}
+
 pub type Pairs {
   distances: Distances,
   // `by_distance[d]` lists the pairs whose shortest merge takes d inputs.
@@ -22,10 +33,12 @@ pub type Pairs {
 pub fn Pairs.of(machine: Machine) -> Pairs {
   claim result.are_for(machine)
 
+  if machine.state_count > unreached { too_large(machine) }
   sources = sources_of(machine)
   var distances = Distances(machine.state_count), by_distance = List<List<Pair>>()
   var level = List.filled_by(machine.state_count, state => Pair { a: u32(state), b: u32(state) })
   proof first_level(machine)
+  proof unreached_at_first(distances, machine.state_count, machine.state_count)
   while not level.is_empty() {
     decreases distances.unreached_count() + level.size
     invariant distances.end_with(machine, level, by_distance.size)
@@ -35,6 +48,11 @@ pub fn Pairs.of(machine: Machine) -> Pairs {
     // No pair has been missed that leads to one in an earlier level.
     invariant distances.are_complete_below(machine, by_distance.size)
 
+    // Each level takes at least one pair, so there can't be more levels than pairs.
+    invariant by_distance.size + distances.unreached_count()
+      <= pair_count(machine.state_count) + Int(level.size == 0)
+
+    if by_distance.size + 1 >= unreached { too_large(machine) }
     spec before = distances
     var farther = List<Pair>()
     distance = u32(by_distance.size + 1)
@@ -69,6 +87,7 @@ pub fn Pairs.of(machine: Machine) -> Pairs {
 
 // Returns the fewest inputs that take a and b to one state, or none if no sequence does.
 pub fn Pairs.distance(self, a: State, b: State) -> Int? {
+  proved require @distances.include([a, b])
   claim match result {
     some(found) => @distances.have(a, b) and found == @distances.at(a, b)
     none => not @distances.have(a, b)
@@ -80,6 +99,7 @@ pub fn Pairs.distance(self, a: State, b: State) -> Int? {
 
 // Returns two of the states that can never be merged, if there are any.
 pub fn Pairs.unmergeable(self, states: [State]) -> (State, State)? {
+  proved require @distances.include(states)
   claim if result is some((a, b)) {
     states.has(a) and states.has(b) and not @distances.have(a, b)
   }
@@ -102,15 +122,23 @@ pub fn Pairs.unmergeable(self, states: [State]) -> (State, State)? {
 // Adds up the distances between every two of the states, as a measure of how hard they are to
 // merge. Returns none if two of them can't be merged, or take more than `limit` inputs.
 pub fn Pairs.spread(self, states: [State], limit: Int?) -> Int? {
+  require states.size <= 1 << 31
+  proved require @distances.include(states)
   claim if result is none { @rule_out(states, limit) }
 
   var total = 0
   for at, b in states {
-    for a in states[..at] {
+    var row = 0
+    for done, a in states[..at] {
+      invariant 0 <= row <= done * unreached
+
       distance = try @distance(a, b)
       if limit is some(most) and distance > most { return none }
-      total += distance
+      row += distance
     }
+
+    // It's only a rank, so the very largest may tie. Doing this for each pair costs a tenth more.
+    total = total.saturating_add(row)
   }
 
   total
@@ -136,8 +164,10 @@ fn sources_of(machine: Machine) -> List<List<List<State>>> {
 
 // A triangle, which holds each pair once, in the row of its higher state.
 type Distances { rows: List<List<u32>> }
+  claim @rows.size <= unreached and every high, row in @rows { row.size == high + 1 }
 
 fn Distances.new(state_count: Size) -> Distances {
+  proved require state_count <= unreached
   claim result.are_new(state_count)
 
   Distances {
@@ -150,12 +180,14 @@ fn Distances.new(state_count: Size) -> Distances {
 }
 
 fn Distances.get(self, a: State, b: State) -> u32 {
+  proved require @include([a, b])
   claim result == @at(a, b) and result == @at(b, a)
 
   @rows[max(a, b)][min(a, b)]
 }
 
 fn Distances.set(edit self, a: State, b: State, distance: u32) {
+  proved require @include([a, b])
   claim @rows.size == old @rows.size and @at(a, b) == distance and @at(b, a) == distance
   claim @unreached_count()
     == (old self).unreached_count() - Int(not (old self).have(a, b)) + Int(not @have(a, b))
@@ -176,7 +208,7 @@ fn Distances.reach(
   distance: u32,
   edit reached: List<Pair>,
 ) {
-  require distance != unreached
+  proved require distance != unreached and @include(lefts) and @include(rights)
   claim @add_only(old self, old reached, reached, lefts, rights, distance)
   claim @unreached_count() + reached.size == (old self).unreached_count() + (old reached).size
   claim every a in lefts {

@@ -26,11 +26,11 @@ pub fn quick_answer(machine: Machine, pairs: Pairs, starts: [State]) -> List<Inp
   claim if starts.size <= 1 { result is some(inputs) and inputs.size == 0 }
 
   var inputs = List<Input>(), states = copy starts
-  while states.size > 1 {
-    decreases states.size
+  for merges in 0..starts.size {
     invariant carries(machine, starts, inputs, states) and machine.has_states(states)
-    invariant is_ascending(states)
+    invariant is_ascending(states) and states.size + merges <= starts.size
 
+    if states.size <= 1 { break }
     merge = try merge_nearest(machine, pairs, states)
     proof carried_on(machine, starts, inputs, states, merge.inputs, merge.states)
     inputs.extend(merge.inputs)

@@ -79,13 +79,14 @@ fn sweep(
   width: Int,
   edit budget: Budget,
 ) -> Finding fails OutOfEffort {
+  proved require width > 0
   proved require pairs.are_for(machine) and has_two(starts) and works_if_any(machine, starts, known)
   claim if succeeds {
     result.is_true_of(machine, starts) and result.is_no_worse_than(known)
   }
 
   claim if succeeds and old budget.left == 0 { budget.left == 0 and result.inputs == known }
-  claim if succeeds and not result.is_finished { budget.left < old budget.left }
+  claim if succeeds and not result.is_finished { budget.left < old budget.left and width < 1 << 56 }
 
   var tree = Tree(starts), length = 1, is_finished = true
   spec to_beat = known?.size
@@ -93,6 +94,9 @@ fn sweep(
     decreases (budget.left, tree.frontier.size)
     invariant if is_finished { tree.has_searched(machine, starts, length - 1, to_beat) }
     invariant tree.is_linked(machine) and tree.set(0) == starts and tree.reaches(length - 1)
+
+    // Each length costs some effort, so this count can't overflow.
+    invariant tree.frontier.size == 0 or length + budget.left <= old budget.left + 1
 
     // How many more inputs could follow these, in a sequence that's still worth having.
     spare = known.map(inputs => inputs.size - 1 - length)
@@ -143,7 +147,7 @@ fn Tree.new(starts: [State]) -> Tree {
 // Moves the frontier on by one input, leaving out the sets that can't be merged within `spare`
 // more. If an input leaves just one state, it stops there and returns that link.
 fn Tree.grow(edit self, machine: Machine, pairs: Pairs, spare: Int?, edit budget: Budget) -> Link? {
-  proved require @is_sound() and @is_linked(machine)
+  proved require pairs.are_for(machine) and @is_sound() and @is_linked(machine)
   claim if succeeds { @is_linked(machine) and @keeps_sets_of(old self) }
   claim if succeeds { @is_one_deeper_than(old self) }
 
@@ -193,7 +197,7 @@ fn Tree.follow(
   spare: Int?,
   edit budget: Budget,
 ) -> Progress {
-  proved require link.from < @sets.size and @is_linked(machine)
+  proved require pairs.are_for(machine) and link.from < @sets.size and @is_linked(machine)
   claim if succeeds { @is_linked(machine) }
   claim if succeeds { budget.left < old budget.left } else { budget.left <= old budget.left }
   claim if succeeds and result is :merged {
@@ -212,7 +216,7 @@ fn Tree.follow(
   states = image(machine, @sets.key_at(link.from), link.input) else return :not_merged
   if states.size <= 1 { return :merged }
 
-  budget.spend(states.size * (states.size - 1) / 2)
+  budget.spend(i128(states.size) * (states.size - 1) / 2)
   if pairs.spread(states, spare) is some(spread) and @sets.put(states) {
     @links.push(link)
     @depths = proof_only(@depths + [@depths[link.from] + 1])
@@ -249,7 +253,10 @@ const cost_of_a_set = 200
 type Budget { left: Size }
 data OutOfEffort {}
 
-fn Budget.spend(edit self, cost: Size) {
+fn Budget.spend(edit self, cost: i128) {
+  require cost > 0
+  claim @left == if succeeds { old @left - cost } else { old @left }
+
   if cost > @left { fail OutOfEffort {} }
-  @left -= cost
+  @left -= Int(cost)
 }

@@ -108,6 +108,13 @@ spec fn Distances.unreached_count(self) -> Int {
   @rows.sum(row => row.count(distance => distance == unreached))
 }
 
+spec fn Distances.include(self, states: [Int]) -> Bool {
+  every state in states { 0 <= state < @rows.size }
+}
+
+// How many ways there are to choose two different states.
+spec fn pair_count(state_count: Int) -> Int { state_count * (state_count - 1) / 2 }
+
 spec fn is_either_way(x: Int, y: Int, a: Int, b: Int) -> Bool {
   (x == a and y == b) or (x == b and y == a)
 }
@@ -221,6 +228,19 @@ spec fn Distances.cover(self, machine: Machine, pair: Pair, input: Int) -> Bool 
     every b in 0..machine.state_count {
       if machine.step(a, input) == pair.a and machine.step(b, input) == pair.b { @have(a, b) }
     }
+  }
+}
+
+proof fn unreached_at_first(distances: Distances, size: Int, done: Int) {
+  require distances.are_new(size), 0 <= done <= size
+  decreases done
+  claim distances.rows[..done].sum(row => row.count(distance => distance == unreached))
+    <= pair_count(done)
+
+  if done > 0 {
+    unreached_at_first(distances, size, done - 1)
+    prove distances.at(done - 1, done - 1) == 0
+    prove distances.rows[done - 1].count(distance => distance == unreached) <= done - 1
   }
 }
 
