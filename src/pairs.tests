@@ -1,5 +1,5 @@
 import /tests/model { small_sample }
-import ./machine { Move }
+import ./machine { Move, as_set }
 
 test "a pair's distance is the length of its shortest merge" {
   for seed in 0..500 {
@@ -33,4 +33,27 @@ test "forbidding the only merge keeps a pair apart" {
   pairs = Pairs.of(Machine(rows, [Move { state: 2, input: 0 }]))
   expect pairs.unmergeable([0, 1]) is none
   expect pairs.unmergeable([0, 1, 2]) == (0, 2)
+}
+
+test "a spread adds up the pairs' distances, unless one is over the limit" {
+  for seed in 0..300 {
+    sample = small_sample(u64(seed))
+    pairs = Pairs.of(Machine(sample.rows, sample.forbidden))
+    states = as_set(sample.starts)
+    var total = 0, farthest = 0, all_merge = true
+    for at, b in states {
+      for a in states[..at] {
+        if sample.fewest_inputs([a, b]) is some(distance) {
+          total += distance
+          farthest = max(farthest, distance)
+        } else {
+          all_merge = false
+        }
+      }
+    }
+
+    expected = if all_merge { some(total) } else { none }
+    expect pairs.spread(states, none) == expected and pairs.spread(states, farthest) == expected
+    if farthest > 0 { expect pairs.spread(states, farthest - 1) is none }
+  }
 }

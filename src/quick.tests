@@ -35,6 +35,17 @@ test "a blocked pair is passed over for a farther one" {
   expect answer_for(sample) == [1, 1, 0]
 }
 
+test "an input that a third state forbids is passed over for one that's as good" {
+  // Input 0 or 1 merges the nearest pair, which is 0 and 1. State 2 is two inputs away.
+  sample = Sample {
+    rows: [[0, 0, 0], [0, 0, 1], [2, 2, 3], [3, 3, 0]],
+    forbidden: [Move { state: 2, input: 0 }],
+    starts: [0, 1, 2],
+  }
+
+  expect answer_for(sample) == [1, 2, 2]
+}
+
 test "it resets a machine that has far too many sets to search" {
   sample = Sample { rows: cerny(70), starts: up_to(70) }
   expect answer_for(sample) is some(inputs) and sample.run_all(sample.starts, inputs)?.size == 1

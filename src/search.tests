@@ -62,3 +62,26 @@ test "narrow sweeps that wander don't hide a short sequence" {
   finding = search(lock, none, 10_000_000)
   expect finding.is_finished and finding.inputs?.size == 11
 }
+
+test "a set costs a fixed amount, and a lookup for each of its moves and pairs" {
+  // The one input takes four states to three, two and one.
+  machine = Machine([[0], [0], [1], [2]])
+  var budget = Budget { left: 10_000 }
+  expect sweep(machine, Pairs.of(machine), up_to(4), none, 1, edit budget).inputs == [0, 0, 0]
+  expect 10_000 - budget.left == 3 * 200 + (4 + 3 + 2) + (3 + 1)
+}
+
+test "the narrow sweeps and the last one each get just half of the effort" {
+  // A sweep of this machine costs 202.
+  sample = Sample { rows: [[0], [0]], starts: [0, 1] }
+  expect search(sample, none, 2 * 201) == Finding { inputs: none, is_finished: false }
+  expect search(sample, none, 2 * 202) == Finding { inputs: [0], is_finished: true }
+}
+
+test "a set isn't followed if one of its pairs is too far apart to beat what's known" {
+  // After either input the slider's ends are 18 apart, which only ties with the known sequence. So
+  // it's enough to pay for those two sets.
+  sample = Sample { rows: up_to(20).map(n => [max(n - 1, 0), min(n + 1, 19)]), starts: up_to(20) }
+  two_sets = 2 * (cost_of_a_set + 20 + 19 * 18 / 2)
+  expect search(sample, List.filled(19, 0), 2 * two_sets).is_finished
+}
