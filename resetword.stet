@@ -54,6 +54,10 @@ pub fn find_reset(machine: Machine, starts: [State], effort: Size = default_effo
   claim terminates
   claim never panics except [too_large]
   claim succeeds == (starts.size > 0 and every start in starts { 0 <= start < machine.state_count })
+  claim if fails :no_starts { starts.size == 0 }
+  claim if fails :unknown_start(start) {
+    starts.has(start) and not 0 <= start < machine.state_count
+  }
 
   // A sequence ends in one state with no forbidden move, and its possibilities are exact.
   claim if succeeds and result is :shortest(plan) | :best_found(plan) {

@@ -43,6 +43,15 @@ pub type Machine {
 pub fn Machine.new(rows: [List<State>], forbidden: [Move] = []) -> Machine fails TableError {
   claim succeeds == is_table(rows, forbidden)
 
+  // A refusal names something that really is wrong.
+  claim if fails :no_states { rows.size == 0 }
+  claim if fails :uneven_row(state) { 0 <= state < rows.size and rows[state].size != rows[0].size }
+  claim if fails :unknown_target(move) {
+    has_entry(rows, move) and not 0 <= rows[move.state][move.input] < rows.size
+  }
+
+  claim if fails :unknown_forbidden_move(move) { forbidden.has(move) and not has_entry(rows, move) }
+
   // The machine makes the table's moves, apart from the forbidden ones.
   claim if succeeds {
     result.state_count == rows.size
@@ -188,6 +197,10 @@ spec fn is_table(rows: [List<Int>], forbidden: [Move]) -> Bool {
     and every move in forbidden {
       0 <= move.state < rows.size and 0 <= move.input < rows[0].size
     }
+}
+
+spec fn has_entry(rows: [List<Int>], move: Move) -> Bool {
+  0 <= move.state < rows.size and 0 <= move.input < rows[move.state].size
 }
 
 spec fn forbids(forbidden: [Move], state: Int, input: Int) -> Bool {
