@@ -41,6 +41,8 @@ pub type Machine {
 
 // Makes a machine in which an input takes a state to `rows[state][input]`.
 pub fn Machine.new(rows: [List<State>], forbidden: [Move] = []) -> Machine fails TableError {
+  claim terminates
+  claim never panics
   claim succeeds == is_table(rows, forbidden)
 
   // A refusal names something that really is wrong.
@@ -99,6 +101,7 @@ pub fn Machine.has_state(self, state: State) -> Bool { 0 <= state < @state_count
 
 // Lists every state, for a machine that could have started anywhere.
 pub fn Machine.states(self) -> List<State> {
+  claim never panics
   claim result == range_list(0, @state_count)
 
   List.filled_by(@state_count, state => state)
@@ -106,6 +109,7 @@ pub fn Machine.states(self) -> List<State> {
 
 // Returns where a move leads, or none if it's forbidden or isn't in the table.
 pub fn Machine.next(self, state: State, input: Input) -> State? {
+  claim never panics
   claim (result else broken) == @step(state, input) and result != broken
 
   row = try @targets.get(state)
