@@ -123,6 +123,15 @@ test "Černý's machines take their known number of inputs" {
     and plan.inputs.size == (size - 1) * (size - 1)
 }
 
+test "the README's example gives the plan that it shows" {
+  machine = Machine([[1, 1], [2, 1], [3, 2], [0, 3]], forbidden: [Move { state: 2, input: 1 }])
+  expect find_reset(machine, starts: [2, 3]) == :shortest(Plan {
+    inputs: [0, 0, 1],
+    possibilities: [[2, 3], [0, 3], [0, 1], [1]],
+    final_state: 1,
+  })
+}
+
 test "one start needs no inputs, even if the machine has none" {
   expect find_reset(Machine([[], []]), [1, 1], effort: 0)
     == :shortest(Plan { inputs: [], possibilities: [[1]], final_state: 1 })
