@@ -127,6 +127,8 @@ pub fn find_reset(machine: Machine, starts: [State], effort: Size = default_effo
   outcome
 }
 
+// It's given the starts as a set, so their order can't matter. It has no claims of its own, since
+// those of `find_reset` are proved by reading its code.
 fn outcome_for(machine: Machine, states: [State], effort: Size) -> Outcome {
   proved require states.size > 0 and machine.has_states(states) and is_ascending(states)
 

@@ -61,9 +61,6 @@ pub proof fn no_traps_if_reset(machine: Machine) {
   claim if machine.forbids_nothing() and can_reset(machine, range_list(0, machine.state_count)) {
     has_no_traps(machine)
   }
-
-  all = range_list(0, machine.state_count)
-  prove every state in 0..machine.state_count { all[state] == state }
 }
 
 pub proof fn first_input(machine: Machine, start: Int, first: Int, rest: [Int]) {
@@ -118,12 +115,6 @@ pub proof fn joined_after(machine: Machine, a: Int, b: Int, input: Int, length: 
 pub proof fn reset_before(machine: Machine, before: [Int], input: Int, after: [Int], rest: [Int]) {
   require machine.takes(before, input, after), resets(machine, after, rest)
   claim resets(machine, before, [input] + rest)
-
-  prove every state in before {
-    machine.run(state, [input] + rest) == machine.run(machine.step(state, input), rest)
-  } by {
-    first_input(machine, state, input, rest)
-  }
 }
 
 // One input brings a set at most one step nearer to being reset.

@@ -217,7 +217,6 @@ fn Distances.reach(
 
   for a in lefts {
     invariant @add_only(old self, old reached, reached, lefts, rights, distance)
-    invariant @unreached_count() + reached.size == (old self).unreached_count() + (old reached).size
 
     for b in rights {
       if @get(a, b) == unreached {

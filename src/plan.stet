@@ -30,6 +30,7 @@ pub fn follow(machine: Machine, starts: [State], take inputs: List<Input>) -> Pl
     possibilities.push(after)
   }
 
+  proof one_end(machine, starts, inputs, possibilities[inputs.size])
   [final_state] = possibilities[inputs.size] else return none
   Plan { inputs, possibilities, final_state }
 }
@@ -109,4 +110,12 @@ proof fn safe_so_far(machine: Machine, starts: [Int], inputs: [Int], n: Int, sta
     in_two_parts(machine, start, inputs[..n], inputs[n..])
     stays_broken(machine, inputs[n + 1..])
   }
+}
+
+proof fn one_end(machine: Machine, starts: [Int], inputs: [Int], ends: [Int]) {
+  require are_ends(machine, starts, inputs, ends)
+  claim (ends.size == 1) == (starts.size > 0 and resets(machine, starts, inputs))
+
+  // Two ends would be different states, each reached from some start.
+  if ends.size > 1 { prove ends[0] != ends[1] }
 }

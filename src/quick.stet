@@ -27,6 +27,7 @@ pub fn quick_answer(machine: Machine, pairs: Pairs, starts: [State]) -> List<Inp
 
   var inputs = List<Input>(), states = copy starts
   for merges in 0..starts.size {
+    // The inputs so far take every start to one of the states, and each merge leaves fewer of them.
     invariant carries(machine, starts, inputs, states) and machine.has_states(states)
     invariant is_ascending(states) and states.size + merges <= starts.size
 
@@ -86,6 +87,7 @@ fn merge_pair(machine: Machine, pairs: Pairs, states: [State], a: State, b: Stat
 
   var merge = Stretch { inputs: [], states }, pair = (a, b)
   for remaining in reverse 0..try pairs.distance(a, b) {
+    // The pair gets one nearer each time, and when it meets there's one possibility fewer.
     invariant merge.leads_from(machine, states)
     invariant pairs.have(pair.0, pair.1) and pairs.at(pair.0, pair.1) == remaining
     invariant merge.states.has(pair.0) and merge.states.has(pair.1)

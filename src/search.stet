@@ -55,8 +55,6 @@ pub fn improve(
   var budget = Budget { left: effort / 2 }, width = 1
   loop {
     decreases budget.left
-    invariant best.is_true_of(machine, starts) and best.is_no_worse_than(old known)
-    invariant if effort == 0 { budget.left == 0 and best.inputs == old known }
 
     best = sweep(machine, pairs, starts, best.inputs, width, edit budget) catch _ { break }
     if best.is_finished { return best }
@@ -162,18 +160,12 @@ fn Tree.grow(edit self, machine: Machine, pairs: Pairs, spare: Int?, edit budget
   claim if succeeds and result is none { @is_level_after(old self, machine, pairs, spare) }
 
   parents = replace(edit @frontier, [])
-  for at, parent in parents {
+  for parent in parents {
     invariant @grew_from(old self, machine)
     invariant @is_linked(machine) and @is_one_deeper_than(old self)
 
     from = parent.at
     for input in 0..machine.input_count {
-      invariant every done in 0..at {
-        every other in 0..machine.input_count {
-          @has_tried(machine, pairs, (old self).set(parents[done].at), other, spare)
-        }
-      }
-
       invariant every done in 0..input {
         @has_tried(machine, pairs, (old self).set(from), done, spare)
       }
@@ -240,6 +232,8 @@ fn Tree.inputs_through(self, machine: Machine, last: Link, length: Size) -> List
     spec after = @set(link.from)
     link = @links[link.from - 1]
     inputs[step] = link.input
+
+    // A link's input, followed by a reset of the set that it leads to, resets the set before it.
     proof reset_before(machine, @set(link.from), link.input, after, inputs[step + 1..])
   }
 

@@ -61,7 +61,6 @@ pub proof fn one_nearer(machine: Machine, pairs: Pairs, a: Int, b: Int) {
     first = merge.inputs[0]
     rest = Sequence { inputs: merge.inputs[1..] }
     stays_broken(machine, rest.inputs)
-    joined_by(machine, machine.step(a, first), machine.step(b, first), rest)
     joined_after(machine, a, b, first, pairs.at(machine.step(a, first), machine.step(b, first)) + 1)
   }
 }
@@ -240,14 +239,11 @@ proof fn unreached_at_first(distances: Distances, size: Int, done: Int) {
   if done > 0 {
     unreached_at_first(distances, size, done - 1)
     prove distances.at(done - 1, done - 1) == 0
-    prove distances.rows[done - 1].count(distance => distance == unreached) <= done - 1
   }
 }
 
 proof fn first_level(machine: Machine) {
-  claim every a in 0..machine.state_count { can_join_in(machine, a, a, 0) } by {
-    joined_by(machine, a, a, Sequence { inputs: [] })
-  }
+  claim every a in 0..machine.state_count { can_join_in(machine, a, a, 0) }
 }
 
 proof fn pair_done(
