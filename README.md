@@ -38,7 +38,7 @@ If the machine could have started anywhere, pass `machine.states()` as the start
 
 ## How it works, and what it costs
 1. It finds the shortest way to merge each pair of states. That always takes about 6n² bytes for n states, and time proportional to n² times the number of inputs. For 10,000 states and 2 inputs, that's 600 MB and 4 seconds.
-2. It builds a quick answer by merging the nearest two possibilities, again and again.
+2. It builds a quick answer by merging the nearest two possibilities, again and again. The effort doesn't limit this either, and a plan holds the possibilities after every input. Černý's hard case with 1,000 states gets 4 million inputs, which take 2.3 GB.
 3. It searches sets of states for a shorter one. That can take exponential time, so `find_reset(machine, starts, effort: n)` limits it to about n table lookups. The default, `default_effort`, is a billion, which takes about a second and up to a few hundred MB. Both grow with the effort. An effort of 0 gives just the quick answer.
 
 These are from bench/main.stet, with every state as a start.
@@ -51,12 +51,21 @@ These are from bench/main.stet, with every state as a start.
 | A slider, 3,000 states | 2,999 inputs | 2,999, shortest, in 0.06 s |
 
 ## What's proved
-These hold for every call that returns.
-- A machine makes exactly the moves in your table, less the forbidden ones. Tables and starts are refused for the reasons above, and no others.
+The claims are on `find_reset` in resetword.stet and on `Machine.new` in src/machine.stet. Those that compare two calls are in proved.stet.
+- A machine makes exactly the moves in your table, less the forbidden ones. Tables and starts are refused for the reasons above, and no others, and a refusal names something that really is wrong.
+- A plan ends in its final state from every start, and never makes a forbidden move. Its possibilities are exactly the states that the machine could be in, and never grow in number.
 - `:never_merge` is returned exactly when some two starts can never be merged, and its states are two such starts.
 - No sequence that works is shorter than one that's called `:shortest`.
 - If the outcome is `:impossible` or `:never_merge`, no sequence of any length works.
+- If nothing is forbidden and the whole machine can be reset, you get a plan from any starts and at any effort, even 0. If nothing is forbidden and every state is a start, you always get a plan or `:never_merge`.
+- If an effort of 0 gives a plan, so does every other effort, and it's no longer.
+- The same question gets the same outcome, whatever the order of the starts and of the forbidden moves, and however often they're repeated.
+- Every call ends, and none panics on a machine of up to 92,682 states.
 
-**Checked on every call:** a plan ends in its final state from every start, and never makes a forbidden move. Each sequence is followed from all the starts before it's returned, and a bad one would be a panic. That check is proved, and so is the fact that the possibilities it lists are exactly the states that the machine could be in, and never grow in number.
+**Where the proofs stop.**
+- They assume that memory doesn't run out, and don't say how long a call takes.
+- A larger machine is checked at run time, and panics only if one of its states or its pairs' distances doesn't fit in 32 bits. That's the one call of `panic` that `stet add` reports. No test reaches it, since such a table takes tens of gigabytes.
+- If some move is forbidden, or the machine can't be reset as a whole, they allow `:undecided` even where a sequence exists.
+- They compare other efforts with 0, and not with each other.
 
-**Only tested,** against a slow model on thousands of small machines and on a few large ones: that calls end without a panic, that the search finishes when it has enough effort, and that an unfinished search still shortens the answer.
+**Only tested,** against a slow model on thousands of small machines, and on a few chosen or large ones: that the search finishes when it has enough effort, that an unfinished search still shortens the answer, that the quick answer gets around forbidden moves, what the effort pays for, and the wording of the errors. The times and sizes above were measured by hand.
