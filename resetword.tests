@@ -183,3 +183,20 @@ test "the search finds a way where every pair's shortest merge is blocked" {
   expect outcome_of(sample, 0) == :undecided
   expect outcome_of(sample) is :shortest(plan) and plan.inputs == [2, 1, 0]
 }
+
+test "an input that's forbidden at first doesn't hide one that's allowed" {
+  // Input 0 sends every state home, but is forbidden in the last. Input 1 moves that state down.
+  last = 19
+  sample = Sample {
+    rows: up_to(last + 1).map(n => [0, min(n, last - 1)]),
+    forbidden: [Move { state: last, input: 0 }],
+    starts: up_to(last + 1),
+  }
+
+  expect outcome_of(sample, 0) is :shortest(plan) | :best_found(plan) and plan.inputs == [1, 0]
+}
+
+test "a slider's home button is pressed, though a step merges a pair too" {
+  sample = Sample { rows: up_to(20).map(n => [min(n + 1, 19), 0]), starts: up_to(20) }
+  expect outcome_of(sample, 0) is :shortest(plan) | :best_found(plan) and plan.inputs == [1]
+}
