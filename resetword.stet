@@ -7,7 +7,7 @@ must only panic explicitly
 must terminate
 
 import ./src/machine as machines { as_set, is_ascending }
-import ./src/merging { can_join, can_reset, needs, no_traps_if_reset }
+import ./src/merging { can_join, can_reset, can_reset_at_once, needs, no_traps_if_reset }
 import ./src/pairs { Pairs, too_large }
 import ./src/plan as plans { follow, for_same_starts }
 import ./src/quick { quick_answer }
@@ -93,6 +93,11 @@ pub fn find_reset(machine: Machine, starts: [State], effort: Size = default_effo
       and machine.forbids_nothing()
       and every state in 0..machine.state_count { starts.has(state) } {
     result is :shortest(_) | :best_found(_) | :never_merge(_, _)
+  }
+
+  // If one input resets the starts, the plan is no longer than that, at any effort.
+  claim if succeeds and can_reset_at_once(machine, starts) {
+    result is :shortest(plan) | :best_found(plan) and plan.inputs.size <= 1
   }
 
   // An effort of 0 gives the quick answer, and no effort gives a longer one.

@@ -200,3 +200,12 @@ test "a slider's home button is pressed, though a step merges a pair too" {
   sample = Sample { rows: up_to(20).map(n => [min(n + 1, 19), 0]), starts: up_to(20) }
   expect outcome_of(sample, 0) is :shortest(plan) | :best_found(plan) and plan.inputs == [1]
 }
+
+test "a large machine gets a quick answer, whichever of its inputs has a forbidden move" {
+  var rng = random.new(each(u64(1), 2, 3, 4, 5))
+  rows = List.filled_by(300, _ => List.filled_by(3, _ => Int(rng.below(300))))
+  move = Move { state: rng.below(300), input: each(0..3) }
+  sample = Sample { rows, forbidden: [move], starts: up_to(300) }
+  expect outcome_of(sample, 0) is :best_found(plan)
+    and sample.run_all(sample.starts, plan.inputs) == [plan.final_state]
+}

@@ -38,6 +38,10 @@ pub spec fn can_reset(machine: Machine, states: [Int]) -> Bool {
   any sequence: Sequence { resets(machine, states, sequence.inputs) }
 }
 
+pub spec fn can_reset_at_once(machine: Machine, states: [Int]) -> Bool {
+  any input in 0..machine.input_count { resets(machine, states, [input]) }
+}
+
 // Whether no input is ever forbidden, and no input leads to a pair that can't be merged.
 pub spec fn has_no_traps(machine: Machine) -> Bool {
   machine.forbids_nothing() and every a in 0..machine.state_count {

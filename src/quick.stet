@@ -1,7 +1,7 @@
 // Builds a quick answer by merging the two nearest possibilities, again and again.
 
 import ./machine { Input, Machine, State, broken, image, is_ascending }
-import ./merging { carried_on, carries, has_no_traps, resets }
+import ./merging { can_reset_at_once, carried_on, carries, has_no_traps, resets }
 import ./pairs { Pair, Pairs, is_listed, one_nearer }
 
 // A pair's merge can be blocked by a move that's forbidden in some third state. After this many
@@ -24,6 +24,7 @@ pub fn quick_answer(machine: Machine, pairs: Pairs, starts: [State]) -> List<Inp
   claim if has_no_traps(machine) { result is not none }
   claim if result is some(inputs) { resets(machine, starts, inputs) }
   claim if starts.size <= 1 { result is some(inputs) and inputs.size == 0 }
+  claim if can_reset_at_once(machine, starts) { result is some(inputs) and inputs.size <= 1 }
 
   var inputs = List<Input>(), states = copy starts
   for merges in 0..starts.size {
@@ -47,6 +48,13 @@ fn merge_nearest(machine: Machine, pairs: Pairs, states: [State]) -> Stretch? {
   claim if has_no_traps(machine) { result is not none }
   claim if result is some(merge) {
     merge.leads_from(machine, states) and merge.states.size < states.size
+  }
+
+  // It never gives up, or does worse, where an allowed input would leave fewer possibilities.
+  claim every input in 0..machine.input_count {
+    if image(machine, states, input) is some(after) and after.size < states.size {
+      result is some(merge) and merge.inputs.size == 1 and merge.states.size <= after.size
+    }
   }
 
   var is_possible = List.filled(machine.state_count, false), blocked = 0
