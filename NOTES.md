@@ -15,7 +15,8 @@
 6. I'm never told that there's no sequence when there is one.
 7. If nothing is forbidden and my whole machine can be reset, I'm given a sequence, however little effort I allow.
 8. Allowing a search never gets me a longer sequence than an effort of 0 does, and never loses it.
-9. Every call ends, and none panics, unless my machine has more than 92,682 states.
+9. If one input is enough, I'm given a sequence that short, however little effort I allow.
+10. Every call ends, and none panics, unless my machine has more than 92,682 states.
 
 ## Other rules
 - A forbidden move is one input in one state. The table still needs a valid entry there, which is never used.

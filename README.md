@@ -38,15 +38,15 @@ If the machine could have started anywhere, pass `machine.states()` as the start
 
 ## How it works, and what it costs
 1. It finds the shortest way to merge each pair of states. That always takes about 6n² bytes for n states, and time proportional to n² times the number of inputs. For 10,000 states and 2 inputs, that's 600 MB and 4 seconds.
-2. It builds a quick answer by merging the nearest two possibilities, again and again. The effort doesn't limit this either, and a plan holds the possibilities after every input. Černý's hard case with 1,000 states gets 4 million inputs, which take 2.3 GB.
+2. It builds a quick answer by shrinking the possibilities again and again: with the one input that leaves the fewest, or if none leaves fewer, by merging the nearest two. The effort doesn't limit this either, and a plan holds the possibilities after every input. Černý's hard case with 1,000 states gets 4 million inputs, which take 2.3 GB.
 3. It searches sets of states for a shorter one. That can take exponential time, so `find_reset(machine, starts, effort: n)` limits it to about n table lookups. The default, `default_effort`, is a billion, which takes about a second and up to a few hundred MB. Both grow with the effort. An effort of 0 gives just the quick answer.
 
 These are from bench/main.stet, with every state as a start.
 
 | Machine, with 2 inputs | Quick answer | With the default effort |
 |-|-|-|
-| Random, 100 states | 41 inputs | 25, shortest, in 0.03 s |
-| Random, 1,000 states | 134 inputs | 92, in 1.1 s |
+| Random, 100 states | 38 inputs | 25, shortest, in 0.03 s |
+| Random, 1,000 states | 130 inputs | 92, in 1.1 s |
 | Černý's hard case, 30 states | 1,447 inputs | 871, in 0.9 s (the shortest is 841) |
 | A slider, 3,000 states | 2,999 inputs | 2,999, shortest, in 0.06 s |
 
@@ -58,6 +58,7 @@ The claims are on `find_reset` in resetword.stet and on `Machine.new` in src/mac
 - No sequence that works is shorter than one that's called `:shortest`.
 - If the outcome is `:impossible` or `:never_merge`, no sequence of any length works.
 - If nothing is forbidden and the whole machine can be reset, you get a plan from any starts and at any effort, even 0. If nothing is forbidden and every state is a start, you always get a plan or `:never_merge`.
+- If a single input resets your starts, you get a plan that's no longer than that, at any effort.
 - If an effort of 0 gives a plan, so does every other effort, and it's no longer.
 - The same question gets the same outcome, whatever the order of the starts and of the forbidden moves, and however often they're repeated.
 - Every call ends, and none panics on a machine of up to 92,682 states.

@@ -1,4 +1,4 @@
-// Builds a quick answer by merging the two nearest possibilities, again and again.
+// Builds a quick answer by merging the nearest possibilities, again and again.
 
 import ./machine { Input, Machine, State, broken, image, is_ascending }
 import ./merging { can_reset_at_once, carried_on, carries, has_no_traps, resets }
@@ -31,6 +31,13 @@ pub fn quick_answer(machine: Machine, pairs: Pairs, starts: [State]) -> List<Inp
     // The inputs so far take every start to one of the states, and each merge leaves fewer of them.
     invariant carries(machine, starts, inputs, states) and machine.has_states(states)
     invariant is_ascending(states) and states.size + merges <= starts.size
+    invariant if can_reset_at_once(machine, starts) {
+      if merges == 0 {
+        states == starts and inputs.size == 0
+      } else {
+        states.size <= 1 and inputs.size <= 1
+      }
+    }
 
     if states.size <= 1 { break }
     merge = try merge_nearest(machine, pairs, states)
@@ -57,6 +64,13 @@ fn merge_nearest(machine: Machine, pairs: Pairs, states: [State]) -> Stretch? {
     }
   }
 
+  claim if can_reset_at_once(machine, states) {
+    result is some(merge) and merge.inputs.size == 1 and merge.states.size <= 1
+  }
+
+  // Trying the inputs themselves is cheap, and no number of blocked pairs can get in its way.
+  if merge_at_once(machine, states) is some(merge) { return merge }
+
   var is_possible = List.filled(machine.state_count, false), blocked = 0
   for state in states { is_possible[state] = true }
   prove every state in 0..machine.state_count { is_possible[state] == states.has(state) }
@@ -78,6 +92,36 @@ fn merge_nearest(machine: Machine, pairs: Pairs, states: [State]) -> Stretch? {
 
   proof is_listed(machine, pairs, states[0], states[1])
   none
+}
+
+// Finds the allowed input that leaves the fewest states, if any leaves fewer than there are now.
+fn merge_at_once(machine: Machine, states: [State]) -> Stretch? {
+  claim if result is some(merge) {
+    merge.leads_from(machine, states) and merge.states.size < states.size and merge.inputs.size == 1
+  }
+
+  claim every input in 0..machine.input_count {
+    if image(machine, states, input) is some(after) {
+      (result?.states.size else states.size) <= after.size
+    }
+  }
+
+  claim if can_reset_at_once(machine, states) { (result?.states.size else states.size) <= 1 }
+
+  var best: Stretch? = none
+  for input in 0..machine.input_count {
+    invariant every done in 0..input {
+      if resets(machine, states, [done]) { (best?.states.size else states.size) <= 1 }
+    }
+
+    after = image(machine, states, input) else continue
+    prove if after.size > 1 { after[0] != after[1] }
+    if after.size < (best?.states.size else states.size) {
+      best = Stretch { inputs: [input], states: after }
+    }
+  }
+
+  best
 }
 
 spec fn has_none_of(states: [Int], level: [Pair]) -> Bool {
