@@ -1,0 +1,46 @@
+// Checks what the README says that a call costs. `stet eval --cost` counts the work, so a busy
+// machine gets the same numbers as an idle one.
+
+import exec { any_argument }
+import resetword { Machine, State, find_reset }
+
+data Cost { work: Int }
+
+// Runs a call of one of this file's functions.
+fn cost_of(call: Str) -> Cost {
+  report = exec.output("stet eval test/costs.stet --cost {any_argument(call)}")
+  if not report.contains("=> ok") { panic("the call didn't return: {report}") }
+  Cost { work: number_before(" units of work", report) }
+}
+
+fn number_before(label: Str, report: Str) -> Int {
+  (before, _) = report.cut_text(label)
+  before.words().last()?.to_int() else panic("no number before \"{label}\" in {report}")
+}
+
+fn reset_quickly(rows: [List<State>], starts: [State]) {
+  if find_reset(Machine(rows), starts, effort: 0) is not :shortest(_) | :best_found(_) {
+    panic("no plan")
+  }
+}
+
+// The first half of the states are menus, which the one input closes. The rest are a slider, which
+// could be at any second place.
+pub fn menus_and_slider(size: Size) {
+  menus = size / 2
+  rows = List.filled_by(size, n => List.filled(1, if n < menus { 0 } else { min(n + 1, size - 1) }))
+  reset_quickly(rows, List.filled_by(menus / 2, n => menus + 2 * n))
+}
+
+// Twice the states have four times the pairs, and cubic work would be eight times as much.
+fn expect_quadratic(small: Str, twice_as_large: Str) {
+  before = cost_of(small).work
+  after = cost_of(twice_as_large).work
+  if after > 5 * before {
+    panic("{small} takes {before} units, but {twice_as_large} takes {after}")
+  }
+}
+
+fn main() {
+  expect_quadratic("menus_and_slider(400)", "menus_and_slider(800)")
+}
