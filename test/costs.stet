@@ -2,6 +2,7 @@
 // machine gets the same numbers as an idle one.
 
 import exec { any_argument }
+import random
 import resetword { Machine, State, find_reset }
 
 data Cost { work: Int }
@@ -32,6 +33,33 @@ pub fn menus_and_slider(size: Size) {
   reset_quickly(rows, List.filled_by(menus / 2, n => menus + 2 * n))
 }
 
+// A slider, beside a mode that one input shuffles and the other
+// collapses. The seed chooses how far apart the starts are, whether the slider can lead to that
+// mode, and how the states are numbered.
+pub fn slider_and_mode(size: Size, seed: u64) {
+  var rng = random.new(seed)
+  half = size / 2
+  gap = 1 + rng.below(4)
+  is_linked = rng.below(2) == 0
+  var names = List.filled_by(size, n => n)
+  match rng.below(3) {
+    0 => names.reverse()
+    1 => rng.shuffle(edit names)
+    else => {}
+  }
+
+  var rows = List.filled(size, List<State>())
+  for n in 0..half {
+    rows[names[n]] = [names[0], names[(n + 1) % half]]
+    rows[names[half + n]] = [
+      names[min(half + n + 1, size - 1)],
+      names[if is_linked { n } else { half + n }],
+    ]
+  }
+
+  reset_quickly(rows, List.filled_by(half / gap, n => names[half + gap * n]))
+}
+
 // Twice the states have four times the pairs, and cubic work would be eight times as much.
 fn expect_quadratic(small: Str, twice_as_large: Str) {
   before = cost_of(small).work
@@ -43,4 +71,7 @@ fn expect_quadratic(small: Str, twice_as_large: Str) {
 
 fn main() {
   expect_quadratic("menus_and_slider(400)", "menus_and_slider(800)")
+  for seed in 0..12 {
+    expect_quadratic("slider_and_mode(400, {seed})", "slider_and_mode(800, {seed})")
+  }
 }
