@@ -1,17 +1,20 @@
-// Checks what the README says that a call costs. `stet eval --cost` counts the work, so a busy
-// machine gets the same numbers as an idle one.
+// Checks what the README says that a call costs. `stet eval --cost` counts work and memory, so
+// a busy machine gets the same numbers as an idle one.
 
 import exec { any_argument }
 import random
 import resetword { Machine, State, find_reset }
 
-data Cost { work: Int }
+data Cost { work: Int, bytes: Int }
 
 // Runs a call of one of this file's functions.
 fn cost_of(call: Str) -> Cost {
   report = exec.output("stet eval test/costs.stet --cost {any_argument(call)}")
   if not report.contains("=> ok") { panic("the call didn't return: {report}") }
-  Cost { work: number_before(" units of work", report) }
+  Cost {
+    work: number_before(" units of work", report),
+    bytes: number_before(" bytes of heap", report),
+  }
 }
 
 fn number_before(label: Str, report: Str) -> Int {
@@ -60,6 +63,19 @@ pub fn slider_and_mode(size: Size, seed: u64) {
   reset_quickly(rows, List.filled_by(half / gap, n => names[half + gap * n]))
 }
 
+// Černý's machine, in which hardly any two pairs are equally far apart. One input merges its
+// starts.
+pub fn cerny(size: Size) {
+  reset_quickly(List.filled_by(size, n => [(n + 1) % size, max(n, 1)]), [0, 1])
+}
+
+// The README allows 6 bytes for each square of the states. This count is of bytes that are
+// reserved, and a growing list can reserve twice what it uses.
+fn expect_small_table(call: Str, size: Size) {
+  bytes = cost_of(call).bytes
+  if bytes > 2 * 6 * size * size { panic("{call} takes {bytes} bytes") }
+}
+
 // Twice the states have four times the pairs, and cubic work would be eight times as much.
 fn expect_quadratic(small: Str, twice_as_large: Str) {
   before = cost_of(small).work
@@ -70,6 +86,7 @@ fn expect_quadratic(small: Str, twice_as_large: Str) {
 }
 
 fn main() {
+  expect_small_table("cerny(500)", 500)
   expect_quadratic("menus_and_slider(400)", "menus_and_slider(800)")
   for seed in 0..12 {
     expect_quadratic("slider_and_mode(400, {seed})", "slider_and_mode(800, {seed})")
