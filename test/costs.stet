@@ -63,10 +63,15 @@ pub fn slider_and_mode(size: Size, seed: u64) {
   reset_quickly(rows, List.filled_by(half / gap, n => names[half + gap * n]))
 }
 
-// Černý's machine, in which hardly any two pairs are equally far apart. One input merges its
-// starts.
-pub fn cerny(size: Size) {
-  reset_quickly(List.filled_by(size, n => [(n + 1) % size, max(n, 1)]), [0, 1])
+// A wheel whose first places can be nudged on to place `stop`. With a stop of 1 it's Černý's
+// machine, in which hardly any two pairs are equally far apart. With the last place, they all are.
+pub fn nudged_wheel(size: Size, stop: State) {
+  reset_quickly(List.filled_by(size, n => [(n + 1) % size, max(n, stop)]), [0, 1])
+}
+
+pub fn random_machine(size: Size, seed: u64) {
+  var rng = random.new(seed)
+  reset_quickly(List.filled_by(size, _ => [rng.below(size), rng.below(size)]), [0])
 }
 
 // The README allows 6 bytes for each square of the states. This count is of bytes that are
@@ -86,7 +91,8 @@ fn expect_quadratic(small: Str, twice_as_large: Str) {
 }
 
 fn main() {
-  expect_small_table("cerny(500)", 500)
+  for stop in [1, 2, 3, 5, 20, 250, 499] { expect_small_table("nudged_wheel(500, {stop})", 500) }
+  for seed in 0..3 { expect_small_table("random_machine(500, {seed})", 500) }
   expect_quadratic("menus_and_slider(400)", "menus_and_slider(800)")
   for seed in 0..12 {
     expect_quadratic("slider_and_mode(400, {seed})", "slider_and_mode(800, {seed})")
