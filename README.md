@@ -45,8 +45,8 @@ These are from bench/main.stet, with every state as a start.
 
 | Machine, with 2 inputs | Quick answer | With the default effort |
 |-|-|-|
-| Random, 100 states | 38 inputs | 25, shortest, in 0.03 s |
-| Random, 1,000 states | 130 inputs | 92, in 1.1 s |
+| Random, 100 states | 36 inputs | 25, shortest, in 0.03 s |
+| Random, 1,000 states | 133 inputs | 92, in 1.1 s |
 | Černý's hard case, 30 states | 1,447 inputs | 871, in 0.9 s (the shortest is 841) |
 | A slider, 3,000 states | 2,999 inputs | 2,999, shortest, in 0.06 s |
 

@@ -9,7 +9,10 @@ import ./merging {
 }
 
 // Pairs and distances are narrow, since they're most of the memory that a large machine takes.
-pub data Pair { a: u32, b: u32 }
+data Pair { a: u32, b: u32 }
+
+// The other state of a pair, and the fewest inputs that merge the two.
+pub data Partner { state: u32, distance: u32 }
 
 const unreached: u32 = 0xffff_ffff
 
@@ -24,38 +27,32 @@ pub fn too_large(machine: Machine) -> never {
   panic("a machine of {machine.state_count} states is too large for the table of pairs")
 }
 
-pub type Pairs {
-  distances: Distances,
-  // `by_distance[d]` lists the pairs whose shortest merge takes d inputs.
-  pub readonly by_distance: List<List<Pair>>,
-}
+pub type Pairs { distances: Distances }
 
 pub fn Pairs.of(machine: Machine) -> Pairs {
   claim result.are_for(machine)
 
   if machine.state_count > unreached { too_large(machine) }
   sources = sources_of(machine)
-  var distances = Distances(machine.state_count), by_distance = List<List<Pair>>()
+  var distances = Distances(machine.state_count), depth = 0
   var level = List.filled_by(machine.state_count, state => Pair { a: u32(state), b: u32(state) })
   proof first_level(machine)
   proof unreached_at_first(distances, machine.state_count, machine.state_count)
   while not level.is_empty() {
     decreases distances.unreached_count() + level.size
-    invariant distances.end_with(machine, level, by_distance.size)
-
-    invariant distances.are_listed_in(by_distance)
+    invariant distances.end_with(machine, level, depth)
 
     // No pair has been missed that leads to one in an earlier level.
-    invariant distances.are_complete_below(machine, by_distance.size)
+    invariant distances.are_complete_below(machine, depth)
 
     // Each level takes at least one pair, so there can't be more levels than pairs.
-    invariant by_distance.size + distances.unreached_count()
+    invariant depth + distances.unreached_count()
       <= pair_count(machine.state_count) + Int(level.size == 0)
 
-    if by_distance.size + 1 >= unreached { too_large(machine) }
+    if depth + 1 >= unreached { too_large(machine) }
     spec before = distances
     var farther = List<Pair>()
-    distance = u32(by_distance.size + 1)
+    distance = u32(depth + 1)
     for input, into in sources {
       invariant distances.end_with(machine, farther, distance)
       invariant distances.extend(before, distance)
@@ -75,14 +72,13 @@ pub fn Pairs.of(machine: Machine) -> Pairs {
       }
     }
 
-    proof level_done(machine, before, distances, level, by_distance.size)
-    proof level_listed(machine, before, distances, by_distance, level)
-    by_distance.push(level)
+    proof level_done(machine, before, distances, level, depth)
+    depth += 1
     level = farther
   }
 
-  proof last_level(machine, distances, level, by_distance.size)
-  Pairs { distances, by_distance }
+  proof last_level(machine, distances, level, depth)
+  Pairs { distances }
 }
 
 // Returns the fewest inputs that take a and b to one state, or none if no sequence does.
@@ -95,6 +91,22 @@ pub fn Pairs.distance(self, a: State, b: State) -> Int? {
 
   distance = @distances.get(a, b)
   if distance == unreached { none } else { Int(distance) }
+}
+
+// Lists the lower states that can be merged with this one, nearest first.
+pub fn Pairs.partners(self, state: State) -> List<Partner> {
+  proved require @distances.include([state])
+  claim @are_partners(state, result)
+  claim result.sorted((a, b) => a.distance < b.distance)
+
+  var partners = List<Partner>()
+  partners.reserve(state)
+  for other, distance in @distances.rows[state][..state] {
+    if distance != unreached { partners.push(Partner { state: u32(other), distance }) }
+  }
+
+  partners.sort_by_int(partner => partner.distance)
+  partners
 }
 
 // Returns two of the states that can never be merged, if there are any.

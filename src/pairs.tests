@@ -1,4 +1,4 @@
-import /tests/model { small_sample }
+import /tests/model { small_sample, up_to }
 import ./machine { Move, as_set }
 
 test "a pair's distance is the length of its shortest merge" {
@@ -11,18 +11,13 @@ test "a pair's distance is the length of its shortest merge" {
   }
 }
 
-test "each pair that can be merged is listed once, under its distance" (seed: u64) {
+test "a state's partners are the lower ones that it can be merged with, nearest first" (seed: u64) {
   sample = small_sample(seed)
   pairs = Pairs.of(Machine(sample.rows, sample.forbidden))
-  var listed = Map<(Int, Int), Int>()
-  for distance, level in pairs.by_distance {
-    for pair in level {
-      expect listed.put((Int(min(pair.a, pair.b)), Int(max(pair.a, pair.b))), distance) is none
-    }
-  }
-
-  for b in 0..sample.rows.size {
-    for a in 0..=b { expect listed.get((a, b)) == pairs.distance(a, b) }
+  for a in 0..sample.rows.size {
+    expected = up_to(a).filter_map(b => sample.fewest_inputs([a, b]).map(distance => (distance, b)))
+    expect pairs.partners(a).map(partner => (Int(partner.distance), Int(partner.state)))
+      == expected.sorted()
   }
 }
 

@@ -2,7 +2,7 @@
 
 import ./machine { Input, Machine, State, broken, image, is_ascending }
 import ./merging { can_reset_at_once, carried_on, carries, has_no_traps, resets }
-import ./pairs { Pair, Pairs, is_listed, one_nearer }
+import ./pairs { Pairs, Partner, one_nearer }
 
 // A pair's merge can be blocked by a move that's forbidden in some third state. After this many
 // blocked pairs in a row the job is left to the search, since trying them all wouldn't be quick.
@@ -26,6 +26,7 @@ pub fn quick_answer(machine: Machine, pairs: Pairs, starts: [State]) -> List<Inp
   claim if starts.size <= 1 { result is some(inputs) and inputs.size == 0 }
   claim if can_reset_at_once(machine, starts) { result is some(inputs) and inputs.size <= 1 }
 
+  partners = List.filled_by(machine.state_count, state => pairs.partners(state))
   var inputs = List<Input>(), states = copy starts
   for merges in 0..starts.size {
     // The inputs so far take every start to one of the states, and each merge leaves fewer of them.
@@ -40,7 +41,7 @@ pub fn quick_answer(machine: Machine, pairs: Pairs, starts: [State]) -> List<Inp
     }
 
     if states.size <= 1 { break }
-    merge = try merge_nearest(machine, pairs, states)
+    merge = try merge_nearest(machine, pairs, partners, states)
     proof carried_on(machine, starts, inputs, states, merge.inputs, merge.states)
     inputs.extend(merge.inputs)
     states = merge.states
@@ -49,9 +50,16 @@ pub fn quick_answer(machine: Machine, pairs: Pairs, starts: [State]) -> List<Inp
   inputs
 }
 
-fn merge_nearest(machine: Machine, pairs: Pairs, states: [State]) -> Stretch? {
+// Leaves fewer of the states, in as few inputs as it can. `partners` has a list for every state.
+fn merge_nearest(
+  machine: Machine,
+  pairs: Pairs,
+  partners: [List<Partner>],
+  states: [State],
+) -> Stretch? {
   proved require pairs.are_for(machine) and machine.has_states(states) and is_ascending(states)
-  proved require states.size > 1
+  proved require states.size > 1 and partners.size == machine.state_count
+  proved require every state, listed in partners { pairs.are_partners(state, listed) }
   claim if has_no_traps(machine) { result is not none }
   claim if result is some(merge) {
     merge.leads_from(machine, states) and merge.states.size < states.size
@@ -74,24 +82,47 @@ fn merge_nearest(machine: Machine, pairs: Pairs, states: [State]) -> Stretch? {
   var is_possible = List.filled(machine.state_count, false), blocked = 0
   for state in states { is_possible[state] = true }
   prove every state in 0..machine.state_count { is_possible[state] == states.has(state) }
-  for distance in 1..pairs.by_distance.size {
+
+  // This goes through the states' partners side by side, one distance at a time. So it never sees a
+  // pair of states that are both impossible, of which there can be millions.
+  var passed = List.filled(states.size, 0), distance: u32 = 1
+  loop {
+    decreases u32.max_value() - distance
+    invariant passed.size == states.size
+    invariant every at, a in states { 0 <= passed[at] <= partners[a].size }
+
     // With no traps, the first pair that's tried is merged.
-    invariant if has_no_traps(machine) {
-      every nearer in 1..distance { has_none_of(states, pairs.by_distance[nearer]) }
+    invariant if has_no_traps(machine) { has_none_of(states, partners[states[1]][..passed[1]]) }
+
+    var farther: u32? = none
+    for at, a in states {
+      invariant if farther is some(next) { distance < next }
+      invariant if farther is none and at > 1 { passed[1] == partners[states[1]].size }
+
+      while passed[at] < partners[a].size {
+        decreases partners[a].size - passed[at]
+
+        partner = partners[a][passed[at]]
+        if partner.distance > distance {
+          farther = min(partner.distance, farther else partner.distance)
+          break
+        }
+
+        passed[at] += 1
+        if not is_possible[partner.state] { continue }
+        if merge_pair(machine, pairs, states, a, partner.state) is some(merge) { return merge }
+        blocked += 1
+        if blocked >= max_blocked_pairs { return none }
+      }
     }
 
-    for at, pair in pairs.by_distance[distance] {
-      invariant if has_no_traps(machine) { has_none_of(states, pairs.by_distance[distance][..at]) }
-
-      if not (is_possible[pair.a] and is_possible[pair.b]) { continue }
-      if merge_pair(machine, pairs, states, pair.a, pair.b) is some(merge) { return merge }
-      blocked += 1
-      if blocked >= max_blocked_pairs { return none }
-    }
+    prove pairs.are_partners(states[1], partners[states[1]]) and states.has(states[0])
+    distance = try farther
   }
+}
 
-  proof is_listed(machine, pairs, states[0], states[1])
-  none
+spec fn has_none_of(states: [Int], partners: [Partner]) -> Bool {
+  every partner in partners { not states.has(partner.state) }
 }
 
 // Finds the allowed input that leaves the fewest states, if any leaves fewer than there are now.
@@ -122,10 +153,6 @@ fn merge_at_once(machine: Machine, states: [State]) -> Stretch? {
   }
 
   best
-}
-
-spec fn has_none_of(states: [Int], level: [Pair]) -> Bool {
-  every pair in level { not (states.has(pair.a) and states.has(pair.b)) }
 }
 
 // Merges two of the states in the fewest inputs, using only those that all the states allow.

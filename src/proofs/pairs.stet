@@ -4,18 +4,24 @@
 part of pairs
 
 // What the rest of the package relies on.
-pub spec fn Pairs.are_for(self, machine: Machine) -> Bool {
-  @distances.are_for(machine)
-    and @distances.are_listed_in(@by_distance)
-    and every a in 0..machine.state_count {
-      every b in 0..machine.state_count {
-        if @have(a, b) { @at(a, b) < @by_distance.size }
-      }
-    }
-}
+pub spec fn Pairs.are_for(self, machine: Machine) -> Bool { @distances.are_for(machine) }
 
 pub spec fn Pairs.have(self, a: Int, b: Int) -> Bool { @distances.have(a, b) }
 pub spec fn Pairs.at(self, a: Int, b: Int) -> Int { @distances.at(a, b) }
+
+// The list has just the lower states that can be merged with this one, each at its distance.
+pub spec fn Pairs.are_partners(self, state: Int, partners: [Partner]) -> Bool {
+  (every partner in partners {
+    partner.state < state
+      and @have(state, partner.state)
+      and partner.distance == @at(state, partner.state)
+  })
+    and every other in 0..state {
+      if @have(state, other) {
+        any partner in partners { partner.state == other }
+      }
+    }
+}
 
 pub spec fn Pairs.rule_out(self, states: [Int], limit: Int?) -> Bool {
   any a in states {
@@ -62,13 +68,6 @@ pub proof fn one_nearer(machine: Machine, pairs: Pairs, a: Int, b: Int) {
     rest = Sequence { inputs: merge.inputs[1..] }
     stays_broken(machine, rest.inputs)
     joined_after(machine, a, b, first, pairs.at(machine.step(a, first), machine.step(b, first)) + 1)
-  }
-}
-
-pub proof fn is_listed(machine: Machine, pairs: Pairs, a: Int, b: Int) {
-  require pairs.are_for(machine), 0 <= a < b < machine.state_count
-  claim if can_join(machine, a, b) {
-    1 <= pairs.at(a, b) < pairs.by_distance.size and lists(pairs.by_distance[pairs.at(a, b)], a, b)
   }
 }
 
@@ -120,15 +119,6 @@ spec fn is_either_way(x: Int, y: Int, a: Int, b: Int) -> Bool {
 
 spec fn lists(level: [Pair], a: Int, b: Int) -> Bool {
   any pair in level { is_either_way(pair.a, pair.b, a, b) }
-}
-
-// Each level lists just the pairs that are that far.
-spec fn Distances.are_listed_in(self, levels: [List<Pair>]) -> Bool {
-  (every distance, level in levels { @are_at(level, distance) }) and every a in 0..@rows.size {
-    every b in 0..@rows.size {
-      if @have(a, b) and @at(a, b) < levels.size { lists(levels[@at(a, b)], a, b) }
-    }
-  }
 }
 
 spec fn Distances.are_at(self, level: [Pair], distance: Int) -> Bool {
@@ -291,18 +281,6 @@ proof fn level_done(
   }
 
   claim after.are_complete_below(machine, distance + 1)
-}
-
-proof fn level_listed(
-  machine: Machine,
-  before: Distances,
-  after: Distances,
-  levels: [List<Pair>],
-  level: [Pair],
-) {
-  require before.end_with(machine, level, levels.size), before.are_listed_in(levels)
-  require after.extend(before, levels.size + 1)
-  claim after.are_listed_in(levels + [level])
 }
 
 proof fn last_level(machine: Machine, distances: Distances, level: [Pair], distance: Int) {
