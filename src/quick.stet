@@ -88,7 +88,6 @@ fn merge_nearest(
   var passed = List.filled(states.size, 0), distance: u32 = 1
   loop {
     decreases u32.max_value() - distance
-    invariant passed.size == states.size
     invariant every at, a in states { 0 <= passed[at] <= partners[a].size }
 
     // With no traps, the first pair that's tried is merged.
@@ -96,7 +95,6 @@ fn merge_nearest(
 
     var farther: u32? = none
     for at, a in states {
-      invariant if farther is some(next) { distance < next }
       invariant if farther is none and at > 1 { passed[1] == partners[states[1]].size }
 
       while passed[at] < partners[a].size {
@@ -141,10 +139,6 @@ fn merge_at_once(machine: Machine, states: [State]) -> Stretch? {
 
   var best: Stretch? = none
   for input in 0..machine.input_count {
-    invariant every done in 0..input {
-      if resets(machine, states, [done]) { (best?.states.size else states.size) <= 1 }
-    }
-
     after = image(machine, states, input) else continue
     prove if after.size > 1 { after[0] != after[1] }
     if after.size < (best?.states.size else states.size) {

@@ -227,6 +227,8 @@ fn Tree.inputs_through(self, machine: Machine, last: Link, length: Size) -> List
   var inputs = List.filled(length, last.input), link = last
   for step in reverse 0..length - 1 {
     invariant inputs.size == length and link.from < @sets.size and @depth(link.from) == step
+
+    // The inputs that are filled in so far reset the set that they start from.
     invariant resets(machine, @set(link.from), inputs[step..])
 
     spec after = @set(link.from)
