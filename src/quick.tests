@@ -50,3 +50,16 @@ test "it resets a machine that has far too many sets to search" {
   sample = Sample { rows: cerny(70), starts: up_to(70) }
   expect answer_for(sample) is some(inputs) and sample.run_all(sample.starts, inputs)?.size == 1
 }
+
+test "with nothing forbidden, a merge is as short as the nearest pair's" (seed: u64) {
+  sample = Sample { ..small_sample(seed), forbidden: [] }
+  states = as_set(sample.starts)
+  if states.size < 2 { return }
+
+  machine = Machine(sample.rows)
+  pairs = Pairs.of(machine)
+  partners = machine.states().map(state => pairs.partners(state))
+  distances =
+    states.flat_map(a => states.filter(b => b < a).filter_map(b => sample.fewest_inputs([a, b])))
+  expect merge_nearest(machine, pairs, partners, states)?.inputs.size == distances.min()
+}
