@@ -37,9 +37,11 @@ If the machine could have started anywhere, pass `machine.states()` as the start
 `Machine` fails with a `TableError` if the table is empty or uneven, or if a target or a forbidden move is outside it. `find_reset` fails with a `StartsError` if there are no starts, or one is outside the table.
 
 ## How it works, and what it costs
-1. It finds the shortest way to merge each pair of states. That always takes about 6n² bytes for n states, and time proportional to n² times the number of inputs. For 10,000 states and 2 inputs, that's 600 MB and 4 seconds.
-2. It builds a quick answer by shrinking the possibilities again and again: with the one input that leaves the fewest, or if none leaves fewer, by merging the nearest two. The effort doesn't limit this either, and a plan holds the possibilities after every input. Černý's hard case with 1,000 states gets 4 million inputs, which take 2.3 GB.
-3. It searches sets of states for a shorter one. That can take exponential time, so `find_reset(machine, starts, effort: n)` limits it to about n table lookups. The default, `default_effort`, is a billion, which takes about a second and up to a few hundred MB. Both grow with the effort. An effort of 0 gives just the quick answer.
+1. It finds the shortest way to merge each pair of states. That takes up to about 6n² bytes for n states, and time proportional to n² times the number of inputs, however few the starts are. For 10,000 states and 2 inputs, that's 600 MB and 4 seconds.
+2. It builds a quick answer by shrinking the possibilities again and again: with the one input that leaves the fewest, or if none leaves fewer, by merging the nearest two. The effort doesn't limit this either, and a plan holds the possibilities after every input. Černý's hard case with 1,000 states gets 4 million inputs, which take 2.3 GB, and with 1,400 states it takes 6 GB. This step gives up if forbidden moves block the nearest pairs, or if it merges its way into a dead end.
+3. It searches sets of states for a shorter one. That can take exponential time, so `find_reset(machine, starts, effort: n)` limits it to about n table lookups. The default, `default_effort`, is a billion, which takes a second or two and up to a few hundred MB. Both grow with the effort. With 10,000 states a lookup is slower, and it can take ten seconds. An effort of 0 gives just the quick answer.
+
+Each set that the search tries costs a lookup for every two of its states. So with 10,000 starts the default pays for only about 20 sets, and the search may add nothing to the quick answer.
 
 These are from bench/main.stet, with every state as a start.
 
@@ -66,7 +68,7 @@ The claims are on `find_reset` in resetword.stet and on `Machine.new` in src/mac
 **Where the proofs stop.**
 - They assume that memory doesn't run out, and don't say how long a call takes.
 - A larger machine is checked at run time, and panics only if one of its states or its pairs' distances doesn't fit in 32 bits. That's the one call of `panic` that `stet add` reports. No test reaches it, since such a table takes tens of gigabytes.
-- If some move is forbidden, or the machine can't be reset as a whole, they allow `:undecided` even where a sequence exists.
+- If some move is forbidden, or the machine can't be reset as a whole, you can get `:undecided` even where a sequence exists. With thousands of starts, that can happen at the default effort though two inputs would do.
 - They compare other efforts with 0, and not with each other.
 
-**Only tested,** against a slow model on thousands of small machines, and on a few chosen or large ones: that the search finishes when it has enough effort, that an unfinished search still shortens the answer, that the quick answer gets around forbidden moves, what the effort pays for, and the wording of the errors. The times and sizes above were measured by hand.
+**Only tested,** against a slow model on thousands of small machines, and on a few chosen or large ones: that the search finishes when it has enough effort, that an unfinished search can still shorten the answer, that the quick answer takes a nearest pair and passes over a blocked one, what the effort pays for, and the wording of the errors. test/costs.stet checks the memory of step 1, and that the work of step 2 grows like n², on a few kinds of machine. The times and sizes above were measured by hand.

@@ -43,7 +43,7 @@ StartsError is Shown {
   }
 }
 
-// Enough for a search of about a second.
+// Enough for a search of about a second, or up to ten on a machine of many thousands of states.
 pub const default_effort = 1_000_000_000
 
 // Finds inputs that take the machine from any of the starts to one state, with no forbidden move.

@@ -36,9 +36,8 @@ pub fn menus_and_slider(size: Size) {
   reset_quickly(rows, List.filled_by(menus / 2, n => menus + 2 * n))
 }
 
-// A slider, beside a mode that one input shuffles and the other
-// collapses. The seed chooses how far apart the starts are, whether the slider can lead to that
-// mode, and how the states are numbered.
+// A slider, beside a mode that one input collapses and the other turns. The seed chooses how far
+// apart the starts are, whether the slider can lead to that mode, and how the states are numbered.
 pub fn slider_and_mode(size: Size, seed: u64) {
   var rng = random.new(seed)
   half = size / 2
