@@ -67,25 +67,28 @@ pub fn find_reset(machine: Machine, starts: [State], effort: Size = default_effo
   // A pair is returned exactly when two starts can never be merged, and it's such a pair.
   claim if succeeds {
     if result is :never_merge(a, b) {
-      starts.has(a) and starts.has(b) and not can_join(machine, a, b)
+      starts.has(a) and starts.has(b) and not can_join(machine, :anywhere, a, b)
     } else {
       every a in starts {
-        every b in starts { can_join(machine, a, b) }
+        every b in starts { can_join(machine, :anywhere, a, b) }
       }
     }
   }
 
   // Nothing beats a sequence that's called shortest, and what's called impossible is.
-  claim if succeeds and result is :shortest(plan) { needs(machine, starts, plan.inputs.size) }
+  claim if succeeds and result is :shortest(plan) {
+    needs(machine, :anywhere, starts, plan.inputs.size)
+  }
+
   claim if succeeds and result is :impossible | :never_merge(_, _) {
-    not can_reset(machine, starts)
+    not can_reset(machine, :anywhere, starts)
   }
 
   // With nothing forbidden, a machine that can be reset as a whole gets a plan at any effort. And
   // if every state is a start, the only other outcome is a pair.
   claim if succeeds
       and machine.forbids_nothing()
-      and can_reset(machine, range_list(0, machine.state_count)) {
+      and can_reset(machine, :anywhere, range_list(0, machine.state_count)) {
     result is :shortest(_) | :best_found(_)
   }
 
@@ -96,7 +99,7 @@ pub fn find_reset(machine: Machine, starts: [State], effort: Size = default_effo
   }
 
   // If one input resets the starts, the plan is no longer than that, at any effort.
-  claim if succeeds and can_reset_at_once(machine, starts) {
+  claim if succeeds and can_reset_at_once(machine, :anywhere, starts) {
     result is :shortest(plan) | :best_found(plan) and plan.inputs.size <= 1
   }
 

@@ -1,51 +1,56 @@
 // What it means for inputs to merge states. Only claims and proofs use this module.
 
+import ./goal { Goal }
 import ./machine { Machine, broken }
 
 // Any inputs at all, of any length.
 pub spec data Sequence { inputs: List<Int> }
 
-// Whether the inputs take two states to the same one, with no forbidden move from either.
-pub spec fn joins(machine: Machine, a: Int, b: Int, inputs: [Int]) -> Bool {
-  machine.run(a, inputs) != broken and machine.run(a, inputs) == machine.run(b, inputs)
+// Whether the inputs take two states to the same one, which the goal accepts, with no forbidden
+// move from either.
+pub spec fn joins(machine: Machine, goal: Goal, a: Int, b: Int, inputs: [Int]) -> Bool {
+  machine.run(a, inputs) != broken
+    and machine.run(a, inputs) == machine.run(b, inputs)
+    and goal.accepts(machine.run(a, inputs))
 }
 
-pub spec fn can_join(machine: Machine, a: Int, b: Int) -> Bool {
-  any sequence: Sequence { joins(machine, a, b, sequence.inputs) }
+pub spec fn can_join(machine: Machine, goal: Goal, a: Int, b: Int) -> Bool {
+  any sequence: Sequence { joins(machine, goal, a, b, sequence.inputs) }
 }
 
-pub spec fn can_join_in(machine: Machine, a: Int, b: Int, length: Int) -> Bool {
+pub spec fn can_join_in(machine: Machine, goal: Goal, a: Int, b: Int, length: Int) -> Bool {
   any sequence: Sequence {
-    sequence.inputs.size == length and joins(machine, a, b, sequence.inputs)
+    sequence.inputs.size == length and joins(machine, goal, a, b, sequence.inputs)
   }
 }
 
-// Whether the inputs take all of the states to the same one, with no forbidden move from any.
-pub spec fn resets(machine: Machine, states: [Int], inputs: [Int]) -> Bool {
+// Whether the inputs take all of the states to the same one, which the goal accepts, with no
+// forbidden move from any.
+pub spec fn resets(machine: Machine, goal: Goal, states: [Int], inputs: [Int]) -> Bool {
   every a in states {
-    every b in states { joins(machine, a, b, inputs) }
+    every b in states { joins(machine, goal, a, b, inputs) }
   }
 }
 
 // Whether it takes at least `length` inputs to reset the states, if it can be done at all.
-pub spec fn needs(machine: Machine, states: [Int], length: Int) -> Bool {
+pub spec fn needs(machine: Machine, goal: Goal, states: [Int], length: Int) -> Bool {
   every sequence: Sequence {
-    if resets(machine, states, sequence.inputs) { sequence.inputs.size >= length }
+    if resets(machine, goal, states, sequence.inputs) { sequence.inputs.size >= length }
   }
 }
 
-pub spec fn can_reset(machine: Machine, states: [Int]) -> Bool {
-  any sequence: Sequence { resets(machine, states, sequence.inputs) }
+pub spec fn can_reset(machine: Machine, goal: Goal, states: [Int]) -> Bool {
+  any sequence: Sequence { resets(machine, goal, states, sequence.inputs) }
 }
 
-pub spec fn can_reset_at_once(machine: Machine, states: [Int]) -> Bool {
-  any input in 0..machine.input_count { resets(machine, states, [input]) }
+pub spec fn can_reset_at_once(machine: Machine, goal: Goal, states: [Int]) -> Bool {
+  any input in 0..machine.input_count { resets(machine, goal, states, [input]) }
 }
 
 // Whether no input is ever forbidden, and no input leads to a pair that can't be merged.
 pub spec fn has_no_traps(machine: Machine) -> Bool {
   machine.forbids_nothing() and every a in 0..machine.state_count {
-    every b in 0..machine.state_count { can_join(machine, a, b) }
+    every b in 0..machine.state_count { can_join(machine, :anywhere, a, b) }
   }
 }
 
@@ -55,14 +60,15 @@ pub proof fn stays_broken(machine: Machine, inputs: [Int]) {
   if inputs.size > 0 { stays_broken(machine, inputs[1..]) }
 }
 
-pub proof fn joined_by(machine: Machine, a: Int, b: Int, sequence: Sequence) {
-  require joins(machine, a, b, sequence.inputs)
-  claim can_join_in(machine, a, b, sequence.inputs.size)
-  claim can_join_in(machine, b, a, sequence.inputs.size)
+pub proof fn joined_by(machine: Machine, goal: Goal, a: Int, b: Int, sequence: Sequence) {
+  require joins(machine, goal, a, b, sequence.inputs)
+  claim can_join_in(machine, goal, a, b, sequence.inputs.size)
+  claim can_join_in(machine, goal, b, a, sequence.inputs.size)
 }
 
 pub proof fn no_traps_if_reset(machine: Machine) {
-  claim if machine.forbids_nothing() and can_reset(machine, range_list(0, machine.state_count)) {
+  claim if machine.forbids_nothing()
+      and can_reset(machine, :anywhere, range_list(0, machine.state_count)) {
     has_no_traps(machine)
   }
 }
@@ -100,38 +106,38 @@ pub proof fn carried_on(
   }
 }
 
-pub proof fn joined_after(machine: Machine, a: Int, b: Int, input: Int, length: Int) {
-  require can_join_in(machine, machine.step(a, input), machine.step(b, input), length - 1)
-  claim can_join_in(machine, a, b, length) and can_join_in(machine, b, a, length)
+pub proof fn joined_after(machine: Machine, goal: Goal, a: Int, b: Int, input: Int, length: Int) {
+  require can_join_in(machine, goal, machine.step(a, input), machine.step(b, input), length - 1)
+  claim can_join_in(machine, goal, a, b, length) and can_join_in(machine, goal, b, a, length)
 
   prove every rest: Sequence {
     if rest.inputs.size == length - 1
-        and joins(machine, machine.step(a, input), machine.step(b, input), rest.inputs) {
-      can_join_in(machine, a, b, length) and can_join_in(machine, b, a, length)
+        and joins(machine, goal, machine.step(a, input), machine.step(b, input), rest.inputs) {
+      can_join_in(machine, goal, a, b, length) and can_join_in(machine, goal, b, a, length)
     }
   } by {
     first_input(machine, a, input, rest.inputs)
     first_input(machine, b, input, rest.inputs)
-    joined_by(machine, a, b, Sequence { inputs: [input] + rest.inputs })
+    joined_by(machine, goal, a, b, Sequence { inputs: [input] + rest.inputs })
   }
 }
 
 pub proof fn reset_before(machine: Machine, before: [Int], input: Int, after: [Int], rest: [Int]) {
-  require machine.takes(before, input, after), resets(machine, after, rest)
-  claim resets(machine, before, [input] + rest)
+  require machine.takes(before, input, after), resets(machine, :anywhere, after, rest)
+  claim resets(machine, :anywhere, before, [input] + rest)
 }
 
 // One input brings a set at most one step nearer to being reset.
 pub proof fn needs_after(machine: Machine, before: [Int], input: Int, after: [Int], length: Int) {
-  require machine.takes(before, input, after), needs(machine, before, length + 1)
-  claim needs(machine, after, length)
+  require machine.takes(before, input, after), needs(machine, :anywhere, before, length + 1)
+  claim needs(machine, :anywhere, after, length)
 
   prove every rest: Sequence {
-    if resets(machine, after, rest.inputs) { rest.inputs.size >= length }
+    if resets(machine, :anywhere, after, rest.inputs) { rest.inputs.size >= length }
   } by {
     whole = Sequence { inputs: [input] + rest.inputs }
     reset_before(machine, before, input, after, rest.inputs)
-    prove resets(machine, before, whole.inputs)
+    prove resets(machine, :anywhere, before, whole.inputs)
   }
 }
 
@@ -140,14 +146,14 @@ pub spec fn needs_through(machine: Machine, states: [Int], first: Int, length: I
   every sequence: Sequence {
     if sequence.inputs.size > 0
         and sequence.inputs[0] == first
-        and resets(machine, states, sequence.inputs) {
+        and resets(machine, :anywhere, states, sequence.inputs) {
       sequence.inputs.size >= length
     }
   }
 }
 
 pub proof fn needs_before(machine: Machine, before: [Int], input: Int, after: [Int], length: Int) {
-  require machine.takes(before, input, after), needs(machine, after, length)
+  require machine.takes(before, input, after), needs(machine, :anywhere, after, length)
   claim needs_through(machine, before, input, length + 1)
 }
 
@@ -157,7 +163,7 @@ pub proof fn no_way_through(machine: Machine, states: [Int], input: Int, length:
 
   prove every whole: Sequence {
     if whole.inputs.size > 0 and whole.inputs[0] == input {
-      not resets(machine, states, whole.inputs)
+      not resets(machine, :anywhere, states, whole.inputs)
     }
   } by {
     stays_broken(machine, whole.inputs[1..])
@@ -168,10 +174,10 @@ pub proof fn no_way_through(machine: Machine, states: [Int], input: Int, length:
 pub proof fn needs_by_first_input(machine: Machine, states: [Int], length: Int) {
   require states.size >= 2, states[0] != states[1]
   require every input in 0..machine.input_count { needs_through(machine, states, input, length) }
-  claim needs(machine, states, length)
+  claim needs(machine, :anywhere, states, length)
 
   prove every whole: Sequence {
-    if resets(machine, states, whole.inputs) { whole.inputs.size >= length }
+    if resets(machine, :anywhere, states, whole.inputs) { whole.inputs.size >= length }
   } by {
     stays_broken(machine, whole.inputs[1..])
     prove needs_through(machine, states, whole.inputs[0], length)

@@ -1,8 +1,12 @@
 // Finds how to merge each pair of states, by searching backward from the pairs that are already
 // one state. It takes time proportional to the number of pairs times the number of inputs.
+//
+// If the goal names homes, a pair only counts as merged once it's in one of them. A state's
+// distance from itself is then the length of its shortest way home.
 
 part proofs/pairs
 
+import ./goal { Goal }
 import ./machine { Machine, State }
 import ./merging {
   Sequence, can_join, can_join_in, joined_after, joined_by, joins, needs, stays_broken,
@@ -17,44 +21,51 @@ pub data Partner { state: u32, distance: u32 }
 const unreached: u32 = 0xffff_ffff
 
 // The most states whose pairs number less than `unreached`, so that every distance is sure to fit.
-pub const max_safe_states = 92_682
+// With homes it's one fewer, since a state is also paired with itself.
+spec fn max_safe_states(goal: Goal) -> Int {
+  if goal is :anywhere { 92_682 } else { 92_681 }
+}
 
 // Ends a call in which a state or a distance doesn't fit in 32 bits. A machine would have to need
 // tens of gigabytes to get here, so this is treated like running out of memory.
-pub fn too_large(machine: Machine) -> never {
-  proved require machine.state_count > max_safe_states
+pub fn too_large(machine: Machine, goal: Goal) -> never {
+  proved require machine.state_count > max_safe_states(goal)
 
   panic("a machine of {machine.state_count} states is too large for the table of pairs")
 }
 
-pub type Pairs { distances: Distances }
+pub type Pairs { pub readonly goal: Goal, distances: Distances }
 
-pub fn Pairs.of(machine: Machine) -> Pairs {
-  claim result.are_for(machine)
+pub fn Pairs.of(machine: Machine, goal: Goal = :anywhere) -> Pairs {
+  claim result.are_for(machine, goal)
 
-  if machine.state_count > unreached { too_large(machine) }
+  if machine.state_count > unreached { too_large(machine, goal) }
   sources = sources_of(machine)
-  var distances = Distances(machine.state_count), depth = 0
-  var level = List.filled_by(machine.state_count, state => Pair { a: u32(state), b: u32(state) })
-  proof first_level(machine)
-  proof unreached_at_first(distances, machine.state_count, machine.state_count)
+  var distances = Distances(machine.state_count, goal), depth = 0
+  var level = List<Pair>()
+  for state in 0..machine.state_count {
+    if goal.is_met_in(state) { level.push(Pair { a: u32(state), b: u32(state) }) }
+  }
+
+  proof first_level(machine, goal)
+  proof unreached_at_first(distances, machine.state_count, goal, machine.state_count)
   while not level.is_empty() {
     decreases distances.unreached_count() + level.size
-    invariant distances.end_with(machine, level, depth)
+    invariant distances.end_with(machine, goal, level, depth)
 
     // No pair has been missed that leads to one in an earlier level.
-    invariant distances.are_complete_below(machine, depth)
+    invariant distances.are_complete_below(machine, goal, depth)
 
     // Each level takes at least one pair, so there can't be more levels than pairs.
     invariant depth + distances.unreached_count()
-      <= pair_count(machine.state_count) + Int(level.size == 0)
+      <= pair_count(machine.state_count, goal) + Int(level.size == 0)
 
-    if depth + 1 >= unreached { too_large(machine) }
+    if depth + 1 >= unreached { too_large(machine, goal) }
     spec before = distances
     var farther = List<Pair>()
     distance = u32(depth + 1)
     for input, into in sources {
-      invariant distances.end_with(machine, farther, distance)
+      invariant distances.end_with(machine, goal, farther, distance)
       invariant distances.extend(before, distance)
       invariant distances.unreached_count() + farther.size == before.unreached_count()
 
@@ -68,20 +79,21 @@ pub fn Pairs.of(machine: Machine) -> Pairs {
         spec was = distances
         spec listed = farther
         distances.reach(into[pair.a], into[pair.b], distance, edit farther)
-        proof pair_done(machine, was, distances, listed, farther, into, input, pair, distance)
+        proof pair_done(machine, goal, was, distances, listed, farther, into, input, pair, distance)
       }
     }
 
-    proof level_done(machine, before, distances, level, depth)
+    proof level_done(machine, goal, before, distances, level, depth)
     depth += 1
     level = farther
   }
 
-  proof last_level(machine, distances, level, depth)
-  Pairs { distances }
+  proof last_level(machine, goal, distances, level, depth)
+  Pairs { goal, distances }
 }
 
-// Returns the fewest inputs that take a and b to one state, or none if no sequence does.
+// Returns the fewest inputs that take a and b to one state that the goal accepts, or none if no
+// sequence does.
 pub fn Pairs.distance(self, a: State, b: State) -> Int? {
   proved require @distances.include([a, b])
   claim match result {
@@ -178,16 +190,15 @@ fn sources_of(machine: Machine) -> List<List<List<State>>> {
 type Distances { rows: List<List<u32>> }
   claim @rows.size <= unreached and every high, row in @rows { row.size == high + 1 }
 
-fn Distances.new(state_count: Size) -> Distances {
+fn Distances.new(state_count: Size, goal: Goal) -> Distances {
   proved require state_count <= unreached
-  claim result.are_new(state_count)
+  claim result.are_new(state_count, goal)
 
   Distances {
-    rows: List.filled_by(state_count, high => List.filled_by(high + 1, low => if low == high {
-      0
-    } else {
-      unreached
-    })),
+    rows: List.filled_by(state_count, high => {
+      own = if goal.is_met_in(high) { 0 } else { unreached }
+      List.filled_by(high + 1, low => if low == high { own } else { unreached })
+    }),
   }
 }
 

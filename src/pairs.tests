@@ -11,6 +11,19 @@ test "a pair's distance is the length of its shortest merge" {
   }
 }
 
+test "with homes, a distance is the length of the shortest merge that ends in one" {
+  for seed in 0..500 {
+    sample = small_sample(u64(seed))
+    homes = sample.random_homes(u64(seed))
+    pairs = Pairs.of(Machine(sample.rows, sample.forbidden), :one_of(homes))
+    for a in 0..sample.rows.size {
+      for b in 0..sample.rows.size {
+        expect pairs.distance(a, b) == sample.fewest_inputs_to([a, b], homes)
+      }
+    }
+  }
+}
+
 test "a state's partners are the lower ones that it can be merged with, nearest first" (seed: u64) {
   sample = small_sample(seed)
   pairs = Pairs.of(Machine(sample.rows, sample.forbidden))

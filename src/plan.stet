@@ -15,7 +15,7 @@ pub data Plan {
 // one state.
 pub fn follow(machine: Machine, starts: [State], take inputs: List<Input>) -> Plan? {
   proved require not starts.has(broken)
-  claim (result is not none) == (starts.size > 0 and resets(machine, starts, old inputs))
+  claim (result is not none) == (starts.size > 0 and resets(machine, :anywhere, starts, old inputs))
   claim if result is some(plan) { plan.inputs == old inputs }
   claim if result is some(plan) { plan.works(machine, starts) }
   claim if result is some(plan) { plan.shows_possibilities(machine, starts) }
@@ -98,7 +98,7 @@ proof fn one_step_on(
 // A forbidden move is never undone, so inputs that reset the starts make none on the way.
 proof fn safe_so_far(machine: Machine, starts: [Int], inputs: [Int], n: Int, states: [Int]) {
   require 0 <= n < inputs.size, are_ends(machine, starts, inputs[..n], states)
-  claim if resets(machine, starts, inputs) {
+  claim if resets(machine, :anywhere, starts, inputs) {
     every state in states { machine.step(state, inputs[n]) != broken }
   }
 
@@ -114,7 +114,7 @@ proof fn safe_so_far(machine: Machine, starts: [Int], inputs: [Int], n: Int, sta
 
 proof fn one_end(machine: Machine, starts: [Int], inputs: [Int], ends: [Int]) {
   require are_ends(machine, starts, inputs, ends)
-  claim (ends.size == 1) == (starts.size > 0 and resets(machine, starts, inputs))
+  claim (ends.size == 1) == (starts.size > 0 and resets(machine, :anywhere, starts, inputs))
 
   // Two ends would be different states, each reached from some start.
   if ends.size > 1 { prove ends[0] != ends[1] }

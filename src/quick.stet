@@ -20,11 +20,15 @@ spec fn Stretch.leads_from(self, machine: Machine, before: [Int]) -> Bool {
 // Returns a sequence that merges a set of states, or none if it got stuck, which doesn't mean that
 // there's no such sequence.
 pub fn quick_answer(machine: Machine, pairs: Pairs, starts: [State]) -> List<Input>? {
-  proved require pairs.are_for(machine) and machine.has_states(starts) and is_ascending(starts)
+  proved require pairs.are_for(machine, :anywhere)
+    and machine.has_states(starts)
+    and is_ascending(starts)
   claim if has_no_traps(machine) { result is not none }
-  claim if result is some(inputs) { resets(machine, starts, inputs) }
+  claim if result is some(inputs) { resets(machine, :anywhere, starts, inputs) }
   claim if starts.size <= 1 { result is some(inputs) and inputs.size == 0 }
-  claim if can_reset_at_once(machine, starts) { result is some(inputs) and inputs.size <= 1 }
+  claim if can_reset_at_once(machine, :anywhere, starts) {
+    result is some(inputs) and inputs.size <= 1
+  }
 
   partners = List.filled_by(machine.state_count, state => pairs.partners(state))
   var inputs = List<Input>(), states = copy starts
@@ -32,7 +36,7 @@ pub fn quick_answer(machine: Machine, pairs: Pairs, starts: [State]) -> List<Inp
     // The inputs so far take every start to one of the states, and each merge leaves fewer of them.
     invariant carries(machine, starts, inputs, states) and machine.has_states(states)
     invariant is_ascending(states) and states.size + merges <= starts.size
-    invariant if can_reset_at_once(machine, starts) {
+    invariant if can_reset_at_once(machine, :anywhere, starts) {
       if merges == 0 {
         states == starts and inputs.size == 0
       } else {
@@ -57,7 +61,9 @@ fn merge_nearest(
   partners: [List<Partner>],
   states: [State],
 ) -> Stretch? {
-  proved require pairs.are_for(machine) and machine.has_states(states) and is_ascending(states)
+  proved require pairs.are_for(machine, :anywhere)
+    and machine.has_states(states)
+    and is_ascending(states)
   proved require states.size > 1 and partners.size == machine.state_count
   proved require every state, listed in partners { pairs.are_partners(state, listed) }
   claim if has_no_traps(machine) { result is not none }
@@ -72,7 +78,7 @@ fn merge_nearest(
     }
   }
 
-  claim if can_reset_at_once(machine, states) {
+  claim if can_reset_at_once(machine, :anywhere, states) {
     result is some(merge) and merge.inputs.size == 1 and merge.states.size <= 1
   }
 
@@ -135,7 +141,9 @@ fn merge_at_once(machine: Machine, states: [State]) -> Stretch? {
     }
   }
 
-  claim if can_reset_at_once(machine, states) { (result?.states.size else states.size) <= 1 }
+  claim if can_reset_at_once(machine, :anywhere, states) {
+    (result?.states.size else states.size) <= 1
+  }
 
   var best: Stretch? = none
   for input in 0..machine.input_count {
@@ -151,7 +159,9 @@ fn merge_at_once(machine: Machine, states: [State]) -> Stretch? {
 
 // Merges two of the states in the fewest inputs, using only those that all the states allow.
 fn merge_pair(machine: Machine, pairs: Pairs, states: [State], a: State, b: State) -> Stretch? {
-  proved require pairs.are_for(machine) and machine.has_states(states) and is_ascending(states)
+  proved require pairs.are_for(machine, :anywhere)
+    and machine.has_states(states)
+    and is_ascending(states)
   proved require states.has(a) and states.has(b) and a != b
   claim if has_no_traps(machine) { result is not none }
   claim if result is some(merge) {
@@ -186,7 +196,7 @@ fn input_toward(
   pair: (State, State),
   distance: Int,
 ) -> Input? {
-  proved require pairs.are_for(machine) and machine.has_states(states)
+  proved require pairs.are_for(machine, :anywhere) and machine.has_states(states)
   claim if result is some(input) {
     pairs.leave_at(machine, pair.0, pair.1, input, distance)
       and every state in states { machine.step(state, input) != broken }

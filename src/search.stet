@@ -23,13 +23,13 @@ pub data Finding { inputs: List<Input>?, is_finished: Bool }
 pub spec fn Finding.is_true_of(self, machine: Machine, starts: [Int]) -> Bool {
   works_if_any(machine, starts, @inputs)
     and (not @is_finished or match @inputs {
-      some(inputs) => needs(machine, starts, inputs.size)
-      none => not can_reset(machine, starts)
+      some(inputs) => needs(machine, :anywhere, starts, inputs.size)
+      none => not can_reset(machine, :anywhere, starts)
     })
 }
 
 pub spec fn works_if_any(machine: Machine, starts: [Int], known: List<Int>?) -> Bool {
-  if known is some(inputs) { resets(machine, starts, inputs) } else { true }
+  if known is some(inputs) { resets(machine, :anywhere, starts, inputs) } else { true }
 }
 
 pub spec fn Finding.is_no_worse_than(self, known: List<Int>?) -> Bool {
@@ -44,7 +44,7 @@ pub fn improve(
   take known: List<Input>?,
   effort: Size,
 ) -> Finding {
-  proved require pairs.are_for(machine) and is_ascending(starts)
+  proved require pairs.are_for(machine, :anywhere) and is_ascending(starts)
   proved require machine.has_states(starts) and works_if_any(machine, starts, known)
   claim result.is_true_of(machine, starts) and result.is_no_worse_than(old known)
   claim if effort == 0 and starts.size > 1 { result.inputs == old known }
@@ -78,7 +78,9 @@ fn sweep(
   edit budget: Budget,
 ) -> Finding fails OutOfEffort {
   proved require width > 0
-  proved require pairs.are_for(machine) and has_two(starts) and works_if_any(machine, starts, known)
+  proved require pairs.are_for(machine, :anywhere)
+    and has_two(starts)
+    and works_if_any(machine, starts, known)
   claim if succeeds {
     result.is_true_of(machine, starts) and result.is_no_worse_than(known)
   }
@@ -145,7 +147,7 @@ fn Tree.new(starts: [State]) -> Tree {
 // Moves the frontier on by one input, leaving out the sets that can't be merged within `spare`
 // more. If an input leaves just one state, it stops there and returns that link.
 fn Tree.grow(edit self, machine: Machine, pairs: Pairs, spare: Int?, edit budget: Budget) -> Link? {
-  proved require pairs.are_for(machine) and @is_sound() and @is_linked(machine)
+  proved require pairs.are_for(machine, :anywhere) and @is_sound() and @is_linked(machine)
   claim if succeeds { @is_linked(machine) and @keeps_sets_of(old self) }
   claim if succeeds { @is_one_deeper_than(old self) }
 
@@ -153,7 +155,7 @@ fn Tree.grow(edit self, machine: Machine, pairs: Pairs, spare: Int?, edit budget
   claim budget.left <= old budget.left
   claim if succeeds and (result is not none or @frontier.size > 0) { budget.left < old budget.left }
   claim if succeeds and result is some(last) {
-    resets(machine, (old self).set(last.from), [last.input])
+    resets(machine, :anywhere, (old self).set(last.from), [last.input])
       and any leaf in old @frontier { leaf.at == last.from }
   }
 
@@ -189,11 +191,13 @@ fn Tree.follow(
   spare: Int?,
   edit budget: Budget,
 ) -> Progress {
-  proved require pairs.are_for(machine) and link.from < @sets.size and @is_linked(machine)
+  proved require pairs.are_for(machine, :anywhere)
+    and link.from < @sets.size
+    and @is_linked(machine)
   claim if succeeds { @is_linked(machine) }
   claim if succeeds { budget.left < old budget.left } else { budget.left <= old budget.left }
   claim if succeeds and result is :merged {
-    resets(machine, (old self).set(link.from), [link.input])
+    resets(machine, :anywhere, (old self).set(link.from), [link.input])
   }
 
   claim if succeeds and result is :not_merged {
@@ -221,15 +225,15 @@ fn Tree.follow(
 // Returns the `length` inputs that lead from the starts to the far end of a link.
 fn Tree.inputs_through(self, machine: Machine, last: Link, length: Size) -> List<Input> {
   proved require @is_linked(machine) and last.from < @sets.size and @depth(last.from) == length - 1
-  proved require resets(machine, @set(last.from), [last.input])
-  claim result.size == length and resets(machine, @set(0), result)
+  proved require resets(machine, :anywhere, @set(last.from), [last.input])
+  claim result.size == length and resets(machine, :anywhere, @set(0), result)
 
   var inputs = List.filled(length, last.input), link = last
   for step in reverse 0..length - 1 {
     invariant inputs.size == length and link.from < @sets.size and @depth(link.from) == step
 
     // The inputs that are filled in so far reset the set that they start from.
-    invariant resets(machine, @set(link.from), inputs[step..])
+    invariant resets(machine, :anywhere, @set(link.from), inputs[step..])
 
     spec after = @set(link.from)
     link = @links[link.from - 1]

@@ -1,4 +1,5 @@
-// A slow, plain model of SPEC.md, and machines to try. It calls none of the package's code.
+// A slow, plain model of SPEC.md and of homes, and machines to try. It calls none of the package's
+// code.
 
 import random
 import /src/machine { Move }
@@ -23,12 +24,18 @@ pub fn Sample.run_all(self, states: [Int], inputs: [Int]) -> List<Int>? {
   up_to(@rows.size).filter(state => ends.has(state))
 }
 
-// Returns the fewest inputs that merge these states, by visiting every set that they can become.
+// Returns the fewest inputs that merge these states, wherever that leaves them.
 pub fn Sample.fewest_inputs(self, states: [Int]) -> Int? {
+  @fewest_inputs_to(states, up_to(@rows.size))
+}
+
+// Returns the fewest inputs that leave these states in one and the same home, by visiting every
+// set that they can become.
+pub fn Sample.fewest_inputs_to(self, states: [Int], homes: [Int]) -> Int? {
   var queue = Deque<(List<Int>, Int)>(), seen = Set<List<Int>>()
   queue.push_back((try @run_all(states, []), 0))
   while queue.pop_front() is some((set, length)) {
-    if set.size == 1 { return length }
+    if set.size == 1 and homes.has(set[0]) { return length }
     for input in 0..@rows[0].size {
       if @run_all(set, [input]) is some(next) and seen.add(next) {
         queue.push_back((next, length + 1))
@@ -68,4 +75,11 @@ pub fn random_sample(seed: u64, max_states: Size) -> Sample {
   }
 
   Sample { rows, forbidden, starts: List.filled_by(1 + rng.below(3 * size), _ => rng.below(size)) }
+}
+
+// Usually one or two homes, but sometimes most of the states. They're unsorted and may repeat.
+pub fn Sample.random_homes(self, seed: u64) -> List<Int> {
+  var rng = random.new(~seed)
+  most = if rng.below(4) == 0 { 2 * @rows.size } else { 2 }
+  List.filled_by(1 + rng.below(most), _ => rng.below(@rows.size))
 }

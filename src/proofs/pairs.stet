@@ -4,7 +4,9 @@
 part of pairs
 
 // What the rest of the package relies on.
-pub spec fn Pairs.are_for(self, machine: Machine) -> Bool { @distances.are_for(machine) }
+pub spec fn Pairs.are_for(self, machine: Machine, goal: Goal) -> Bool {
+  @goal == goal and @distances.are_for(machine, goal)
+}
 
 pub spec fn Pairs.have(self, a: Int, b: Int) -> Bool { @distances.have(a, b) }
 pub spec fn Pairs.at(self, a: Int, b: Int) -> Int { @distances.at(a, b) }
@@ -33,10 +35,10 @@ pub spec fn Pairs.rule_out(self, states: [Int], limit: Int?) -> Bool {
 
 // A set takes at least as long to reset as any of its pairs does to merge.
 pub proof fn ruled_out(machine: Machine, pairs: Pairs, states: [Int], limit: Int?, length: Int) {
-  require pairs.are_for(machine), pairs.rule_out(states, limit)
+  require pairs.are_for(machine, pairs.goal), pairs.rule_out(states, limit)
   require every state in states { 0 <= state < machine.state_count }
   require if limit is some(most) { length <= most + 1 }
-  claim needs(machine, states, length)
+  claim needs(machine, pairs.goal, states, length)
 }
 
 // Whether the input takes a pair to one whose shortest merge has `distance` inputs.
@@ -54,32 +56,33 @@ pub spec fn Pairs.leave_at(
 
 // The first input of a pair's shortest merge brings it one nearer.
 pub proof fn one_nearer(machine: Machine, pairs: Pairs, a: Int, b: Int) {
-  require pairs.are_for(machine), pairs.have(a, b), pairs.at(a, b) > 0
+  require pairs.are_for(machine, pairs.goal), pairs.have(a, b), pairs.at(a, b) > 0
   claim any input in 0..machine.input_count {
     pairs.leave_at(machine, a, b, input, pairs.at(a, b) - 1)
   }
 
   prove every merge: Sequence {
-    if merge.inputs.size == pairs.at(a, b) and joins(machine, a, b, merge.inputs) {
+    if merge.inputs.size == pairs.at(a, b) and joins(machine, pairs.goal, a, b, merge.inputs) {
       pairs.leave_at(machine, a, b, merge.inputs[0], pairs.at(a, b) - 1)
     }
   } by {
     first = merge.inputs[0]
     rest = Sequence { inputs: merge.inputs[1..] }
     stays_broken(machine, rest.inputs)
-    joined_after(machine, a, b, first, pairs.at(machine.step(a, first), machine.step(b, first)) + 1)
+    after = pairs.at(machine.step(a, first), machine.step(b, first))
+    joined_after(machine, pairs.goal, a, b, first, after + 1)
   }
 }
 
-spec fn Distances.are_for(self, machine: Machine) -> Bool {
+spec fn Distances.are_for(self, machine: Machine, goal: Goal) -> Bool {
   @rows.size == machine.state_count and every a in 0..machine.state_count {
     every b in 0..machine.state_count {
-      @have(a, b) == can_join(machine, a, b)
-        and (not @have(a, b) or can_join_in(machine, a, b, @at(a, b)))
+      @have(a, b) == can_join(machine, goal, a, b)
+        and (not @have(a, b) or can_join_in(machine, goal, a, b, @at(a, b)))
         and @at(a, b) == @at(b, a)
-        and @at(a, a) == 0
+        and (@at(a, a) == 0) == goal.accepts(a)
         and every sequence: Sequence {
-          if joins(machine, a, b, sequence.inputs) { @at(a, b) <= sequence.inputs.size }
+          if joins(machine, goal, a, b, sequence.inputs) { @at(a, b) <= sequence.inputs.size }
         }
     }
   }
@@ -110,8 +113,10 @@ spec fn Distances.include(self, states: [Int]) -> Bool {
   every state in states { 0 <= state < @rows.size }
 }
 
-// How many ways there are to choose two different states.
-spec fn pair_count(state_count: Int) -> Int { state_count * (state_count - 1) / 2 }
+// How many pairs may need merging. With homes, that includes each state with itself.
+spec fn pair_count(state_count: Int, goal: Goal) -> Int {
+  state_count * (state_count - 1) / 2 + if goal is :anywhere { 0 } else { state_count }
+}
 
 spec fn is_either_way(x: Int, y: Int, a: Int, b: Int) -> Bool {
   (x == a and y == b) or (x == b and y == a)
@@ -136,21 +141,27 @@ spec fn are_sources(machine: Machine, input: Int, into: [List<Int>], limit: Int)
     }
 }
 
-spec fn Distances.are_new(self, size: Int) -> Bool {
+spec fn Distances.are_new(self, size: Int, goal: Goal) -> Bool {
   @rows.size == size and every a in 0..size {
     every b in 0..size {
-      @at(a, b) == if a == b { 0 } else { unreached }
+      @at(a, b) == if a == b and goal.accepts(a) { 0 } else { unreached }
     }
   }
 }
 
 // Every pair that's reached has a merge as long as its distance, none is farther than `distance`,
 // and `level` lists those that are that far.
-spec fn Distances.end_with(self, machine: Machine, level: [Pair], distance: Int) -> Bool {
+spec fn Distances.end_with(
+  self,
+  machine: Machine,
+  goal: Goal,
+  level: [Pair],
+  distance: Int,
+) -> Bool {
   @rows.size == machine.state_count and @are_at(level, distance) and every a in 0..@rows.size {
     every b in 0..@rows.size {
       if @have(a, b) {
-        can_join_in(machine, a, b, @at(a, b))
+        can_join_in(machine, goal, a, b, @at(a, b))
           and @at(a, b) <= distance
           and (@at(a, b) < distance or lists(level, a, b))
       }
@@ -159,12 +170,13 @@ spec fn Distances.end_with(self, machine: Machine, level: [Pair], distance: Int)
 }
 
 // A pair is at most one farther than any that it leads to, of those nearer than `distance`.
-spec fn Distances.are_complete_below(self, machine: Machine, distance: Int) -> Bool {
-  (every a in 0..machine.state_count { @at(a, a) == 0 }) and every a in 0..machine.state_count {
-    every b in 0..machine.state_count {
-      every input in 0..machine.input_count { @is_complete_at(machine, a, b, input, distance) }
+spec fn Distances.are_complete_below(self, machine: Machine, goal: Goal, distance: Int) -> Bool {
+  (every a in 0..machine.state_count { (@at(a, a) == 0) == goal.accepts(a) })
+    and every a in 0..machine.state_count {
+      every b in 0..machine.state_count {
+        every input in 0..machine.input_count { @is_complete_at(machine, a, b, input, distance) }
+      }
     }
-  }
 }
 
 spec fn Distances.is_complete_at(
@@ -220,24 +232,27 @@ spec fn Distances.cover(self, machine: Machine, pair: Pair, input: Int) -> Bool 
   }
 }
 
-proof fn unreached_at_first(distances: Distances, size: Int, done: Int) {
-  require distances.are_new(size), 0 <= done <= size
+proof fn unreached_at_first(distances: Distances, size: Int, goal: Goal, done: Int) {
+  require distances.are_new(size, goal), 0 <= done <= size
   decreases done
   claim distances.rows[..done].sum(row => row.count(distance => distance == unreached))
-    <= pair_count(done)
+    <= pair_count(done, goal)
 
   if done > 0 {
-    unreached_at_first(distances, size, done - 1)
-    prove distances.at(done - 1, done - 1) == 0
+    unreached_at_first(distances, size, goal, done - 1)
+    prove if goal is :anywhere { distances.at(done - 1, done - 1) == 0 }
   }
 }
 
-proof fn first_level(machine: Machine) {
-  claim every a in 0..machine.state_count { can_join_in(machine, a, a, 0) }
+proof fn first_level(machine: Machine, goal: Goal) {
+  claim every a in 0..machine.state_count {
+    if goal.accepts(a) { can_join_in(machine, goal, a, a, 0) }
+  }
 }
 
 proof fn pair_done(
   machine: Machine,
+  goal: Goal,
   before: Distances,
   after: Distances,
   listed: [Pair],
@@ -248,61 +263,70 @@ proof fn pair_done(
   distance: Int,
 ) {
   require are_sources(machine, input, into, machine.state_count)
-  require before.end_with(machine, listed, distance)
+  require before.end_with(machine, goal, listed, distance)
   require before.at(pair.a, pair.b) == distance - 1, distance < unreached
   require after.add_only(before, listed, reached, into[pair.a], into[pair.b], distance)
   require every a in into[pair.a] {
     every b in into[pair.b] { after.have(a, b) }
   }
 
-  claim after.end_with(machine, reached, distance)
+  claim after.end_with(machine, goal, reached, distance)
   claim after.cover(machine, pair, input)
 
   prove every a in into[pair.a] {
     every b in into[pair.b] {
-      can_join_in(machine, a, b, distance) and can_join_in(machine, b, a, distance)
+      can_join_in(machine, goal, a, b, distance) and can_join_in(machine, goal, b, a, distance)
     }
   } by {
-    joined_after(machine, a, b, input, distance)
+    joined_after(machine, goal, a, b, input, distance)
   }
 }
 
 proof fn level_done(
   machine: Machine,
+  goal: Goal,
   before: Distances,
   after: Distances,
   level: [Pair],
   distance: Int,
 ) {
-  require before.end_with(machine, level, distance), before.are_complete_below(machine, distance)
+  require before.end_with(machine, goal, level, distance),
+    before.are_complete_below(machine, goal, distance)
   require after.extend(before, distance + 1)
   require every input in 0..machine.input_count {
     every pair in level { after.cover(machine, pair, input) }
   }
 
-  claim after.are_complete_below(machine, distance + 1)
+  claim after.are_complete_below(machine, goal, distance + 1)
 }
 
-proof fn last_level(machine: Machine, distances: Distances, level: [Pair], distance: Int) {
-  require level.size == 0, distances.end_with(machine, level, distance)
-  require distances.are_complete_below(machine, distance)
-  claim distances.are_for(machine)
+proof fn last_level(
+  machine: Machine,
+  goal: Goal,
+  distances: Distances,
+  level: [Pair],
+  distance: Int,
+) {
+  require level.size == 0, distances.end_with(machine, goal, level, distance)
+  require distances.are_complete_below(machine, goal, distance)
+  claim distances.are_for(machine, goal)
 
   prove every a in 0..machine.state_count {
     every b in 0..machine.state_count {
       every sequence: Sequence {
-        if joins(machine, a, b, sequence.inputs) {
+        if joins(machine, goal, a, b, sequence.inputs) {
           distances.have(a, b) and distances.at(a, b) <= sequence.inputs.size
         }
       }
     }
   } by {
-    never_beaten(machine, distances, level, distance, a, b, sequence.inputs)
+    never_beaten(machine, goal, distances, level, distance, a, b, sequence.inputs)
   }
 }
 
 proof fn never_beaten(
   machine: Machine,
+  goal: Goal,
   distances: Distances,
   level: [Pair],
   distance: Int,
@@ -310,9 +334,11 @@ proof fn never_beaten(
   b: Int,
   inputs: [Int],
 ) {
-  require level.size == 0, distances.end_with(machine, level, distance)
-  require distances.are_complete_below(machine, distance)
-  require 0 <= a < machine.state_count, 0 <= b < machine.state_count, joins(machine, a, b, inputs)
+  require level.size == 0, distances.end_with(machine, goal, level, distance)
+  require distances.are_complete_below(machine, goal, distance)
+  require 0 <= a < machine.state_count,
+    0 <= b < machine.state_count,
+    joins(machine, goal, a, b, inputs)
   decreases inputs.size
   claim distances.have(a, b) and distances.at(a, b) <= inputs.size
 
@@ -320,6 +346,7 @@ proof fn never_beaten(
     stays_broken(machine, inputs[1..])
     never_beaten(
       machine,
+      goal,
       distances,
       level,
       distance,

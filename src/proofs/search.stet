@@ -86,11 +86,11 @@ spec fn Tree.is_level_after(
 }
 
 spec fn Tree.all_need(self, machine: Machine, length: Int) -> Bool {
-  every at in 0..@sets.size { needs(machine, @set(at), length) }
+  every at in 0..@sets.size { needs(machine, :anywhere, @set(at), length) }
 }
 
 spec fn Tree.leaves_need(self, machine: Machine, length: Int) -> Bool {
-  every leaf in @frontier { needs(machine, @set(leaf.at), length) }
+  every leaf in @frontier { needs(machine, :anywhere, @set(leaf.at), length) }
 }
 
 spec fn beats(length: Int, to_beat: Int?) -> Bool {
@@ -107,10 +107,10 @@ spec fn Tree.is_on_track(
   rest: Int,
   to_beat: Int?,
 ) -> Bool {
-  if rest < 0 or not needs(machine, starts, depth + rest) { return true }
+  if rest < 0 or not needs(machine, :anywhere, starts, depth + rest) { return true }
   @all_need(machine, rest)
     and (not beats(depth + rest, to_beat)
-      or needs(machine, starts, depth + rest + 1)
+      or needs(machine, :anywhere, starts, depth + rest + 1)
       or not @leaves_need(machine, rest + 1))
 }
 
@@ -122,7 +122,7 @@ spec fn Tree.has_searched(
   depth: Int,
   to_beat: Int?,
 ) -> Bool {
-  needs(machine, starts, depth + 1)
+  needs(machine, :anywhere, starts, depth + 1)
     and every rest: Length { @is_on_track(machine, starts, depth, rest.count, to_beat) }
 }
 
@@ -135,7 +135,7 @@ proof fn tried_needs(
   spare: Int?,
   length: Int,
 ) {
-  require pairs.are_for(machine), tree.has_tried(machine, pairs, states, input, spare)
+  require pairs.are_for(machine, :anywhere), tree.has_tried(machine, pairs, states, input, spare)
   require tree.all_need(machine, length), if spare is some(most) { length <= most + 1 }
   claim needs_through(machine, states, input, length + 1)
 
@@ -165,18 +165,18 @@ proof fn stays_on_track(
   to_beat: Int?,
   spare: Int?,
 ) {
-  require pairs.are_for(machine),
+  require pairs.are_for(machine, :anywhere),
     before.is_sound(),
     after.is_level_after(before, machine, pairs, spare)
   require is_spare(spare, depth + 1, to_beat), before.has_searched(machine, starts, depth, to_beat)
   claim after.is_on_track(machine, starts, depth + 1, rest, to_beat)
 
-  if rest >= 0 and needs(machine, starts, depth + 1 + rest) {
+  if rest >= 0 and needs(machine, :anywhere, starts, depth + 1 + rest) {
     prove every at in 0..after.sets.size {
       every link: Link {
         if link.from < before.sets.size
             and machine.takes(before.set(link.from), link.input, after.set(at)) {
-          needs(machine, after.set(at), rest)
+          needs(machine, :anywhere, after.set(at), rest)
         }
       }
     } by {
@@ -184,7 +184,9 @@ proof fn stays_on_track(
     }
 
     if beats(depth + 1 + rest, to_beat) and after.leaves_need(machine, rest + 1) {
-      prove every leaf in before.frontier { needs(machine, before.set(leaf.at), rest + 2) } by {
+      prove every leaf in before.frontier {
+        needs(machine, :anywhere, before.set(leaf.at), rest + 2)
+      } by {
         prove every input in 0..machine.input_count {
           needs_through(machine, before.set(leaf.at), input, rest + 2)
         } by {
@@ -214,7 +216,7 @@ proof fn level_done(
   to_beat: Int?,
   spare: Int?,
 ) {
-  require pairs.are_for(machine),
+  require pairs.are_for(machine, :anywhere),
     before.is_sound(),
     after.is_level_after(before, machine, pairs, spare)
   require is_spare(spare, depth + 1, to_beat)
@@ -244,7 +246,7 @@ proof fn dead_end(
     tree.has_searched(machine, starts, depth, to_beat),
     beats(depth + rest, to_beat)
   decreases rest
-  claim needs(machine, starts, depth + rest + 1)
+  claim needs(machine, :anywhere, starts, depth + rest + 1)
 
   if rest > 0 { dead_end(machine, starts, tree, depth, rest - 1, to_beat) }
 }
@@ -252,13 +254,17 @@ proof fn dead_end(
 proof fn last_level(machine: Machine, starts: [Int], tree: Tree, depth: Int, to_beat: Int?) {
   claim if tree.frontier.size == 0 and tree.has_searched(machine, starts, depth, to_beat) {
     every sequence: Sequence {
-      if beats(sequence.inputs.size, to_beat) { not resets(machine, starts, sequence.inputs) }
+      if beats(sequence.inputs.size, to_beat) {
+        not resets(machine, :anywhere, starts, sequence.inputs)
+      }
     }
   }
 
   if tree.frontier.size == 0 and tree.has_searched(machine, starts, depth, to_beat) {
     prove every sequence: Sequence {
-      if beats(sequence.inputs.size, to_beat) { not resets(machine, starts, sequence.inputs) }
+      if beats(sequence.inputs.size, to_beat) {
+        not resets(machine, :anywhere, starts, sequence.inputs)
+      }
     } by {
       dead_end(machine, starts, tree, depth, sequence.inputs.size - depth, to_beat)
     }
