@@ -7,7 +7,7 @@
 part proofs/pairs
 
 import ./goal { Goal }
-import ./machine { Machine, State }
+import ./machine { Input, Machine, State }
 import ./merging {
   Sequence, can_join, can_join_in, joined_after, joined_by, joins, needs, stays_broken,
 }
@@ -103,6 +103,37 @@ pub fn Pairs.distance(self, a: State, b: State) -> Int? {
 
   distance = @distances.get(a, b)
   if distance == unreached { none } else { Int(distance) }
+}
+
+// Returns a shortest way from a state to one that the goal accepts, or none if there's no way.
+pub fn Pairs.way_home(self, machine: Machine, start: State) -> List<Input>? {
+  proved require @are_for(machine, @goal) and machine.has_states([start])
+  claim (result is not none) == can_join(machine, @goal, start, start)
+  claim if result is some(inputs) {
+    joins(machine, @goal, start, start, inputs) and needs(machine, @goal, [start], inputs.size)
+  }
+
+  var inputs = List<Input>(), state = start
+  for remaining in reverse 0..try @distance(start, start) {
+    input = @input_home(machine, state, remaining) else never
+    inputs.push(input)
+    state = machine.next(state, input) else never
+  }
+
+  inputs
+}
+
+// Finds an allowed input that leaves a state this far from its nearest home.
+fn Pairs.input_home(self, machine: Machine, state: State, distance: Int) -> Input? {
+  proved require @are_for(machine, @goal)
+
+  for input in 0..machine.input_count {
+    if machine.next(state, input) is some(next) and @distance(next, next) == distance {
+      return input
+    }
+  }
+
+  none
 }
 
 // Lists the lower states that can be merged with this one, nearest first.

@@ -24,6 +24,22 @@ test "with homes, a distance is the length of the shortest merge that ends in on
   }
 }
 
+test "a way home is as short as can be, and is only missing if there's none" {
+  for seed in 0..500 {
+    sample = small_sample(u64(seed))
+    homes = sample.random_homes(u64(seed))
+    machine = Machine(sample.rows, sample.forbidden)
+    pairs = Pairs.of(machine, :one_of(homes))
+    for start in machine.states() {
+      way = pairs.way_home(machine, start)
+      expect way?.size == sample.fewest_inputs_to([start], homes)
+      if way is some(inputs) {
+        expect sample.run(start, inputs) is some(end) and homes.has(end)
+      }
+    }
+  }
+}
+
 test "a state's partners are the lower ones that it can be merged with, nearest first" (seed: u64) {
   sample = small_sample(seed)
   pairs = Pairs.of(Machine(sample.rows, sample.forbidden))
