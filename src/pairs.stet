@@ -175,11 +175,17 @@ pub fn Pairs.unmergeable(self, states: [State]) -> (State, State)? {
 }
 
 // Adds up the distances between every two of the states, as a measure of how hard they are to
-// merge. Returns none if two of them can't be merged, or take more than `limit` inputs.
+// merge. Returns none if two of them can't be merged, or take more than `limit` inputs. A state
+// that's alone is paired with itself.
 pub fn Pairs.spread(self, states: [State], limit: Int?) -> Int? {
   require states.size <= 1 << 31
   proved require @distances.include(states)
   claim if result is none { @rule_out(states, limit) }
+
+  if states is [only] {
+    distance = try @distance(only, only)
+    return if limit is some(most) and distance > most { none } else { distance }
+  }
 
   var total = 0
   for at, b in states {

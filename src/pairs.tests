@@ -59,6 +59,12 @@ test "forbidding the only merge keeps a pair apart" {
   expect pairs.unmergeable([0, 1, 2]) == (0, 2)
 }
 
+test "the spread of one state is its distance from home" {
+  pairs = Pairs.of(Machine([[0], [0], [1], [3]]), :one_of([0]))
+  expect pairs.spread([2], none) == 2 and pairs.spread([2], 2) == 2
+  expect pairs.spread([2], 1) is none and pairs.spread([3], none) is none
+}
+
 test "a spread adds up the pairs' distances, unless one is over the limit" {
   for seed in 0..300 {
     sample = small_sample(u64(seed))

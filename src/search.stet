@@ -6,10 +6,11 @@
 
 part proofs/links, proofs/search
 
+import ./goal { Goal }
 import ./machine { Input, Machine, State, broken, image, is_ascending }
 import ./merging {
-  Sequence, can_reset, needs, needs_after, needs_before, needs_by_first_input, needs_through,
-  no_way_through, reset_before, resets,
+  Sequence, can_reset, has_way_to_go, needs, needs_after, needs_before, needs_by_first_input,
+  needs_through, no_way_through, reset_before, resets,
 }
 import ./pairs { Pairs, ruled_out }
 
@@ -20,23 +21,24 @@ const widening = 4
 // finished with no sequence, there's none at all.
 pub data Finding { inputs: List<Input>?, is_finished: Bool }
 
-pub spec fn Finding.is_true_of(self, machine: Machine, starts: [Int]) -> Bool {
-  works_if_any(machine, starts, @inputs)
+pub spec fn Finding.is_true_of(self, machine: Machine, goal: Goal, starts: [Int]) -> Bool {
+  works_if_any(machine, goal, starts, @inputs)
     and (not @is_finished or match @inputs {
-      some(inputs) => needs(machine, :anywhere, starts, inputs.size)
-      none => not can_reset(machine, :anywhere, starts)
+      some(inputs) => needs(machine, goal, starts, inputs.size)
+      none => not can_reset(machine, goal, starts)
     })
 }
 
-pub spec fn works_if_any(machine: Machine, starts: [Int], known: List<Int>?) -> Bool {
-  if known is some(inputs) { resets(machine, :anywhere, starts, inputs) } else { true }
+pub spec fn works_if_any(machine: Machine, goal: Goal, starts: [Int], known: List<Int>?) -> Bool {
+  if known is some(inputs) { resets(machine, goal, starts, inputs) } else { true }
 }
 
 pub spec fn Finding.is_no_worse_than(self, known: List<Int>?) -> Bool {
   if known is some(before) { @inputs is some(inputs) and inputs.size <= before.size } else { true }
 }
 
-// Looks for a sequence that merges a set of states in fewer inputs than `known` does.
+// Looks for a sequence that merges a set of states in fewer inputs than `known` does, and ends
+// where the pairs' goal says.
 pub fn improve(
   machine: Machine,
   pairs: Pairs,
@@ -44,12 +46,14 @@ pub fn improve(
   take known: List<Input>?,
   effort: Size,
 ) -> Finding {
-  proved require pairs.are_for(machine, :anywhere) and is_ascending(starts)
-  proved require machine.has_states(starts) and works_if_any(machine, starts, known)
-  claim result.is_true_of(machine, starts) and result.is_no_worse_than(old known)
+  proved require pairs.are_for(machine, pairs.goal) and starts.size > 0 and is_ascending(starts)
+  proved require machine.has_states(starts) and works_if_any(machine, pairs.goal, starts, known)
+  claim result.is_true_of(machine, pairs.goal, starts) and result.is_no_worse_than(old known)
   claim if effort == 0 and starts.size > 1 { result.inputs == old known }
 
-  if starts.size <= 1 { return Finding { inputs: [], is_finished: true } }
+  if starts is [only] {
+    return Finding { inputs: pairs.way_home(machine, only), is_finished: true }
+  }
 
   var best = Finding { inputs: known, is_finished: false }
   var budget = Budget { left: effort / 2 }, width = 1
@@ -78,11 +82,12 @@ fn sweep(
   edit budget: Budget,
 ) -> Finding fails OutOfEffort {
   proved require width > 0
-  proved require pairs.are_for(machine, :anywhere)
-    and has_two(starts)
-    and works_if_any(machine, starts, known)
+  proved require pairs.are_for(machine, pairs.goal)
+    and starts.size > 1
+    and starts[0] != starts[1]
+    and works_if_any(machine, pairs.goal, starts, known)
   claim if succeeds {
-    result.is_true_of(machine, starts) and result.is_no_worse_than(known)
+    result.is_true_of(machine, pairs.goal, starts) and result.is_no_worse_than(known)
   }
 
   claim if succeeds and old budget.left == 0 { budget.left == 0 and result.inputs == known }
@@ -92,7 +97,10 @@ fn sweep(
   spec to_beat = known?.size
   while not tree.frontier.is_empty() {
     decreases (budget.left, tree.frontier.size)
-    invariant if is_finished { tree.has_searched(machine, starts, length - 1, to_beat) }
+    invariant if is_finished {
+      tree.has_searched(machine, pairs.goal, starts, length - 1, to_beat)
+    }
+
     invariant tree.is_linked(machine) and tree.set(0) == starts and tree.reaches(length - 1)
 
     // Each length costs some effort, so this count can't overflow.
@@ -104,7 +112,7 @@ fn sweep(
 
     spec before = tree
     if tree.grow(machine, pairs, spare, edit budget) is some(last) {
-      return Finding { inputs: tree.inputs_through(machine, last, length), is_finished }
+      return Finding { inputs: tree.inputs_through(machine, pairs.goal, last, length), is_finished }
     }
 
     proof level_done(machine, pairs, starts, before, tree, length - 1, to_beat, spare)
@@ -116,7 +124,7 @@ fn sweep(
     }
   }
 
-  proof last_level(machine, starts, tree, length - 1, to_beat)
+  proof last_level(machine, pairs.goal, starts, tree, length - 1, to_beat)
   Finding { inputs: copy known, is_finished }
 }
 
@@ -145,9 +153,12 @@ fn Tree.new(starts: [State]) -> Tree {
 }
 
 // Moves the frontier on by one input, leaving out the sets that can't be merged within `spare`
-// more. If an input leaves just one state, it stops there and returns that link.
+// more. If an input leaves just one state, which the goal accepts, it stops there and returns that
+// link.
 fn Tree.grow(edit self, machine: Machine, pairs: Pairs, spare: Int?, edit budget: Budget) -> Link? {
-  proved require pairs.are_for(machine, :anywhere) and @is_sound() and @is_linked(machine)
+  proved require pairs.are_for(machine, pairs.goal)
+    and @is_sound(pairs.goal)
+    and @is_linked(machine)
   claim if succeeds { @is_linked(machine) and @keeps_sets_of(old self) }
   claim if succeeds { @is_one_deeper_than(old self) }
 
@@ -155,7 +166,7 @@ fn Tree.grow(edit self, machine: Machine, pairs: Pairs, spare: Int?, edit budget
   claim budget.left <= old budget.left
   claim if succeeds and (result is not none or @frontier.size > 0) { budget.left < old budget.left }
   claim if succeeds and result is some(last) {
-    resets(machine, :anywhere, (old self).set(last.from), [last.input])
+    resets(machine, pairs.goal, (old self).set(last.from), [last.input])
       and any leaf in old @frontier { leaf.at == last.from }
   }
 
@@ -163,7 +174,7 @@ fn Tree.grow(edit self, machine: Machine, pairs: Pairs, spare: Int?, edit budget
 
   parents = replace(edit @frontier, [])
   for parent in parents {
-    invariant @grew_from(old self, machine)
+    invariant @grew_from(old self, machine, pairs.goal)
     invariant @is_linked(machine) and @is_one_deeper_than(old self)
 
     from = parent.at
@@ -191,13 +202,13 @@ fn Tree.follow(
   spare: Int?,
   edit budget: Budget,
 ) -> Progress {
-  proved require pairs.are_for(machine, :anywhere)
+  proved require pairs.are_for(machine, pairs.goal)
     and link.from < @sets.size
     and @is_linked(machine)
   claim if succeeds { @is_linked(machine) }
   claim if succeeds { budget.left < old budget.left } else { budget.left <= old budget.left }
   claim if succeeds and result is :merged {
-    resets(machine, :anywhere, (old self).set(link.from), [link.input])
+    resets(machine, pairs.goal, (old self).set(link.from), [link.input])
   }
 
   claim if succeeds and result is :not_merged {
@@ -205,14 +216,15 @@ fn Tree.follow(
   }
 
   claim if succeeds {
-    @has_no_more(old self) or @has_one_more(old self, machine, link)
+    @has_no_more(old self) or @has_one_more(old self, machine, pairs.goal, link)
   }
 
   budget.spend(cost_of_a_set + @sets.key_at(link.from).size)
   states = image(machine, @sets.key_at(link.from), link.input) else return :not_merged
-  if states.size <= 1 { return :merged }
+  if states is [only] and pairs.distance(only, only) == 0 { return :merged }
 
-  budget.spend(i128(states.size) * (states.size - 1) / 2)
+  // A state that's alone but isn't yet home is its own pair.
+  budget.spend(max(i128(states.size) * (states.size - 1) / 2, 1))
   if pairs.spread(states, spare) is some(spread) and @sets.put(states) {
     @links.push(link)
     @depths = proof_only(@depths + [@depths[link.from] + 1])
@@ -223,24 +235,30 @@ fn Tree.follow(
 }
 
 // Returns the `length` inputs that lead from the starts to the far end of a link.
-fn Tree.inputs_through(self, machine: Machine, last: Link, length: Size) -> List<Input> {
+fn Tree.inputs_through(
+  self,
+  machine: Machine,
+  goal: Goal,
+  last: Link,
+  length: Size,
+) -> List<Input> {
   proved require @is_linked(machine) and last.from < @sets.size and @depth(last.from) == length - 1
-  proved require resets(machine, :anywhere, @set(last.from), [last.input])
-  claim result.size == length and resets(machine, :anywhere, @set(0), result)
+  proved require resets(machine, goal, @set(last.from), [last.input])
+  claim result.size == length and resets(machine, goal, @set(0), result)
 
   var inputs = List.filled(length, last.input), link = last
   for step in reverse 0..length - 1 {
     invariant inputs.size == length and link.from < @sets.size and @depth(link.from) == step
 
     // The inputs that are filled in so far reset the set that they start from.
-    invariant resets(machine, :anywhere, @set(link.from), inputs[step..])
+    invariant resets(machine, goal, @set(link.from), inputs[step..])
 
     spec after = @set(link.from)
     link = @links[link.from - 1]
     inputs[step] = link.input
 
     // A link's input, followed by a reset of the set that it leads to, resets the set before it.
-    proof reset_before(machine, @set(link.from), link.input, after, inputs[step + 1..])
+    proof reset_before(machine, goal, @set(link.from), link.input, after, inputs[step + 1..])
   }
 
   inputs

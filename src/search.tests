@@ -16,6 +16,21 @@ test "with nothing to beat, it finds a shortest sequence or that there's none" {
   }
 }
 
+test "with homes, it finds a shortest sequence that ends in one, or that there's none" {
+  for seed in 0..2000 {
+    sample = small_sample(u64(seed))
+    homes = sample.random_homes(u64(seed))
+    machine = Machine(sample.rows, sample.forbidden)
+    pairs = Pairs.of(machine, :one_of(homes))
+    finding = improve(machine, pairs, as_set(sample.starts), none, 100_000_000)
+    expect finding.is_finished
+    expect finding.inputs?.size == sample.fewest_inputs_to(sample.starts, homes)
+    if finding.inputs is some(inputs) {
+      expect sample.run_all(sample.starts, inputs) is some([end]) and homes.has(end)
+    }
+  }
+}
+
 test "it beats a sequence that's just one input too long" {
   sample = Sample { rows: cerny(3), starts: up_to(3) }
   expect search(sample, [0, 1, 0, 0, 1]) == Finding { inputs: [1, 0, 0, 1], is_finished: true }

@@ -8,15 +8,13 @@ spec data StateSet { states: List<Int> }
 // A number of inputs, with no upper limit.
 spec data Length { count: Int }
 
-spec fn has_two(states: [Int]) -> Bool { states.size >= 2 and states[0] != states[1] }
-
 spec fn Tree.set(self, at: Int) -> [Int] {
   if 0 <= at < @sets.size { @sets.key_at(at) } else { [] }
 }
 
-spec fn Tree.is_sound(self) -> Bool {
+spec fn Tree.is_sound(self, goal: Goal) -> Bool {
   (every leaf in @frontier { leaf.at < @sets.size })
-    and every at in 0..@sets.size { has_two(@set(at)) }
+    and every at in 0..@sets.size { has_way_to_go(goal, @set(at)) }
 }
 
 // The input is forbidden in these states, or it leads to a set that's ruled out or is in the tree.
@@ -46,11 +44,11 @@ spec fn Tree.has_no_more(self, before: Tree) -> Bool {
     and @depths == before.depths
 }
 
-spec fn Tree.has_one_more(self, before: Tree, machine: Machine, link: Link) -> Bool {
+spec fn Tree.has_one_more(self, before: Tree, machine: Machine, goal: Goal, link: Link) -> Bool {
   at = before.sets.size
   @sets.size == at + 1
     and @keeps_sets_of(before)
-    and has_two(@set(at))
+    and has_way_to_go(goal, @set(at))
     and @depths == before.depths + [before.depth(link.from) + 1]
     and machine.takes(before.set(link.from), link.input, @set(at))
     and @frontier.size == before.frontier.size + 1
@@ -65,8 +63,8 @@ spec fn Tree.leads_to(self, machine: Machine, states: [Int]) -> Bool {
 }
 
 // Each new set is in the frontier, and is one input on from an old one.
-spec fn Tree.grew_from(self, before: Tree, machine: Machine) -> Bool {
-  @is_sound() and @keeps_sets_of(before) and every at in before.sets.size..@sets.size {
+spec fn Tree.grew_from(self, before: Tree, machine: Machine, goal: Goal) -> Bool {
+  @is_sound(goal) and @keeps_sets_of(before) and every at in before.sets.size..@sets.size {
     before.leads_to(machine, @set(at)) and any leaf in @frontier { leaf.at == at }
   }
 }
@@ -78,19 +76,19 @@ spec fn Tree.is_level_after(
   pairs: Pairs,
   spare: Int?,
 ) -> Bool {
-  @grew_from(before, machine) and every leaf in before.frontier {
+  @grew_from(before, machine, pairs.goal) and every leaf in before.frontier {
     every input in 0..machine.input_count {
       @has_tried(machine, pairs, before.set(leaf.at), input, spare)
     }
   }
 }
 
-spec fn Tree.all_need(self, machine: Machine, length: Int) -> Bool {
-  every at in 0..@sets.size { needs(machine, :anywhere, @set(at), length) }
+spec fn Tree.all_need(self, machine: Machine, goal: Goal, length: Int) -> Bool {
+  every at in 0..@sets.size { needs(machine, goal, @set(at), length) }
 }
 
-spec fn Tree.leaves_need(self, machine: Machine, length: Int) -> Bool {
-  every leaf in @frontier { needs(machine, :anywhere, @set(leaf.at), length) }
+spec fn Tree.leaves_need(self, machine: Machine, goal: Goal, length: Int) -> Bool {
+  every leaf in @frontier { needs(machine, goal, @set(leaf.at), length) }
 }
 
 spec fn beats(length: Int, to_beat: Int?) -> Bool {
@@ -102,28 +100,31 @@ spec fn beats(length: Int, to_beat: Int?) -> Bool {
 spec fn Tree.is_on_track(
   self,
   machine: Machine,
+  goal: Goal,
   starts: [Int],
   depth: Int,
   rest: Int,
   to_beat: Int?,
 ) -> Bool {
-  if rest < 0 or not needs(machine, :anywhere, starts, depth + rest) { return true }
-  @all_need(machine, rest)
+  if rest < 0 or not needs(machine, goal, starts, depth + rest) { return true }
+  @all_need(machine, goal, rest)
     and (not beats(depth + rest, to_beat)
-      or needs(machine, :anywhere, starts, depth + rest + 1)
-      or not @leaves_need(machine, rest + 1))
+      or needs(machine, goal, starts, depth + rest + 1)
+      or not @leaves_need(machine, goal, rest + 1))
 }
 
 // What holds when the frontier is `depth` inputs from the starts.
 spec fn Tree.has_searched(
   self,
   machine: Machine,
+  goal: Goal,
   starts: [Int],
   depth: Int,
   to_beat: Int?,
 ) -> Bool {
-  needs(machine, :anywhere, starts, depth + 1)
-    and every rest: Length { @is_on_track(machine, starts, depth, rest.count, to_beat) }
+  needs(machine, goal, starts, depth + 1) and every rest: Length {
+    @is_on_track(machine, goal, starts, depth, rest.count, to_beat)
+  }
 }
 
 proof fn tried_needs(
@@ -135,21 +136,21 @@ proof fn tried_needs(
   spare: Int?,
   length: Int,
 ) {
-  require pairs.are_for(machine, :anywhere), tree.has_tried(machine, pairs, states, input, spare)
-  require tree.all_need(machine, length), if spare is some(most) { length <= most + 1 }
-  claim needs_through(machine, states, input, length + 1)
+  require pairs.are_for(machine, pairs.goal), tree.has_tried(machine, pairs, states, input, spare)
+  require tree.all_need(machine, pairs.goal, length), if spare is some(most) { length <= most + 1 }
+  claim needs_through(machine, pairs.goal, states, input, length + 1)
 
   if any state in states { machine.step(state, input) == broken } {
-    no_way_through(machine, states, input, length + 1)
+    no_way_through(machine, pairs.goal, states, input, length + 1)
   } else {
     prove every after: StateSet {
       if machine.takes(states, input, after.states) and pairs.rule_out(after.states, spare) {
-        needs_through(machine, states, input, length + 1)
+        needs_through(machine, pairs.goal, states, input, length + 1)
       }
     } by {
       // This is why the pairs' distances may be used to leave a set out.
       ruled_out(machine, pairs, after.states, spare, length)
-      needs_before(machine, states, input, after.states, length)
+      needs_before(machine, pairs.goal, states, input, after.states, length)
     }
   }
 }
@@ -165,35 +166,36 @@ proof fn stays_on_track(
   to_beat: Int?,
   spare: Int?,
 ) {
-  require pairs.are_for(machine, :anywhere),
-    before.is_sound(),
+  require pairs.are_for(machine, pairs.goal),
+    before.is_sound(pairs.goal),
     after.is_level_after(before, machine, pairs, spare)
-  require is_spare(spare, depth + 1, to_beat), before.has_searched(machine, starts, depth, to_beat)
-  claim after.is_on_track(machine, starts, depth + 1, rest, to_beat)
+  require is_spare(spare, depth + 1, to_beat),
+    before.has_searched(machine, pairs.goal, starts, depth, to_beat)
+  claim after.is_on_track(machine, pairs.goal, starts, depth + 1, rest, to_beat)
 
-  if rest >= 0 and needs(machine, :anywhere, starts, depth + 1 + rest) {
+  if rest >= 0 and needs(machine, pairs.goal, starts, depth + 1 + rest) {
     prove every at in 0..after.sets.size {
       every link: Link {
         if link.from < before.sets.size
             and machine.takes(before.set(link.from), link.input, after.set(at)) {
-          needs(machine, :anywhere, after.set(at), rest)
+          needs(machine, pairs.goal, after.set(at), rest)
         }
       }
     } by {
-      needs_after(machine, before.set(link.from), link.input, after.set(at), rest)
+      needs_after(machine, pairs.goal, before.set(link.from), link.input, after.set(at), rest)
     }
 
-    if beats(depth + 1 + rest, to_beat) and after.leaves_need(machine, rest + 1) {
+    if beats(depth + 1 + rest, to_beat) and after.leaves_need(machine, pairs.goal, rest + 1) {
       prove every leaf in before.frontier {
-        needs(machine, :anywhere, before.set(leaf.at), rest + 2)
+        needs(machine, pairs.goal, before.set(leaf.at), rest + 2)
       } by {
         prove every input in 0..machine.input_count {
-          needs_through(machine, before.set(leaf.at), input, rest + 2)
+          needs_through(machine, pairs.goal, before.set(leaf.at), input, rest + 2)
         } by {
           tried_needs(machine, pairs, after, before.set(leaf.at), input, spare, rest + 1)
         }
 
-        needs_by_first_input(machine, before.set(leaf.at), rest + 2)
+        needs_by_first_input(machine, pairs.goal, before.set(leaf.at), rest + 2)
       }
     }
   }
@@ -216,17 +218,17 @@ proof fn level_done(
   to_beat: Int?,
   spare: Int?,
 ) {
-  require pairs.are_for(machine, :anywhere),
-    before.is_sound(),
+  require pairs.are_for(machine, pairs.goal),
+    before.is_sound(pairs.goal),
     after.is_level_after(before, machine, pairs, spare)
   require is_spare(spare, depth + 1, to_beat)
-  claim if before.has_searched(machine, starts, depth, to_beat) {
-    after.has_searched(machine, starts, depth + 1, to_beat)
+  claim if before.has_searched(machine, pairs.goal, starts, depth, to_beat) {
+    after.has_searched(machine, pairs.goal, starts, depth + 1, to_beat)
   }
 
-  if before.has_searched(machine, starts, depth, to_beat) {
+  if before.has_searched(machine, pairs.goal, starts, depth, to_beat) {
     prove every rest: Length {
-      after.is_on_track(machine, starts, depth + 1, rest.count, to_beat)
+      after.is_on_track(machine, pairs.goal, starts, depth + 1, rest.count, to_beat)
     } by {
       stays_on_track(machine, pairs, starts, before, after, depth, rest.count, to_beat, spare)
     }
@@ -236,6 +238,7 @@ proof fn level_done(
 // With an empty frontier, each length that's ruled out rules out the next.
 proof fn dead_end(
   machine: Machine,
+  goal: Goal,
   starts: [Int],
   tree: Tree,
   depth: Int,
@@ -243,30 +246,35 @@ proof fn dead_end(
   to_beat: Int?,
 ) {
   require tree.frontier.size == 0,
-    tree.has_searched(machine, starts, depth, to_beat),
+    tree.has_searched(machine, goal, starts, depth, to_beat),
     beats(depth + rest, to_beat)
   decreases rest
-  claim needs(machine, :anywhere, starts, depth + rest + 1)
+  claim needs(machine, goal, starts, depth + rest + 1)
 
-  if rest > 0 { dead_end(machine, starts, tree, depth, rest - 1, to_beat) }
+  if rest > 0 {
+    dead_end(machine, goal, starts, tree, depth, rest - 1, to_beat)
+  }
 }
 
-proof fn last_level(machine: Machine, starts: [Int], tree: Tree, depth: Int, to_beat: Int?) {
-  claim if tree.frontier.size == 0 and tree.has_searched(machine, starts, depth, to_beat) {
+proof fn last_level(
+  machine: Machine,
+  goal: Goal,
+  starts: [Int],
+  tree: Tree,
+  depth: Int,
+  to_beat: Int?,
+) {
+  claim if tree.frontier.size == 0 and tree.has_searched(machine, goal, starts, depth, to_beat) {
     every sequence: Sequence {
-      if beats(sequence.inputs.size, to_beat) {
-        not resets(machine, :anywhere, starts, sequence.inputs)
-      }
+      if beats(sequence.inputs.size, to_beat) { not resets(machine, goal, starts, sequence.inputs) }
     }
   }
 
-  if tree.frontier.size == 0 and tree.has_searched(machine, starts, depth, to_beat) {
+  if tree.frontier.size == 0 and tree.has_searched(machine, goal, starts, depth, to_beat) {
     prove every sequence: Sequence {
-      if beats(sequence.inputs.size, to_beat) {
-        not resets(machine, :anywhere, starts, sequence.inputs)
-      }
+      if beats(sequence.inputs.size, to_beat) { not resets(machine, goal, starts, sequence.inputs) }
     } by {
-      dead_end(machine, starts, tree, depth, sequence.inputs.size - depth, to_beat)
+      dead_end(machine, goal, starts, tree, depth, sequence.inputs.size - depth, to_beat)
     }
   }
 }
