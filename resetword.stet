@@ -32,6 +32,24 @@ pub type Outcome =
   // Every two starts can be merged, but the search ran out of effort before it found a sequence.
   | undecided
 
+// What `find_reset_to` returns. If there's no plan, it's the first of the other cases that applies.
+pub type HomeOutcome =
+  // The search finished, so no sequence that ends in any of the homes is shorter than this.
+  | shortest(Plan)
+  // This ends in a home, but the search ran out of effort, so a shorter one may exist.
+  | best_found(Plan)
+  // No sequence takes these two starts to one state.
+  | never_merge(State, State)
+  // No sequence takes this start to a home. It's the lowest such start.
+  | no_way_home(State)
+  // These two starts can be merged, and each can reach a home, but never the same one together.
+  | never_home_together(State, State)
+  // Every two starts can end in a home, but the search finished, and no sequence takes them all.
+  | impossible
+  // Every two starts can end in a home, but the search ran out of effort before it found a
+  // sequence.
+  | undecided
+
 pub type StartsError = no_starts | unknown_start(State)
 
 StartsError is Shown {
@@ -39,6 +57,17 @@ StartsError is Shown {
     match self {
       :no_starts => "there are no starting states"
       :unknown_start(state) => "starting state {state} isn't in the table"
+    }
+  }
+}
+
+pub type HomesError = no_homes | unknown_home(State)
+
+HomesError is Shown {
+  fn text(self) -> Text {
+    match self {
+      :no_homes => "there are no homes"
+      :unknown_home(state) => "home {state} isn't in the table"
     }
   }
 }
@@ -120,11 +149,7 @@ pub fn find_reset(machine: Machine, starts: [State], effort: Size = default_effo
   // Only the set of starts matters.
   claim if succeeds { result == outcome_for(machine, as_set(starts), effort) }
 
-  if starts.is_empty() { fail :no_starts }
-  for start in starts {
-    if not machine.has_state(start) { fail :unknown_start(start) }
-  }
-
+  check_starts(machine, starts)
   proof no_traps_if_reset(machine)
   states = as_set(starts)
   outcome = outcome_for(machine, states, effort)
@@ -150,4 +175,55 @@ fn outcome_for(machine: Machine, states: [State], effort: Size) -> Outcome {
 
   plan = follow(machine, states, inputs) else never
   if finding.is_finished { :shortest(plan) } else { :best_found(plan) }
+}
+
+// Like `find_reset`, but the one state that the machine ends in has to be one of the homes.
+pub fn find_reset_to(
+  machine: Machine,
+  starts: [State],
+  homes: [State],
+  effort: Size = default_effort,
+) -> HomeOutcome fails StartsError | HomesError {
+  check_starts(machine, starts)
+  if homes.is_empty() { fail HomesError.no_homes }
+  for home in homes {
+    if not machine.has_state(home) { fail HomesError.unknown_home(home) }
+  }
+
+  home_outcome_for(machine, as_set(starts), as_set(homes), effort)
+}
+
+// Like `outcome_for`, it's given sets, so that their order can't matter.
+fn home_outcome_for(
+  machine: Machine,
+  states: [State],
+  homes: [State],
+  effort: Size,
+) -> HomeOutcome {
+  proved require states.size > 0 and machine.has_states(states) and is_ascending(states)
+
+  pairs = Pairs.of(machine)
+  if pairs.unmergeable(states) is some((a, b)) { return :never_merge(a, b) }
+
+  home_pairs = Pairs.of(machine, :one_of(homes))
+  for start in states {
+    if home_pairs.distance(start, start) is none { return :no_way_home(start) }
+  }
+
+  if home_pairs.unmergeable(states) is some((a, b)) { return :never_home_together(a, b) }
+
+  finding = improve(machine, home_pairs, states, none, effort)
+  inputs = finding.inputs else {
+    return if finding.is_finished { :impossible } else { :undecided }
+  }
+
+  plan = follow(machine, states, inputs) else never
+  if finding.is_finished { :shortest(plan) } else { :best_found(plan) }
+}
+
+fn check_starts(machine: Machine, starts: [State]) fails StartsError {
+  if starts.is_empty() { fail :no_starts }
+  for start in starts {
+    if not machine.has_state(start) { fail :unknown_start(start) }
+  }
 }

@@ -1,0 +1,157 @@
+// Tests `find_reset_to`, as a caller sees it.
+
+import resetword {
+  HomeOutcome, HomesError, Machine, Move, Plan, State, default_effort, find_reset, find_reset_to,
+}
+import ./model { Sample, small_sample, up_to }
+
+fn outcome_of(sample: Sample, homes: [State], effort: Size = default_effort) -> HomeOutcome {
+  find_reset_to(Machine(sample.rows, sample.forbidden), sample.starts, homes, effort)
+}
+
+fn from_anywhere(rows: [List<State>]) -> Sample { Sample { rows, starts: up_to(rows.size) } }
+
+// Returns the first of the three faults that the model finds.
+fn first_fault(sample: Sample, homes: [State]) -> HomeOutcome? {
+  starts = up_to(sample.rows.size).filter(state => sample.starts.has(state))
+  pairs = starts.flat_map(b => starts.filter(a => a < b).map(a => (a, b)))
+  for (a, b) in pairs {
+    if sample.fewest_inputs([a, b]) is none { return :never_merge(a, b) }
+  }
+
+  for start in starts {
+    if sample.fewest_inputs_to([start], homes) is none { return :no_way_home(start) }
+  }
+
+  for (a, b) in pairs {
+    if sample.fewest_inputs_to([a, b], homes) is none { return :never_home_together(a, b) }
+  }
+
+  none
+}
+
+// Checks all that an outcome says against the model.
+fn expect_true_of(sample: Sample, homes: [State], outcome: HomeOutcome) {
+  if first_fault(sample, homes) is some(fault) {
+    expect outcome == fault
+    return
+  }
+
+  match outcome {
+    :shortest(plan) => {
+      expect_ends_home(sample, homes, plan)
+      expect sample.fewest_inputs_to(sample.starts, homes) == plan.inputs.size
+    }
+    :best_found(plan) => expect_ends_home(sample, homes, plan)
+    :never_merge(_, _) | :no_way_home(_) | :never_home_together(_, _) => panic("there's no fault")
+    :impossible => expect sample.fewest_inputs_to(sample.starts, homes) is none
+    :undecided => {}
+  }
+}
+
+fn expect_ends_home(sample: Sample, homes: [State], plan: Plan) {
+  expect homes.has(plan.final_state)
+  expect sample.starts.all(start => sample.run(start, plan.inputs) == plan.final_state)
+  expect plan.possibilities.size == plan.inputs.size + 1
+  for step, states in plan.possibilities {
+    expect sample.run_all(sample.starts, plan.inputs[..step]) == states
+  }
+}
+
+fn expect_shortest(outcome: HomeOutcome, inputs: [Int], final_state: State) {
+  expect outcome is :shortest(plan) and plan.inputs == inputs and plan.final_state == final_state
+}
+
+test "small machines get a final answer, which the model agrees with" {
+  for seed in 0..2000 {
+    sample = small_sample(u64(seed))
+    homes = sample.random_homes(u64(seed))
+    outcome = outcome_of(sample, homes)
+    expect outcome is not :best_found(_) | :undecided
+    expect_true_of(sample, homes, outcome)
+  }
+}
+
+test "an answer is true wherever the effort runs out" (seed: u64, effort: u16) {
+  sample = small_sample(seed)
+  homes = sample.random_homes(seed)
+  expect_true_of(sample, homes, outcome_of(sample, homes, effort))
+}
+
+const slider: List<List<State>> = [[0, 1], [0, 2], [1, 3], [2, 4], [3, 4]]
+
+test "a slider is sent to the stop that's nearer its home" {
+  expect_shortest(outcome_of(from_anywhere(slider), [3]), [1, 1, 1, 1, 0], 3)
+
+  homes: List<State> = each([1, 2], [2, 1, 2])
+  expect outcome_of(from_anywhere(slider), homes) == :shortest(Plan {
+    inputs: [0, 0, 0, 0, 1],
+    possibilities: [[0, 1, 2, 3, 4], [0, 1, 2, 3], [0, 1, 2], [0, 1], [0], [1]],
+    final_state: 1,
+  })
+}
+
+test "a single start goes to its nearest home, with no search" {
+  expect_shortest(find_reset_to(Machine(slider), [4], [0, 2], effort: 0), [0, 0], 2)
+  expect_shortest(find_reset_to(Machine(slider), [2], [0, 2], each(0, default_effort)), [], 2)
+}
+
+const jtag_port: List<List<State>> = [
+  [1, 0],
+  [1, 2],
+  [3, 9],
+  [4, 5],
+  [4, 5],
+  [6, 8],
+  [6, 7],
+  [4, 8],
+  [1, 2],
+  [10, 0],
+  [11, 12],
+  [11, 12],
+  [13, 15],
+  [13, 14],
+  [11, 15],
+  [1, 2],
+]
+
+test "a JTAG port ends in one of its two shift states, or anywhere if every state is a home" {
+  expect_shortest(outcome_of(from_anywhere(jtag_port), [4, 11]), [0, 1, 0, 1, 1, 1, 0, 0], 4)
+  expect_shortest(outcome_of(from_anywhere(jtag_port), up_to(16)), [1, 1, 1, 1, 1], 0)
+}
+
+// Input 0 sweeps every part into state 3, which is a scrap bin.
+const belt: List<List<State>> = [[3, 1, 1], [3, 2, 1], [3, 0, 2], [3, 3, 3]]
+
+test "a home keeps the parts out of the scrap bin" {
+  expect find_reset(Machine(belt), [0, 1, 2]) is :shortest(plan)
+    and plan.inputs == [0]
+    and plan.final_state == 3
+  expect_shortest(find_reset_to(Machine(belt), [0, 1, 2], [0]), [2, 1, 1, 2, 1, 1], 0)
+}
+
+test "the first of the three faults is given, at any effort" {
+  effort = each(0, default_effort)
+  expect outcome_of(from_anywhere(belt), [0], effort) == :no_way_home(3)
+
+  jamming = Sample { rows: belt, forbidden: [Move { state: 0, input: 2 }], starts: [0, 1] }
+  expect outcome_of(jamming, [0], effort) == :never_home_together(0, 1)
+  expect outcome_of(from_anywhere([[0], [1]]), [0], effort) == :never_merge(0, 1)
+}
+
+test "it can be impossible though any two starts can end in a home" {
+  machine = Machine([[0, 2], [0, 0], [3, 1], [3, 3]])
+  expect find_reset_to(machine, [0, 1, 2], [0]) == :impossible
+  expect_shortest(find_reset_to(machine, [0, 2], [0]), [1, 1, 0], 0)
+}
+
+test "the homes have to be states, and are checked after the starts" {
+  machine = Machine(slider)
+  expect find_reset_to(machine, machine.states(), []) fails :no_homes
+  expect find_reset_to(machine, machine.states(), [1, 7, -1]) fails :unknown_home(7)
+  expect find_reset_to(machine, machine.states(), [-1, 5]) fails :unknown_home(-1)
+  expect find_reset_to(machine, [9], [7]) fails :unknown_start(9)
+  expect find_reset_to(machine, [], []) fails :no_starts
+  expect "{HomesError.no_homes}" == "there are no homes"
+  expect "{HomesError.unknown_home(7)}" == "home 7 isn't in the table"
+}
