@@ -6,6 +6,7 @@ pub module
 must only panic explicitly
 must terminate
 
+import ./src/homeward { lead_home }
 import ./src/machine as machines { as_set, is_ascending }
 import ./src/merging { can_join, can_reset, can_reset_at_once, needs, no_traps_if_reset }
 import ./src/pairs { Pairs, too_large }
@@ -212,7 +213,7 @@ fn home_outcome_for(
 
   if home_pairs.unmergeable(states) is some((a, b)) { return :never_home_together(a, b) }
 
-  finding = improve(machine, home_pairs, states, none, effort)
+  finding = lead_home(machine, pairs, home_pairs, states, effort)
   inputs = finding.inputs else {
     return if finding.is_finished { :impossible } else { :undecided }
   }

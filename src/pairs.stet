@@ -105,6 +105,13 @@ pub fn Pairs.distance(self, a: State, b: State) -> Int? {
   if distance == unreached { none } else { Int(distance) }
 }
 
+// Whether the goal accepts a state. This takes one lookup, however many homes there are.
+pub fn Pairs.is_home(self, state: State) -> Bool {
+  proved require @distances.include([state])
+
+  @distance(state, state) == 0
+}
+
 // Returns a shortest way from a state to one that the goal accepts, or none if there's no way.
 pub fn Pairs.way_home(self, machine: Machine, start: State) -> List<Input>? {
   proved require @are_for(machine, @goal) and machine.has_states([start])

@@ -221,7 +221,7 @@ fn Tree.follow(
 
   budget.spend(cost_of_a_set + @sets.key_at(link.from).size)
   states = image(machine, @sets.key_at(link.from), link.input) else return :not_merged
-  if states is [only] and pairs.distance(only, only) == 0 { return :merged }
+  if states is [only] and pairs.is_home(only) { return :merged }
 
   // A state that's alone but isn't yet home is its own pair.
   budget.spend(max(i128(states.size) * (states.size - 1) / 2, 1))

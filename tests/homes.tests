@@ -3,7 +3,7 @@
 import resetword {
   HomeOutcome, HomesError, Machine, Move, Plan, State, default_effort, find_reset, find_reset_to,
 }
-import ./model { Sample, small_sample, up_to }
+import ./model { Sample, random_sample, small_sample, up_to }
 
 fn outcome_of(sample: Sample, homes: [State], effort: Size = default_effort) -> HomeOutcome {
   find_reset_to(Machine(sample.rows, sample.forbidden), sample.starts, homes, effort)
@@ -76,6 +76,90 @@ test "an answer is true wherever the effort runs out" (seed: u64, effort: u16) {
   sample = small_sample(seed)
   homes = sample.random_homes(seed)
   expect_true_of(sample, homes, outcome_of(sample, homes, effort))
+}
+
+// These stop the searches before they start, in a narrow sweep and in a wide one.
+const efforts: List<Size> = [0, 500, 5000, 50_000]
+
+fn length_of(outcome: HomeOutcome) -> Int? {
+  if outcome is :shortest(plan) | :best_found(plan) { plan.inputs.size } else { none }
+}
+
+test "no plan is longer than the one without homes and the shortest way home from its end" {
+  for seed in 0..500 {
+    sample = random_sample(u64(seed), max_states: 30)
+    homes = sample.random_homes(u64(seed))
+    machine = Machine(sample.rows, sample.forbidden)
+    for effort in efforts {
+      if find_reset(machine, sample.starts, effort) is :shortest(plan) | :best_found(plan)
+          and sample.fewest_inputs_to([plan.final_state], homes) is some(rest) {
+        expect length_of(outcome_of(sample, homes, effort)) is some(length)
+          and length <= plan.inputs.size + rest
+      }
+    }
+  }
+}
+
+test "no effort gives a longer plan than an effort of 0 does" {
+  for seed in 0..500 {
+    sample = random_sample(u64(seed), max_states: 30)
+    homes = sample.random_homes(u64(seed))
+    quick = length_of(outcome_of(sample, homes, 0)) else continue
+    for effort in efforts {
+      expect length_of(outcome_of(sample, homes, effort)) is some(length) and length <= quick
+    }
+  }
+}
+
+test "with nothing forbidden, a machine that can be reset to a home gets a plan at any effort" {
+  for seed in 0..1000 {
+    sample = Sample { ..small_sample(u64(seed)), forbidden: [] }
+    homes = sample.random_homes(u64(seed))
+    if sample.fewest_inputs_to(up_to(sample.rows.size), homes) is none { continue }
+    for effort in efforts {
+      expect length_of(outcome_of(sample, homes, effort)) is not none
+    }
+  }
+}
+
+test "if every state is a home, the answer is the one without homes" {
+  for seed in 0..500 {
+    sample = random_sample(u64(seed), max_states: 30)
+    machine = Machine(sample.rows, sample.forbidden)
+    for effort in efforts {
+      expected: HomeOutcome = match find_reset(machine, sample.starts, effort) {
+        :shortest(plan) => :shortest(plan)
+        :best_found(plan) => :best_found(plan)
+        :never_merge(a, b) => :never_merge(a, b)
+        :impossible => :impossible
+        :undecided => :undecided
+      }
+
+      expect outcome_of(sample, machine.states().reversed() + [0], effort) == expected
+    }
+  }
+}
+
+test "the order of the homes doesn't matter, and nor do repeats" {
+  for seed in 0..500 {
+    sample = random_sample(u64(seed), max_states: 15)
+    homes = sample.random_homes(u64(seed))
+    for effort in efforts {
+      expect outcome_of(sample, homes.reversed() + homes, effort)
+        == outcome_of(sample, homes, effort)
+    }
+  }
+}
+
+test "a shortest plan without homes is still shortest if it ends in one, at the same effort" {
+  for seed in 0..500 {
+    sample = random_sample(u64(seed), max_states: 30)
+    for effort in efforts {
+      :shortest(plan) =
+        find_reset(Machine(sample.rows, sample.forbidden), sample.starts, effort) else continue
+      expect outcome_of(sample, [plan.final_state], effort) is :shortest(_)
+    }
+  }
 }
 
 const slider: List<List<State>> = [[0, 1], [0, 2], [1, 3], [2, 4], [3, 4]]
