@@ -1,7 +1,7 @@
 // Finds a sequence that ends in a home. It first does what a caller would do by hand, which is to
 // reset the machine anywhere and walk home from there, and then searches for something shorter.
 
-import ./machine { Input, Machine, State, is_ascending }
+import ./machine { Input, Machine, State, image, is_ascending }
 import ./pairs { Pairs }
 import ./quick { quick_answer }
 import ./search { Finding, improve }
@@ -26,7 +26,7 @@ pub fn lead_home(
 
   // The first search's sequence is the shorter, but it may end farther from home.
   known = shorter(
-    then_home(machine, home_pairs, starts, quick),
+    quick_home_answer(machine, home_pairs, starts, quick),
     then_home(machine, home_pairs, starts, anywhere.inputs),
   )
 
@@ -36,6 +36,25 @@ pub fn lead_home(
   }
 
   improve(machine, home_pairs, starts, known, effort)
+}
+
+// Returns the sequence that an effort of 0 gives. `quick` is the quick answer without homes.
+fn quick_home_answer(
+  machine: Machine,
+  home_pairs: Pairs,
+  starts: [State],
+  quick: List<Input>?,
+) -> List<Input>? {
+  shorter(then_home(machine, home_pairs, starts, quick), home_at_once(machine, home_pairs, starts))
+}
+
+// Finds one input that takes all of the starts to the same home.
+fn home_at_once(machine: Machine, home_pairs: Pairs, starts: [State]) -> List<Input>? {
+  for input in 0..machine.input_count {
+    if image(machine, starts, input) is some([only]) and home_pairs.is_home(only) { return [input] }
+  }
+
+  none
 }
 
 // Follows a reset of the starts with the shortest way home from where it ends, if there is one.

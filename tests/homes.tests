@@ -140,6 +140,27 @@ test "if every state is a home, the answer is the one without homes" {
   }
 }
 
+test "every machine with three states and two inputs gets a true answer, and a short one at once" {
+  // Each of the six moves takes two bits, which give its target or else forbid it.
+  homes: List<State> = each([0], [0, 1])
+  for code in 0..1 << 12 {
+    var sample = from_anywhere([[0, 0], [0, 0], [0, 0]])
+    for at in 0..6 {
+      move = Move { state: at / 2, input: at % 2 }
+      match (code >> (2 * at)) & 3 {
+        3 => sample.forbidden.push(move)
+        target => sample.rows[move.state][move.input] = target
+      }
+    }
+
+    for effort in [0, 500, default_effort] {
+      outcome = outcome_of(sample, homes, effort)
+      expect_true_of(sample, homes, outcome)
+      if sample.fewest_inputs_to(sample.starts, homes) == 1 { expect length_of(outcome) == 1 }
+    }
+  }
+}
+
 test "the order of the homes doesn't matter, and nor do repeats" {
   for seed in 0..500 {
     sample = random_sample(u64(seed), max_states: 15)
@@ -227,6 +248,17 @@ test "it can be impossible though any two starts can end in a home" {
   machine = Machine([[0, 2], [0, 0], [3, 1], [3, 3]])
   expect find_reset_to(machine, [0, 1, 2], [0]) == :impossible
   expect_shortest(find_reset_to(machine, [0, 2], [0]), [1, 1, 0], 0)
+}
+
+test "one input that leads home is found with no search, though another merges the starts too" {
+  expect outcome_of(from_anywhere([[0, 2], [0, 2], [0, 2]]), [2], 0) is :shortest(plan)
+      | :best_found(plan)
+    and plan.inputs == [1]
+  expect_shortest(
+    outcome_of(Sample { rows: [[0, 0], [0, 2], [0, 2]], starts: [1, 2] }, [2], 0),
+    [1],
+    2,
+  )
 }
 
 test "the homes have to be states, and are checked after the starts" {
