@@ -1,7 +1,7 @@
 // Finds a sequence that ends in a home. It first does what a caller would do by hand, which is to
 // reset the machine anywhere and walk home from there, and then searches for something shorter.
 
-import ./machine { Input, Machine, State, image, is_ascending }
+import ./machine { Input, Machine, State, confined, image, is_ascending }
 import ./pairs { Pairs }
 import ./quick { quick_answer }
 import ./search { Finding, improve }
@@ -46,6 +46,17 @@ fn quick_home_answer(
   quick: List<Input>?,
 ) -> List<Input>? {
   shorter(then_home(machine, home_pairs, starts, quick), home_at_once(machine, home_pairs, starts))
+    else avoiding_dead_ends(machine, home_pairs, starts)
+}
+
+// The quickest reset may be to sweep everything into a scrap bin. This looks for another, which
+// keeps to the states that have a way home. It takes a table of pairs of its own.
+fn avoiding_dead_ends(machine: Machine, home_pairs: Pairs, starts: [State]) -> List<Input>? {
+  has_way_home = machine.states().map(state => home_pairs.distance(state, state) is not none)
+  if not has_way_home.has(false) { return none }
+
+  careful = confined(machine, has_way_home)
+  then_home(machine, home_pairs, starts, quick_answer(careful, Pairs.of(careful), starts))
 }
 
 // Finds one input that takes all of the starts to the same home.

@@ -132,6 +132,19 @@ pub fn image(machine: Machine, states: [State], input: Input) -> List<State>? {
   as_set(targets)
 }
 
+// Returns the same machine, but with every move into a state that isn't kept forbidden.
+pub fn confined(machine: Machine, is_kept: [Bool]) -> Machine {
+  proved require is_kept.size == machine.state_count
+
+  targets = machine.targets.map(row => row.map(target => if target is some(to) and is_kept[to] {
+    target
+  } else {
+    none
+  }))
+
+  Machine { state_count: machine.state_count, input_count: machine.input_count, targets }
+}
+
 // Sorts the states and drops repeats, so that equal sets are equal lists.
 pub fn as_set(take states: List<State>) -> List<State> {
   claim is_ascending(result) and result.size <= (old states).size

@@ -32,6 +32,16 @@ test "a refusal says what's wrong" {
     == "input 1 is forbidden in state 3, but the table has no such move"
 }
 
+test "a confined machine forbids the moves into the states that it doesn't keep" {
+  rows: List<List<Int>> = [[1, 2], [0, 0], [2, 1]]
+  expect confined(Machine(rows, [Move { state: 1, input: 0 }]), [true, true, false])
+    == Machine(rows, [
+      Move { state: 1, input: 0 },
+      Move { state: 0, input: 1 },
+      Move { state: 2, input: 0 },
+    ])
+}
+
 test "a set of states follows an input only if all of them may" {
   machine = Machine([[2, 0], [0, 1], [2, 2]], [Move { state: 2, input: 1 }])
   expect image(machine, [0, 1, 2], 0) == [0, 2]

@@ -235,6 +235,16 @@ test "a home keeps the parts out of the scrap bin" {
   expect_shortest(find_reset_to(Machine(belt), [0, 1, 2], [0]), [2, 1, 1, 2, 1, 1], 0)
 }
 
+test "it takes no search to keep out of a scrap bin" {
+  // A slider, whose third input sweeps everything into one more state.
+  bin = 50
+  var rows: List<List<State>> = up_to(bin).map(n => [max(n - 1, 0), min(n + 1, bin - 1), bin])
+  rows.push([bin, bin, bin])
+  sample = Sample { rows, starts: up_to(bin) }
+  expect outcome_of(sample, [10], 0) is :best_found(plan) and plan.inputs.size == 49 + 10
+  expect_true_of(sample, [10], outcome_of(sample, [10], 0))
+}
+
 test "the first of the three faults is given, at any effort" {
   effort = each(0, default_effort)
   expect outcome_of(from_anywhere(belt), [0], effort) == :no_way_home(3)
