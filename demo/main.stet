@@ -1,7 +1,8 @@
 // Plugs arrive on a belt with their pins facing any way, and there's no sensor to tell which. This
-// chooses the stations to put along the belt, so that every plug leaves facing the same way.
+// chooses the stations to put along the belt, so that every plug leaves facing a way that the
+// gripper can hold. Those ways are the homes.
 
-import resetword { Machine, Move, State, find_reset }
+import resetword { Machine, Move, State, find_reset_to }
 
 type Facing = up | right | down | left
 type Station = tall_fence | low_fence | paddle
@@ -28,9 +29,9 @@ fn belt(forbidden: [(Station, Facing)]) -> Machine {
 
 fn names(states: [State]) -> Text { states.map(state => Facing.all[state].name).join(", ") }
 
-fn print_layout(title: Str, machine: Machine) {
+fn print_layout(title: Str, machine: Machine, homes: [Facing] = Facing.all) {
   Console.print(title)
-  outcome = find_reset(machine, machine.states())
+  outcome = find_reset_to(machine, machine.states(), homes.map(facing => Int(facing)))
   match outcome {
     :shortest(plan) | :best_found(plan) => {
       for step, states in plan.possibilities {
@@ -41,6 +42,10 @@ fn print_layout(title: Str, machine: Machine) {
       if outcome is :shortest(_) { Console.print("  No layout has fewer stations.") }
     }
     :never_merge(a, b) => Console.print("  These can never be lined up: {names([a, b])}.")
+    :no_way_home(start) =>
+      Console.print("  This can never be turned for the gripper: {names([start])}.")
+    :never_home_together(a, b) =>
+      Console.print("  These can be lined up, but never for the gripper: {names([a, b])}.")
     :impossible => Console.print("  No layout lines them all up.")
     :undecided => Console.print("  The search needs more effort.")
   }
@@ -53,4 +58,11 @@ fn main() {
     (:tall_fence, :down),
     (:low_fence, :down),
   ]))
+
+  print_layout("If the gripper needs the pins to one side", belt([]), homes: [:left, :right])
+  print_layout(
+    "If it needs them down, and a tall fence would jam on pins that point right",
+    belt([(:tall_fence, :right)]),
+    homes: [:down],
+  )
 }

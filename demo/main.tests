@@ -1,6 +1,6 @@
 import system { FakeLog, FakeStdout }
 
-test "forbidden moves make the belt longer, and then rule it out" {
+test "forbidden moves make the belt longer, and then rule it out, and so do homes" {
   var stdout = FakeStdout.new()
   code = with Console = edit stdout, Log = FakeLog.new() { main() }
   expect code == 0
@@ -20,6 +20,14 @@ test "forbidden moves make the belt longer, and then rule it out" {
       No layout has fewer stations.
     If the fences would snap pins that point down
       These can never be lined up: up, down.
+    If the gripper needs the pins to one side
+      arriving    up, right, down, left
+      low_fence   up, right, left
+      paddle      up
+      tall_fence  right
+      No layout has fewer stations.
+    If it needs them down, and a tall fence would jam on pins that point right
+      This can never be turned for the gripper: up.
 
     """
 }
