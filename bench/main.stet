@@ -1,7 +1,7 @@
 // Times the package on easy and hard machines, first with no search and then with the default one.
 
 import random
-import resetword { Machine, Move, Outcome, State, default_effort, find_reset }
+import resetword { Machine, Move, Outcome, State, default_effort, find_reset, find_reset_to }
 
 fn random_rows(size: Size, input_count: Size) -> List<List<State>> {
   var rng = random.new(1)
@@ -44,10 +44,38 @@ fn report(kind: Str, machine: Machine) {
   Console.print(name.pad_end(24) + timed(machine, 0).pad_end(30) + timed(machine, default_effort))
 }
 
+fn timed_to(machine: Machine, home: State, effort: Size) -> Text {
+  start = Clock.monotonic()
+  found = match find_reset_to(machine, machine.states(), [home], effort) {
+    :shortest(plan) => summary(:shortest(plan))
+    :best_found(plan) => summary(:best_found(plan))
+    else => "no plan"
+  }
+
+  "{found} ({(Clock.monotonic() - start).ms()} ms)"
+}
+
+fn report_to(kind: Str, machine: Machine, home: State) {
+  name = "{kind} {machine.state_count} to {home}"
+  quick = timed_to(machine, home, 0)
+  Console.print(name.pad_end(24) + quick.pad_end(30) + timed_to(machine, home, default_effort))
+}
+
 fn main() {
   for size in [50, 100, 150, 200, 1000, 10_000] { report("random", Machine(random_rows(size, 2))) }
   report("random", Machine(random_rows(300, 20)))
   for size in [50, 1000] { report("forbidden", partly_forbidden(size)) }
   for size in [20, 30, 300] { report("Cerny", cerny(size)) }
   report("slider", slider(3000))
+
+  for size in [100, 1000, 10_000] {
+    // Some states of a random machine can't be reached, but the end of a long walk can.
+    rows = random_rows(size, 2)
+    var home = 0
+    for step in 0..100 { home = rows[home][step % 2] }
+    report_to("random", Machine(rows), home)
+  }
+
+  report_to("Cerny", cerny(30), 0)
+  report_to("slider", slider(3000), 1500)
 }

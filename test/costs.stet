@@ -3,7 +3,7 @@
 
 import exec { any_argument }
 import random
-import resetword { Machine, State, find_reset }
+import resetword { Machine, State, find_reset, find_reset_to }
 
 data Cost { work: Int, bytes: Int }
 
@@ -73,6 +73,35 @@ pub fn random_machine(size: Size, seed: u64) {
   reset_quickly(List.filled_by(size, _ => [rng.below(size), rng.below(size)]), [0])
 }
 
+pub type Kind = slider | cerny | random
+
+// Asks for a plan from every state but the scrap bin, which adds one state and one input.
+pub fn ask(kind: Kind, has_bin: Bool, has_home: Bool, effort: Size) {
+  size = if kind is :cerny { 100 } else { 500 }
+  var rng = random.new(1)
+  var rows: List<List<State>> = List.filled_by(size, n => match kind {
+    :slider => [max(n - 1, 0), min(n + 1, size - 1)]
+    :cerny => [(n + 1) % size, max(n, 1)]
+    :random => [rng.below(size), rng.below(size)]
+  })
+
+  // Some states of a random machine can't be reached, but the end of a long walk can.
+  var home = size / 2
+  for _ in 0..100 { home = rows[home][rng.below(2)] }
+  if has_bin {
+    for edit row in rows { row.push(size) }
+    rows.push([size, size, size])
+  }
+
+  starts = List.filled_by(size, n => n)
+  if not has_home {
+    _ = find_reset(Machine(rows), starts, effort)
+  } else if find_reset_to(Machine(rows), starts, [home], effort) is not :shortest(_)
+      | :best_found(_) {
+    panic("no plan")
+  }
+}
+
 // The README allows 6 bytes for each square of the states. This count is of bytes that are
 // reserved, and a growing list can reserve twice what it uses.
 fn expect_small_table(call: Str, size: Size) {
@@ -89,7 +118,23 @@ fn expect_quadratic(small: Str, twice_as_large: Str) {
   }
 }
 
+// The question without a home never has a bin, which would make its plan far shorter.
+fn expect_affordable_home(kind: Kind, effort: Size) {
+  before = cost_of("ask(:{kind.name}, has_bin: false, has_home: false, effort: {effort})")
+  for has_bin in [false, true] {
+    call = "ask(:{kind.name}, has_bin: {has_bin}, has_home: true, effort: {effort})"
+    after = cost_of(call)
+    if after.work > 3 * before.work or after.bytes > 3 * before.bytes {
+      panic("{call} costs {after}, but only {before} without a home")
+    }
+  }
+}
+
 fn main() {
+  for kind in Kind.all {
+    for effort in [0, 1_000_000] { expect_affordable_home(kind, effort) }
+  }
+
   for stop in [1, 2, 3, 5, 20, 250, 499] { expect_small_table("nudged_wheel(500, {stop})", 500) }
   for seed in 0..3 { expect_small_table("random_machine(500, {seed})", 500) }
   expect_quadratic("menus_and_slider(400)", "menus_and_slider(800)")

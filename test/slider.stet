@@ -1,0 +1,31 @@
+// Sends a slider of 3,000 states to a home in its middle. bench/main.stet times this, since a
+// test that shares its processor can't.
+
+import resetword { HomeOutcome, Machine, State, default_effort, find_reset_to }
+
+const size = 3000
+const home = 1500
+
+// Up to the top stop and back down is one input shorter than down to the bottom stop and back up.
+const fewest_inputs = 4498
+
+fn expect_ends_home(rows: [List<State>], outcome: HomeOutcome) {
+  :shortest(plan) | :best_found(plan) = outcome else panic("no plan")
+  if plan.inputs.size > fewest_inputs + 1 { panic("the plan has {plan.inputs.size} inputs") }
+  if outcome is :shortest(_) and plan.inputs.size != fewest_inputs { panic("it isn't shortest") }
+  if plan.final_state != home { panic("the plan names another state") }
+
+  for start in 0..size {
+    var state = start
+    for input in plan.inputs { state = rows[state][input] }
+    if state != home { panic("a start ends in another state") }
+  }
+}
+
+fn main() {
+  rows: List<List<State>> = List.filled_by(size, n => [max(n - 1, 0), min(n + 1, size - 1)])
+  machine = Machine(rows)
+  for effort in [0, default_effort] {
+    expect_ends_home(rows, find_reset_to(machine, machine.states(), [home], effort))
+  }
+}
