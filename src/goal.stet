@@ -1,6 +1,6 @@
 // Where a sequence may leave the machine.
 
-import ./machine { State }
+import ./machine { Machine, State }
 
 // The states in `one_of` are called homes.
 pub type Goal = anywhere | one_of(List<State>)
@@ -16,4 +16,8 @@ pub fn Goal.is_met_in(self, state: State) -> Bool {
 
 pub spec fn Goal.accepts(self, state: Int) -> Bool {
   if self is :one_of(homes) { homes.has(state) } else { true }
+}
+
+pub spec fn Goal.accepts_all_of(self, machine: Machine) -> Bool {
+  every state in 0..machine.state_count { @accepts(state) }
 }

@@ -1,10 +1,15 @@
 // Finds a sequence that ends in a home. It first does what a caller would do by hand, which is to
 // reset the machine anywhere and walk home from there, and then searches for something shorter.
 
-import ./machine { Input, Machine, State, confined, image, is_ascending }
+import ./goal { Goal }
+import ./machine { Input, Machine, State, broken, confined, image, is_ascending }
+import ./merging {
+  Sequence, can_reset, can_reset_at_once, needs, in_two_parts, joins, resets, same_in_whole,
+  stays_broken, stays_in_table,
+}
 import ./pairs { Pairs }
 import ./quick { quick_answer }
-import ./search { Finding, improve }
+import ./search { Finding, improve, works_if_any }
 
 // `pairs` are for ending anywhere, and `home_pairs` say where the homes are. Each of the two
 // searches gets all of the effort, so the first finds just what it would without homes.
@@ -15,14 +20,16 @@ pub fn lead_home(
   starts: [State],
   effort: Size,
 ) -> Finding {
-  proved require pairs.are_for(machine, :anywhere) and home_pairs.are_for(machine, home_pairs.goal)
-  proved require starts.size > 0 and machine.has_states(starts) and is_ascending(starts)
+  proved require pairs.are_for(machine, :anywhere) and is_question(machine, home_pairs, starts)
+  claim result.is_true_of(machine, home_pairs.goal, starts)
 
   quick = quick_answer(machine, pairs, starts)
   anywhere = improve(machine, pairs, starts, quick, effort)
 
+  proof bounds_every_goal(machine, home_pairs.goal, starts, anywhere)
+
   // A second search could do better than the first, and the answer has to be the same.
-  if machine.states().all(state => home_pairs.is_home(state)) { return anywhere }
+  if is_every_state_home(machine, home_pairs) { return anywhere }
 
   // The first search's sequence is the shorter, but it may end farther from home.
   known = shorter(
@@ -38,6 +45,17 @@ pub fn lead_home(
   improve(machine, home_pairs, starts, known, effort)
 }
 
+fn is_every_state_home(machine: Machine, home_pairs: Pairs) -> Bool {
+  proved require home_pairs.are_for(machine, home_pairs.goal)
+  claim result == home_pairs.goal.accepts_all_of(machine)
+
+  for state in 0..machine.state_count {
+    if not home_pairs.is_home(state) { return false }
+  }
+
+  true
+}
+
 // Returns the sequence that an effort of 0 gives. `quick` is the quick answer without homes.
 fn quick_home_answer(
   machine: Machine,
@@ -45,6 +63,10 @@ fn quick_home_answer(
   starts: [State],
   quick: List<Input>?,
 ) -> List<Input>? {
+  proved require is_question(machine, home_pairs, starts)
+    and works_if_any(machine, :anywhere, starts, quick)
+  claim works_if_any(machine, home_pairs.goal, starts, result)
+
   shorter(then_home(machine, home_pairs, starts, quick), home_at_once(machine, home_pairs, starts))
     else avoiding_dead_ends(machine, home_pairs, starts)
 }
@@ -52,16 +74,34 @@ fn quick_home_answer(
 // The quickest reset may be to sweep everything into a scrap bin. This looks for another, which
 // keeps to the states that have a way home. It takes a table of pairs of its own.
 fn avoiding_dead_ends(machine: Machine, home_pairs: Pairs, starts: [State]) -> List<Input>? {
+  proved require is_question(machine, home_pairs, starts)
+  claim works_if_any(machine, home_pairs.goal, starts, result)
+
   has_way_home = machine.states().map(state => home_pairs.distance(state, state) is not none)
   if not has_way_home.has(false) { return none }
 
   careful = confined(machine, has_way_home)
-  then_home(machine, home_pairs, starts, quick_answer(careful, Pairs.of(careful), starts))
+  inputs = try quick_answer(careful, Pairs.of(careful), starts)
+  prove every start in starts { machine.run(start, inputs) == careful.run(start, inputs) } by {
+    same_in_whole(careful, machine, start, inputs)
+  }
+
+  then_home(machine, home_pairs, starts, inputs)
 }
 
 // Finds one input that takes all of the starts to the same home.
 fn home_at_once(machine: Machine, home_pairs: Pairs, starts: [State]) -> List<Input>? {
+  proved require is_question(machine, home_pairs, starts)
+  claim works_if_any(machine, home_pairs.goal, starts, result)
+  claim if can_reset_at_once(machine, home_pairs.goal, starts) { result?.size == 1 }
+
   for input in 0..machine.input_count {
+    invariant every done in 0..input { not resets(machine, home_pairs.goal, starts, [done]) }
+
+    prove if image(machine, starts, input) is some(after) and after.size > 1 {
+      after[0] != after[1]
+    }
+
     if image(machine, starts, input) is some([only]) and home_pairs.is_home(only) { return [input] }
   }
 
@@ -75,12 +115,79 @@ fn then_home(
   starts: [State],
   reset: List<Input>?,
 ) -> List<Input>? {
+  proved require is_question(machine, home_pairs, starts)
+    and works_if_any(machine, :anywhere, starts, reset)
+  claim works_if_any(machine, home_pairs.goal, starts, result)
+  claim matches_by_hand(machine, home_pairs.goal, starts[0], reset, result)
+
   inputs = try reset
   var state = starts[0]
-  for input in inputs { state = machine.next(state, input) else never }
-  inputs + try home_pairs.way_home(machine, state)
+  for step, input in inputs {
+    invariant machine.has_states([state])
+      and machine.run(state, inputs[step..]) == machine.run(starts[0], inputs)
+
+    proof stays_broken(machine, inputs[step + 1..])
+    state = machine.next(state, input) else never
+  }
+
+  rest = try home_pairs.way_home(machine, state)
+  prove every start in starts {
+    machine.run(start, inputs + rest) == machine.run(state, rest)
+  } by {
+    in_two_parts(machine, start, inputs, rest)
+  }
+
+  inputs + rest
 }
 
 fn shorter(take a: List<Input>?, take b: List<Input>?) -> List<Input>? {
   if a is some(first) and b is some(second) and second.size < first.size { b } else { a else b }
+}
+
+spec fn is_question(machine: Machine, home_pairs: Pairs, starts: [Int]) -> Bool {
+  home_pairs.are_for(machine, home_pairs.goal)
+    and starts.size > 0
+    and machine.has_states(starts)
+    and is_ascending(starts)
+}
+
+// Whether `found` is no longer than the reset followed by any way home from where that ends.
+pub spec fn matches_by_hand(
+  machine: Machine,
+  goal: Goal,
+  start: Int,
+  reset: List<Int>?,
+  found: List<Int>?,
+) -> Bool {
+  first = reset else return true
+  end = machine.run(start, first)
+  every rest: Sequence {
+    if joins(machine, goal, end, end, rest.inputs) {
+      found is some(inputs) and inputs.size <= first.size + rest.inputs.size
+    }
+  }
+}
+
+// A sequence that ends in a home also ends somewhere, so a finished search has ruled it out too.
+proof fn bounds_every_goal(machine: Machine, goal: Goal, starts: [Int], anywhere: Finding) {
+  require anywhere.is_true_of(machine, :anywhere, starts), machine.has_states(starts)
+  claim if goal.accepts_all_of(machine) { anywhere.is_true_of(machine, goal, starts) }
+  claim if anywhere.is_finished {
+    match anywhere.inputs {
+      some(inputs) => needs(machine, goal, starts, inputs.size)
+      none => not can_reset(machine, goal, starts)
+    }
+  }
+
+  if anywhere.inputs is some(inputs) {
+    prove every start in starts { broken <= machine.run(start, inputs) < machine.state_count } by {
+      stays_in_table(machine, start, inputs)
+    }
+  }
+
+  prove every sequence: Sequence {
+    if resets(machine, goal, starts, sequence.inputs) {
+      resets(machine, :anywhere, starts, sequence.inputs)
+    }
+  }
 }

@@ -135,6 +135,7 @@ pub fn image(machine: Machine, states: [State], input: Input) -> List<State>? {
 // Returns the same machine, but with every move into a state that isn't kept forbidden.
 pub fn confined(machine: Machine, is_kept: [Bool]) -> Machine {
   proved require is_kept.size == machine.state_count
+  claim result.is_part_of(machine)
 
   targets = machine.targets.map(row => row.map(target => if target is some(to) and is_kept[to] {
     target
@@ -177,6 +178,15 @@ pub spec fn Machine.has_states(self, states: [Int]) -> Bool {
 pub spec fn Machine.forbids_nothing(self) -> Bool {
   every state in 0..@state_count {
     every input in 0..@input_count { @step(state, input) != broken }
+  }
+}
+
+// Whether it has the other machine's states, and makes no move that the other wouldn't.
+pub spec fn Machine.is_part_of(self, whole: Machine) -> Bool {
+  @state_count == whole.state_count and every state in 0..@state_count {
+    every input in 0..@input_count {
+      @step(state, input) == broken or @step(state, input) == whole.step(state, input)
+    }
   }
 }
 

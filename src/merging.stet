@@ -60,6 +60,15 @@ pub proof fn stays_broken(machine: Machine, inputs: [Int]) {
   if inputs.size > 0 { stays_broken(machine, inputs[1..]) }
 }
 
+pub proof fn stays_in_table(machine: Machine, start: Int, inputs: [Int]) {
+  require broken <= start < machine.state_count
+  claim broken <= machine.run(start, inputs) < machine.state_count
+
+  if inputs.size > 0 {
+    stays_in_table(machine, machine.step(start, inputs[0]), inputs[1..])
+  }
+}
+
 pub proof fn joined_by(machine: Machine, goal: Goal, a: Int, b: Int, sequence: Sequence) {
   require joins(machine, goal, a, b, sequence.inputs)
   claim can_join_in(machine, goal, a, b, sequence.inputs.size)
@@ -82,6 +91,17 @@ pub proof fn in_two_parts(machine: Machine, start: Int, first: [Int], second: [I
 
   if first.size > 0 {
     in_two_parts(machine, machine.step(start, first[0]), first[1..], second)
+  }
+}
+
+// What's allowed in a part of a machine leads to the same place in all of it.
+pub proof fn same_in_whole(part: Machine, whole: Machine, start: Int, inputs: [Int]) {
+  require part.is_part_of(whole), part.run(start, inputs) != broken
+  claim whole.run(start, inputs) == part.run(start, inputs)
+
+  if inputs.size > 0 {
+    stays_broken(part, inputs[1..])
+    same_in_whole(part, whole, part.step(start, inputs[0]), inputs[1..])
   }
 }
 

@@ -9,7 +9,8 @@ part proofs/pairs
 import ./goal { Goal }
 import ./machine { Input, Machine, State }
 import ./merging {
-  Sequence, can_join, can_join_in, joined_after, joined_by, joins, needs, stays_broken,
+  Sequence, can_join, can_join_in, in_two_parts, joined_after, joined_by, joins, needs,
+  stays_broken,
 }
 
 // Pairs and distances are narrow, since they're most of the memory that a large machine takes.
@@ -44,6 +45,11 @@ pub fn Pairs.of(machine: Machine, goal: Goal = :anywhere) -> Pairs {
   var distances = Distances(machine.state_count, goal), depth = 0
   var level = List<Pair>()
   for state in 0..machine.state_count {
+    invariant distances.are_at(level, 0) and level.size <= state
+    invariant every done in 0..state {
+      if goal.accepts(done) { lists(level, done, done) }
+    }
+
     if goal.is_met_in(state) { level.push(Pair { a: u32(state), b: u32(state) }) }
   }
 
@@ -108,6 +114,7 @@ pub fn Pairs.distance(self, a: State, b: State) -> Int? {
 // Whether the goal accepts a state. This takes one lookup, however many homes there are.
 pub fn Pairs.is_home(self, state: State) -> Bool {
   proved require @distances.include([state])
+  claim result == (@at(state, state) == 0)
 
   @distance(state, state) == 0
 }
@@ -122,7 +129,12 @@ pub fn Pairs.way_home(self, machine: Machine, start: State) -> List<Input>? {
 
   var inputs = List<Input>(), state = start
   for remaining in reverse 0..try @distance(start, start) {
+    invariant machine.run(start, inputs) == state and @have(state, state)
+    invariant @at(state, state) == remaining and inputs.size + remaining == @at(start, start)
+
+    proof one_nearer(machine, self, state, state)
     input = @input_home(machine, state, remaining) else never
+    proof in_two_parts(machine, start, inputs, [input])
     inputs.push(input)
     state = machine.next(state, input) else never
   }
@@ -133,6 +145,10 @@ pub fn Pairs.way_home(self, machine: Machine, start: State) -> List<Input>? {
 // Finds an allowed input that leaves a state this far from its nearest home.
 fn Pairs.input_home(self, machine: Machine, state: State, distance: Int) -> Input? {
   proved require @are_for(machine, @goal)
+  claim if result is some(input) { @leave_at(machine, state, state, input, distance) }
+  claim if result is none {
+    every input in 0..machine.input_count { not @leave_at(machine, state, state, input, distance) }
+  }
 
   for input in 0..machine.input_count {
     if machine.next(state, input) is some(next) and @distance(next, next) == distance {

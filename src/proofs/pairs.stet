@@ -292,7 +292,7 @@ proof fn level_done(
 ) {
   require before.end_with(machine, goal, level, distance),
     before.are_complete_below(machine, goal, distance)
-  require after.extend(before, distance + 1)
+  require distance >= 0, after.extend(before, distance + 1)
   require every input in 0..machine.input_count {
     every pair in level { after.cover(machine, pair, input) }
   }
