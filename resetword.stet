@@ -6,9 +6,12 @@ pub module
 must only panic explicitly
 must terminate
 
+import ./src/goal { Goal }
 import ./src/homeward { lead_home }
 import ./src/machine as machines { as_set, is_ascending }
-import ./src/merging { can_join, can_reset, can_reset_at_once, needs, no_traps_if_reset }
+import ./src/merging {
+  can_join, can_join_all, can_reset, can_reset_at_once, needs, no_traps_if_reset, same_resets,
+}
 import ./src/pairs { Pairs, too_large }
 import ./src/plan as plans { follow, for_same_starts }
 import ./src/quick { quick_answer }
@@ -185,13 +188,62 @@ pub fn find_reset_to(
   homes: [State],
   effort: Size = default_effort,
 ) -> HomeOutcome fails StartsError | HomesError {
+  spec goal = Goal.one_of(as_set(homes))
+  spec has_starts = starts.size > 0 and machine.has_states(starts)
+
+  claim terminates
+  claim never panics except [too_large]
+  claim succeeds == (has_starts and homes.size > 0 and machine.has_states(homes))
+  claim if fails :no_starts { starts.size == 0 }
+  claim if fails :unknown_start(start) { is_first_outside(machine, starts, start) }
+  claim if fails :no_homes { has_starts and homes.size == 0 }
+  claim if fails :unknown_home(home) { has_starts and is_first_outside(machine, homes, home) }
+
+  // A sequence ends in one home with no forbidden move, and its possibilities are exact.
+  claim if succeeds and result is :shortest(plan) | :best_found(plan) {
+    homes.has(plan.final_state)
+      and plan.works(machine, starts)
+      and plan.shows_possibilities(machine, starts)
+  }
+
+  // What's blamed has that fault, and there's no fault that should have come before it.
+  claim if succeeds { result.names_first_fault(machine, goal, starts) }
+
+  // Nothing beats a sequence that's called shortest, and no way home is ever denied.
+  claim if succeeds and result is :shortest(plan) { needs(machine, goal, starts, plan.inputs.size) }
+  claim if succeeds and result is not :shortest(_) | :best_found(_) | :undecided {
+    not can_reset(machine, goal, starts)
+  }
+
+  // At any effort, a single start gets its shortest way home, and one input is never overlooked.
+  claim if succeeds and every start in starts { start == starts[0] } {
+    result is :shortest(_) | :no_way_home(_)
+  }
+
+  claim if succeeds and can_reset_at_once(machine, goal, starts) {
+    result is :shortest(plan) | :best_found(plan) and plan.inputs.size <= 1
+  }
+
+  // Only the sets of starts and homes matter.
+  claim if succeeds {
+    result == home_outcome_for(machine, as_set(starts), as_set(homes), effort)
+  }
+
   check_starts(machine, starts)
   if homes.is_empty() { fail HomesError.no_homes }
   for home in homes {
     if not machine.has_state(home) { fail HomesError.unknown_home(home) }
   }
 
-  home_outcome_for(machine, as_set(starts), as_set(homes), effort)
+  states = as_set(starts)
+  outcome = home_outcome_for(machine, states, as_set(homes), effort)
+  proof same_resets(machine, goal, states, starts)
+  prove if states.size > 1 { states[0] != states[1] }
+  proof if outcome is :shortest(plan) | :best_found(plan) {
+    for_same_starts(plan, machine, states, starts)
+  }
+
+  outcome
 }
 
 // Like `outcome_for`, it's given sets, so that their order can't matter.
@@ -201,7 +253,25 @@ fn home_outcome_for(
   homes: [State],
   effort: Size,
 ) -> HomeOutcome {
+  spec goal = Goal.one_of(homes)
+
   proved require states.size > 0 and machine.has_states(states) and is_ascending(states)
+  claim result.names_first_fault(machine, goal, states)
+  claim if result is :shortest(plan) | :best_found(plan) {
+    homes.has(plan.final_state)
+      and plan.works(machine, states)
+      and plan.shows_possibilities(machine, states)
+  }
+
+  claim if result is :shortest(plan) { needs(machine, goal, states, plan.inputs.size) }
+  claim if result is not :shortest(_) | :best_found(_) | :undecided {
+    not can_reset(machine, goal, states)
+  }
+
+  claim if states.size == 1 { result is :shortest(_) | :no_way_home(_) }
+  claim if can_reset_at_once(machine, goal, states) {
+    result is :shortest(plan) | :best_found(plan) and plan.inputs.size <= 1
+  }
 
   pairs = Pairs.of(machine)
   if pairs.unmergeable(states) is some((a, b)) { return :never_merge(a, b) }
@@ -226,5 +296,26 @@ fn check_starts(machine: Machine, starts: [State]) fails StartsError {
   if starts.is_empty() { fail :no_starts }
   for start in starts {
     if not machine.has_state(start) { fail :unknown_start(start) }
+  }
+}
+
+spec fn is_first_outside(machine: Machine, states: [Int], state: Int) -> Bool {
+  not 0 <= state < machine.state_count
+    and any at in 0..states.size { states[at] == state and machine.has_states(states[..at]) }
+}
+
+spec fn HomeOutcome.names_first_fault(self, machine: Machine, goal: Goal, starts: [Int]) -> Bool {
+  match self {
+    :never_merge(a, b) => starts.has(a) and starts.has(b) and not can_join(machine, :anywhere, a, b)
+    :no_way_home(start) => can_join_all(machine, :anywhere, starts)
+      and starts.has(start)
+      and not can_join(machine, goal, start, start)
+      and every other in starts { other >= start or can_join(machine, goal, other, other) }
+    :never_home_together(a, b) => can_join_all(machine, :anywhere, starts)
+      and (every start in starts { can_join(machine, goal, start, start) })
+      and starts.has(a)
+      and starts.has(b)
+      and not can_join(machine, goal, a, b)
+    else => can_join_all(machine, :anywhere, starts) and can_join_all(machine, goal, starts)
   }
 }

@@ -22,6 +22,10 @@ pub fn lead_home(
 ) -> Finding {
   proved require pairs.are_for(machine, :anywhere) and is_question(machine, home_pairs, starts)
   claim result.is_true_of(machine, home_pairs.goal, starts)
+  claim if starts.size == 1 { result.is_finished }
+  claim if can_reset_at_once(machine, home_pairs.goal, starts) {
+    result.inputs is some(inputs) and inputs.size <= 1
+  }
 
   quick = quick_answer(machine, pairs, starts)
   anywhere = improve(machine, pairs, starts, quick, effort)
@@ -66,6 +70,9 @@ fn quick_home_answer(
   proved require is_question(machine, home_pairs, starts)
     and works_if_any(machine, :anywhere, starts, quick)
   claim works_if_any(machine, home_pairs.goal, starts, result)
+  claim if can_reset_at_once(machine, home_pairs.goal, starts) {
+    result is some(inputs) and inputs.size <= 1
+  }
 
   shorter(then_home(machine, home_pairs, starts, quick), home_at_once(machine, home_pairs, starts))
     else avoiding_dead_ends(machine, home_pairs, starts)

@@ -1,7 +1,7 @@
 // What it means for inputs to merge states. Only claims and proofs use this module.
 
 import ./goal { Goal }
-import ./machine { Machine, broken }
+import ./machine { Machine, broken, have_same_states }
 
 // Any inputs at all, of any length.
 pub spec data Sequence { inputs: List<Int> }
@@ -16,6 +16,13 @@ pub spec fn joins(machine: Machine, goal: Goal, a: Int, b: Int, inputs: [Int]) -
 
 pub spec fn can_join(machine: Machine, goal: Goal, a: Int, b: Int) -> Bool {
   any sequence: Sequence { joins(machine, goal, a, b, sequence.inputs) }
+}
+
+// Whether every two of the states can be joined, though perhaps not all by the same inputs.
+pub spec fn can_join_all(machine: Machine, goal: Goal, states: [Int]) -> Bool {
+  every a in states {
+    every b in states { can_join(machine, goal, a, b) }
+  }
 }
 
 pub spec fn can_join_in(machine: Machine, goal: Goal, a: Int, b: Int, length: Int) -> Bool {
@@ -80,6 +87,15 @@ pub proof fn no_traps_if_reset(machine: Machine) {
       and can_reset(machine, :anywhere, range_list(0, machine.state_count)) {
     has_no_traps(machine)
   }
+}
+
+pub proof fn same_resets(machine: Machine, goal: Goal, states: [Int], others: [Int]) {
+  require have_same_states(states, others)
+  claim every sequence: Sequence {
+    resets(machine, goal, states, sequence.inputs) == resets(machine, goal, others, sequence.inputs)
+  }
+
+  claim can_reset_at_once(machine, goal, states) == can_reset_at_once(machine, goal, others)
 }
 
 pub proof fn first_input(machine: Machine, start: Int, first: Int, rest: [Int]) {

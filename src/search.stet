@@ -49,6 +49,7 @@ pub fn improve(
   proved require pairs.are_for(machine, pairs.goal) and starts.size > 0 and is_ascending(starts)
   proved require machine.has_states(starts) and works_if_any(machine, pairs.goal, starts, known)
   claim result.is_true_of(machine, pairs.goal, starts) and result.is_no_worse_than(old known)
+  claim if starts.size == 1 { result.is_finished }
   claim if effort == 0 and starts.size > 1 { result.inputs == old known }
 
   if starts is [only] {
