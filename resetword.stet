@@ -7,10 +7,11 @@ must only panic explicitly
 must terminate
 
 import ./src/goal { Goal }
-import ./src/homeward { lead_home }
+import ./src/homeward { lead_home, quick_home_answer }
 import ./src/machine as machines { as_set, is_ascending }
 import ./src/merging {
-  can_join, can_join_all, can_reset, can_reset_at_once, needs, no_traps_if_reset, same_resets,
+  Sequence, can_join, can_join_all, joined_in_a_home, joins, joined_by_hand, can_reset,
+  can_reset_at_once, needs, no_traps_anywhere, no_traps_if_reset, same_resets,
 }
 import ./src/pairs { Pairs, too_large }
 import ./src/plan as plans { follow, for_same_starts }
@@ -154,7 +155,7 @@ pub fn find_reset(machine: Machine, starts: [State], effort: Size = default_effo
   claim if succeeds { result == outcome_for(machine, as_set(starts), effort) }
 
   check_starts(machine, starts)
-  proof no_traps_if_reset(machine)
+  proof no_traps_if_reset(machine, :anywhere)
   states = as_set(starts)
   outcome = outcome_for(machine, states, effort)
   proof if outcome is :shortest(plan) | :best_found(plan) {
@@ -224,6 +225,31 @@ pub fn find_reset_to(
     result is :shortest(plan) | :best_found(plan) and plan.inputs.size <= 1
   }
 
+  // With nothing forbidden, a machine that can be reset to a home gets a plan at any effort.
+  claim if succeeds
+      and machine.forbids_nothing()
+      and can_reset(machine, goal, range_list(0, machine.state_count)) {
+    result is :shortest(_) | :best_found(_)
+  }
+
+  // It's never worse than by hand, and if every state is a home it's the answer without homes.
+  claim if succeeds and find_reset(machine, starts, effort) returns without_homes {
+    result.keeps_up_with(without_homes, machine, goal)
+  }
+
+  // An effort of 0 gives the quick answer, and no effort gives a longer one.
+  claim if succeeds and not result.is_fault() and as_set(starts).size > 1 {
+    quick = quick_answer(machine, Pairs.of(machine), as_set(starts))
+    result.improves_on(
+      if goal.accepts_all_of(machine) {
+        quick
+      } else {
+        quick_home_answer(machine, Pairs.of(machine, goal), as_set(starts), quick)
+      },
+      effort,
+    )
+  }
+
   // Only the sets of starts and homes matter.
   claim if succeeds {
     result == home_outcome_for(machine, as_set(starts), as_set(homes), effort)
@@ -257,6 +283,22 @@ fn home_outcome_for(
 
   proved require states.size > 0 and machine.has_states(states) and is_ascending(states)
   claim result.names_first_fault(machine, goal, states)
+  claim if outcome_for(machine, states, effort) returns without_homes {
+    result.keeps_up_with(without_homes, machine, goal)
+  }
+
+  claim if not result.is_fault() and states.size > 1 {
+    quick = quick_answer(machine, Pairs.of(machine), states)
+    result.improves_on(
+      if goal.accepts_all_of(machine) {
+        quick
+      } else {
+        quick_home_answer(machine, Pairs.of(machine, goal), states, quick)
+      },
+      effort,
+    )
+  }
+
   claim if result is :shortest(plan) | :best_found(plan) {
     homes.has(plan.final_state)
       and plan.works(machine, states)
@@ -268,9 +310,21 @@ fn home_outcome_for(
     not can_reset(machine, goal, states)
   }
 
+  claim if machine.forbids_nothing()
+      and can_reset(machine, goal, range_list(0, machine.state_count)) {
+    result is :shortest(_) | :best_found(_)
+  }
+
   claim if states.size == 1 { result is :shortest(_) | :no_way_home(_) }
   claim if can_reset_at_once(machine, goal, states) {
     result is :shortest(plan) | :best_found(plan) and plan.inputs.size <= 1
+  }
+
+  proof no_traps_if_reset(machine, goal)
+  proof no_traps_anywhere(machine, goal)
+  proof if goal.accepts_all_of(machine) { joined_in_a_home(machine, goal) }
+  proof if outcome_for(machine, states, effort) returns :shortest(first) | :best_found(first) {
+    joined_by_hand(machine, goal, states, first.inputs, first.final_state)
   }
 
   pairs = Pairs.of(machine)
@@ -318,4 +372,49 @@ spec fn HomeOutcome.names_first_fault(self, machine: Machine, goal: Goal, starts
       and not can_join(machine, goal, a, b)
     else => can_join_all(machine, :anywhere, starts) and can_join_all(machine, goal, starts)
   }
+}
+
+spec fn HomeOutcome.keeps_up_with(
+  self,
+  without_homes: Outcome,
+  machine: Machine,
+  goal: Goal,
+) -> Bool {
+  @is_no_worse_than_by_hand(without_homes, machine, goal)
+    and (not goal.accepts_all_of(machine) or @is_same_as(without_homes))
+}
+
+spec fn HomeOutcome.is_no_worse_than_by_hand(
+  self,
+  without_homes: Outcome,
+  machine: Machine,
+  goal: Goal,
+) -> Bool {
+  :shortest(first) | :best_found(first) = without_homes else return true
+  every rest: Sequence {
+    if joins(machine, goal, first.final_state, first.final_state, rest.inputs) {
+      self is :shortest(plan) | :best_found(plan)
+        and plan.inputs.size <= first.inputs.size + rest.inputs.size
+    }
+  }
+}
+
+spec fn HomeOutcome.is_same_as(self, other: Outcome) -> Bool {
+  match other {
+    :shortest(plan) => self == :shortest(plan)
+    :best_found(plan) => self == :best_found(plan)
+    :never_merge(a, b) => self == :never_merge(a, b)
+    :impossible => self == :impossible
+    :undecided => self == :undecided
+  }
+}
+
+spec fn HomeOutcome.improves_on(self, quick: List<Int>?, effort: Int) -> Bool {
+  :shortest(plan) | :best_found(plan) = self else return quick is none
+  inputs = quick else return effort > 0
+  plan.inputs.size <= inputs.size and (effort > 0 or plan.inputs.size == inputs.size)
+}
+
+spec fn HomeOutcome.is_fault(self) -> Bool {
+  self is :never_merge(_, _) | :no_way_home(_) | :never_home_together(_, _)
 }

@@ -4,8 +4,8 @@
 import ./goal { Goal }
 import ./machine { Input, Machine, State, broken, confined, image, is_ascending }
 import ./merging {
-  Sequence, can_reset, can_reset_at_once, needs, in_two_parts, joins, resets, same_in_whole,
-  stays_broken, stays_in_table,
+  Sequence, can_join, can_reset, can_reset_at_once, needs, no_traps_anywhere, has_no_traps,
+  in_two_parts, joins, resets, same_in_whole, stays_broken, stays_in_table,
 }
 import ./pairs { Pairs }
 import ./quick { quick_answer }
@@ -27,8 +27,28 @@ pub fn lead_home(
     result.inputs is some(inputs) and inputs.size <= 1
   }
 
+  claim if has_no_traps(machine, home_pairs.goal) { result.inputs is not none }
+
+  // It's never worse than by hand, and if every state is a home it's just the same.
+  spec without_homes = improve(machine, pairs, starts, quick_answer(machine, pairs, starts), effort)
+  claim matches_by_hand(machine, home_pairs.goal, starts[0], without_homes.inputs, result.inputs)
+  claim if home_pairs.goal.accepts_all_of(machine) { result == without_homes }
+
+  // An effort of 0 gives the quick answer, and no effort gives a longer one.
+  claim if starts.size > 1 and not home_pairs.goal.accepts_all_of(machine) {
+    at_once = quick_home_answer(machine, home_pairs, starts, quick_answer(machine, pairs, starts))
+    result.is_no_worse_than(at_once) and (effort > 0 or result.inputs?.size == at_once?.size)
+  }
+
+  proof no_traps_anywhere(machine, home_pairs.goal)
   quick = quick_answer(machine, pairs, starts)
   anywhere = improve(machine, pairs, starts, quick, effort)
+
+  proof if anywhere.inputs is some(inputs) {
+    stays_in_table(machine, starts[0], inputs)
+    spec end = machine.run(starts[0], inputs)
+    prove if has_no_traps(machine, home_pairs.goal) { can_join(machine, home_pairs.goal, end, end) }
+  }
 
   proof bounds_every_goal(machine, home_pairs.goal, starts, anywhere)
 
@@ -61,7 +81,7 @@ fn is_every_state_home(machine: Machine, home_pairs: Pairs) -> Bool {
 }
 
 // Returns the sequence that an effort of 0 gives. `quick` is the quick answer without homes.
-fn quick_home_answer(
+pub fn quick_home_answer(
   machine: Machine,
   home_pairs: Pairs,
   starts: [State],
@@ -70,6 +90,10 @@ fn quick_home_answer(
   proved require is_question(machine, home_pairs, starts)
     and works_if_any(machine, :anywhere, starts, quick)
   claim works_if_any(machine, home_pairs.goal, starts, result)
+  claim if then_home(machine, home_pairs, starts, quick) is some(by_hand) {
+    result is some(inputs) and inputs.size <= by_hand.size
+  }
+
   claim if can_reset_at_once(machine, home_pairs.goal, starts) {
     result is some(inputs) and inputs.size <= 1
   }

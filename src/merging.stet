@@ -55,9 +55,9 @@ pub spec fn can_reset_at_once(machine: Machine, goal: Goal, states: [Int]) -> Bo
 }
 
 // Whether no input is ever forbidden, and no input leads to a pair that can't be merged.
-pub spec fn has_no_traps(machine: Machine) -> Bool {
+pub spec fn has_no_traps(machine: Machine, goal: Goal) -> Bool {
   machine.forbids_nothing() and every a in 0..machine.state_count {
-    every b in 0..machine.state_count { can_join(machine, :anywhere, a, b) }
+    every b in 0..machine.state_count { can_join(machine, goal, a, b) }
   }
 }
 
@@ -82,11 +82,52 @@ pub proof fn joined_by(machine: Machine, goal: Goal, a: Int, b: Int, sequence: S
   claim can_join_in(machine, goal, b, a, sequence.inputs.size)
 }
 
-pub proof fn no_traps_if_reset(machine: Machine) {
-  claim if machine.forbids_nothing()
-      and can_reset(machine, :anywhere, range_list(0, machine.state_count)) {
-    has_no_traps(machine)
+// If inputs take all the states to one end, and that has a way home, so do any two of them.
+pub proof fn joined_by_hand(machine: Machine, goal: Goal, states: [Int], first: [Int], end: Int) {
+  require every state in states { machine.run(state, first) == end }
+  claim if can_join(machine, goal, end, end) { can_join_all(machine, goal, states) }
+
+  prove every rest: Sequence {
+    if joins(machine, goal, end, end, rest.inputs) { can_join_all(machine, goal, states) }
+  } by {
+    whole = Sequence { inputs: first + rest.inputs }
+    prove every state in states {
+      machine.run(state, whole.inputs) == machine.run(end, rest.inputs)
+    } by {
+      in_two_parts(machine, state, first, rest.inputs)
+    }
+
+    prove resets(machine, goal, states, whole.inputs)
   }
+}
+
+// If every state is a home, any merge ends in one.
+pub proof fn joined_in_a_home(machine: Machine, goal: Goal) {
+  require goal.accepts_all_of(machine)
+  claim every a in 0..machine.state_count {
+    every b in 0..machine.state_count {
+      if can_join(machine, :anywhere, a, b) { can_join(machine, goal, a, b) }
+    }
+  }
+
+  prove every a in 0..machine.state_count {
+    every sequence: Sequence {
+      broken <= machine.run(a, sequence.inputs) < machine.state_count
+    }
+  } by {
+    stays_in_table(machine, a, sequence.inputs)
+  }
+}
+
+pub proof fn no_traps_if_reset(machine: Machine, goal: Goal) {
+  claim if machine.forbids_nothing()
+      and can_reset(machine, goal, range_list(0, machine.state_count)) {
+    has_no_traps(machine, goal)
+  }
+}
+
+pub proof fn no_traps_anywhere(machine: Machine, goal: Goal) {
+  claim if has_no_traps(machine, goal) { has_no_traps(machine, :anywhere) }
 }
 
 pub proof fn same_resets(machine: Machine, goal: Goal, states: [Int], others: [Int]) {

@@ -23,7 +23,7 @@ pub fn quick_answer(machine: Machine, pairs: Pairs, starts: [State]) -> List<Inp
   proved require pairs.are_for(machine, :anywhere)
     and machine.has_states(starts)
     and is_ascending(starts)
-  claim if has_no_traps(machine) { result is not none }
+  claim if has_no_traps(machine, :anywhere) { result is not none }
   claim if result is some(inputs) { resets(machine, :anywhere, starts, inputs) }
   claim if starts.size <= 1 { result is some(inputs) and inputs.size == 0 }
   claim if can_reset_at_once(machine, :anywhere, starts) {
@@ -66,7 +66,7 @@ fn merge_nearest(
     and is_ascending(states)
   proved require states.size > 1 and partners.size == machine.state_count
   proved require every state, listed in partners { pairs.are_partners(state, listed) }
-  claim if has_no_traps(machine) { result is not none }
+  claim if has_no_traps(machine, :anywhere) { result is not none }
   claim if result is some(merge) {
     merge.leads_from(machine, states) and merge.states.size < states.size
   }
@@ -97,7 +97,9 @@ fn merge_nearest(
     invariant every at, a in states { 0 <= passed[at] <= partners[a].size }
 
     // With no traps, the first pair that's tried is merged.
-    invariant if has_no_traps(machine) { has_none_of(states, partners[states[1]][..passed[1]]) }
+    invariant if has_no_traps(machine, :anywhere) {
+      has_none_of(states, partners[states[1]][..passed[1]])
+    }
 
     var farther: u32? = none
     for at, a in states {
@@ -163,7 +165,7 @@ fn merge_pair(machine: Machine, pairs: Pairs, states: [State], a: State, b: Stat
     and machine.has_states(states)
     and is_ascending(states)
   proved require states.has(a) and states.has(b) and a != b
-  claim if has_no_traps(machine) { result is not none }
+  claim if has_no_traps(machine, :anywhere) { result is not none }
   claim if result is some(merge) {
     merge.leads_from(machine, states) and merge.states.size < states.size
   }
