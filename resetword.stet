@@ -10,8 +10,8 @@ import ./src/goal { Goal }
 import ./src/homeward { lead_home, quick_home_answer }
 import ./src/machine as machines { as_set, is_ascending }
 import ./src/merging {
-  Sequence, can_join, can_join_all, joined_in_a_home, joins, joined_by_hand, can_reset,
-  can_reset_at_once, needs, no_traps_anywhere, no_traps_if_reset, same_resets,
+  Sequence, can_join, can_join_all, can_reset, can_reset_at_once, joined_by_hand, joined_in_a_home,
+  joins, needs, no_traps_anywhere, no_traps_if_reset, same_resets,
 }
 import ./src/pairs { Pairs, too_large }
 import ./src/plan as plans { follow, for_same_starts }
@@ -87,6 +87,7 @@ pub fn find_reset(machine: Machine, starts: [State], effort: Size = default_effo
     fails StartsError {
   claim terminates
   claim never panics except [too_large]
+  claim before too_large(_, _) { machine.state_count > 92_682 }
   claim succeeds == (starts.size > 0 and every start in starts { 0 <= start < machine.state_count })
   claim if fails :no_starts { starts.size == 0 }
   claim if fails :unknown_start(start) {
@@ -183,6 +184,7 @@ fn outcome_for(machine: Machine, states: [State], effort: Size) -> Outcome {
 }
 
 // Like `find_reset`, but the one state that the machine ends in has to be one of the homes.
+// `effort` is spent up to twice: on the plan without homes, and then on one that ends in a home.
 pub fn find_reset_to(
   machine: Machine,
   starts: [State],
@@ -194,6 +196,7 @@ pub fn find_reset_to(
 
   claim terminates
   claim never panics except [too_large]
+  claim before too_large(_, _) { machine.state_count > 92_681 }
   claim succeeds == (has_starts and homes.size > 0 and machine.has_states(homes))
   claim if fails :no_starts { starts.size == 0 }
   claim if fails :unknown_start(start) { is_first_outside(machine, starts, start) }
@@ -272,7 +275,8 @@ pub fn find_reset_to(
   outcome
 }
 
-// Like `outcome_for`, it's given sets, so that their order can't matter.
+// Like `outcome_for`, it's given sets, so that their order can't matter. It has too many paths to
+// be read by the proofs of `find_reset_to`, so it repeats their claims for sets.
 fn home_outcome_for(
   machine: Machine,
   states: [State],
@@ -358,6 +362,7 @@ spec fn is_first_outside(machine: Machine, states: [Int], state: Int) -> Bool {
     and any at in 0..states.size { states[at] == state and machine.has_states(states[..at]) }
 }
 
+// Here a state that can be joined with itself is one that has a way home.
 spec fn HomeOutcome.names_first_fault(self, machine: Machine, goal: Goal, starts: [Int]) -> Bool {
   match self {
     :never_merge(a, b) => starts.has(a) and starts.has(b) and not can_join(machine, :anywhere, a, b)
@@ -409,6 +414,7 @@ spec fn HomeOutcome.is_same_as(self, other: Outcome) -> Bool {
   }
 }
 
+// Whether it's no longer than the quick answer, and with no effort is just as long.
 spec fn HomeOutcome.improves_on(self, quick: List<Int>?, effort: Int) -> Bool {
   :shortest(plan) | :best_found(plan) = self else return quick is none
   inputs = quick else return effort > 0

@@ -4,8 +4,8 @@
 import ./goal { Goal }
 import ./machine { Input, Machine, State, broken, confined, image, is_ascending }
 import ./merging {
-  Sequence, can_join, can_reset, can_reset_at_once, needs, no_traps_anywhere, has_no_traps,
-  in_two_parts, joins, resets, same_in_whole, stays_broken, stays_in_table,
+  Sequence, can_join, can_reset, can_reset_at_once, has_no_traps, in_two_parts, joins, needs,
+  no_traps_anywhere, resets, same_in_whole, stays_broken, stays_in_table,
 }
 import ./pairs { Pairs }
 import ./quick { quick_answer }

@@ -23,7 +23,7 @@ const unreached: u32 = 0xffff_ffff
 
 // The most states whose pairs number less than `unreached`, so that every distance is sure to fit.
 // With homes it's one fewer, since a state is also paired with itself.
-spec fn max_safe_states(goal: Goal) -> Int {
+pub spec fn max_safe_states(goal: Goal) -> Int {
   if goal is :anywhere { 92_682 } else { 92_681 }
 }
 
@@ -39,6 +39,7 @@ pub type Pairs { pub readonly goal: Goal, distances: Distances }
 
 pub fn Pairs.of(machine: Machine, goal: Goal = :anywhere) -> Pairs {
   claim result.are_for(machine, goal)
+  claim before too_large(_, _) { machine.state_count > max_safe_states(goal) }
 
   if machine.state_count > unreached { too_large(machine, goal) }
   sources = sources_of(machine)
