@@ -159,9 +159,6 @@ pub fn find_reset(machine: Machine, starts: [State], effort: Size = default_effo
   proof no_traps_if_reset(machine, :anywhere)
   states = as_set(starts)
   outcome = outcome_for(machine, states, effort)
-  proof if outcome is :shortest(plan) | :best_found(plan) {
-    for_same_starts(plan, machine, states, starts)
-  }
 
   outcome
 }

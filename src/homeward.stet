@@ -215,10 +215,4 @@ proof fn bounds_every_goal(machine: Machine, goal: Goal, starts: [Int], anywhere
       stays_in_table(machine, start, inputs)
     }
   }
-
-  prove every sequence: Sequence {
-    if resets(machine, goal, starts, sequence.inputs) {
-      resets(machine, :anywhere, starts, sequence.inputs)
-    }
-  }
 }

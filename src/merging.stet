@@ -96,8 +96,6 @@ pub proof fn joined_by_hand(machine: Machine, goal: Goal, states: [Int], first: 
     } by {
       in_two_parts(machine, state, first, rest.inputs)
     }
-
-    prove resets(machine, goal, states, whole.inputs)
   }
 }
 

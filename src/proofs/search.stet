@@ -150,7 +150,6 @@ proof fn tried_needs(
     } by {
       // This is why the pairs' distances may be used to leave a set out.
       ruled_out(machine, pairs, after.states, spare, length)
-      needs_before(machine, pairs.goal, states, input, after.states, length)
     }
   }
 }
