@@ -1,7 +1,7 @@
 # Notes
 
 ## Open questions
-- **Is "two or three times the time and memory" about the most that a question can cost?** It's read that way. The effort buys what it always did, once for the plan without homes and once more for the plan with them. But the first search can finish at once where the second needs all of its effort, as on the ticket's slider of 3,000 states, and that one question then takes more than three times as long. Holding the second search to what the first one spent would leave a belt with a scrap bin almost no search at all.
+- **Is "two or three times the time and memory" about the most that a question can cost?** It's read that way. The effort buys what it always did, once for the plan without homes and once more for the plan with them. But the first search can finish at once where the second needs all of its effort, as on the ticket's slider of 3,000 states, and that one question then takes more than three times as long. Holding the second search to what the first one spent would leave a belt with a scrap bin almost no search at all. Such a belt also needs a third table of pairs, and has taken up to five times as long at an effort of 0 as the one-input plan that sweeps it into the bin.
 
 ## Rules that must always hold
 1. Wherever my machine started, the sequence leaves it in the one state that I was told. If I named homes, that's one of them.

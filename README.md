@@ -36,6 +36,39 @@ If the machine could have started anywhere, pass `machine.states()` as the start
 
 `Machine` fails with a `TableError` if the table is empty or uneven, or if a target or a forbidden move is outside it. `find_reset` fails with a `StartsError` if there are no starts, or one is outside the table.
 
+## Choosing where it ends
+`find_reset` picks the final state. To choose it yourself, call `find_reset_to` with one or more **homes**, which are the states in which you'd accept the machine ending. From every start the plan ends in one and the same home, which is its `final_state`.
+
+```stet
+import local/resetword { Machine, find_reset_to }
+
+fn main() {
+  // A slider with a stop at each end. Input 0 moves it down, and input 1 moves it up.
+  slider = Machine([[0, 1], [0, 2], [1, 3], [2, 4], [3, 4]])
+
+  match find_reset_to(slider, slider.states(), homes: [3]) {
+    :shortest(plan) | :best_found(plan) => Console.print("{plan.inputs}")  // [1, 1, 1, 1, 0]
+    :never_merge(a, b) => Console.print("{a} and {b} can never be merged")
+    :no_way_home(start) => Console.print("{start} can reach no home")
+    :never_home_together(a, b) => Console.print("{a} and {b} can never end together in a home")
+    :impossible => Console.print("there's no such sequence")
+    :undecided => Console.print("try again with more effort")
+  }
+}
+```
+
+It returns a `HomeOutcome`, in which `:shortest` means that no sequence that ends in any of your homes is shorter. If there's no plan, you get the first of these that applies. The first three are given at any effort.
+
+| Outcome | What it means |
+|-|-|
+| `:never_merge(a, b)` | No sequence takes these two starts to one state. |
+| `:no_way_home(start)` | No allowed sequence takes this start to a home. It's the lowest such start. |
+| `:never_home_together(a, b)` | These two starts can be merged, but can never end together in a home. |
+| `:impossible` | Every two starts can end together in a home, but a finished search found no way for all of them. |
+| `:undecided` | Every two starts can, but the search ran out of effort before any sequence was found. |
+
+It checks the starts as `find_reset` does, and then fails with a `HomesError` if there are no homes, or one is outside the table, naming the first. The demo's last two belts choose a home for a gripper.
+
 ## How it works, and what it costs
 1. It finds the shortest way to merge each pair of states. That takes up to about 6n² bytes for n states, and time proportional to n² times the number of inputs, however few the starts are. For 10,000 states and 2 inputs, that's 600 MB and 4 seconds.
 2. It builds a quick answer by shrinking the possibilities again and again: with the one input that leaves the fewest, or if none leaves fewer, by merging the nearest two. The effort doesn't limit this either, and a plan holds the possibilities after every input. Černý's hard case with 1,000 states gets 4 million inputs, which take 2.3 GB, and with 1,400 states it takes 6 GB. This step gives up if forbidden moves block the nearest pairs, or if it merges its way into a dead end.
@@ -52,8 +85,13 @@ These are from bench/main.stet, with every state as a start.
 | Černý's hard case, 30 states | 1,447 inputs | 871, in 0.9 s (the shortest is 841) |
 | A slider, 3,000 states | 2,999 inputs | 2,999, shortest, in 0.06 s |
 
+**With homes, allow two or three times the time and memory,** besides what a longer plan needs. The limit on states is 92,681, which is one fewer.
+- It does all of the above, and follows that plan with the shortest way home. It makes a second table of pairs, for merges that end in a home, and then searches again for a shorter plan, with the same effort. A random machine of 10,000 states takes 770 MB in place of 580 MB, and twice as long.
+- If the quick answer ends where there's no way home, as in a scrap bin, it makes a third table and another quick answer, which keeps out of such states. For 10,000 states that's 960 MB.
+- The factor compares the most that each question can cost at your effort. One that's easy without homes can be hard with them, and then the second search uses all of its effort. The slider of 3,000 states takes 2 s with a home at 1500, for 4,499 inputs, or 0.2 s at an effort of 0.
+
 ## What's proved
-The claims are on `find_reset` in resetword.stet and on `Machine.new` in src/machine.stet. Those that compare two calls are in proved.stet.
+The claims are on `find_reset` and `find_reset_to` in resetword.stet, and on `Machine.new` in src/machine.stet. More that compare two calls are in proved.stet. This first list is about `Machine` and `find_reset`.
 - A machine makes exactly the moves in your table, less the forbidden ones. Tables and starts are refused for the reasons above, and no others, and a refusal names something that really is wrong.
 - A plan ends in its final state from every start, and never makes a forbidden move. Its possibilities are exactly the states that the machine could be in, and never grow in number.
 - `:never_merge` is returned exactly when some two starts can never be merged, and its states are two such starts.
@@ -65,10 +103,24 @@ The claims are on `find_reset` in resetword.stet and on `Machine.new` in src/mac
 - The same question gets the same outcome, whatever the order of the starts and of the forbidden moves, and however often they're repeated.
 - Every call ends, and none panics on a machine of up to 92,682 states.
 
+With homes, `find_reset_to` is proved to keep these rules at any effort, even 0.
+- Starts and homes are refused for the reasons above, and no others. The starts come first, and a refusal names the first that's outside the table.
+- A plan ends in its final state from every start, and that state is one of your homes. It never makes a forbidden move, and its possibilities are exact to the very end.
+- No sequence that ends in one of your homes is shorter than one that's called `:shortest`.
+- You get the first of the three faults that applies, and whatever is blamed really has it. After one of those, or `:impossible`, no sequence of any length ends in a home.
+- A single start gets a plan that's called `:shortest`, unless it has no way home.
+- If one input takes every start to one home, you get a plan that's no longer than that.
+- If nothing is forbidden and the whole machine can be reset to some home, you get a plan.
+- If an effort of 0 gives a plan, so does every other effort, and it's no longer.
+- If `find_reset` gives a plan at the same effort, and an allowed sequence leads from its final state to a home, you get a plan that's no longer than the two together.
+- If every state is a home, you get exactly the answer that `find_reset` gives.
+- The order of the starts and of the homes doesn't matter, and nor do repeats.
+- Every call ends, and none panics on a machine of up to 92,681 states.
+
 **Where the proofs stop.**
 - They assume that memory doesn't run out, and don't say how long a call takes.
 - A larger machine is checked at run time, and panics only if one of its states or its pairs' distances doesn't fit in 32 bits. That's the one call of `panic` that `stet add` reports. No test reaches it, since such a table takes tens of gigabytes.
-- If some move is forbidden, or the machine can't be reset as a whole, you can get `:undecided` even where a sequence exists. With thousands of starts, that can happen at the default effort though two inputs would do.
+- If some move is forbidden, or the machine can't be reset as a whole (to a home, if you name any), you can get `:undecided` even where a sequence exists. With thousands of starts, that can happen at the default effort though two inputs would do.
 - They compare other efforts with 0, and not with each other.
 
-**Only tested,** against a slow model on thousands of small machines, and on a few chosen or large ones: that the search finishes when it has enough effort, that an unfinished search can still shorten the answer, that the quick answer takes a nearest pair and passes over a blocked one, what the effort pays for, and the wording of the errors. test/costs.stet checks the memory of step 1, and that the work of step 2 grows like n², on a few kinds of machine. The times and sizes above were measured by hand.
+**Only tested,** against a slow model on thousands of small machines, and on a few chosen or large ones: that the search finishes when it has enough effort, that an unfinished search can still shorten the answer, that the quick answer takes a nearest pair and passes over a blocked one, that a quick answer keeps out of a scrap bin, which pair is blamed if several could be, what the effort pays for, and the wording of the errors. test/costs.stet checks the memory of step 1, that the work of step 2 grows like n², and that a home at most triples the work and the memory, on a few kinds of machine. The times and sizes above were measured by hand.
