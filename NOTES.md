@@ -1,7 +1,7 @@
 # Notes
 
 ## Open questions
-- **Is "two or three times the time and memory" about the most that a question can cost?** It's read that way. The effort buys what it always did, once for the plan without homes and once more for the plan with them. But the first search can finish at once where the second needs all of its effort, as on the ticket's slider of 3,000 states, and that one question then takes more than three times as long. Holding the second search to what the first one spent would leave a belt with a scrap bin almost no search at all. Such a belt also needs a third table of pairs, and has taken up to five times as long at an effort of 0 as the one-input plan that sweeps it into the bin.
+- **What should I be told if my plan is too long, but the search ran out of effort?** The ticket says "no sequence fits, and one needs N" for any plan that's too long. After an unfinished search that can be false, which rules 5 and 6 forbid. The ticket's slider with home 3 gets 7 inputs at an effort of 0, yet 5 are enough, so a room of 5 or 6 does hold a sequence. So I get the ticket's answer only when the plan is shortest. Otherwise I get another: none was found that fits, and the best that was found has N inputs. A belt of N is still long enough, but more effort may find that a shorter one will do. That's the answer even for a room of 0, since N isn't known to be the fewest.
 
 ## Rules that must always hold
 1. Wherever my machine started, the sequence leaves it in the one state that I was told. If I named homes, that's one of them.
@@ -9,7 +9,7 @@
 3. The possibilities after each step are exactly the states that my machine could be in, and there are never more of them than before.
 4. If two of my starts can never be merged, I'm given such a pair, and I'm never given a pair that can be.
 5. If a sequence is called shortest, no shorter one exists. If I named homes, no shorter one ends in any of them.
-6. I'm never told that there's no sequence, or no way home, when there is one.
+6. I'm never told that there's no sequence, no way home, or no sequence that fits my room, when there is one.
 7. If nothing is forbidden and my whole machine can be reset (to some home, if I named any), I'm given a sequence, however little effort I allow.
 8. Allowing a search never gets me a longer sequence than an effort of 0 does, and never loses it.
 9. If one input is enough, I'm given a sequence that short, however little effort I allow.
@@ -22,10 +22,17 @@ If I named homes, these hold too, at any effort:
 13. I never do worse than by hand, which is to take the plan without homes at the same effort, and then the shortest way from its final state to a home.
 14. If every state is a home, I get exactly the answer that I get without homes.
 
+If I gave a room, which is the most inputs that a plan may have, these hold too:
+
+15. A plan that I'm given never has more inputs than my room. This comes before the plans that rules 7, 8, 9, 12 and 13 promise.
+16. If the plan that I get without a room fits, or I get no plan, I get exactly that answer.
+17. If that plan doesn't fit, I'm told its length, and asking again with that room gets me the plan. I'm told that a sequence needs that many inputs only if no shorter one exists.
+
 ## Other rules
 - A forbidden move is one input in one state. The table still needs a valid entry there, which is never used.
 - Two states are merged only by a sequence that makes no forbidden move from either.
 - The order of the starts, of the homes and of the forbidden moves doesn't matter, and nor do repeats. But if several are outside the table, the refusal names the first.
-- The starts are checked before the homes. An empty list of homes is refused, and doesn't mean "anywhere".
+- The starts are checked first, then the homes, and then the room, which may be 0 but not negative. An empty list of homes is refused, and doesn't mean "anywhere".
 - If several pairs have the same fault, the one that's named is the one whose higher state is lowest, and then whose lower state is.
+- The room doesn't steer the search. So a larger effort can find a plan that fits, but a smaller room never does.
 - The same question always gets the same answer, since effort is counted in work and not in time. Two efforts may give different plans of the same length.
