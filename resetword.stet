@@ -55,6 +55,16 @@ pub type HomeOutcome =
   // sequence.
   | undecided
 
+// The answer to a question with a room. `Answer` is what the same question returns without one.
+pub type RoomOutcome<Answer> =
+  // The very answer that's given without a room. If it has a plan, that fits.
+  | as_usual(Answer)
+  // The search finished, and the shortest sequence has this many inputs, which is too many.
+  | no_sequence_fits(Size)
+  // The best sequence that was found has this many inputs, which is too many. But the search ran
+  // out of effort, so one that fits may exist.
+  | none_found_to_fit(Size)
+
 pub type StartsError = no_starts | unknown_start(State)
 
 StartsError is Shown {
@@ -73,6 +83,16 @@ HomesError is Shown {
     match self {
       :no_homes => "there are no homes"
       :unknown_home(state) => "home {state} isn't in the table"
+    }
+  }
+}
+
+pub type RoomError = | negative_room(Int)
+
+RoomError is Shown {
+  fn text(self) -> Text {
+    match self {
+      :negative_room(room) => "a room of {room} is negative"
     }
   }
 }
@@ -347,11 +367,33 @@ fn home_outcome_for(
   if finding.is_finished { :shortest(plan) } else { :best_found(plan) }
 }
 
+// Like `find_reset`, but it never gives a plan that has more than `room` inputs.
+pub fn find_reset_within(
+  machine: Machine,
+  starts: [State],
+  room: Int,
+  effort: Size = default_effort,
+) -> RoomOutcome<Outcome> fails StartsError | RoomError {
+  check_starts(machine, starts)
+  check_room(room)
+
+  outcome = find_reset(machine, starts, effort)
+  match outcome {
+    :shortest(plan) if plan.inputs.size > room => :no_sequence_fits(plan.inputs.size)
+    :best_found(plan) if plan.inputs.size > room => :none_found_to_fit(plan.inputs.size)
+    else => :as_usual(outcome)
+  }
+}
+
 fn check_starts(machine: Machine, starts: [State]) fails StartsError {
   if starts.is_empty() { fail :no_starts }
   for start in starts {
     if not machine.has_state(start) { fail :unknown_start(start) }
   }
+}
+
+fn check_room(room: Int) fails RoomError {
+  if room < 0 { fail :negative_room(room) }
 }
 
 spec fn is_first_outside(machine: Machine, states: [Int], state: Int) -> Bool {

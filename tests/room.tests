@@ -1,0 +1,95 @@
+// Tests the questions that have a room, as a caller sees them.
+
+import resetword {
+  Machine, Move, Plan, RoomError, State, default_effort, find_reset, find_reset_within,
+}
+import ./model { cerny, small_sample }
+
+const wheel: List<List<State>> = [[1, 1], [2, 1], [3, 2], [0, 3]]
+const slider: List<List<State>> = [[0, 1], [0, 2], [1, 3], [2, 4], [3, 4]]
+
+// Input 0 sweeps every part into state 3, which is a scrap bin.
+const belt: List<List<State>> = [[3, 1, 1], [3, 2, 1], [3, 0, 2], [3, 3, 3]]
+
+// These stop the search before it starts, in a narrow sweep, in a wide one, and not at all.
+const efforts: List<Size> = [0, 500, 5000, default_effort]
+
+test "a wheel's plan fits a room that's as long, and no shorter one" {
+  machine = Machine(wheel)
+  for room in [9, 1_000_000, Int.max_value()] {
+    expect find_reset_within(machine, machine.states(), room) is :as_usual(:shortest(plan))
+      and plan.inputs == [1, 0, 0, 0, 1, 0, 0, 0, 1]
+      and plan.final_state == 1
+  }
+
+  expect find_reset_within(machine, machine.states(), each(8, 0)) == :no_sequence_fits(9)
+}
+
+test "a plan that fits keeps its possibilities, and keeps clear of a forbidden move" {
+  machine = Machine(wheel, forbidden: [Move { state: 2, input: 1 }])
+  expect find_reset_within(machine, [2, 3], room: 3) == :as_usual(:shortest(Plan {
+    inputs: [0, 0, 1],
+    possibilities: [[2, 3], [0, 3], [0, 1], [1]],
+    final_state: 1,
+  }))
+
+  expect find_reset_within(machine, [2, 3], room: 2) == :no_sequence_fits(3)
+}
+
+test "without homes, a slider goes to a stop and a belt to its scrap bin" {
+  expect find_reset_within(Machine(slider), [0, 1, 2, 3, 4], room: 4) is :as_usual(:shortest(plan))
+    and plan.inputs == [0, 0, 0, 0]
+    and plan.final_state == 0
+  expect find_reset_within(Machine(belt), [0, 1, 2], room: 5) is :as_usual(:shortest(sweep))
+    and sweep.inputs == [0]
+    and sweep.final_state == 3
+}
+
+test "an unfinished search doesn't say that no sequence fits" {
+  // The shortest reset of this machine has 25 inputs.
+  machine = Machine(cerny(6))
+  :best_found(quick) = find_reset(machine, machine.states(), effort: 0) else panic("no plan")
+  expect find_reset_within(machine, machine.states(), room: 25, effort: 0)
+    == :none_found_to_fit(quick.inputs.size)
+  expect find_reset_within(machine, machine.states(), room: 25) is :as_usual(:shortest(_))
+}
+
+test "where there's no plan, the room makes no difference" {
+  room = each(0, 100)
+  expect find_reset_within(Machine([[0], [1]]), [0, 1], room) == :as_usual(:never_merge(0, 1))
+
+  // Each input sends two of the starts to the trap 3, and the other to the trap 4.
+  traps = Machine([[4, 3, 3], [3, 4, 3], [3, 3, 4], [3, 3, 3], [4, 4, 4]])
+  expect find_reset_within(traps, [0, 1, 2], room) == :as_usual(:impossible)
+  expect find_reset_within(traps, [0, 1, 2], room, effort: 0) == :as_usual(:undecided)
+}
+
+test "a negative room is refused, after the starts are checked" {
+  machine = Machine(slider)
+  expect find_reset_within(machine, machine.states(), -1) fails :negative_room(-1)
+  expect find_reset_within(Machine([[0], [1]]), [0, 1], -2) fails :negative_room(-2)
+  expect find_reset_within(machine, [9], -1) fails :unknown_start(9)
+  expect find_reset_within(machine, [], -1) fails :no_starts
+  expect "{RoomError.negative_room(-1)}" == "a room of -1 is negative"
+}
+
+test "a room only ever withholds a plan that's too long, and says what the model does" {
+  for seed in 0..500 {
+    sample = small_sample(u64(seed))
+    machine = Machine(sample.rows, sample.forbidden)
+    fewest = sample.fewest_inputs(sample.starts)
+    for effort in efforts {
+      usual = find_reset(machine, sample.starts, effort)
+      length = if usual is :shortest(plan) | :best_found(plan) { plan.inputs.size } else { 0 }
+      for room in 0..=length + 1 {
+        match find_reset_within(machine, sample.starts, room, effort) {
+          :as_usual(outcome) => expect outcome == usual and length <= room
+          :no_sequence_fits(needed) =>
+            expect usual is :shortest(_) and needed == fewest and needed > room
+          :none_found_to_fit(found) =>
+            expect usual is :best_found(_) and found == length and found > room
+        }
+      }
+    }
+  }
+}
