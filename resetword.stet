@@ -276,10 +276,7 @@ pub fn find_reset_to(
   }
 
   check_starts(machine, starts)
-  if homes.is_empty() { fail HomesError.no_homes }
-  for home in homes {
-    if not machine.has_state(home) { fail HomesError.unknown_home(home) }
-  }
+  check_homes(machine, homes)
 
   states = as_set(starts)
   outcome = home_outcome_for(machine, states, as_set(homes), effort)
@@ -385,10 +382,37 @@ pub fn find_reset_within(
   }
 }
 
+// Like `find_reset_to`, but it never gives a plan that has more than `room` inputs.
+pub fn find_reset_to_within(
+  machine: Machine,
+  starts: [State],
+  homes: [State],
+  room: Int,
+  effort: Size = default_effort,
+) -> RoomOutcome<HomeOutcome> fails StartsError | HomesError | RoomError {
+  check_starts(machine, starts)
+  check_homes(machine, homes)
+  check_room(room)
+
+  outcome = find_reset_to(machine, starts, homes, effort)
+  match outcome {
+    :shortest(plan) if plan.inputs.size > room => :no_sequence_fits(plan.inputs.size)
+    :best_found(plan) if plan.inputs.size > room => :none_found_to_fit(plan.inputs.size)
+    else => :as_usual(outcome)
+  }
+}
+
 fn check_starts(machine: Machine, starts: [State]) fails StartsError {
   if starts.is_empty() { fail :no_starts }
   for start in starts {
     if not machine.has_state(start) { fail :unknown_start(start) }
+  }
+}
+
+fn check_homes(machine: Machine, homes: [State]) fails HomesError {
+  if homes.is_empty() { fail :no_homes }
+  for home in homes {
+    if not machine.has_state(home) { fail :unknown_home(home) }
   }
 }
 

@@ -1,7 +1,8 @@
 // Tests the questions that have a room, as a caller sees them.
 
 import resetword {
-  Machine, Move, Plan, RoomError, State, default_effort, find_reset, find_reset_within,
+  Machine, Move, Plan, RoomError, State, default_effort, find_reset, find_reset_to,
+  find_reset_to_within, find_reset_within,
 }
 import ./model { cerny, small_sample }
 
@@ -83,6 +84,78 @@ test "a room only ever withholds a plan that's too long, and says what the model
       length = if usual is :shortest(plan) | :best_found(plan) { plan.inputs.size } else { 0 }
       for room in 0..=length + 1 {
         match find_reset_within(machine, sample.starts, room, effort) {
+          :as_usual(outcome) => expect outcome == usual and length <= room
+          :no_sequence_fits(needed) =>
+            expect usual is :shortest(_) and needed == fewest and needed > room
+          :none_found_to_fit(found) =>
+            expect usual is :best_found(_) and found == length and found > room
+        }
+      }
+    }
+  }
+}
+
+test "a home can make a slider's plan too long" {
+  machine = Machine(slider)
+  expect find_reset_to_within(machine, machine.states(), [3], room: 4) == :no_sequence_fits(5)
+  expect find_reset_to_within(machine, machine.states(), [3], room: 5) is :as_usual(:shortest(plan))
+    and plan.inputs == [1, 1, 1, 1, 0]
+    and plan.final_state == 3
+}
+
+test "with no search, a slider's way home has 7 inputs, and 5 or 6 aren't ruled out" {
+  machine = Machine(slider)
+  outcome = find_reset_to_within(machine, machine.states(), [3], room: 7, effort: 0)
+  expect outcome == :as_usual(find_reset_to(machine, machine.states(), [3], effort: 0))
+  expect outcome is :as_usual(:best_found(plan))
+    and plan.inputs == [0, 0, 0, 0, 1, 1, 1]
+    and plan.final_state == 3
+  expect find_reset_to_within(machine, machine.states(), [3], each(0..7), effort: 0)
+    == :none_found_to_fit(7)
+}
+
+test "a single start needs room for its shortest way home, at any effort" {
+  effort = each(0, default_effort)
+  expect find_reset_to_within(Machine(slider), [2], [0, 2], room: 0, effort: effort)
+    == :as_usual(:shortest(Plan { inputs: [], possibilities: [[2]], final_state: 2 }))
+  expect find_reset_to_within(Machine(slider), [4], [0, 2], room: 1, effort: effort)
+    == :no_sequence_fits(2)
+}
+
+test "a short way into the scrap bin doesn't count as fitting" {
+  expect find_reset_to_within(Machine(belt), [0, 1, 2], [0], room: 5) == :no_sequence_fits(6)
+}
+
+test "where there's no plan that ends in a home, the room makes no difference" {
+  room = each(0, 100)
+  expect find_reset_to_within(Machine([[0], [1]]), [0, 1], [0], room)
+    == :as_usual(:never_merge(0, 1))
+  expect find_reset_to_within(Machine(belt), [0, 1, 2, 3], [0], room) == :as_usual(:no_way_home(3))
+  expect find_reset_to_within(Machine(belt, [Move { state: 0, input: 2 }]), [0, 1], [0], room)
+    == :as_usual(:never_home_together(0, 1))
+  expect find_reset_to_within(Machine([[0, 2], [0, 0], [3, 1], [3, 3]]), [0, 1, 2], [0], room)
+    == :as_usual(:impossible)
+}
+
+test "a negative room is refused, after the starts and the homes are checked" {
+  machine = Machine(slider)
+  expect find_reset_to_within(machine, machine.states(), [3], -1) fails :negative_room(-1)
+  expect find_reset_to_within(machine, machine.states(), [7], -1) fails :unknown_home(7)
+  expect find_reset_to_within(machine, machine.states(), [], -1) fails :no_homes
+  expect find_reset_to_within(machine, [9], [7], -1) fails :unknown_start(9)
+}
+
+test "with homes too, a room only withholds a plan that's too long, and says what the model does" {
+  for seed in 0..500 {
+    sample = small_sample(u64(seed))
+    homes = sample.random_homes(u64(seed))
+    machine = Machine(sample.rows, sample.forbidden)
+    fewest = sample.fewest_inputs_to(sample.starts, homes)
+    for effort in efforts {
+      usual = find_reset_to(machine, sample.starts, homes, effort)
+      length = if usual is :shortest(plan) | :best_found(plan) { plan.inputs.size } else { 0 }
+      for room in 0..=length + 1 {
+        match find_reset_to_within(machine, sample.starts, homes, room, effort) {
           :as_usual(outcome) => expect outcome == usual and length <= room
           :no_sequence_fits(needed) =>
             expect usual is :shortest(_) and needed == fewest and needed > room
