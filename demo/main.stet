@@ -1,8 +1,9 @@
 // Plugs arrive on a belt with their pins facing any way, and there's no sensor to tell which. This
 // chooses the stations to put along the belt, so that every plug leaves facing a way that the
-// gripper can hold. Those ways are the homes.
+// gripper can hold. Those ways are the homes, and the most stations that the belt can hold is the
+// room.
 
-import resetword { Machine, Move, State, find_reset_to }
+import resetword { HomeOutcome, Machine, Move, State, find_reset_to_within }
 
 type Facing = up | right | down | left
 type Station = tall_fence | low_fence | paddle
@@ -29,9 +30,18 @@ fn belt(forbidden: [(Station, Facing)]) -> Machine {
 
 fn names(states: [State]) -> Text { states.map(state => Facing.all[state].name).join(", ") }
 
-fn print_layout(title: Str, machine: Machine, homes: [Facing] = Facing.all) {
+fn print_layout(title: Str, machine: Machine, homes: [Facing] = Facing.all, room: Int = 10) {
   Console.print(title)
-  outcome = find_reset_to(machine, machine.states(), homes.map(facing => Int(facing)))
+  match find_reset_to_within(machine, machine.states(), homes.map(facing => Int(facing)), room) {
+    :as_usual(outcome) => print_outcome(outcome)
+    :no_sequence_fits(needed) =>
+      Console.print("  No layout fits. Order a belt that holds {needed} stations.")
+    :none_found_to_fit(found) =>
+      Console.print("  Try more effort, or order a belt that holds {found} stations.")
+  }
+}
+
+fn print_outcome(outcome: HomeOutcome) {
   match outcome {
     :shortest(plan) | :best_found(plan) => {
       for step, states in plan.possibilities {
@@ -54,6 +64,7 @@ fn print_layout(title: Str, machine: Machine, homes: [Facing] = Facing.all) {
 fn main() {
   print_layout("Sturdy plugs", belt([]))
   print_layout("If the paddle would bend pins that point up", belt([(:paddle, :up)]))
+  print_layout("If that belt only holds 4 stations", belt([(:paddle, :up)]), room: 4)
   print_layout("If the fences would snap pins that point down", belt([
     (:tall_fence, :down),
     (:low_fence, :down),

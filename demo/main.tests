@@ -1,6 +1,6 @@
 import system { FakeLog, FakeStdout }
 
-test "forbidden moves make the belt longer, and then rule it out, and so do homes" {
+test "forbidden moves make the belt longer, and then rule it out, and so do homes and a room" {
   var stdout = FakeStdout.new()
   code = with Console = edit stdout, Log = FakeLog.new() { main() }
   expect code == 0
@@ -18,6 +18,8 @@ test "forbidden moves make the belt longer, and then rule it out, and so do home
       low_fence   right, left
       paddle      up
       No layout has fewer stations.
+    If that belt only holds 4 stations
+      No layout fits. Order a belt that holds 5 stations.
     If the fences would snap pins that point down
       These can never be lined up: up, down.
     If the gripper needs the pins to one side
