@@ -1,6 +1,8 @@
 // Rules that compare two calls. Nothing imports this file, but `stet prove` proves it.
 
-import ./resetword { Machine, Move, State, find_reset, find_reset_to }
+import ./resetword {
+  Machine, Move, State, find_reset, find_reset_to, find_reset_to_within, find_reset_within,
+}
 import ./src/machine as machines { as_set, have_same_states, same_set }
 
 // If an effort of 0 gives a plan, so does every other, and it's no longer.
@@ -26,6 +28,21 @@ pub proof fn starts_are_a_set(machine: Machine, starts: [State], mixed: [State],
 pub proof fn forbidden_moves_are_a_set(rows: [List<State>], forbidden: [Move], mixed: [Move]) {
   require (every move in forbidden { mixed.has(move) }), every move in mixed { forbidden.has(move) }
   claim if Machine(rows, forbidden) returns machine { Machine(rows, mixed) == machine }
+}
+
+// A belt that's ordered to the length that was given is long enough.
+pub proof fn the_length_given_is_enough(
+  machine: Machine,
+  starts: [State],
+  room: Int,
+  effort: Size,
+) {
+  claim if find_reset_within(machine, starts, room, effort) returns :no_sequence_fits(length)
+      | :none_found_to_fit(length) {
+    if find_reset_within(machine, starts, length, effort) returns again {
+      again is :as_usual(:shortest(plan) | :best_found(plan)) and plan.inputs.size == length
+    }
+  }
 }
 
 // The rest are about homes.
@@ -60,4 +77,21 @@ pub proof fn homes_are_a_set(
 
   same_set(as_set(starts), as_set(mixed_starts))
   same_set(as_set(homes), as_set(mixed_homes))
+}
+
+// A belt that's ordered to the length that was given is long enough.
+pub proof fn the_length_given_is_enough_with_homes(
+  machine: Machine,
+  starts: [State],
+  homes: [State],
+  room: Int,
+  effort: Size,
+) {
+  claim if find_reset_to_within(machine, starts, homes, room, effort) returns :no_sequence_fits(
+    length
+  ) | :none_found_to_fit(length) {
+    if find_reset_to_within(machine, starts, homes, length, effort) returns again {
+      again is :as_usual(:shortest(plan) | :best_found(plan)) and plan.inputs.size == length
+    }
+  }
 }

@@ -371,6 +371,36 @@ pub fn find_reset_within(
   room: Int,
   effort: Size = default_effort,
 ) -> RoomOutcome<Outcome> fails StartsError | RoomError {
+  spec has_starts = starts.size > 0 and machine.has_states(starts)
+
+  claim terminates
+  claim never panics except [too_large]
+  claim before too_large(_, _) { machine.state_count > 92_682 }
+  claim succeeds == (has_starts and room >= 0)
+  claim if fails :no_starts { starts.size == 0 }
+  claim if fails :unknown_start(start) { is_first_outside(machine, starts, start) }
+  claim if fails :negative_room(named) { has_starts and named == room and room < 0 }
+
+  // Only a plan that's too long is withheld, and then its length is given.
+  claim if succeeds and find_reset(machine, starts, effort) returns usual {
+    match usual {
+      :shortest(plan) if plan.inputs.size > room =>
+        result is :no_sequence_fits(needed) and needed == plan.inputs.size
+      :best_found(plan) if plan.inputs.size > room =>
+        result is :none_found_to_fit(found) and found == plan.inputs.size
+      else => result == :as_usual(usual)
+    }
+  }
+
+  // No plan overruns the room, and no sequence that fits is ever denied.
+  claim if succeeds and result is :as_usual(:shortest(plan) | :best_found(plan)) {
+    plan.inputs.size <= room
+  }
+
+  claim if succeeds and result is :no_sequence_fits(needed) {
+    needed > room and needs(machine, :anywhere, starts, needed)
+  }
+
   check_starts(machine, starts)
   check_room(room)
 
@@ -390,6 +420,39 @@ pub fn find_reset_to_within(
   room: Int,
   effort: Size = default_effort,
 ) -> RoomOutcome<HomeOutcome> fails StartsError | HomesError | RoomError {
+  spec has_starts = starts.size > 0 and machine.has_states(starts)
+  spec has_homes = homes.size > 0 and machine.has_states(homes)
+
+  claim terminates
+  claim never panics except [too_large]
+  claim before too_large(_, _) { machine.state_count > 92_681 }
+  claim succeeds == (has_starts and has_homes and room >= 0)
+  claim if fails :no_starts { starts.size == 0 }
+  claim if fails :unknown_start(start) { is_first_outside(machine, starts, start) }
+  claim if fails :no_homes { has_starts and homes.size == 0 }
+  claim if fails :unknown_home(home) { has_starts and is_first_outside(machine, homes, home) }
+  claim if fails :negative_room(named) { has_starts and has_homes and named == room and room < 0 }
+
+  // Only a plan that's too long is withheld, and then its length is given.
+  claim if succeeds and find_reset_to(machine, starts, homes, effort) returns usual {
+    match usual {
+      :shortest(plan) if plan.inputs.size > room =>
+        result is :no_sequence_fits(needed) and needed == plan.inputs.size
+      :best_found(plan) if plan.inputs.size > room =>
+        result is :none_found_to_fit(found) and found == plan.inputs.size
+      else => result == :as_usual(usual)
+    }
+  }
+
+  // No plan overruns the room, and no sequence that fits is ever denied.
+  claim if succeeds and result is :as_usual(:shortest(plan) | :best_found(plan)) {
+    plan.inputs.size <= room
+  }
+
+  claim if succeeds and result is :no_sequence_fits(needed) {
+    needed > room and needs(machine, Goal.one_of(as_set(homes)), starts, needed)
+  }
+
   check_starts(machine, starts)
   check_homes(machine, homes)
   check_room(room)
