@@ -3,7 +3,9 @@
 
 import exec { any_argument }
 import random
-import resetword { Machine, State, find_reset, find_reset_to }
+import resetword {
+  Machine, State, find_reset, find_reset_to, find_reset_to_within, find_reset_within,
+}
 
 data Cost { work: Int, bytes: Int }
 
@@ -102,6 +104,20 @@ pub fn ask(kind: Kind, has_bin: Bool, has_home: Bool, effort: Size) {
   }
 }
 
+// A slider's plan takes much of the memory, so a copy of it would show.
+pub fn ask_slider(has_home: Bool, room: Int?) {
+  size = 500
+  effort = 1_000_000
+  machine = Machine(List.filled_by(size, n => [max(n - 1, 0), min(n + 1, size - 1)]))
+  starts = machine.states()
+  match (has_home, room) {
+    (false, none) => _ = find_reset(machine, starts, effort)
+    (true, none) => _ = find_reset_to(machine, starts, [size / 2], effort)
+    (false, some(most)) => _ = find_reset_within(machine, starts, most, effort)
+    (true, some(most)) => _ = find_reset_to_within(machine, starts, [size / 2], most, effort)
+  }
+}
+
 // The README allows 6 bytes for each square of the states. This count is of bytes that are
 // reserved, and a growing list can reserve twice what it uses.
 fn expect_small_table(call: Str, size: Size) {
@@ -130,7 +146,20 @@ fn expect_affordable_home(kind: Kind, effort: Size) {
   }
 }
 
+// A room adds at most 1%, whether the plan fits or not.
+fn expect_free_room(has_home: Bool) {
+  before = cost_of("ask_slider(has_home: {has_home}, room: none)")
+  for room in [0, 1_000_000] {
+    call = "ask_slider(has_home: {has_home}, room: {room})"
+    after = cost_of(call)
+    if 100 * after.work > 101 * before.work or 100 * after.bytes > 101 * before.bytes {
+      panic("{call} costs {after}, but only {before} without a room")
+    }
+  }
+}
+
 fn main() {
+  for has_home in [false, true] { expect_free_room(has_home) }
   for kind in Kind.all {
     for effort in [0, 1_000_000] { expect_affordable_home(kind, effort) }
   }
