@@ -69,6 +69,36 @@ It returns a `HomeOutcome`, in which `:shortest` means that no sequence that end
 
 It checks the starts as `find_reset` does, and then fails with a `HomesError` if there are no homes, or one is outside the table, naming the first. The demo's last two belts choose a home for a gripper.
 
+## When it won't fit
+A belt holds only so many stations. Your **room** is the most inputs that a plan may have. Give it to `find_reset_within(machine, starts, room)`, or with homes to `find_reset_to_within(machine, starts, homes, room)`. Both take an `effort` too.
+
+```stet
+import local/resetword { Machine, find_reset_within }
+
+fn main() {
+  wheel = Machine([[1, 1], [2, 1], [3, 2], [0, 3]])
+
+  match find_reset_within(wheel, wheel.states(), room: 8) {
+    :as_usual(:shortest(plan) | :best_found(plan)) => Console.print("{plan.inputs}")
+    :as_usual(other) => Console.print("there's no plan: {other}")
+    :no_sequence_fits(needed) => Console.print("no sequence fits, and one needs {needed}")  // 9
+    :none_found_to_fit(found) => Console.print("try more effort, or a room of {found}")
+  }
+}
+```
+
+They return a `RoomOutcome`.
+
+| Outcome | What it means |
+|-|-|
+| `:as_usual(outcome)` | The very `Outcome` or `HomeOutcome` that you get without a room. Either its plan fits, as one that's exactly as long as the room does, or it has no plan. |
+| `:no_sequence_fits(needed)` | The shortest sequence has `needed` inputs, which is more than your room. |
+| `:none_found_to_fit(found)` | The best sequence that was found has `found` inputs, which is more than your room. But the search ran out of effort, so one that fits may exist. |
+
+After either of the last two, asking again with that number as your room gets you the plan. Only `:no_sequence_fits` says that no shorter belt will do. For example, the slider above with home 3 and a room of 5 gives `:none_found_to_fit(7)` at an effort of 0, and a plan of 5 inputs at the default. On a large machine the search seldom finishes, so expect `:none_found_to_fit` there.
+
+A room of 0 is allowed. A negative one fails with a `RoomError` that names it, after the starts and any homes are checked. The demo's third belt is too short.
+
 ## How it works, and what it costs
 1. It finds the shortest way to merge each pair of states. That takes up to about 6n² bytes for n states, and time proportional to n² times the number of inputs, however few the starts are. For 10,000 states and 2 inputs, that's 600 MB and 4 seconds.
 2. It builds a quick answer by shrinking the possibilities again and again: with the one input that leaves the fewest, or if none leaves fewer, by merging the nearest two. The effort doesn't limit this either, and a plan holds the possibilities after every input. Černý's hard case with 1,000 states gets 4 million inputs, which take 2.3 GB, and with 1,400 states it takes 6 GB. This step gives up if forbidden moves block the nearest pairs, or if it merges its way into a dead end.
@@ -90,8 +120,10 @@ These are from bench/main.stet, with every state as a start.
 - If the quick answer ends where there's no way home, as in a scrap bin, it makes a third table and another quick answer, which keeps out of such states. For 10,000 states that's 960 MB.
 - The factor compares the most that each question can cost at your effort. One that's easy without homes can be hard with them, and then the second search uses all of its effort. The slider of 3,000 states takes 2 s with a home at 1500, for 4,499 inputs, or 0.2 s at an effort of 0.
 
+**A room costs nothing more, and saves nothing.** The plan is worked out just as it is without one, and then its inputs are counted.
+
 ## What's proved
-The claims are on `find_reset` and `find_reset_to` in resetword.stet, and on `Machine.new` in src/machine.stet. More that compare two calls are in proved.stet. This first list is about `Machine` and `find_reset`.
+The claims are on `find_reset`, `find_reset_to` and their `_within` forms in resetword.stet, and on `Machine.new` in src/machine.stet. More that compare two calls are in proved.stet. This first list is about `Machine` and `find_reset`.
 - A machine makes exactly the moves in your table, less the forbidden ones. Tables and starts are refused for the reasons above, and no others, and a refusal names something that really is wrong.
 - A plan ends in its final state from every start, and never makes a forbidden move. Its possibilities are exactly the states that the machine could be in, and never grow in number.
 - `:never_merge` is returned exactly when some two starts can never be merged, and its states are two such starts.
@@ -117,10 +149,18 @@ With homes, `find_reset_to` is proved to keep these rules at any effort, even 0.
 - The order of the starts and of the homes doesn't matter, and nor do repeats.
 - Every call ends, and none panics on a machine of up to 92,681 states.
 
+With a room, `find_reset_within` and `find_reset_to_within` are proved to keep these rules at any effort.
+- A plan that you're given never has more inputs than your room.
+- If the plan that you get without a room fits, or you get no plan, you get exactly that answer.
+- Otherwise you're told that plan's length, by `:no_sequence_fits` if it's called `:shortest`, and by `:none_found_to_fit` if it isn't. Asking again with that room, at the same effort, gets you a plan of that length.
+- After `:no_sequence_fits(needed)`, every sequence that works (and ends in a home, if you named any) has at least `needed` inputs, so none fits.
+- A room is refused only if it's negative, and then always. The refusal names it, and comes after those of the starts and the homes.
+- Every call ends, and none panics, up to the same numbers of states as without a room.
+
 **Where the proofs stop.**
 - They assume that memory doesn't run out, and don't say how long a call takes.
 - A larger machine is checked at run time, and panics only if one of its states or its pairs' distances doesn't fit in 32 bits. That's the one call of `panic` that `stet add` reports. No test reaches it, since such a table takes tens of gigabytes.
 - If some move is forbidden, or the machine can't be reset as a whole (to a home, if you name any), you can get `:undecided` even where a sequence exists. With thousands of starts, that can happen at the default effort though two inputs would do.
 - They compare other efforts with 0, and not with each other.
 
-**Only tested,** against a slow model on thousands of small machines, and on a few chosen or large ones: that the search finishes when it has enough effort, that an unfinished search can still shorten the answer, that the quick answer takes a nearest pair and passes over a blocked one, that a quick answer keeps out of a scrap bin, which pair is blamed if several could be, what the effort pays for, and the wording of the errors. test/costs.stet checks the memory of step 1, that the work of step 2 grows like n², and that a home at most triples the work and the memory, on a few kinds of machine. The times and sizes above were measured by hand.
+**Only tested,** against a slow model on thousands of small machines, and on a few chosen or large ones: that the search finishes when it has enough effort, that an unfinished search can still shorten the answer, that the quick answer takes a nearest pair and passes over a blocked one, that a quick answer keeps out of a scrap bin, which pair is blamed if several could be, what the effort pays for, and the wording of the errors. test/costs.stet checks the memory of step 1, that the work of step 2 grows like n², and that a home at most triples the work and the memory, on a few kinds of machine. It checks on a slider that a room adds at most 1% to either. The times and sizes above were measured by hand.
