@@ -34,5 +34,5 @@ If I gave a room, which is the most inputs that a plan may have, these hold too:
 - The order of the starts, of the homes and of the forbidden moves doesn't matter, and nor do repeats. But if several are outside the table, the refusal names the first.
 - The starts are checked first, then the homes, and then the room, which may be 0 but not negative. An empty list of homes is refused, and doesn't mean "anywhere".
 - If several pairs have the same fault, the one that's named is the one whose higher state is lowest, and then whose lower state is.
-- The room doesn't steer the search. So a larger effort can find a plan that fits, but a smaller room never does.
+- The room doesn't steer the search. A tight one doesn't make it look any harder for a short plan, which only more effort does.
 - The same question always gets the same answer, since effort is counted in work and not in time. Two efforts may give different plans of the same length.

@@ -37,8 +37,8 @@ pub proof fn the_length_given_is_enough(
   room: Int,
   effort: Size,
 ) {
-  claim if find_reset_within(machine, starts, room, effort) returns :no_sequence_fits(length)
-      | :none_found_to_fit(length) {
+  claim if find_reset_within(machine, starts, room, effort) returns first
+      and first is :no_sequence_fits(length) | :none_found_to_fit(length) {
     if find_reset_within(machine, starts, length, effort) returns again {
       again is :as_usual(:shortest(plan) | :best_found(plan)) and plan.inputs.size == length
     }
@@ -87,9 +87,8 @@ pub proof fn the_length_given_is_enough_with_homes(
   room: Int,
   effort: Size,
 ) {
-  claim if find_reset_to_within(machine, starts, homes, room, effort) returns :no_sequence_fits(
-    length
-  ) | :none_found_to_fit(length) {
+  claim if find_reset_to_within(machine, starts, homes, room, effort) returns first
+      and first is :no_sequence_fits(length) | :none_found_to_fit(length) {
     if find_reset_to_within(machine, starts, homes, length, effort) returns again {
       again is :as_usual(:shortest(plan) | :best_found(plan)) and plan.inputs.size == length
     }
