@@ -95,7 +95,7 @@ They return a `RoomOutcome`.
 | `:no_sequence_fits(needed)` | The shortest sequence has `needed` inputs, which is more than your room. |
 | `:none_found_to_fit(found)` | The best sequence that was found has `found` inputs, which is more than your room. But the search ran out of effort, so one that fits may exist. |
 
-After either of the last two, asking again with that number as your room gets you the plan. Only `:no_sequence_fits` says that no shorter belt will do. For example, the slider above with home 3 and a room of 5 gives `:none_found_to_fit(7)` at an effort of 0, and a plan of 5 inputs at the default. On a large machine the search seldom finishes, so expect `:none_found_to_fit` there.
+After either of the last two, asking again at the same effort, with that number as your room, gets you the plan. Only `:no_sequence_fits` says that no shorter belt will do. For example, the slider above with home 3 and a room of 5 gives `:none_found_to_fit(7)` at an effort of 0, and a plan of 5 inputs at the default. On a large machine the search seldom finishes, so expect `:none_found_to_fit` there.
 
 A room of 0 is allowed. A negative one fails with a `RoomError` that names it, after the starts and any homes are checked. The demo's third belt is too short.
 
@@ -123,13 +123,15 @@ These are from bench/main.stet, with every state as a start.
 **A room costs nothing more, and saves nothing.** The plan is worked out just as it is without one, and then its inputs are counted.
 
 ## What's proved
-The claims are on `find_reset`, `find_reset_to` and their `_within` forms in resetword.stet, and on `Machine.new` in src/machine.stet. More that compare two calls are in proved.stet. This first list is about `Machine` and `find_reset`.
+The claims are on `find_reset`, `find_reset_to` and their `_within` forms in resetword.stet, and on `Machine.new` in src/machine.stet. Those that compare two calls are in proved.stet.
+
+`Machine` and `find_reset` are proved to keep these rules.
 - A machine makes exactly the moves in your table, less the forbidden ones. Tables and starts are refused for the reasons above, and no others, and a refusal names something that really is wrong.
 - A plan ends in its final state from every start, and never makes a forbidden move. Its possibilities are exactly the states that the machine could be in, and never grow in number.
 - `:never_merge` is returned exactly when some two starts can never be merged, and its states are two such starts.
 - No sequence that works is shorter than one that's called `:shortest`.
 - If the outcome is `:impossible` or `:never_merge`, no sequence of any length works.
-- If nothing is forbidden and the whole machine can be reset, you get a plan from any starts and at any effort, even 0. If nothing is forbidden and every state is a start, you always get a plan or `:never_merge`.
+- If nothing is forbidden and some sequence resets the machine from every state in its table, you get a plan from any starts and at any effort, even 0. If nothing is forbidden and every state is a start, you always get a plan or `:never_merge`.
 - If a single input resets your starts, you get a plan that's no longer than that, at any effort.
 - If an effort of 0 gives a plan, so does every other effort, and it's no longer.
 - The same question gets the same outcome, whatever the order of the starts and of the forbidden moves, and however often they're repeated.
@@ -139,12 +141,12 @@ With homes, `find_reset_to` is proved to keep these rules at any effort, even 0.
 - Starts and homes are refused for the reasons above, and no others. The starts come first, and a refusal names the first that's outside the table.
 - A plan ends in its final state from every start, and that state is one of your homes. It never makes a forbidden move, and its possibilities are exact to the very end.
 - No sequence that ends in one of your homes is shorter than one that's called `:shortest`.
-- You get the first of the three faults that applies, and whatever is blamed really has it. After one of those, or `:impossible`, no sequence of any length ends in a home.
+- You get the first that applies of `:never_merge`, `:no_way_home` and `:never_home_together`, and the starts that it names really have that fault. After one of those, or `:impossible`, no sequence of any length ends in a home.
 - A single start gets a plan that's called `:shortest`, unless it has no way home.
 - If one input takes every start to one home, you get a plan that's no longer than that.
-- If nothing is forbidden and the whole machine can be reset to some home, you get a plan.
+- If nothing is forbidden and some sequence takes every state in the table to one home, you get a plan.
 - If an effort of 0 gives a plan, so does every other effort, and it's no longer.
-- If `find_reset` gives a plan at the same effort, and an allowed sequence leads from its final state to a home, you get a plan that's no longer than the two together.
+- You never do worse than by taking `find_reset`'s plan at the same effort, and then the shortest way from its final state to a home.
 - If every state is a home, you get exactly the answer that `find_reset` gives.
 - The order of the starts and of the homes doesn't matter, and nor do repeats.
 - Every call ends, and none panics on a machine of up to 92,681 states.
@@ -159,8 +161,10 @@ With a room, `find_reset_within` and `find_reset_to_within` are proved to keep t
 
 **Where the proofs stop.**
 - They assume that memory doesn't run out, and don't say how long a call takes.
-- A larger machine is checked at run time, and panics only if one of its states or its pairs' distances doesn't fit in 32 bits. That's the one call of `panic` that `stet add` reports. No test reaches it, since such a table takes tens of gigabytes.
+- "Any effort" means a `Size`, from 0 to 2^56. Passing any other number, such as -1 or `Int.max_value()`, panics in your own code.
+- A machine with more states than the limits above is checked at run time, and panics only if one of its states or its pairs' distances doesn't fit in 32 bits. That's the one call of `panic` that `stet add` reports. No test reaches it, since such a table takes tens of gigabytes.
 - If some move is forbidden, or the machine can't be reset as a whole (to a home, if you name any), you can get `:undecided` even where a sequence exists. With thousands of starts, that can happen at the default effort though two inputs would do.
-- They compare other efforts with 0, and not with each other.
+- They don't say how near a `:best_found` plan is to the shortest, so the number in `:none_found_to_fit` can be far more than you need. A slider of 1,200 states with its home at the top gets 2,398 inputs at the default effort, though 1,199 are enough.
+- More effort is only proved to be no worse than an effort of 0. With homes, raising the effort sometimes does give a longer plan, which may no longer fit your room.
 
 **Only tested,** against a slow model on thousands of small machines, and on a few chosen or large ones: that the search finishes when it has enough effort, that an unfinished search can still shorten the answer, that the quick answer takes a nearest pair and passes over a blocked one, that a quick answer keeps out of a scrap bin, which pair is blamed if several could be, what the effort pays for, and the wording of the errors. test/costs.stet checks the memory of step 1, that the work of step 2 grows like n², and that a home at most triples the work and the memory, on a few kinds of machine. It checks on a slider that a room adds at most 1% to either. The times and sizes above were measured by hand.
