@@ -10,7 +10,7 @@ import ./src/goal { Goal }
 import ./src/homeward { lead_home, quick_home_answer }
 import ./src/machine as machines { as_set, is_ascending }
 import ./src/merging {
-  Sequence, can_join, can_join_all, can_reset, can_reset_at_once, joined_by_hand, joined_in_a_home,
+  Sequence, can_join, can_join_all, can_reset, can_reset_at_once, can_reset_safely, has_way_home, joined_by_hand, joined_in_a_home,
   joins, needs, no_traps_anywhere, no_traps_if_reset, same_resets,
 }
 import ./src/pairs { Pairs, too_large }
@@ -153,6 +153,11 @@ pub fn find_reset(machine: Machine, starts: [State], effort: Size = default_effo
     result is :shortest(_) | :best_found(_) | :never_merge(_, _)
   }
 
+  // If safe inputs alone can reset the whole machine, no other input can lose the plan.
+  claim if succeeds and can_reset_safely(machine, :anywhere) {
+    result is :shortest(_) | :best_found(_)
+  }
+
   // If one input resets the starts, the plan is no longer than that, at any effort.
   claim if succeeds and can_reset_at_once(machine, :anywhere, starts) {
     result is :shortest(plan) | :best_found(plan) and plan.inputs.size <= 1
@@ -249,6 +254,13 @@ pub fn find_reset_to(
   claim if succeeds
       and machine.forbids_nothing()
       and can_reset(machine, goal, range_list(0, machine.state_count)) {
+    result is :shortest(_) | :best_found(_)
+  }
+
+  // If safe inputs alone can reset all the states that have a way home, any of those get a plan.
+  claim if succeeds
+      and can_reset_safely(machine, goal)
+      and every start in starts { has_way_home(machine, goal, start) } {
     result is :shortest(_) | :best_found(_)
   }
 

@@ -61,6 +61,35 @@ pub spec fn has_no_traps(machine: Machine, goal: Goal) -> Bool {
   }
 }
 
+// Without homes, every state in the table has one.
+pub spec fn has_way_home(machine: Machine, goal: Goal, state: Int) -> Bool {
+  can_join(machine, goal, state, state)
+}
+
+// Whether, in every state that has a way home, the input is allowed and leads to one that has too.
+pub spec fn is_safe(machine: Machine, goal: Goal, input: Int) -> Bool {
+  every state in 0..machine.state_count {
+    if has_way_home(machine, goal, state) {
+      has_way_home(machine, goal, machine.step(state, input))
+    }
+  }
+}
+
+// Whether the inputs are all safe, and reset all the states that have a way home.
+pub spec fn resets_safely(machine: Machine, goal: Goal, inputs: [Int]) -> Bool {
+  (every input in inputs { is_safe(machine, goal, input) }) and every a in 0..machine.state_count {
+    every b in 0..machine.state_count {
+      if has_way_home(machine, goal, a) and has_way_home(machine, goal, b) {
+        joins(machine, goal, a, b, inputs)
+      }
+    }
+  }
+}
+
+pub spec fn can_reset_safely(machine: Machine, goal: Goal) -> Bool {
+  any sequence: Sequence { resets_safely(machine, goal, sequence.inputs) }
+}
+
 pub proof fn stays_broken(machine: Machine, inputs: [Int]) {
   claim machine.run(broken, inputs) == broken
 

@@ -46,6 +46,19 @@ pub fn Sample.fewest_inputs_to(self, states: [Int], homes: [Int]) -> Int? {
   none
 }
 
+pub fn Sample.states_with_way_to(self, homes: [Int]) -> List<Int> {
+  up_to(@rows.size).filter(state => @fewest_inputs_to([state], homes) is not none)
+}
+
+// Whether safe inputs alone can bring all the states that have a way home to one home.
+pub fn Sample.can_reset_safely(self, homes: [Int]) -> Bool {
+  states = @states_with_way_to(homes)
+  safe = up_to(@rows[0].size)
+    .filter(input => states.all(state => @run(state, [input]) is some(next) and states.has(next)))
+  rows = @rows.map(row => safe.map(input => row[input]))
+  Sample { rows, starts: states }.fewest_inputs_to(states, homes) is not none
+}
+
 pub fn up_to(count: Size) -> List<Int> { List.filled_by(count, n => n) }
 
 // Černý's machine, whose shortest reset has (size - 1)² inputs. Input 0 turns a wheel by one

@@ -1,7 +1,8 @@
 // Tests that an input which isn't safe doesn't lose the plan that the safe ones give.
 
+import random
 import resetword { Machine, Move, Plan, State, default_effort, find_reset, find_reset_to }
-import ./model { Sample, cerny, up_to }
+import ./model { Sample, cerny, small_sample, up_to }
 
 // Gives a machine one more input, which takes every state to 0 but is forbidden in some.
 fn with_clear(rows: [List<State>], forbidden_in: [State]) -> Sample {
@@ -65,4 +66,55 @@ test "a wheel keeps its plan beside an input that can drop a part in a bin" {
 test "a part that may start in the bin still has no way home" {
   machine = Machine(wheel_with_bin(50).rows)
   expect find_reset_to(machine, machine.states(), [1], each(0, default_effort)) == :no_way_home(50)
+}
+
+// A small machine with one or two more inputs, anywhere in its rows. They merge many states, but
+// may be forbidden in others, or drop them in a bin. The bin may forbid inputs too.
+fn tempting_sample(seed: u64) -> Sample {
+  var rng = random.new(~seed), rows = small_sample(seed).rows
+  size = rows.size
+  has_bin = rng.below(2) == 0
+  extra_count = 1 + rng.below(2)
+  first_extra = rng.below(rows[0].size + 1)
+  var forbidden = List<Move>()
+  for input in first_extra..first_extra + extra_count {
+    target = rng.below(size)
+    for state in 0..size {
+      rows[state].insert(input, if has_bin and rng.below(3) == 0 { size } else { target })
+      if rng.below(4) == 0 { forbidden.push(Move { state, input }) }
+    }
+  }
+
+  if has_bin {
+    rows.push(List.filled(rows[0].size, size))
+    for input in 0..rows[0].size {
+      if rng.below(3) == 0 { forbidden.push(Move { state: size, input }) }
+    }
+  }
+
+  Sample { rows, forbidden, starts: up_to(size).filter(state => state == 0 or rng.below(5) > 0) }
+}
+
+// These stop the search before it starts, in a narrow sweep and in a wide one.
+const efforts: List<Size> = [0, 500, 5000, 50_000]
+
+test "if safe inputs can reset the machine, any starts get a plan, and effort never lengthens it" {
+  for seed in 0..3000 {
+    sample = tempting_sample(u64(seed))
+    if not sample.can_reset_safely(up_to(sample.rows.size)) { continue }
+    lengths = efforts.map(effort => plan_for(sample, effort)?.inputs.size)
+    expect lengths[0] is some(most) and lengths.all(length => length is some(n) and n <= most)
+  }
+}
+
+test "so it is with homes, for any starts that have a way home" {
+  for seed in 0..3000 {
+    var sample = tempting_sample(u64(seed))
+    homes = sample.random_homes(u64(seed))
+    with_way = sample.states_with_way_to(homes)
+    sample.starts.retain(start => with_way.has(start))
+    if sample.starts.is_empty() or not sample.can_reset_safely(homes) { continue }
+    lengths = efforts.map(effort => plan_to(sample, homes, effort)?.inputs.size)
+    expect lengths[0] is some(most) and lengths.all(length => length is some(n) and n <= most)
+  }
 }
