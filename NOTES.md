@@ -10,7 +10,7 @@
 4. If two of my starts can never be merged, I'm given such a pair, and I'm never given a pair that can be.
 5. If a sequence is called shortest, no shorter one exists. If I named homes, no shorter one ends in any of them.
 6. I'm never told that there's no sequence, no way home, or no sequence that fits my room, when there is one.
-7. If nothing is forbidden and my whole machine can be reset (to some home, if I named any), I'm given a sequence, however little effort I allow.
+7. If safe inputs alone can bring all the states that have a way home to one state (a home, if I named any), I'm given a sequence from any starts among them, however little effort I allow. An input is safe if, in every state that has a way home, it's allowed and leads to a state that has a way home. Without homes, every state has one.
 8. Allowing a search never gets me a longer sequence than an effort of 0 does, and never loses it.
 9. If one input is enough, I'm given a sequence that short, however little effort I allow.
 10. Every call ends, and none panics, unless my machine has more than 92,682 states, or 92,681 if I named homes.
@@ -34,5 +34,6 @@ If I gave a room, which is the most inputs that a plan may have, these hold too:
 - The order of the starts, of the homes and of the forbidden moves doesn't matter, and nor do repeats. But if several are outside the table, the refusal names the first.
 - The starts are checked first, then the homes, and then the room, which may be 0 but not negative. An empty list of homes is refused, and doesn't mean "anywhere".
 - If several pairs have the same fault, the one that's named is the one whose higher state is lowest, and then whose lower state is.
+- The safe inputs are only tried by themselves if the quick answer gets stuck. So an input that isn't safe can still make my plan longer than it is without that input, as a safe one can.
 - The room doesn't steer the search. A tight one doesn't make it look any harder for a short plan, which only more effort does.
 - The same question always gets the same answer, since effort is counted in work and not in time. Two efforts may give different plans of the same length.

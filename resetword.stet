@@ -6,17 +6,17 @@ pub module
 must only panic explicitly
 must terminate
 
+import ./src/anywhere { reset_anywhere }
 import ./src/goal { Goal }
 import ./src/homeward { lead_home, quick_home_answer }
 import ./src/machine as machines { as_set, is_ascending }
 import ./src/merging {
-  Sequence, can_join, can_join_all, can_reset, can_reset_at_once, can_reset_safely, has_way_home, joined_by_hand, joined_in_a_home,
-  joins, needs, no_traps_anywhere, no_traps_if_reset, same_resets,
+  Sequence, can_join, can_join_all, can_reset, can_reset_at_once, can_reset_safely, has_way_home,
+  joined_by_hand, joined_in_a_home, joins, needs, no_traps_anywhere, no_traps_if_reset, same_resets,
 }
 import ./src/pairs { Pairs, too_large }
 import ./src/plan as plans { follow, for_same_starts }
 import ./src/quick { quick_answer }
-import ./src/search { improve }
 
 pub type State = machines.State
 pub type Input = machines.Input
@@ -196,7 +196,7 @@ fn outcome_for(machine: Machine, states: [State], effort: Size) -> Outcome {
   pairs = Pairs.of(machine)
   if pairs.unmergeable(states) is some((a, b)) { return :never_merge(a, b) }
 
-  finding = improve(machine, pairs, states, quick_answer(machine, pairs, states), effort)
+  finding = reset_anywhere(machine, pairs, states, effort)
   inputs = finding.inputs else {
     return if finding.is_finished { :impossible } else { :undecided }
   }
@@ -362,7 +362,7 @@ fn home_outcome_for(
 
   home_pairs = Pairs.of(machine, :one_of(homes))
   for start in states {
-    if home_pairs.distance(start, start) is none { return :no_way_home(start) }
+    if not home_pairs.has_way_home(start) { return :no_way_home(start) }
   }
 
   if home_pairs.unmergeable(states) is some((a, b)) { return :never_home_together(a, b) }

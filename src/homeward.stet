@@ -1,6 +1,7 @@
 // Finds a sequence that ends in a home. It first does what a caller would do by hand, which is to
 // reset the machine anywhere and walk home from there, and then searches for something shorter.
 
+import ./anywhere { reset_anywhere }
 import ./goal { Goal }
 import ./machine { Input, Machine, State, broken, confined, image, is_ascending }
 import ./merging {
@@ -9,7 +10,8 @@ import ./merging {
 }
 import ./pairs { Pairs }
 import ./quick { quick_answer }
-import ./search { Finding, improve, works_if_any }
+import ./safe { safe_answer }
+import ./search { Finding, improve, shorter, works_if_any }
 
 // `pairs` are for ending anywhere, and `home_pairs` say where the homes are. Each of the two
 // searches gets all of the effort, so the first finds just what it would without homes.
@@ -30,7 +32,7 @@ pub fn lead_home(
   claim if has_no_traps(machine, home_pairs.goal) { result.inputs is not none }
 
   // It's never worse than by hand, and if every state is a home it's just the same.
-  spec without_homes = improve(machine, pairs, starts, quick_answer(machine, pairs, starts), effort)
+  spec without_homes = reset_anywhere(machine, pairs, starts, effort)
   claim matches_by_hand(machine, home_pairs.goal, starts[0], without_homes.inputs, result.inputs)
   claim if home_pairs.goal.accepts_all_of(machine) { result == without_homes }
 
@@ -41,6 +43,12 @@ pub fn lead_home(
   }
 
   proof no_traps_anywhere(machine, home_pairs.goal)
+
+  // A second search could do better than the first, and the answer has to be the same.
+  if is_every_state_home(machine, home_pairs) {
+    return reset_anywhere(machine, pairs, starts, effort)
+  }
+
   quick = quick_answer(machine, pairs, starts)
   anywhere = improve(machine, pairs, starts, quick, effort)
 
@@ -52,21 +60,38 @@ pub fn lead_home(
 
   proof bounds_every_goal(machine, home_pairs.goal, starts, anywhere)
 
-  // A second search could do better than the first, and the answer has to be the same.
-  if is_every_state_home(machine, home_pairs) { return anywhere }
-
   // The first search's sequence is the shorter, but it may end farther from home.
-  known = shorter(
-    quick_home_answer(machine, home_pairs, starts, quick),
-    then_home(machine, home_pairs, starts, anywhere.inputs),
-  )
+  quick_home = quick_home_answer(machine, home_pairs, starts, quick)
+  is_stuck_short_of_home = quick_home is none
+  known = shorter(quick_home, then_home(machine, home_pairs, starts, anywhere.inputs))
 
   // What can't be done at all, or in fewer inputs, can't be done in a home either.
   if anywhere.is_finished and known?.size == anywhere.inputs?.size {
     return Finding { inputs: known, is_finished: true }
   }
 
-  improve(machine, home_pairs, starts, known, effort)
+  finding = improve(machine, home_pairs, starts, known, effort)
+  if finding.is_finished { return finding }
+
+  // Which inputs are safe only depends on the homes if some state has no way to them.
+  var best = take finding.inputs
+  if is_stuck_short_of_home and has_dead_ends(machine, home_pairs) {
+    safe = safe_answer(machine, home_pairs, starts, best?.size)
+    best = shorter(best, then_home(machine, home_pairs, starts, safe))
+  }
+
+  if quick is none {
+    safe = safe_answer(machine, pairs, starts, best?.size)
+    best = shorter(best, then_home(machine, home_pairs, starts, safe))
+  }
+
+  Finding { inputs: best, is_finished: false }
+}
+
+fn has_dead_ends(machine: Machine, home_pairs: Pairs) -> Bool {
+  proved require home_pairs.are_for(machine, home_pairs.goal)
+
+  machine.states().any(state => not home_pairs.has_way_home(state))
 }
 
 fn is_every_state_home(machine: Machine, home_pairs: Pairs) -> Bool {
@@ -108,10 +133,9 @@ fn avoiding_dead_ends(machine: Machine, home_pairs: Pairs, starts: [State]) -> L
   proved require is_question(machine, home_pairs, starts)
   claim works_if_any(machine, home_pairs.goal, starts, result)
 
-  has_way_home = machine.states().map(state => home_pairs.distance(state, state) is not none)
-  if not has_way_home.has(false) { return none }
+  if not has_dead_ends(machine, home_pairs) { return none }
 
-  careful = confined(machine, has_way_home)
+  careful = confined(machine, machine.states().map(state => home_pairs.has_way_home(state)))
   inputs = try quick_answer(careful, Pairs.of(careful), starts)
   prove every start in starts { machine.run(start, inputs) == careful.run(start, inputs) } by {
     same_in_whole(careful, machine, start, inputs)
@@ -169,10 +193,6 @@ fn then_home(
   }
 
   inputs + rest
-}
-
-fn shorter(take a: List<Input>?, take b: List<Input>?) -> List<Input>? {
-  if a is some(first) and b is some(second) and second.size < first.size { b } else { a else b }
 }
 
 spec fn is_question(machine: Machine, home_pairs: Pairs, starts: [Int]) -> Bool {

@@ -146,6 +146,23 @@ pub fn confined(machine: Machine, is_kept: [Bool]) -> Machine {
   Machine { state_count: machine.state_count, input_count: machine.input_count, targets }
 }
 
+// Returns the same machine, but with every input that isn't kept forbidden everywhere.
+pub fn with_only_inputs(machine: Machine, is_kept: [Bool]) -> Machine {
+  proved require is_kept.size == machine.input_count
+  claim result.state_count == machine.state_count and result.input_count == machine.input_count
+  claim every state in 0..machine.state_count {
+    every input in 0..machine.input_count {
+      result.step(state, input) == if is_kept[input] { machine.step(state, input) } else { broken }
+    }
+  }
+
+  targets = machine.targets.map(row => {
+    List.filled_by(row.size, input => if is_kept[input] { row[input] } else { none })
+  })
+
+  Machine { state_count: machine.state_count, input_count: machine.input_count, targets }
+}
+
 // Sorts the states and drops repeats, so that equal sets are equal lists.
 pub fn as_set(take states: List<State>) -> List<State> {
   claim is_ascending(result) and result.size <= (old states).size

@@ -120,6 +120,13 @@ pub fn Pairs.is_home(self, state: State) -> Bool {
   @distance(state, state) == 0
 }
 
+pub fn Pairs.has_way_home(self, state: State) -> Bool {
+  proved require @distances.include([state])
+  claim result == @have(state, state)
+
+  @distance(state, state) is not none
+}
+
 // Returns a shortest way from a state to one that the goal accepts, or none if there's no way.
 pub fn Pairs.way_home(self, machine: Machine, start: State) -> List<Input>? {
   proved require @are_for(machine, @goal) and machine.has_states([start])

@@ -18,15 +18,20 @@ spec fn Stretch.leads_from(self, machine: Machine, before: [Int]) -> Bool {
 }
 
 // Returns a sequence that merges a set of states, or none if it got stuck, which doesn't mean that
-// there's no such sequence.
-pub fn quick_answer(machine: Machine, pairs: Pairs, starts: [State]) -> List<Input>? {
+// there's no such sequence. It also gives up as soon as it has `to_beat` inputs.
+pub fn quick_answer(
+  machine: Machine,
+  pairs: Pairs,
+  starts: [State],
+  to_beat: Size? = none,
+) -> List<Input>? {
   proved require pairs.are_for(machine, :anywhere)
     and machine.has_states(starts)
     and is_ascending(starts)
-  claim if has_no_traps(machine, :anywhere) { result is not none }
+  claim if to_beat is none and has_no_traps(machine, :anywhere) { result is not none }
   claim if result is some(inputs) { resets(machine, :anywhere, starts, inputs) }
   claim if starts.size <= 1 { result is some(inputs) and inputs.size == 0 }
-  claim if can_reset_at_once(machine, :anywhere, starts) {
+  claim if to_beat is none and can_reset_at_once(machine, :anywhere, starts) {
     result is some(inputs) and inputs.size <= 1
   }
 
@@ -49,6 +54,7 @@ pub fn quick_answer(machine: Machine, pairs: Pairs, starts: [State]) -> List<Inp
     proof carried_on(machine, starts, inputs, states, merge.inputs, merge.states)
     inputs.extend(merge.inputs)
     states = merge.states
+    if to_beat is some(length) and inputs.size >= length { return none }
   }
 
   inputs

@@ -51,6 +51,14 @@ test "it resets a machine that has far too many sets to search" {
   expect answer_for(sample) is some(inputs) and sample.run_all(sample.starts, inputs)?.size == 1
 }
 
+test "it gives up on a sequence that wouldn't be shorter than the one to beat" {
+  machine = Machine(cerny(4))
+  pairs = Pairs.of(machine)
+  inputs = quick_answer(machine, pairs, machine.states()) else panic("no answer")
+  expect quick_answer(machine, pairs, machine.states(), to_beat: inputs.size + 1) == inputs
+  expect quick_answer(machine, pairs, machine.states(), to_beat: inputs.size) is none
+}
+
 test "with nothing forbidden, a merge is as short as the nearest pair's" (seed: u64) {
   sample = Sample { ..small_sample(seed), forbidden: [] }
   states = as_set(sample.starts)

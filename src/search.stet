@@ -37,6 +37,11 @@ pub spec fn Finding.is_no_worse_than(self, known: List<Int>?) -> Bool {
   if known is some(before) { @inputs is some(inputs) and inputs.size <= before.size } else { true }
 }
 
+// If they're equally long, it returns the first.
+pub fn shorter(take a: List<Input>?, take b: List<Input>?) -> List<Input>? {
+  if a is some(first) and b is some(second) and second.size < first.size { b } else { a else b }
+}
+
 // Looks for a sequence that merges a set of states in fewer inputs than `known` does, and ends
 // where the pairs' goal says.
 pub fn improve(

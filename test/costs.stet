@@ -4,7 +4,7 @@
 import exec { any_argument }
 import random
 import resetword {
-  Machine, State, find_reset, find_reset_to, find_reset_to_within, find_reset_within,
+  Machine, Move, State, find_reset, find_reset_to, find_reset_to_within, find_reset_within,
 }
 
 data Cost { work: Int, bytes: Int }
@@ -118,6 +118,22 @@ pub fn ask_slider(has_home: Bool, room: Int?) {
   }
 }
 
+// Černý's machine, with a clear that's forbidden in one state. The quick answer gets stuck, and the
+// search finds a short plan but doesn't finish. The safe inputs would take a very long one.
+pub fn ask_wheel_with_clear(size: Size, has_home: Bool) {
+  effort = 100 * size * size
+  rows: List<List<State>> = List.filled_by(size, n => [(n + 1) % size, max(n, 1), 0])
+  machine = Machine(rows, [Move { state: 20, input: 2 }])
+  starts = machine.states()
+  is_short = if has_home {
+    find_reset_to(machine, starts, [1], effort) is :best_found(plan) and plan.inputs.size < 50
+  } else {
+    find_reset(machine, starts, effort) is :best_found(plan) and plan.inputs.size < 50
+  }
+
+  if not is_short { panic("no short plan") }
+}
+
 // The README allows 6 bytes for each square of the states. This count is of bytes that are
 // reserved, and a growing list can reserve twice what it uses.
 fn expect_small_table(call: Str, size: Size) {
@@ -166,6 +182,12 @@ fn main() {
 
   for stop in [1, 2, 3, 5, 20, 250, 499] { expect_small_table("nudged_wheel(500, {stop})", 500) }
   for seed in 0..3 { expect_small_table("random_machine(500, {seed})", 500) }
+
+  // The safe inputs' plan is dropped as soon as it's too long, or its inputs alone would show here.
+  for has_home in [false, true] {
+    expect_small_table("ask_wheel_with_clear(500, has_home: {has_home})", 500)
+  }
+
   expect_quadratic("menus_and_slider(400)", "menus_and_slider(800)")
   for seed in 0..12 {
     expect_quadratic("slider_and_mode(400, {seed})", "slider_and_mode(800, {seed})")
