@@ -1,8 +1,5 @@
 # Notes
 
-## Open questions
-- **What should I be told if my plan is too long, but the search ran out of effort?** The ticket says "no sequence fits, and one needs N" for any plan that's too long. After an unfinished search that can be false, which rules 5 and 6 forbid. The ticket's slider with home 3 gets 7 inputs at an effort of 0, yet 5 are enough, so a room of 5 or 6 does hold a sequence. So I get the ticket's answer only when the plan is shortest. Otherwise I get another: none was found that fits, and the best that was found has N inputs. A belt of N is still long enough, but more effort may find that a shorter one will do. That's the answer even for a room of 0, since N isn't known to be the fewest.
-
 ## Rules that must always hold
 1. Wherever my machine started, the sequence leaves it in the one state that I was told. If I named homes, that's one of them.
 2. The sequence never makes a forbidden move, from any of my starts.
@@ -35,5 +32,6 @@ If I gave a room, which is the most inputs that a plan may have, these hold too:
 - The starts are checked first, then the homes, and then the room, which may be 0 but not negative. An empty list of homes is refused, and doesn't mean "anywhere".
 - If several pairs have the same fault, the one that's named is the one whose higher state is lowest, and then whose lower state is.
 - The safe inputs are only tried by themselves if the quick answer gets stuck. So an input that isn't safe can still make my plan longer than it is without that input, as a safe one can.
+- After an unfinished search I'm told that none was found to fit, however small my room is.
 - The room doesn't steer the search. A tight one doesn't make it look any harder for a short plan, which only more effort does.
 - The same question always gets the same answer, since effort is counted in work and not in time. Two efforts may give different plans of the same length.
