@@ -1,0 +1,32 @@
+// Tests that no plan is longer than repeating one input, and then taking the shortest way home.
+
+import resetword { Machine, default_effort, find_reset_to, find_reset_to_within }
+
+fn slider(size: Size) -> Machine {
+  Machine(List.filled_by(size, state => [max(state - 1, 0), min(state + 1, size - 1)]))
+}
+
+test "a long slider is driven to the stop by its home, and then backs off" {
+  set_time_limit(120s)
+  machine = slider(1200)
+  effort = each(0, default_effort)
+  expect find_reset_to_within(machine, machine.states(), [1199], room: 1199, effort: effort)
+      is :as_usual(:shortest(plan) | :best_found(plan))
+    and plan.inputs == List.filled(1199, 1)
+  expect find_reset_to(machine, machine.states(), [1190], effort) is :shortest(plan)
+      | :best_found(plan)
+    and plan.inputs == List.filled(1199, 1) + List.filled(9, 0)
+}
+
+test "so is a short one, and that fits a room of its length" {
+  machine = slider(5)
+  effort = each(0, default_effort)
+  expect find_reset_to(machine, machine.states(), [4], effort) is :shortest(plan)
+      | :best_found(plan)
+    and plan.inputs == [1, 1, 1, 1]
+
+  outcome = find_reset_to(machine, machine.states(), [3], effort)
+  expect outcome is :shortest(plan) | :best_found(plan) and plan.inputs == [1, 1, 1, 1, 0]
+  expect find_reset_to_within(machine, machine.states(), [3], each(5, 7), effort)
+    == :as_usual(outcome)
+}
