@@ -12,7 +12,7 @@ import ./src/homeward { lead_home, quick_home_answer }
 import ./src/machine as machines { as_set, is_ascending }
 import ./src/merging {
   Sequence, can_join, can_join_all, can_reset, can_reset_at_once, can_reset_safely, has_way_home,
-  joined_by_hand, joined_in_a_home, joins, needs, no_traps_anywhere, no_traps_if_reset, same_resets,
+  joined_by_hand, joined_in_a_home, joins, matches_repeating, needs, no_traps_anywhere, no_traps_if_reset, same_resets,
 }
 import ./src/pairs { Pairs, too_large }
 import ./src/plan as plans { follow, for_same_starts }
@@ -163,6 +163,9 @@ pub fn find_reset(machine: Machine, starts: [State], effort: Size = default_effo
     result is :shortest(plan) | :best_found(plan) and plan.inputs.size <= 1
   }
 
+  // It's never longer than repeating one input until the starts merge.
+  claim if succeeds { matches_repeating(machine, :anywhere, starts, result.length()) }
+
   // An effort of 0 gives the quick answer, and no effort gives a longer one.
   claim if succeeds and result is not :never_merge(_, _) {
     quick = quick_answer(machine, Pairs.of(machine), as_set(starts))
@@ -268,6 +271,9 @@ pub fn find_reset_to(
   claim if succeeds and find_reset(machine, starts, effort) returns without_homes {
     result.keeps_up_with(without_homes, machine, goal)
   }
+
+  // It's never longer than repeating one input until the starts merge, and then going home.
+  claim if succeeds { matches_repeating(machine, goal, starts, result.length()) }
 
   // An effort of 0 gives the quick answer, and no effort gives a longer one.
   claim if succeeds and not result.is_fault() and as_set(starts).size > 1 {
@@ -498,6 +504,14 @@ fn check_room(room: Int) fails RoomError {
 spec fn is_first_outside(machine: Machine, states: [Int], state: Int) -> Bool {
   not 0 <= state < machine.state_count
     and any at in 0..states.size { states[at] == state and machine.has_states(states[..at]) }
+}
+
+spec fn Outcome.length(self) -> Int? {
+  if self is :shortest(plan) | :best_found(plan) { plan.inputs.size } else { none }
+}
+
+spec fn HomeOutcome.length(self) -> Int? {
+  if self is :shortest(plan) | :best_found(plan) { plan.inputs.size } else { none }
 }
 
 // Here a state that can be joined with itself is one that has a way home.

@@ -90,6 +90,26 @@ pub spec fn can_reset_safely(machine: Machine, goal: Goal) -> Bool {
   any sequence: Sequence { resets_safely(machine, goal, sequence.inputs) }
 }
 
+// Whether the first `count` inputs are all the same one, and merge the states.
+pub spec fn merges_by_repeating(machine: Machine, states: [Int], inputs: [Int], count: Int) -> Bool {
+  0 <= count <= inputs.size
+    and (every at in 0..count { inputs[at] == inputs[0] })
+    and resets(machine, :anywhere, states, inputs[..count])
+}
+
+// Whether a plan of this length, or having none, is no worse than any reset that first merges the
+// states by repeating one input.
+pub spec fn matches_repeating(machine: Machine, goal: Goal, states: [Int], length: Int?) -> Bool {
+  every sequence: Sequence {
+    every count in 0..=sequence.inputs.size {
+      if merges_by_repeating(machine, states, sequence.inputs, count)
+          and resets(machine, goal, states, sequence.inputs) {
+        length is some(found) and found <= sequence.inputs.size
+      }
+    }
+  }
+}
+
 pub proof fn stays_broken(machine: Machine, inputs: [Int]) {
   claim machine.run(broken, inputs) == broken
 

@@ -59,6 +59,24 @@ pub fn Sample.can_reset_safely(self, homes: [Int]) -> Bool {
   Sample { rows, starts: states }.fewest_inputs_to(states, homes) is not none
 }
 
+// Returns the fewest inputs that it takes to repeat one until the starts merge, and then go home.
+pub fn Sample.fewest_by_repeating(self, homes: [Int]) -> Int? {
+  var lengths = List<Int>()
+  for input in 0..@rows[0].size {
+    // Once a set has been seen twice, nothing new will follow.
+    var states = @run_all(@starts, []), seen = Set<List<Int>>()
+    while states is some(set) and seen.add(set) {
+      if set.size == 1 and @fewest_inputs_to(set, homes) is some(rest) {
+        lengths.push(seen.size - 1 + rest)
+      }
+
+      states = @run_all(set, [input])
+    }
+  }
+
+  lengths.min()
+}
+
 pub fn up_to(count: Size) -> List<Int> { List.filled_by(count, n => n) }
 
 // Černý's machine, whose shortest reset has (size - 1)² inputs. Input 0 turns a wheel by one

@@ -1,6 +1,7 @@
 // Tests that no plan is longer than repeating one input, and then taking the shortest way home.
 
-import resetword { Machine, default_effort, find_reset_to, find_reset_to_within }
+import resetword { Machine, default_effort, find_reset, find_reset_to, find_reset_to_within }
+import ./model { random_sample, up_to }
 
 fn slider(size: Size) -> Machine {
   Machine(List.filled_by(size, state => [max(state - 1, 0), min(state + 1, size - 1)]))
@@ -29,4 +30,35 @@ test "so is a short one, and that fits a room of its length" {
   expect outcome is :shortest(plan) | :best_found(plan) and plan.inputs == [1, 1, 1, 1, 0]
   expect find_reset_to_within(machine, machine.states(), [3], each(5, 7), effort)
     == :as_usual(outcome)
+}
+
+// These stop the search before it starts, in a narrow sweep and in a wide one.
+const efforts: List<Size> = [0, 500, 5000, 50_000]
+
+test "no plan is longer than repeating one input until the starts merge" {
+  for seed in 0..3000 {
+    sample = random_sample(u64(seed), max_states: 20)
+    most = sample.fewest_by_repeating(up_to(sample.rows.size)) else continue
+    for effort in efforts {
+      outcome = find_reset(Machine(sample.rows, sample.forbidden), sample.starts, effort)
+      expect outcome is :shortest(plan) | :best_found(plan)
+        and plan.inputs.size <= most
+        and sample.run_all(sample.starts, plan.inputs) == [plan.final_state]
+    }
+  }
+}
+
+test "with homes, none is longer than doing that and then taking the shortest way home" {
+  for seed in 0..3000 {
+    sample = random_sample(u64(seed), max_states: 20)
+    homes = sample.random_homes(u64(seed))
+    most = sample.fewest_by_repeating(homes) else continue
+    for effort in efforts {
+      outcome = find_reset_to(Machine(sample.rows, sample.forbidden), sample.starts, homes, effort)
+      expect outcome is :shortest(plan) | :best_found(plan)
+        and plan.inputs.size <= most
+        and sample.run_all(sample.starts, plan.inputs) == [plan.final_state]
+        and homes.has(plan.final_state)
+    }
+  }
 }
