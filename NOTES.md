@@ -11,19 +11,20 @@
 8. Allowing a search never gets me a longer sequence than an effort of 0 does, and never loses it.
 9. If one input is enough, I'm given a sequence that short, however little effort I allow.
 10. Every call ends, and none panics, unless my machine has more than 92,682 states, or 92,681 if I named homes.
+11. My plan is never longer than repeating any one input, with no forbidden move, until my starts merge, and then taking the shortest way home if I named homes.
 
 If I named homes, these hold too, at any effort:
 
-11. I'm told the first of these that applies: two starts can never be merged, a start can reach no home (the lowest such start), or two starts can never end together in a home. Whatever is blamed really has that fault.
-12. A single start gets a shortest way to its nearest home, which is called shortest.
-13. I never do worse than by hand, which is to take the plan without homes at the same effort, and then the shortest way from its final state to a home.
-14. If every state is a home, I get exactly the answer that I get without homes.
+12. I'm told the first of these that applies: two starts can never be merged, a start can reach no home (the lowest such start), or two starts can never end together in a home. Whatever is blamed really has that fault.
+13. A single start gets a shortest way to its nearest home, which is called shortest.
+14. I never do worse than by hand, which is to take the plan without homes at the same effort, and then the shortest way from its final state to a home.
+15. If every state is a home, I get exactly the answer that I get without homes.
 
 If I gave a room, which is the most inputs that a plan may have, these hold too:
 
-15. A plan that I'm given never has more inputs than my room. This comes before the plans that rules 7, 8, 9, 12 and 13 promise.
-16. If the plan that I get without a room fits, or I get no plan, I get exactly that answer.
-17. If that plan doesn't fit, I'm told its length, and asking again with that room gets me the plan. I'm told that a sequence needs that many inputs only if no shorter one exists.
+16. A plan that I'm given never has more inputs than my room. This comes before the plans that rules 7, 8, 9, 11, 13 and 14 promise.
+17. If the plan that I get without a room fits, or I get no plan, I get exactly that answer.
+18. If that plan doesn't fit, I'm told its length, and asking again with that room gets me the plan. I'm told that a sequence needs that many inputs only if no shorter one exists.
 
 ## Other rules
 - A forbidden move is one input in one state. The table still needs a valid entry there, which is never used.

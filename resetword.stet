@@ -12,7 +12,8 @@ import ./src/homeward { lead_home, quick_home_answer }
 import ./src/machine as machines { as_set, is_ascending }
 import ./src/merging {
   Sequence, can_join, can_join_all, can_reset, can_reset_at_once, can_reset_safely, has_way_home,
-  joined_by_hand, joined_in_a_home, joins, matches_repeating, needs, no_traps_anywhere, no_traps_if_reset, same_resets,
+  joined_by_hand, joined_in_a_home, joins, matches_repeating, needs, no_traps_anywhere,
+  no_traps_if_reset, same_resets,
 }
 import ./src/pairs { Pairs, too_large }
 import ./src/plan as plans { follow, for_same_starts }
@@ -164,7 +165,9 @@ pub fn find_reset(machine: Machine, starts: [State], effort: Size = default_effo
   }
 
   // It's never longer than repeating one input until the starts merge.
-  claim if succeeds { matches_repeating(machine, :anywhere, starts, result.length()) }
+  claim if succeeds {
+    matches_repeating(machine, :anywhere, starts, result.length())
+  }
 
   // An effort of 0 gives the quick answer, and no effort gives a longer one.
   claim if succeeds and result is not :never_merge(_, _) {

@@ -155,8 +155,13 @@ test "it can be impossible though every two starts can be merged" {
 test "the search finds a way where the quick answer falls into a trap" {
   // Input 0 merges 0 and 1 at once, but strands 2 in state 3. Input 1 takes the long way round.
   machine = Machine([[0, 0], [0, 4], [3, 1], [3, 3], [4, 0]])
-  expect find_reset(machine, [0, 1, 2], effort: 0) == :undecided
+  expect find_reset(machine, [0, 1, 2], effort: 0) is :best_found(plan) and plan.inputs == [1, 1, 1]
   expect find_reset(machine, [0, 1, 2]) is :shortest(plan) and plan.inputs.size == 3
+
+  // Here that way has to end with input 0, so repeating input 1 doesn't find it.
+  winding = Machine([[0, 0], [0, 4], [3, 1], [3, 3], [0, 4]])
+  expect find_reset(winding, [0, 1, 2], effort: 0) == :undecided
+  expect find_reset(winding, [0, 1, 2]) is :shortest(plan) and plan.inputs == [1, 0]
 }
 
 test "the starts have to be states, and there has to be one" {

@@ -3,6 +3,7 @@
 import ./machine { Input, Machine, State, is_ascending }
 import ./pairs { Pairs }
 import ./quick { quick_answer }
+import ./repeating { repeating_answer }
 import ./safe { safe_answer }
 import ./search { Finding, improve, shorter }
 
@@ -17,8 +18,9 @@ pub fn reset_anywhere(machine: Machine, pairs: Pairs, starts: [State], effort: S
   finding = improve(machine, pairs, starts, quick, effort)
   if finding.is_finished { return finding }
 
+  var best = shorter(take finding.inputs, repeating_answer(machine, pairs, starts))
+
   // This comes after the search, since it can take far longer than finding a short sequence does.
-  var best = take finding.inputs
   if is_stuck {
     best = shorter(best, safe_answer(machine, pairs, starts, best?.size))
   }

@@ -10,6 +10,7 @@ import ./merging {
 }
 import ./pairs { Pairs }
 import ./quick { quick_answer }
+import ./repeating { repeating_answer }
 import ./safe { safe_answer }
 import ./search { Finding, improve, shorter, works_if_any }
 
@@ -65,16 +66,14 @@ pub fn lead_home(
   is_stuck_short_of_home = quick_home is none
   known = shorter(quick_home, then_home(machine, home_pairs, starts, anywhere.inputs))
 
-  // What can't be done at all, or in fewer inputs, can't be done in a home either.
-  if anywhere.is_finished and known?.size == anywhere.inputs?.size {
-    return Finding { inputs: known, is_finished: true }
-  }
+  if is_unbeatable(known, anywhere) { return Finding { inputs: known, is_finished: true } }
 
   finding = improve(machine, home_pairs, starts, known, effort)
   if finding.is_finished { return finding }
 
+  var best = shorter(take finding.inputs, repeating_answer(machine, home_pairs, starts))
+
   // Which inputs are safe only depends on the homes if some state has no way to them.
-  var best = take finding.inputs
   if is_stuck_short_of_home and has_dead_ends(machine, home_pairs) {
     safe = safe_answer(machine, home_pairs, starts, best?.size)
     best = shorter(best, then_home(machine, home_pairs, starts, safe))
@@ -85,7 +84,12 @@ pub fn lead_home(
     best = shorter(best, then_home(machine, home_pairs, starts, safe))
   }
 
-  Finding { inputs: best, is_finished: false }
+  Finding { is_finished: is_unbeatable(best, anywhere), inputs: best }
+}
+
+// What can't be done at all, or in fewer inputs, can't be done in a home either.
+fn is_unbeatable(inputs: List<Input>?, anywhere: Finding) -> Bool {
+  anywhere.is_finished and inputs?.size == anywhere.inputs?.size
 }
 
 fn has_dead_ends(machine: Machine, home_pairs: Pairs) -> Bool {

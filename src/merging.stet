@@ -91,7 +91,12 @@ pub spec fn can_reset_safely(machine: Machine, goal: Goal) -> Bool {
 }
 
 // Whether the first `count` inputs are all the same one, and merge the states.
-pub spec fn merges_by_repeating(machine: Machine, states: [Int], inputs: [Int], count: Int) -> Bool {
+pub spec fn merges_by_repeating(
+  machine: Machine,
+  states: [Int],
+  inputs: [Int],
+  count: Int,
+) -> Bool {
   0 <= count <= inputs.size
     and (every at in 0..count { inputs[at] == inputs[0] })
     and resets(machine, :anywhere, states, inputs[..count])

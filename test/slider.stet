@@ -11,8 +11,7 @@ const fewest_inputs = 4498
 
 fn expect_ends_home(rows: [List<State>], outcome: HomeOutcome) {
   :shortest(plan) | :best_found(plan) = outcome else panic("no plan")
-  if plan.inputs.size > fewest_inputs + 1 { panic("the plan has {plan.inputs.size} inputs") }
-  if outcome is :shortest(_) and plan.inputs.size != fewest_inputs { panic("it isn't shortest") }
+  if plan.inputs.size != fewest_inputs { panic("the plan has {plan.inputs.size} inputs") }
   if plan.final_state != home { panic("the plan names another state") }
 
   for start in 0..size {

@@ -32,6 +32,13 @@ test "so is a short one, and that fits a room of its length" {
     == :as_usual(outcome)
 }
 
+test "driving to a stop is called shortest if nothing beats it even without homes" {
+  // This effort finishes the search without homes, but not the one with them.
+  machine = slider(100)
+  expect find_reset_to_within(machine, machine.states(), [99], room: 98, effort: 100_000)
+    == :no_sequence_fits(99)
+}
+
 // These stop the search before it starts, in a narrow sweep and in a wide one.
 const efforts: List<Size> = [0, 500, 5000, 50_000]
 

@@ -103,15 +103,15 @@ test "a home can make a slider's plan too long" {
     and plan.final_state == 3
 }
 
-test "with no search, a slider's way home has 7 inputs, and 5 or 6 aren't ruled out" {
+test "with no search, a slider's way home has 5 inputs, and fewer aren't ruled out" {
   machine = Machine(slider)
   outcome = find_reset_to_within(machine, machine.states(), [3], room: 7, effort: 0)
   expect outcome == :as_usual(find_reset_to(machine, machine.states(), [3], effort: 0))
   expect outcome is :as_usual(:best_found(plan))
-    and plan.inputs == [0, 0, 0, 0, 1, 1, 1]
+    and plan.inputs == [1, 1, 1, 1, 0]
     and plan.final_state == 3
-  expect find_reset_to_within(machine, machine.states(), [3], each(0..7), effort: 0)
-    == :none_found_to_fit(7)
+  expect find_reset_to_within(machine, machine.states(), [3], each(0..5), effort: 0)
+    == :none_found_to_fit(5)
 }
 
 test "a single start needs room for its shortest way home, at any effort" {
