@@ -413,6 +413,9 @@ pub fn find_reset_within(
     }
   }
 
+  // Possibilities are only worked out for a plan that fits.
+  claim before follow(_, _, inputs) { inputs.size <= room }
+
   // No plan overruns the room, and no sequence that fits is ever denied.
   claim if succeeds and result is :as_usual(:shortest(plan) | :best_found(plan)) {
     plan.inputs.size <= room
@@ -464,6 +467,9 @@ pub fn find_reset_to_within(
       else => result == :as_usual(usual)
     }
   }
+
+  // Possibilities are only worked out for a plan that fits.
+  claim before follow(_, _, inputs) { inputs.size <= room }
 
   // No plan overruns the room, and no sequence that fits is ever denied.
   claim if succeeds and result is :as_usual(:shortest(plan) | :best_found(plan)) {
