@@ -25,6 +25,7 @@ If I gave a room, which is the most inputs that a plan may have, these hold too:
 16. A plan that I'm given never has more inputs than my room. This comes before the plans that rules 7, 8, 9, 11, 13 and 14 promise.
 17. If the plan that I get without a room fits, or I get no plan, I get exactly that answer.
 18. If that plan doesn't fit, I'm told its length, and asking again with that room gets me the plan. I'm told that a sequence needs that many inputs only if no shorter one exists.
+19. A plan that's withheld takes no memory for its possibilities.
 
 ## Other rules
 - A forbidden move is one input in one state. The table still needs a valid entry there, which is never used.

@@ -18,6 +18,7 @@ import ./src/merging {
 import ./src/pairs { Pairs, too_large }
 import ./src/plan as plans { follow, for_same_starts }
 import ./src/quick { quick_answer }
+import ./src/search { Finding }
 
 pub type State = machines.State
 pub type Input = machines.Input
@@ -199,16 +200,34 @@ pub fn find_reset(machine: Machine, starts: [State], effort: Size = default_effo
 fn outcome_for(machine: Machine, states: [State], effort: Size) -> Outcome {
   proved require states.size > 0 and machine.has_states(states) and is_ascending(states)
 
+  outcome_from(machine, states, draft_for(machine, states, effort))
+}
+
+// An answer whose plan is still just its inputs. The possibilities can take a hundred times as much
+// memory, so they wait until the plan is known to fit.
+type Draft<Answer> = fault(Answer) | searched(Finding)
+
+fn draft_for(machine: Machine, states: [State], effort: Size) -> Draft<Outcome> {
+  proved require states.size > 0 and machine.has_states(states) and is_ascending(states)
+
   pairs = Pairs.of(machine)
-  if pairs.unmergeable(states) is some((a, b)) { return :never_merge(a, b) }
+  if pairs.unmergeable(states) is some((a, b)) { return :fault(:never_merge(a, b)) }
+  :searched(reset_anywhere(machine, pairs, states, effort))
+}
 
-  finding = reset_anywhere(machine, pairs, states, effort)
-  inputs = finding.inputs else {
-    return if finding.is_finished { :impossible } else { :undecided }
+fn outcome_from(machine: Machine, states: [State], take draft: Draft<Outcome>) -> Outcome {
+  match take draft {
+    :fault(outcome) => outcome
+    :searched(Finding { inputs: none, is_finished }) => if is_finished {
+      :impossible
+    } else {
+      :undecided
+    }
+    :searched(Finding { inputs: some(inputs), is_finished }) => {
+      plan = follow(machine, states, inputs) else never
+      if is_finished { :shortest(plan) } else { :best_found(plan) }
+    }
   }
-
-  plan = follow(machine, states, inputs) else never
-  if finding.is_finished { :shortest(plan) } else { :best_found(plan) }
 }
 
 // Like `find_reset`, but the one state that the machine ends in has to be one of the homes.
@@ -366,23 +385,46 @@ fn home_outcome_for(
     joined_by_hand(machine, goal, states, first.inputs, first.final_state)
   }
 
+  home_outcome_from(machine, states, home_draft_for(machine, states, homes, effort))
+}
+
+fn home_draft_for(
+  machine: Machine,
+  states: [State],
+  homes: [State],
+  effort: Size,
+) -> Draft<HomeOutcome> {
+  proved require states.size > 0 and machine.has_states(states) and is_ascending(states)
+
   pairs = Pairs.of(machine)
-  if pairs.unmergeable(states) is some((a, b)) { return :never_merge(a, b) }
+  if pairs.unmergeable(states) is some((a, b)) { return :fault(:never_merge(a, b)) }
 
   home_pairs = Pairs.of(machine, :one_of(homes))
   for start in states {
-    if not home_pairs.has_way_home(start) { return :no_way_home(start) }
+    if not home_pairs.has_way_home(start) { return :fault(:no_way_home(start)) }
   }
 
-  if home_pairs.unmergeable(states) is some((a, b)) { return :never_home_together(a, b) }
+  if home_pairs.unmergeable(states) is some((a, b)) { return :fault(:never_home_together(a, b)) }
+  :searched(lead_home(machine, pairs, home_pairs, states, effort))
+}
 
-  finding = lead_home(machine, pairs, home_pairs, states, effort)
-  inputs = finding.inputs else {
-    return if finding.is_finished { :impossible } else { :undecided }
+fn home_outcome_from(
+  machine: Machine,
+  states: [State],
+  take draft: Draft<HomeOutcome>,
+) -> HomeOutcome {
+  match take draft {
+    :fault(outcome) => outcome
+    :searched(Finding { inputs: none, is_finished }) => if is_finished {
+      :impossible
+    } else {
+      :undecided
+    }
+    :searched(Finding { inputs: some(inputs), is_finished }) => {
+      plan = follow(machine, states, inputs) else never
+      if is_finished { :shortest(plan) } else { :best_found(plan) }
+    }
   }
-
-  plan = follow(machine, states, inputs) else never
-  if finding.is_finished { :shortest(plan) } else { :best_found(plan) }
 }
 
 // Like `find_reset`, but it never gives a plan that has more than `room` inputs.
@@ -428,12 +470,9 @@ pub fn find_reset_within(
   check_starts(machine, starts)
   check_room(room)
 
-  outcome = find_reset(machine, starts, effort)
-  match outcome {
-    :shortest(plan) if plan.inputs.size > room => :no_sequence_fits(plan.inputs.size)
-    :best_found(plan) if plan.inputs.size > room => :none_found_to_fit(plan.inputs.size)
-    else => :as_usual(outcome)
-  }
+  states = as_set(starts)
+  draft = draft_for(machine, states, effort)
+  draft.overrun(room) else :as_usual(outcome_from(machine, states, draft))
 }
 
 // Like `find_reset_to`, but it never gives a plan that has more than `room` inputs.
@@ -484,12 +523,17 @@ pub fn find_reset_to_within(
   check_homes(machine, homes)
   check_room(room)
 
-  outcome = find_reset_to(machine, starts, homes, effort)
-  match outcome {
-    :shortest(plan) if plan.inputs.size > room => :no_sequence_fits(plan.inputs.size)
-    :best_found(plan) if plan.inputs.size > room => :none_found_to_fit(plan.inputs.size)
-    else => :as_usual(outcome)
-  }
+  states = as_set(starts)
+  draft = home_draft_for(machine, states, as_set(homes), effort)
+  draft.overrun(room) else :as_usual(home_outcome_from(machine, states, draft))
+}
+
+// Returns what to say in place of a plan that has more than `room` inputs.
+fn Draft.overrun(self, room: Int) -> RoomOutcome<Answer>? {
+  :searched(finding) = self else return none
+  length = try finding.inputs?.size
+  if length <= room { return none }
+  if finding.is_finished { :no_sequence_fits(length) } else { :none_found_to_fit(length) }
 }
 
 fn check_starts(machine: Machine, starts: [State]) fails StartsError {

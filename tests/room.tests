@@ -55,6 +55,11 @@ test "an unfinished search doesn't say that no sequence fits" {
   expect find_reset_within(machine, machine.states(), room: 25) is :as_usual(:shortest(_))
 }
 
+test "with no search, a wheel's plan is one input too long for a room that the shortest fits" {
+  machine = Machine(wheel)
+  expect find_reset_within(machine, machine.states(), room: 9, effort: 0) == :none_found_to_fit(10)
+}
+
 test "where there's no plan, the room makes no difference" {
   room = each(0, 100)
   expect find_reset_within(Machine([[0], [1]]), [0, 1], room) == :as_usual(:never_merge(0, 1))
