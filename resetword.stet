@@ -6,19 +6,18 @@ pub module
 must only panic explicitly
 must terminate
 
-import ./src/anywhere { reset_anywhere }
+import ./src/anywhere { quick_length, reset_anywhere }
 import ./src/goal { Goal }
-import ./src/homeward { lead_home, quick_home_answer }
+import ./src/homeward { lead_home, quick_home_length }
 import ./src/machine as machines { as_set, is_ascending }
 import ./src/merging {
   Sequence, can_join, can_join_all, can_reset, can_reset_at_once, can_reset_safely, has_way_home,
   joined_by_hand, joined_in_a_home, joins, matches_repeating, needs, no_traps_anywhere,
-  no_traps_if_reset, same_resets,
+  no_traps_if_reset, have_ways_home, reset_if_safe, same_repeating, anywhere_is_home, same_resets,
 }
 import ./src/pairs { Pairs, too_large }
 import ./src/plan as plans { follow, for_same_starts }
-import ./src/quick { quick_answer }
-import ./src/search { Finding }
+import ./src/search { Finding, improves_on, works_if_any }
 
 pub type State = machines.State
 pub type Input = machines.Input
@@ -172,16 +171,8 @@ pub fn find_reset(machine: Machine, starts: [State], effort: Size = default_effo
 
   // An effort of 0 gives the quick answer, and no effort gives a longer one.
   claim if succeeds and result is not :never_merge(_, _) {
-    quick = quick_answer(machine, Pairs.of(machine), as_set(starts))
-    if result is :shortest(plan) | :best_found(plan) {
-      if quick is some(inputs) {
-        plan.inputs.size <= inputs.size and (effort > 0 or plan.inputs == inputs)
-      } else {
-        effort > 0
-      }
-    } else {
-      quick is none
-    }
+    quick = quick_length(machine, Pairs.of(machine), as_set(starts))
+    improves_on(result.length(), result is :shortest(_) | :impossible, quick, effort)
   }
 
   // Only the set of starts matters.
@@ -191,7 +182,9 @@ pub fn find_reset(machine: Machine, starts: [State], effort: Size = default_effo
   proof no_traps_if_reset(machine, :anywhere)
   states = as_set(starts)
   outcome = outcome_for(machine, states, effort)
-
+  proof anywhere_is_home(machine)
+  proof reset_if_safe(machine, :anywhere, states)
+  proof same_repeating(machine, :anywhere, states, starts, outcome.length())
   outcome
 }
 
@@ -209,6 +202,8 @@ type Draft<Answer> = fault(Answer) | searched(Finding)
 
 fn draft_for(machine: Machine, states: [State], effort: Size) -> Draft<Outcome> {
   proved require states.size > 0 and machine.has_states(states) and is_ascending(states)
+  claim result.is_true_of(machine, :anywhere, states)
+  claim if result is :fault(outcome) { outcome is :never_merge(_, _) }
 
   pairs = Pairs.of(machine)
   if pairs.unmergeable(states) is some((a, b)) { return :fault(:never_merge(a, b)) }
@@ -216,6 +211,8 @@ fn draft_for(machine: Machine, states: [State], effort: Size) -> Draft<Outcome> 
 }
 
 fn outcome_from(machine: Machine, states: [State], take draft: Draft<Outcome>) -> Outcome {
+  proved require states.size > 0 and machine.has_states(states) and draft.works(machine, states)
+
   match take draft {
     :fault(outcome) => outcome
     :searched(Finding { inputs: none, is_finished }) => if is_finished {
@@ -298,16 +295,8 @@ pub fn find_reset_to(
   claim if succeeds { matches_repeating(machine, goal, starts, result.length()) }
 
   // An effort of 0 gives the quick answer, and no effort gives a longer one.
-  claim if succeeds and not result.is_fault() and as_set(starts).size > 1 {
-    quick = quick_answer(machine, Pairs.of(machine), as_set(starts))
-    result.improves_on(
-      if goal.accepts_all_of(machine) {
-        quick
-      } else {
-        quick_home_answer(machine, Pairs.of(machine, goal), as_set(starts), quick)
-      },
-      effort,
-    )
+  claim if succeeds {
+    result.improves_on_quick(machine, goal, as_set(starts), effort)
   }
 
   // Only the sets of starts and homes matter.
@@ -321,6 +310,7 @@ pub fn find_reset_to(
   states = as_set(starts)
   outcome = home_outcome_for(machine, states, as_set(homes), effort)
   proof same_resets(machine, goal, states, starts)
+  proof same_repeating(machine, goal, states, starts, outcome.length())
   prove if states.size > 1 { states[0] != states[1] }
   proof if outcome is :shortest(plan) | :best_found(plan) {
     for_same_starts(plan, machine, states, starts)
@@ -345,16 +335,10 @@ fn home_outcome_for(
     result.keeps_up_with(without_homes, machine, goal)
   }
 
-  claim if not result.is_fault() and states.size > 1 {
-    quick = quick_answer(machine, Pairs.of(machine), states)
-    result.improves_on(
-      if goal.accepts_all_of(machine) {
-        quick
-      } else {
-        quick_home_answer(machine, Pairs.of(machine, goal), states, quick)
-      },
-      effort,
-    )
+  claim result.improves_on_quick(machine, goal, states, effort)
+  claim matches_repeating(machine, goal, states, result.length())
+  claim if can_reset_safely(machine, goal) and have_ways_home(machine, goal, states) {
+    result is :shortest(_) | :best_found(_)
   }
 
   claim if result is :shortest(plan) | :best_found(plan) {
@@ -380,6 +364,7 @@ fn home_outcome_for(
 
   proof no_traps_if_reset(machine, goal)
   proof no_traps_anywhere(machine, goal)
+  proof reset_if_safe(machine, goal, states)
   proof if goal.accepts_all_of(machine) { joined_in_a_home(machine, goal) }
   proof if outcome_for(machine, states, effort) returns :shortest(first) | :best_found(first) {
     joined_by_hand(machine, goal, states, first.inputs, first.final_state)
@@ -395,6 +380,8 @@ fn home_draft_for(
   effort: Size,
 ) -> Draft<HomeOutcome> {
   proved require states.size > 0 and machine.has_states(states) and is_ascending(states)
+  claim result.is_true_of(machine, Goal.one_of(homes), states)
+  claim if result is :fault(outcome) { outcome.is_fault() }
 
   pairs = Pairs.of(machine)
   if pairs.unmergeable(states) is some((a, b)) { return :fault(:never_merge(a, b)) }
@@ -413,6 +400,8 @@ fn home_outcome_from(
   states: [State],
   take draft: Draft<HomeOutcome>,
 ) -> HomeOutcome {
+  proved require states.size > 0 and machine.has_states(states) and draft.works(machine, states)
+
   match take draft {
     :fault(outcome) => outcome
     :searched(Finding { inputs: none, is_finished }) => if is_finished {
@@ -559,6 +548,18 @@ spec fn is_first_outside(machine: Machine, states: [Int], state: Int) -> Bool {
     and any at in 0..states.size { states[at] == state and machine.has_states(states[..at]) }
 }
 
+spec fn Draft.is_true_of(self, machine: Machine, goal: Goal, states: [Int]) -> Bool {
+  if self is :searched(finding) { finding.is_true_of(machine, goal, states) } else { true }
+}
+
+spec fn Draft.works(self, machine: Machine, states: [Int]) -> Bool {
+  if self is :searched(finding) {
+    works_if_any(machine, :anywhere, states, finding.inputs)
+  } else {
+    true
+  }
+}
+
 spec fn Outcome.length(self) -> Int? {
   if self is :shortest(plan) | :best_found(plan) { plan.inputs.size } else { none }
 }
@@ -619,11 +620,18 @@ spec fn HomeOutcome.is_same_as(self, other: Outcome) -> Bool {
   }
 }
 
-// Whether it's no longer than the quick answer, and with no effort is just as long.
-spec fn HomeOutcome.improves_on(self, quick: List<Int>?, effort: Int) -> Bool {
-  :shortest(plan) | :best_found(plan) = self else return quick is none
-  inputs = quick else return effort > 0
-  plan.inputs.size <= inputs.size and (effort > 0 or plan.inputs.size == inputs.size)
+spec fn HomeOutcome.improves_on_quick(
+  self,
+  machine: Machine,
+  goal: Goal,
+  states: [Int],
+  effort: Int,
+) -> Bool {
+  require states.size > 0 and machine.has_states(states) and is_ascending(states)
+
+  if @is_fault() { return true }
+  quick = quick_home_length(machine, Pairs.of(machine), Pairs.of(machine, goal), states)
+  improves_on(@length(), self is :shortest(_) | :impossible, quick, effort)
 }
 
 spec fn HomeOutcome.is_fault(self) -> Bool {

@@ -1,18 +1,50 @@
 // Finds a sequence that may end in any state.
 
 import ./machine { Input, Machine, State, is_ascending }
+import ./merging {
+  anywhere_is_home, can_reset_at_once, can_reset_safely, clear_if_no_traps, has_no_traps,
+  matches_repeating, merges_by_repeating, reset_if_safe,
+}
 import ./pairs { Pairs }
 import ./quick { quick_answer }
 import ./repeating { repeating_answer }
-import ./safe { safe_answer }
-import ./search { Finding, improve, shorter }
+import ./safe { safe_answer, safe_sequence }
+import ./search { Finding, improve, improves_on, least, shorter }
 
 pub fn reset_anywhere(machine: Machine, pairs: Pairs, starts: [State], effort: Size) -> Finding {
   proved require pairs.are_for(machine, :anywhere)
     and starts.size > 0
     and machine.has_states(starts)
     and is_ascending(starts)
+  claim result.is_true_of(machine, :anywhere, starts)
+  claim if starts.size == 1 { result.is_finished }
+  claim if can_reset_at_once(machine, :anywhere, starts) {
+    result.inputs is some(inputs) and inputs.size <= 1
+  }
 
+  claim if has_no_traps(machine, :anywhere) or can_reset_safely(machine, :anywhere) {
+    result.inputs is not none
+  }
+
+  claim matches_repeating(machine, :anywhere, starts, result.inputs?.size)
+  claim improves_on(
+    result.inputs?.size,
+    result.is_finished,
+    quick_length(machine, pairs, starts),
+    effort,
+  )
+
+  // The sequence is the search's, or else it repeats one input, or else it's the safe answer.
+  claim if result.inputs is some(inputs) {
+    first = quick_answer(machine, pairs, starts)
+    inputs == improve(machine, pairs, starts, first, effort).inputs
+      or merges_by_repeating(machine, starts, inputs, inputs.size)
+      or (first is none and inputs == safe_sequence(machine, pairs, starts))
+  }
+
+  proof clear_if_no_traps(machine, starts)
+  proof anywhere_is_home(machine)
+  proof reset_if_safe(machine, :anywhere, starts)
   quick = quick_answer(machine, pairs, starts)
   is_stuck = quick is none
   finding = improve(machine, pairs, starts, quick, effort)
@@ -26,4 +58,13 @@ pub fn reset_anywhere(machine: Machine, pairs: Pairs, starts: [State], effort: S
   }
 
   Finding { inputs: best, is_finished: false }
+}
+
+// How many inputs an effort of 0 gives.
+pub spec fn quick_length(machine: Machine, pairs: Pairs, starts: [Int]) -> Int? {
+  require pairs.are_for(machine, :anywhere) and machine.has_states(starts) and is_ascending(starts)
+
+  if starts.size <= 1 { return 0 }
+  quick = quick_answer(machine, pairs, starts) else safe_sequence(machine, pairs, starts)
+  least(quick?.size, repeating_answer(machine, pairs, starts)?.size)
 }

@@ -1,18 +1,21 @@
 // Finds a sequence that ends in a home. It first does what a caller would do by hand, which is to
 // reset the machine anywhere and walk home from there, and then searches for something shorter.
 
-import ./anywhere { reset_anywhere }
+import ./anywhere { quick_length, reset_anywhere }
 import ./goal { Goal }
 import ./machine { Input, Machine, State, broken, confined, image, is_ascending }
 import ./merging {
-  Sequence, can_join, can_reset, can_reset_at_once, has_no_traps, in_two_parts, joins, needs,
-  no_traps_anywhere, resets, same_in_whole, stays_broken, stays_in_table,
+  Sequence, can_join, can_reset, can_reset_at_once, can_reset_safely, clear_if_no_traps,
+  has_no_dead_ends, has_no_traps, has_way_home, have_ways_home, matches_repeating,
+  merges_by_repeating, anywhere_is_home, no_dead_ends_if_all_homes, reset_if_safe, safe_anywhere,
+  in_two_parts, joins, needs, no_traps_anywhere, resets, same_in_whole, stays_broken,
+  stays_in_table,
 }
 import ./pairs { Pairs }
 import ./quick { quick_answer }
 import ./repeating { repeating_answer }
-import ./safe { safe_answer }
-import ./search { Finding, improve, shorter, works_if_any }
+import ./safe { safe_answer, safe_sequence }
+import ./search { Finding, improve, improves_on, is_at_most, least, shorter, works_if_any }
 
 // `pairs` are for ending anywhere, and `home_pairs` say where the homes are. Each of the two
 // searches gets all of the effort, so the first finds just what it would without homes.
@@ -23,68 +26,144 @@ pub fn lead_home(
   starts: [State],
   effort: Size,
 ) -> Finding {
+  spec goal = home_pairs.goal
+
   proved require pairs.are_for(machine, :anywhere) and is_question(machine, home_pairs, starts)
-  claim result.is_true_of(machine, home_pairs.goal, starts)
+  claim result.is_true_of(machine, goal, starts)
   claim if starts.size == 1 { result.is_finished }
-  claim if can_reset_at_once(machine, home_pairs.goal, starts) {
+  claim if can_reset_at_once(machine, goal, starts) {
     result.inputs is some(inputs) and inputs.size <= 1
   }
 
-  claim if has_no_traps(machine, home_pairs.goal) { result.inputs is not none }
-
-  // It's never worse than by hand, and if every state is a home it's just the same.
-  spec without_homes = reset_anywhere(machine, pairs, starts, effort)
-  claim matches_by_hand(machine, home_pairs.goal, starts[0], without_homes.inputs, result.inputs)
-  claim if home_pairs.goal.accepts_all_of(machine) { result == without_homes }
-
-  // An effort of 0 gives the quick answer, and no effort gives a longer one.
-  claim if starts.size > 1 and not home_pairs.goal.accepts_all_of(machine) {
-    at_once = quick_home_answer(machine, home_pairs, starts, quick_answer(machine, pairs, starts))
-    result.is_no_worse_than(at_once) and (effort > 0 or result.inputs?.size == at_once?.size)
+  claim if has_no_traps(machine, goal) { result.inputs is not none }
+  claim if can_reset_safely(machine, goal) and have_ways_home(machine, goal, starts) {
+    result.inputs is not none
   }
 
-  proof no_traps_anywhere(machine, home_pairs.goal)
+  claim matches_repeating(machine, goal, starts, result.inputs?.size)
+
+  // It's never worse than by hand, and if every state is a home it's just the same.
+  claim if reset_anywhere(machine, pairs, starts, effort) returns without_homes {
+    matches_by_hand(machine, goal, starts[0], without_homes.inputs, result.inputs)
+      and (not goal.accepts_all_of(machine) or result == without_homes)
+  }
+
+  claim improves_on(
+    result.inputs?.size,
+    result.is_finished,
+    quick_home_length(machine, pairs, home_pairs, starts),
+    effort,
+  )
+
+  proof no_traps_anywhere(machine, goal)
+  proof safe_anywhere(machine, goal)
 
   // A second search could do better than the first, and the answer has to be the same.
   if is_every_state_home(machine, home_pairs) {
-    return reset_anywhere(machine, pairs, starts, effort)
+    proof no_dead_ends_if_all_homes(machine, goal)
+    finding = reset_anywhere(machine, pairs, starts, effort)
+    proof bounds_every_goal(machine, goal, starts, finding)
+    return finding
   }
 
+  proof clear_if_no_traps(machine, starts)
   quick = quick_answer(machine, pairs, starts)
   anywhere = improve(machine, pairs, starts, quick, effort)
+  proof bounds_every_goal(machine, goal, starts, anywhere)
 
-  proof if anywhere.inputs is some(inputs) {
-    stays_in_table(machine, starts[0], inputs)
-    spec end = machine.run(starts[0], inputs)
-    prove if has_no_traps(machine, home_pairs.goal) { can_join(machine, home_pairs.goal, end, end) }
-  }
-
-  proof bounds_every_goal(machine, home_pairs.goal, starts, anywhere)
-
-  // The first search's sequence is the shorter, but it may end farther from home.
   quick_home = quick_home_answer(machine, home_pairs, starts, quick)
   is_stuck_short_of_home = quick_home is none
-  known = shorter(quick_home, then_home(machine, home_pairs, starts, anywhere.inputs))
+  finding = search_home(machine, home_pairs, starts, quick_home, anywhere, effort)
+  proof reset_if_safe(machine, goal, starts)
+  proof if reset_anywhere(machine, pairs, starts, effort) returns without_homes {
+    unbeaten_by_hand(machine, goal, starts, without_homes.inputs, finding)
+  }
 
-  if is_unbeatable(known, anywhere) { return Finding { inputs: known, is_finished: true } }
-
-  finding = improve(machine, home_pairs, starts, known, effort)
   if finding.is_finished { return finding }
 
   var best = shorter(take finding.inputs, repeating_answer(machine, home_pairs, starts))
 
   // Which inputs are safe only depends on the homes if some state has no way to them.
   if is_stuck_short_of_home and has_dead_ends(machine, home_pairs) {
-    safe = safe_answer(machine, home_pairs, starts, best?.size)
-    best = shorter(best, then_home(machine, home_pairs, starts, safe))
+    best = or_safely(machine, home_pairs, home_pairs, starts, best)
   }
 
-  if quick is none {
-    safe = safe_answer(machine, pairs, starts, best?.size)
-    best = shorter(best, then_home(machine, home_pairs, starts, safe))
+  // The plan without homes may be this one.
+  if quick is none { best = or_safely(machine, pairs, home_pairs, starts, best) }
+
+  proof if reset_anywhere(machine, pairs, starts, effort) returns without_homes {
+    repeating_by_hand(machine, goal, starts, without_homes.inputs, best)
   }
 
   Finding { is_finished: is_unbeatable(best, anywhere), inputs: best }
+}
+
+// Searches for something shorter than both `quick_home` and going home from where `anywhere` ends.
+fn search_home(
+  machine: Machine,
+  home_pairs: Pairs,
+  starts: [State],
+  take quick_home: List<Input>?,
+  anywhere: Finding,
+  effort: Size,
+) -> Finding {
+  spec goal = home_pairs.goal
+
+  proved require is_question(machine, home_pairs, starts)
+    and works_if_any(machine, goal, starts, quick_home)
+    and anywhere.is_true_of(machine, :anywhere, starts)
+  claim result.is_true_of(machine, goal, starts)
+  claim if starts.size == 1 { result.is_finished }
+  claim matches_by_hand(machine, goal, starts[0], anywhere.inputs, result.inputs)
+  claim if has_no_dead_ends(machine, goal) and anywhere.inputs is not none {
+    result.inputs is not none
+  }
+
+  spec to_beat =
+    least((old quick_home)?.size, length_home(machine, home_pairs, starts[0], anywhere.inputs))
+  claim is_at_most(result.inputs?.size, to_beat)
+  claim if effort == 0 and starts.size > 1 { result.inputs?.size == to_beat }
+
+  proof bounds_every_goal(machine, goal, starts, anywhere)
+
+  // The first search's sequence is the shorter, but it may end farther from home.
+  known = shorter(quick_home, then_home(machine, home_pairs, starts, anywhere.inputs))
+  if is_unbeatable(known, anywhere) { return Finding { inputs: known, is_finished: true } }
+  improve(machine, home_pairs, starts, known, effort)
+}
+
+// Returns `known`, unless it's shorter to merge the starts by safe inputs and then go home.
+// `safe_pairs` are for the goal that the inputs are safe for.
+fn or_safely(
+  machine: Machine,
+  safe_pairs: Pairs,
+  home_pairs: Pairs,
+  starts: [State],
+  take known: List<Input>?,
+) -> List<Input>? {
+  spec goal = home_pairs.goal
+  spec sequence = safe_sequence(machine, safe_pairs, starts)
+
+  proved require is_question(machine, home_pairs, starts)
+    and starts.size > 1
+    and safe_pairs.are_for(machine, safe_pairs.goal)
+    and works_if_any(machine, goal, starts, known)
+  claim works_if_any(machine, goal, starts, result)
+  claim result?.size
+    == least((old known)?.size, length_home(machine, home_pairs, starts[0], sequence))
+  claim matches_by_hand(machine, goal, starts[0], sequence, result)
+  claim if can_reset_safely(machine, safe_pairs.goal)
+      and (if safe_pairs.goal == goal {
+        have_ways_home(machine, goal, starts)
+      } else {
+        safe_pairs.goal is :anywhere and has_no_dead_ends(machine, goal)
+      }) {
+    result is not none
+  }
+
+  proof anywhere_is_home(machine)
+  safe = safe_answer(machine, safe_pairs, starts, known?.size)
+  shorter(known, then_home(machine, home_pairs, starts, safe))
 }
 
 // What can't be done at all, or in fewer inputs, can't be done in a home either.
@@ -94,6 +173,7 @@ fn is_unbeatable(inputs: List<Input>?, anywhere: Finding) -> Bool {
 
 fn has_dead_ends(machine: Machine, home_pairs: Pairs) -> Bool {
   proved require home_pairs.are_for(machine, home_pairs.goal)
+  claim result == not has_no_dead_ends(machine, home_pairs.goal)
 
   machine.states().any(state => not home_pairs.has_way_home(state))
 }
@@ -109,7 +189,8 @@ fn is_every_state_home(machine: Machine, home_pairs: Pairs) -> Bool {
   true
 }
 
-// Returns the sequence that an effort of 0 gives. `quick` is the quick answer without homes.
+// Returns the sequence that the search for a home starts from. `quick` is the quick answer without
+// homes.
 pub fn quick_home_answer(
   machine: Machine,
   home_pairs: Pairs,
@@ -119,10 +200,7 @@ pub fn quick_home_answer(
   proved require is_question(machine, home_pairs, starts)
     and works_if_any(machine, :anywhere, starts, quick)
   claim works_if_any(machine, home_pairs.goal, starts, result)
-  claim if then_home(machine, home_pairs, starts, quick) is some(by_hand) {
-    result is some(inputs) and inputs.size <= by_hand.size
-  }
-
+  claim is_at_most(result?.size, length_home(machine, home_pairs, starts[0], quick))
   claim if can_reset_at_once(machine, home_pairs.goal, starts) {
     result is some(inputs) and inputs.size <= 1
   }
@@ -178,6 +256,8 @@ fn then_home(
     and works_if_any(machine, :anywhere, starts, reset)
   claim works_if_any(machine, home_pairs.goal, starts, result)
   claim matches_by_hand(machine, home_pairs.goal, starts[0], reset, result)
+  claim result?.size == length_home(machine, home_pairs, starts[0], reset)
+  claim if has_no_dead_ends(machine, home_pairs.goal) and reset is not none { result is not none }
 
   inputs = try reset
   var state = starts[0]
@@ -204,6 +284,46 @@ spec fn is_question(machine: Machine, home_pairs: Pairs, starts: [Int]) -> Bool 
     and starts.size > 0
     and machine.has_states(starts)
     and is_ascending(starts)
+}
+
+// How many inputs an effort of 0 gives.
+pub spec fn quick_home_length(
+  machine: Machine,
+  pairs: Pairs,
+  home_pairs: Pairs,
+  starts: [Int],
+) -> Int? {
+  require pairs.are_for(machine, :anywhere) and is_question(machine, home_pairs, starts)
+
+  if starts.size == 1 or home_pairs.goal.accepts_all_of(machine) {
+    return quick_length(machine, pairs, starts)
+  }
+
+  quick = quick_answer(machine, pairs, starts)
+  quick_home = quick_home_answer(machine, home_pairs, starts, quick)
+  var length = least(quick_home?.size, repeating_answer(machine, home_pairs, starts)?.size)
+  if quick_home is none and not has_no_dead_ends(machine, home_pairs.goal) {
+    length = least(
+      length,
+      length_home(machine, home_pairs, starts[0], safe_sequence(machine, home_pairs, starts)),
+    )
+  }
+
+  if quick is none {
+    length = least(
+      length,
+      length_home(machine, home_pairs, starts[0], safe_sequence(machine, pairs, starts)),
+    )
+  }
+
+  length
+}
+
+// How many inputs the reset has together with the shortest way home from where it ends.
+spec fn length_home(machine: Machine, home_pairs: Pairs, start: Int, reset: List<Int>?) -> Int? {
+  first = try reset
+  end = machine.run(start, first)
+  if home_pairs.have(end, end) { first.size + home_pairs.at(end, end) } else { none }
 }
 
 // Whether `found` is no longer than the reset followed by any way home from where that ends.
@@ -237,6 +357,73 @@ proof fn bounds_every_goal(machine: Machine, goal: Goal, starts: [Int], anywhere
   if anywhere.inputs is some(inputs) {
     prove every start in starts { broken <= machine.run(start, inputs) < machine.state_count } by {
       stays_in_table(machine, start, inputs)
+    }
+  }
+}
+
+// A reset and a way home from its end are together a reset that ends in a home.
+proof fn by_hand_works(machine: Machine, goal: Goal, starts: [Int], first: [Int], rest: [Int]) {
+  require starts.size > 0, resets(machine, :anywhere, starts, first)
+  require joins(machine, goal, machine.run(starts[0], first), machine.run(starts[0], first), rest)
+  claim resets(machine, goal, starts, first + rest)
+
+  prove every start in starts {
+    machine.run(start, first + rest) == machine.run(machine.run(starts[0], first), rest)
+  } by {
+    in_two_parts(machine, start, first, rest)
+  }
+}
+
+proof fn unbeaten_by_hand(
+  machine: Machine,
+  goal: Goal,
+  starts: [Int],
+  first: List<Int>?,
+  finding: Finding,
+) {
+  require starts.size > 0, finding.is_true_of(machine, goal, starts)
+  require works_if_any(machine, :anywhere, starts, first)
+  claim if finding.is_finished {
+    matches_by_hand(machine, goal, starts[0], first, finding.inputs)
+  }
+
+  if finding.is_finished and first is some(inputs) {
+    end = machine.run(starts[0], inputs)
+    prove every rest: Sequence {
+      if joins(machine, goal, end, end, rest.inputs) {
+        finding.inputs is some(found) and found.size <= inputs.size + rest.inputs.size
+      }
+    } by {
+      whole = Sequence { inputs: inputs + rest.inputs }
+      by_hand_works(machine, goal, starts, inputs, rest.inputs)
+      prove resets(machine, goal, starts, whole.inputs)
+    }
+  }
+}
+
+proof fn repeating_by_hand(
+  machine: Machine,
+  goal: Goal,
+  starts: [Int],
+  first: List<Int>?,
+  best: List<Int>?,
+) {
+  require starts.size > 0, matches_repeating(machine, goal, starts, best?.size)
+  claim if first is some(inputs) and merges_by_repeating(machine, starts, inputs, inputs.size) {
+    matches_by_hand(machine, goal, starts[0], first, best)
+  }
+
+  if first is some(inputs) and merges_by_repeating(machine, starts, inputs, inputs.size) {
+    end = machine.run(starts[0], inputs)
+    prove every rest: Sequence {
+      if joins(machine, goal, end, end, rest.inputs) {
+        best is some(found) and found.size <= inputs.size + rest.inputs.size
+      }
+    } by {
+      whole = Sequence { inputs: inputs + rest.inputs }
+      by_hand_works(machine, goal, starts, inputs, rest.inputs)
+      prove merges_by_repeating(machine, starts, whole.inputs, inputs.size)
+      prove resets(machine, goal, starts, whole.inputs)
     }
   }
 }

@@ -61,9 +61,45 @@ pub spec fn has_no_traps(machine: Machine, goal: Goal) -> Bool {
   }
 }
 
+// Some states that a machine can be kept among.
+pub spec data Haven { states: List<Int> }
+
+// Every two of them can be merged, and an input that one allows keeps them all there.
+pub spec fn Haven.is_in(self, machine: Machine) -> Bool {
+  can_join_all(machine, :anywhere, @states) and every a in @states {
+    every b in @states {
+      every input in 0..machine.input_count {
+        machine.step(a, input) == broken or @states.has(machine.step(b, input))
+      }
+    }
+  }
+}
+
+// Whether merging two of the states can never be blocked by a third, or leave it stranded.
+pub spec fn are_clear_of_traps(machine: Machine, states: [Int]) -> Bool {
+  opaque
+  any haven: Haven {
+    haven.is_in(machine) and every state in states { haven.states.has(state) }
+  }
+}
+
+pub spec fn allow_the_same_inputs(machine: Machine, states: [Int]) -> Bool {
+  every a in states {
+    every b in states {
+      every input in 0..machine.input_count {
+        machine.step(a, input) == broken or machine.step(b, input) != broken
+      }
+    }
+  }
+}
+
 // Without homes, every state in the table has one.
 pub spec fn has_way_home(machine: Machine, goal: Goal, state: Int) -> Bool {
   can_join(machine, goal, state, state)
+}
+
+pub spec fn have_ways_home(machine: Machine, goal: Goal, states: [Int]) -> Bool {
+  every state in states { has_way_home(machine, goal, state) }
 }
 
 // Whether, in every state that has a way home, the input is allowed and leads to one that has too.
@@ -182,6 +218,57 @@ pub proof fn no_traps_anywhere(machine: Machine, goal: Goal) {
   claim if has_no_traps(machine, goal) { has_no_traps(machine, :anywhere) }
 }
 
+pub proof fn clear_in_haven(machine: Machine, haven: Haven, states: [Int]) {
+  require haven.is_in(machine), every state in states { haven.states.has(state) }
+  claim are_clear_of_traps(machine, states)
+}
+
+pub proof fn clear_if_no_traps(machine: Machine, states: [Int]) {
+  require machine.has_states(states)
+  claim if has_no_traps(machine, :anywhere) { are_clear_of_traps(machine, states) }
+
+  if has_no_traps(machine, :anywhere) {
+    haven = Haven { states: range_list(0, machine.state_count) }
+    prove every state in 0..machine.state_count {
+      haven.states[state] == state and haven.states.has(state)
+    }
+
+    prove machine.has_states(haven.states)
+    clear_in_haven(machine, haven, states)
+  }
+}
+
+pub proof fn clear_now(machine: Machine, states: [Int]) {
+  claim if are_clear_of_traps(machine, states) {
+    can_join_all(machine, :anywhere, states) and allow_the_same_inputs(machine, states)
+  }
+
+  prove not can_join(machine, :anywhere, broken, broken) by {
+    no_way_from_broken(machine, :anywhere)
+  }
+}
+
+pub proof fn clear_after(machine: Machine, before: [Int], input: Int, after: [Int]) {
+  require machine.takes(before, input, after), not after.has(broken)
+  claim if are_clear_of_traps(machine, before) { are_clear_of_traps(machine, after) }
+
+  prove every haven: Haven {
+    if haven.is_in(machine) and every state in before { haven.states.has(state) } {
+      are_clear_of_traps(machine, after)
+    }
+  } by {
+    clear_in_haven(machine, haven, after)
+  }
+}
+
+pub proof fn no_way_from_broken(machine: Machine, goal: Goal) {
+  claim not has_way_home(machine, goal, broken)
+
+  prove every sequence: Sequence { machine.run(broken, sequence.inputs) == broken } by {
+    stays_broken(machine, sequence.inputs)
+  }
+}
+
 pub proof fn same_resets(machine: Machine, goal: Goal, states: [Int], others: [Int]) {
   require have_same_states(states, others)
   claim every sequence: Sequence {
@@ -189,6 +276,56 @@ pub proof fn same_resets(machine: Machine, goal: Goal, states: [Int], others: [I
   }
 
   claim can_reset_at_once(machine, goal, states) == can_reset_at_once(machine, goal, others)
+}
+
+pub proof fn same_repeating(
+  machine: Machine,
+  goal: Goal,
+  states: [Int],
+  others: [Int],
+  length: Int?,
+) {
+  require have_same_states(states, others), matches_repeating(machine, goal, states, length)
+  claim matches_repeating(machine, goal, others, length)
+}
+
+pub proof fn anywhere_is_home(machine: Machine) {
+  claim every state in 0..machine.state_count { has_way_home(machine, :anywhere, state) } by {
+    joined_by(machine, :anywhere, state, state, Sequence { inputs: [] })
+  }
+}
+
+pub proof fn reset_if_safe(machine: Machine, goal: Goal, states: [Int]) {
+  require machine.has_states(states)
+  claim if can_reset_safely(machine, goal) and have_ways_home(machine, goal, states) {
+    can_reset(machine, goal, states)
+  }
+}
+
+pub spec fn has_no_dead_ends(machine: Machine, goal: Goal) -> Bool {
+  every state in 0..machine.state_count { has_way_home(machine, goal, state) }
+}
+
+// If every state has a way home, the same inputs are safe as without homes.
+pub proof fn safe_anywhere(machine: Machine, goal: Goal) {
+  claim if has_no_dead_ends(machine, goal) and can_reset_safely(machine, goal) {
+    can_reset_safely(machine, :anywhere)
+  }
+
+  anywhere_is_home(machine)
+  no_way_from_broken(machine, goal)
+  prove every sequence: Sequence {
+    if has_no_dead_ends(machine, goal) and resets_safely(machine, goal, sequence.inputs) {
+      resets_safely(machine, :anywhere, sequence.inputs)
+    }
+  }
+}
+
+pub proof fn no_dead_ends_if_all_homes(machine: Machine, goal: Goal) {
+  claim if goal.accepts_all_of(machine) { has_no_dead_ends(machine, goal) }
+
+  anywhere_is_home(machine)
+  if goal.accepts_all_of(machine) { joined_in_a_home(machine, goal) }
 }
 
 pub proof fn first_input(machine: Machine, start: Int, first: Int, rest: [Int]) {

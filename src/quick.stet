@@ -1,7 +1,10 @@
 // Builds a quick answer by merging the nearest possibilities, again and again.
 
 import ./machine { Input, Machine, State, broken, image, is_ascending }
-import ./merging { can_reset_at_once, carried_on, carries, has_no_traps, resets }
+import ./merging {
+  allow_the_same_inputs, are_clear_of_traps, can_reset_at_once, carried_on, carries, clear_after,
+  clear_now, resets,
+}
 import ./pairs { Pairs, Partner, one_nearer }
 
 // A pair's merge can be blocked by a move that's forbidden in some third state. After this many
@@ -15,6 +18,7 @@ spec fn Stretch.leads_from(self, machine: Machine, before: [Int]) -> Bool {
   carries(machine, before, @inputs, @states)
     and machine.has_states(@states)
     and is_ascending(@states)
+    and (not are_clear_of_traps(machine, before) or are_clear_of_traps(machine, @states))
 }
 
 // Returns a sequence that merges a set of states, or none if it got stuck, which doesn't mean that
@@ -28,19 +32,28 @@ pub fn quick_answer(
   proved require pairs.are_for(machine, :anywhere)
     and machine.has_states(starts)
     and is_ascending(starts)
-  claim if to_beat is none and has_no_traps(machine, :anywhere) { result is not none }
+  claim if to_beat is none and are_clear_of_traps(machine, starts) { result is not none }
   claim if result is some(inputs) { resets(machine, :anywhere, starts, inputs) }
   claim if starts.size <= 1 { result is some(inputs) and inputs.size == 0 }
   claim if to_beat is none and can_reset_at_once(machine, :anywhere, starts) {
     result is some(inputs) and inputs.size <= 1
   }
 
-  partners = List.filled_by(machine.state_count, state => pairs.partners(state))
+  // A length to beat can only withhold the answer, and never changes it.
+  claim if starts.size > 1 {
+    result == if_under(quick_sequence(machine, pairs, starts), to_beat)
+  }
+
+  partners = all_partners(machine, pairs)
   var inputs = List<Input>(), states = copy starts
   for merges in 0..starts.size {
     // The inputs so far take every start to one of the states, and each merge leaves fewer of them.
     invariant carries(machine, starts, inputs, states) and machine.has_states(states)
     invariant is_ascending(states) and states.size + merges <= starts.size
+    invariant if are_clear_of_traps(machine, starts) { are_clear_of_traps(machine, states) }
+    invariant merges_from(machine, pairs, partners, starts)
+      == followed_by(inputs, merges_from(machine, pairs, partners, states))
+    invariant if merges == 0 { states == starts } else { if_under(inputs, to_beat) is not none }
     invariant if can_reset_at_once(machine, :anywhere, starts) {
       if merges == 0 {
         states == starts and inputs.size == 0
@@ -60,6 +73,50 @@ pub fn quick_answer(
   inputs
 }
 
+fn all_partners(machine: Machine, pairs: Pairs) -> List<List<Partner>> {
+  proved require pairs.are_for(machine, :anywhere)
+  claim lists_partners(machine, pairs, result)
+
+  List.filled_by(machine.state_count, state => pairs.partners(state))
+}
+
+spec fn lists_partners(machine: Machine, pairs: Pairs, partners: [List<Partner>]) -> Bool {
+  partners.size == machine.state_count
+    and every state, listed in partners { pairs.are_partners(state, listed) }
+}
+
+// The quick answer with no length to beat. Claims use it to compare calls that have different ones.
+pub spec fn quick_sequence(machine: Machine, pairs: Pairs, starts: [Int]) -> List<Int>? {
+  require pairs.are_for(machine, :anywhere) and machine.has_states(starts) and is_ascending(starts)
+
+  merges_from(machine, pairs, all_partners(machine, pairs), starts)
+}
+
+spec fn merges_from(
+  machine: Machine,
+  pairs: Pairs,
+  partners: [List<Partner>],
+  states: [Int],
+) -> List<Int>? {
+  require pairs.are_for(machine, :anywhere) and lists_partners(machine, pairs, partners)
+  require machine.has_states(states) and is_ascending(states)
+  decreases states.size
+
+  if states.size <= 1 { return [] }
+  merge = try merge_nearest(machine, pairs, partners, states)
+  followed_by(merge.inputs, merges_from(machine, pairs, partners, merge.states))
+}
+
+spec fn followed_by(first: [Int], rest: List<Int>?) -> List<Int>? { first + try rest }
+
+pub spec fn if_under(inputs: List<Int>?, to_beat: Int?) -> List<Int>? {
+  if inputs is some(found) and to_beat is some(length) and found.size >= length {
+    none
+  } else {
+    inputs
+  }
+}
+
 // Leaves fewer of the states, in as few inputs as it can. `partners` has a list for every state.
 fn merge_nearest(
   machine: Machine,
@@ -70,9 +127,8 @@ fn merge_nearest(
   proved require pairs.are_for(machine, :anywhere)
     and machine.has_states(states)
     and is_ascending(states)
-  proved require states.size > 1 and partners.size == machine.state_count
-  proved require every state, listed in partners { pairs.are_partners(state, listed) }
-  claim if has_no_traps(machine, :anywhere) { result is not none }
+  proved require states.size > 1 and lists_partners(machine, pairs, partners)
+  claim if are_clear_of_traps(machine, states) { result is not none }
   claim if result is some(merge) {
     merge.leads_from(machine, states) and merge.states.size < states.size
   }
@@ -91,6 +147,7 @@ fn merge_nearest(
   // Trying the inputs themselves is cheap, and no number of blocked pairs can get in its way.
   if merge_at_once(machine, states) is some(merge) { return merge }
 
+  proof clear_now(machine, states)
   var is_possible = List.filled(machine.state_count, false), blocked = 0
   for state in states { is_possible[state] = true }
   prove every state in 0..machine.state_count { is_possible[state] == states.has(state) }
@@ -103,7 +160,7 @@ fn merge_nearest(
     invariant every at, a in states { 0 <= passed[at] <= partners[a].size }
 
     // With no traps, the first pair that's tried is merged.
-    invariant if has_no_traps(machine, :anywhere) {
+    invariant if are_clear_of_traps(machine, states) {
       has_none_of(states, partners[states[1]][..passed[1]])
     }
 
@@ -157,6 +214,7 @@ fn merge_at_once(machine: Machine, states: [State]) -> Stretch? {
   for input in 0..machine.input_count {
     after = image(machine, states, input) else continue
     prove if after.size > 1 { after[0] != after[1] }
+    proof clear_after(machine, states, input, after)
     if after.size < (best?.states.size else states.size) {
       best = Stretch { inputs: [input], states: after }
     }
@@ -171,11 +229,12 @@ fn merge_pair(machine: Machine, pairs: Pairs, states: [State], a: State, b: Stat
     and machine.has_states(states)
     and is_ascending(states)
   proved require states.has(a) and states.has(b) and a != b
-  claim if has_no_traps(machine, :anywhere) { result is not none }
+  claim if are_clear_of_traps(machine, states) { result is not none }
   claim if result is some(merge) {
     merge.leads_from(machine, states) and merge.states.size < states.size
   }
 
+  proof clear_now(machine, states)
   var merge = Stretch { inputs: [], states }, pair = (a, b)
   for remaining in reverse 0..try pairs.distance(a, b) {
     // The pair gets one nearer each time, and when it meets there's one possibility fewer.
@@ -185,11 +244,13 @@ fn merge_pair(machine: Machine, pairs: Pairs, states: [State], a: State, b: Stat
     invariant merge.states.size + Int(pair.0 == pair.1) <= states.size
 
     spec before = merge
+    proof clear_now(machine, merge.states)
     proof one_nearer(machine, pairs, pair.0, pair.1)
     input = try input_toward(machine, pairs, merge.states, pair, remaining)
     pair = try next_pair(machine, pair, input)
     merge.states = try image(machine, merge.states, input)
     merge.inputs.push(input)
+    proof clear_after(machine, before.states, input, merge.states)
     proof carried_on(machine, states, before.inputs, before.states, [input], merge.states)
   }
 
@@ -210,7 +271,7 @@ fn input_toward(
       and every state in states { machine.step(state, input) != broken }
   }
 
-  claim if result is none and machine.forbids_nothing() {
+  claim if result is none and states.has(pair.0) and allow_the_same_inputs(machine, states) {
     every input in 0..machine.input_count {
       not pairs.leave_at(machine, pair.0, pair.1, input, distance)
     }

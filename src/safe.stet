@@ -4,9 +4,17 @@
 // Any other input can make a pair look near, by a merge that a third state forbids or doesn't
 // survive. The quick answer may get stuck on those, though it never needed that input.
 
-import ./machine { Input, Machine, State, is_ascending, with_only_inputs }
-import ./pairs { Pairs }
-import ./quick { quick_answer }
+part proofs/safe
+
+import ./goal { Goal }
+import ./machine { Input, Machine, State, broken, is_ascending, with_only_inputs }
+import ./merging {
+  Haven, Sequence, are_clear_of_traps, can_join, can_join_all, can_reset_safely, clear_in_haven,
+  has_way_home, have_ways_home, is_safe, joins, no_way_from_broken, resets, resets_safely,
+  same_in_whole, stays_broken,
+}
+import ./pairs { Pairs, max_safe_states, too_large }
+import ./quick { if_under, quick_answer, quick_sequence }
 
 // Returns safe inputs that merge the starts, if there are fewer than `to_beat` of them.
 // `home_pairs` say which states have a way home, but the inputs may end in any of those.
@@ -16,12 +24,45 @@ pub fn safe_answer(
   starts: [State],
   to_beat: Size?,
 ) -> List<Input>? {
-  proved require home_pairs.are_for(machine, home_pairs.goal)
+  spec goal = home_pairs.goal
+
+  proved require home_pairs.are_for(machine, goal)
+    and starts.size > 1
+    and machine.has_states(starts)
+    and is_ascending(starts)
+  claim result == if_under(safe_sequence(machine, home_pairs, starts), to_beat)
+  claim if result is some(inputs) { resets(machine, :anywhere, starts, inputs) }
+  claim if result is some(inputs) and have_ways_home(machine, goal, starts) {
+    has_way_home(machine, goal, machine.run(starts[0], inputs))
+  }
+
+  claim if to_beat is none
+      and can_reset_safely(machine, goal)
+      and have_ways_home(machine, goal, starts) {
+    result is not none
+  }
+
+  part = try safe_part(machine, home_pairs)
+  proof clear_if_safe(machine, goal, part.machine, starts)
+  inputs = try quick_answer(part.machine, part.pairs, starts, to_beat)
+  prove every start in starts {
+    machine.run(start, inputs) == part.machine.run(start, inputs)
+  } by {
+    same_in_whole(part.machine, machine, start, inputs)
+  }
+
+  proof keeps_way_home(machine, goal, part.machine, starts[0], inputs)
+  inputs
+}
+
+// The safe answer with no length to beat.
+pub spec fn safe_sequence(machine: Machine, home_pairs: Pairs, starts: [Int]) -> List<Int>? {
+  require home_pairs.are_for(machine, home_pairs.goal)
     and machine.has_states(starts)
     and is_ascending(starts)
 
   part = try safe_part(machine, home_pairs)
-  quick_answer(part.machine, part.pairs, starts, to_beat)
+  quick_sequence(part.machine, part.pairs, starts)
 }
 
 // A machine in which only the safe inputs are allowed, and its own table of pairs.
@@ -31,16 +72,33 @@ data SafePart { machine: Machine, pairs: Pairs }
 // quick answer could be built only to get stuck at its end.
 fn safe_part(machine: Machine, home_pairs: Pairs) -> SafePart? {
   proved require home_pairs.are_for(machine, home_pairs.goal)
+  claim before too_large(_, _) { machine.state_count > max_safe_states(:anywhere) }
+  claim if can_reset_safely(machine, home_pairs.goal) { result is not none }
+  claim if result is some(part) {
+    is_safe_part(machine, home_pairs.goal, part.machine)
+      and part.pairs.are_for(part.machine, :anywhere)
+  }
 
   // What all of the inputs can't do, the safe ones can't either, and this saves making the table.
   states = machine.states().filter(state => home_pairs.has_way_home(state))
+  prove every state in 0..machine.state_count {
+    states.has(state) == has_way_home(machine, home_pairs.goal, state)
+  }
+
+  prove machine.has_states(states)
   if home_pairs.unmergeable(states) is not none { return none }
 
   is_kept = List.filled_by(machine.input_count, input => {
     states.all(state => machine.next(state, input) is some(next) and home_pairs.has_way_home(next))
   })
 
+  proof no_way_from_broken(machine, home_pairs.goal)
+  prove every input in 0..machine.input_count {
+    is_kept[input] == is_safe(machine, home_pairs.goal, input)
+  }
+
   safe = with_only_inputs(machine, is_kept)
+  proof joined_in_part(machine, home_pairs.goal, safe, states)
   pairs = Pairs.of(safe)
   if pairs.unmergeable(states) is not none { return none }
   SafePart { machine: safe, pairs }

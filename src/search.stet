@@ -37,8 +37,25 @@ pub spec fn Finding.is_no_worse_than(self, known: List<Int>?) -> Bool {
   if known is some(before) { @inputs is some(inputs) and inputs.size <= before.size } else { true }
 }
 
+// These compare lengths, where none stands for having no sequence, which is worse than any.
+pub spec fn least(a: Int?, b: Int?) -> Int? {
+  if is_at_most(a, b) { a } else { b }
+}
+
+pub spec fn is_at_most(a: Int?, b: Int?) -> Bool {
+  if b is some(most) { a is some(length) and length <= most } else { true }
+}
+
+// Whether an effort of 0 does no better than `quick_length`, and an unfinished search no worse.
+pub spec fn improves_on(length: Int?, is_finished: Bool, quick_length: Int?, effort: Int) -> Bool {
+  (effort > 0 or is_at_most(quick_length, length))
+    and (is_finished or is_at_most(length, quick_length))
+}
+
 // If they're equally long, it returns the first.
 pub fn shorter(take a: List<Input>?, take b: List<Input>?) -> List<Input>? {
+  claim (result == old a or result == old b) and result?.size == least((old a)?.size, (old b)?.size)
+
   if a is some(first) and b is some(second) and second.size < first.size { b } else { a else b }
 }
 
