@@ -184,7 +184,12 @@ pub fn find_reset(machine: Machine, starts: [State], effort: Size = default_effo
   outcome = outcome_for(machine, states, effort)
   proof anywhere_is_home(machine)
   proof reset_if_safe(machine, :anywhere, states)
+  proof same_resets(machine, :anywhere, states, starts)
   proof same_repeating(machine, :anywhere, states, starts, outcome.length())
+  proof if outcome is :shortest(plan) | :best_found(plan) {
+    for_same_starts(plan, machine, states, starts)
+  }
+
   outcome
 }
 
@@ -203,7 +208,13 @@ type Draft<Answer> = fault(Answer) | searched(Finding)
 fn draft_for(machine: Machine, states: [State], effort: Size) -> Draft<Outcome> {
   proved require states.size > 0 and machine.has_states(states) and is_ascending(states)
   claim result.is_true_of(machine, :anywhere, states)
-  claim if result is :fault(outcome) { outcome is :never_merge(_, _) }
+  claim match result {
+    :fault(outcome) => outcome is :never_merge(a, b)
+      and states.has(a)
+      and states.has(b)
+      and not can_join(machine, :anywhere, a, b)
+    :searched(_) => can_join_all(machine, :anywhere, states)
+  }
 
   pairs = Pairs.of(machine)
   if pairs.unmergeable(states) is some((a, b)) { return :fault(:never_merge(a, b)) }
@@ -212,6 +223,17 @@ fn draft_for(machine: Machine, states: [State], effort: Size) -> Draft<Outcome> 
 
 fn outcome_from(machine: Machine, states: [State], take draft: Draft<Outcome>) -> Outcome {
   proved require states.size > 0 and machine.has_states(states) and draft.works(machine, states)
+  claim before follow(_, _, inputs) { old draft is :searched(finding) and finding.inputs == inputs }
+  claim match old draft {
+    :fault(outcome) => result == outcome
+    :searched(finding) => match result {
+      :shortest(plan) => finding.is_finished and is_plan_for(plan, finding, machine, states)
+      :best_found(plan) => not finding.is_finished and is_plan_for(plan, finding, machine, states)
+      :impossible => finding.is_finished and finding.inputs is none
+      :undecided => not finding.is_finished and finding.inputs is none
+      else => false
+    }
+  }
 
   match take draft {
     :fault(outcome) => outcome
@@ -295,8 +317,9 @@ pub fn find_reset_to(
   claim if succeeds { matches_repeating(machine, goal, starts, result.length()) }
 
   // An effort of 0 gives the quick answer, and no effort gives a longer one.
-  claim if succeeds {
-    result.improves_on_quick(machine, goal, as_set(starts), effort)
+  claim if succeeds and not result.is_fault() {
+    quick = quick_home_length(machine, Pairs.of(machine), Pairs.of(machine, goal), as_set(starts))
+    improves_on(result.length(), result is :shortest(_) | :impossible, quick, effort)
   }
 
   // Only the sets of starts and homes matter.
@@ -335,7 +358,11 @@ fn home_outcome_for(
     result.keeps_up_with(without_homes, machine, goal)
   }
 
-  claim result.improves_on_quick(machine, goal, states, effort)
+  claim if not result.is_fault() {
+    quick = quick_home_length(machine, Pairs.of(machine), Pairs.of(machine, goal), states)
+    improves_on(result.length(), result is :shortest(_) | :impossible, quick, effort)
+  }
+
   claim matches_repeating(machine, goal, states, result.length())
   claim if can_reset_safely(machine, goal) and have_ways_home(machine, goal, states) {
     result is :shortest(_) | :best_found(_)
@@ -381,7 +408,12 @@ fn home_draft_for(
 ) -> Draft<HomeOutcome> {
   proved require states.size > 0 and machine.has_states(states) and is_ascending(states)
   claim result.is_true_of(machine, Goal.one_of(homes), states)
-  claim if result is :fault(outcome) { outcome.is_fault() }
+  claim match result {
+    :fault(outcome) =>
+      outcome.is_fault() and outcome.names_first_fault(machine, Goal.one_of(homes), states)
+    :searched(_) =>
+      can_join_all(machine, :anywhere, states) and can_join_all(machine, Goal.one_of(homes), states)
+  }
 
   pairs = Pairs.of(machine)
   if pairs.unmergeable(states) is some((a, b)) { return :fault(:never_merge(a, b)) }
@@ -401,6 +433,17 @@ fn home_outcome_from(
   take draft: Draft<HomeOutcome>,
 ) -> HomeOutcome {
   proved require states.size > 0 and machine.has_states(states) and draft.works(machine, states)
+  claim before follow(_, _, inputs) { old draft is :searched(finding) and finding.inputs == inputs }
+  claim match old draft {
+    :fault(outcome) => result == outcome
+    :searched(finding) => match result {
+      :shortest(plan) => finding.is_finished and is_plan_for(plan, finding, machine, states)
+      :best_found(plan) => not finding.is_finished and is_plan_for(plan, finding, machine, states)
+      :impossible => finding.is_finished and finding.inputs is none
+      :undecided => not finding.is_finished and finding.inputs is none
+      else => false
+    }
+  }
 
   match take draft {
     :fault(outcome) => outcome
@@ -560,6 +603,12 @@ spec fn Draft.works(self, machine: Machine, states: [Int]) -> Bool {
   }
 }
 
+spec fn is_plan_for(plan: Plan, finding: Finding, machine: Machine, states: [Int]) -> Bool {
+  finding.inputs == plan.inputs
+    and plan.works(machine, states)
+    and plan.shows_possibilities(machine, states)
+}
+
 spec fn Outcome.length(self) -> Int? {
   if self is :shortest(plan) | :best_found(plan) { plan.inputs.size } else { none }
 }
@@ -618,20 +667,6 @@ spec fn HomeOutcome.is_same_as(self, other: Outcome) -> Bool {
     :impossible => self == :impossible
     :undecided => self == :undecided
   }
-}
-
-spec fn HomeOutcome.improves_on_quick(
-  self,
-  machine: Machine,
-  goal: Goal,
-  states: [Int],
-  effort: Int,
-) -> Bool {
-  require states.size > 0 and machine.has_states(states) and is_ascending(states)
-
-  if @is_fault() { return true }
-  quick = quick_home_length(machine, Pairs.of(machine), Pairs.of(machine, goal), states)
-  improves_on(@length(), self is :shortest(_) | :impossible, quick, effort)
 }
 
 spec fn HomeOutcome.is_fault(self) -> Bool {

@@ -62,6 +62,8 @@ pub fn reset_anywhere(machine: Machine, pairs: Pairs, starts: [State], effort: S
 
 // How many inputs an effort of 0 gives.
 pub spec fn quick_length(machine: Machine, pairs: Pairs, starts: [Int]) -> Int? {
+  opaque
+
   require pairs.are_for(machine, :anywhere) and machine.has_states(starts) and is_ascending(starts)
 
   if starts.size <= 1 { return 0 }

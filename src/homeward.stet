@@ -1,6 +1,8 @@
 // Finds a sequence that ends in a home. It first does what a caller would do by hand, which is to
 // reset the machine anywhere and walk home from there, and then searches for something shorter.
 
+part proofs/homeward
+
 import ./anywhere { quick_length, reset_anywhere }
 import ./goal { Goal }
 import ./machine { Input, Machine, State, broken, confined, image, is_ascending }
@@ -191,7 +193,7 @@ fn is_every_state_home(machine: Machine, home_pairs: Pairs) -> Bool {
 
 // Returns the sequence that the search for a home starts from. `quick` is the quick answer without
 // homes.
-pub fn quick_home_answer(
+fn quick_home_answer(
   machine: Machine,
   home_pairs: Pairs,
   starts: [State],
@@ -293,6 +295,8 @@ pub spec fn quick_home_length(
   home_pairs: Pairs,
   starts: [Int],
 ) -> Int? {
+  opaque
+
   require pairs.are_for(machine, :anywhere) and is_question(machine, home_pairs, starts)
 
   if starts.size == 1 or home_pairs.goal.accepts_all_of(machine) {
@@ -339,91 +343,6 @@ pub spec fn matches_by_hand(
   every rest: Sequence {
     if joins(machine, goal, end, end, rest.inputs) {
       found is some(inputs) and inputs.size <= first.size + rest.inputs.size
-    }
-  }
-}
-
-// A sequence that ends in a home also ends somewhere, so a finished search has ruled it out too.
-proof fn bounds_every_goal(machine: Machine, goal: Goal, starts: [Int], anywhere: Finding) {
-  require anywhere.is_true_of(machine, :anywhere, starts), machine.has_states(starts)
-  claim if goal.accepts_all_of(machine) { anywhere.is_true_of(machine, goal, starts) }
-  claim if anywhere.is_finished {
-    match anywhere.inputs {
-      some(inputs) => needs(machine, goal, starts, inputs.size)
-      none => not can_reset(machine, goal, starts)
-    }
-  }
-
-  if anywhere.inputs is some(inputs) {
-    prove every start in starts { broken <= machine.run(start, inputs) < machine.state_count } by {
-      stays_in_table(machine, start, inputs)
-    }
-  }
-}
-
-// A reset and a way home from its end are together a reset that ends in a home.
-proof fn by_hand_works(machine: Machine, goal: Goal, starts: [Int], first: [Int], rest: [Int]) {
-  require starts.size > 0, resets(machine, :anywhere, starts, first)
-  require joins(machine, goal, machine.run(starts[0], first), machine.run(starts[0], first), rest)
-  claim resets(machine, goal, starts, first + rest)
-
-  prove every start in starts {
-    machine.run(start, first + rest) == machine.run(machine.run(starts[0], first), rest)
-  } by {
-    in_two_parts(machine, start, first, rest)
-  }
-}
-
-proof fn unbeaten_by_hand(
-  machine: Machine,
-  goal: Goal,
-  starts: [Int],
-  first: List<Int>?,
-  finding: Finding,
-) {
-  require starts.size > 0, finding.is_true_of(machine, goal, starts)
-  require works_if_any(machine, :anywhere, starts, first)
-  claim if finding.is_finished {
-    matches_by_hand(machine, goal, starts[0], first, finding.inputs)
-  }
-
-  if finding.is_finished and first is some(inputs) {
-    end = machine.run(starts[0], inputs)
-    prove every rest: Sequence {
-      if joins(machine, goal, end, end, rest.inputs) {
-        finding.inputs is some(found) and found.size <= inputs.size + rest.inputs.size
-      }
-    } by {
-      whole = Sequence { inputs: inputs + rest.inputs }
-      by_hand_works(machine, goal, starts, inputs, rest.inputs)
-      prove resets(machine, goal, starts, whole.inputs)
-    }
-  }
-}
-
-proof fn repeating_by_hand(
-  machine: Machine,
-  goal: Goal,
-  starts: [Int],
-  first: List<Int>?,
-  best: List<Int>?,
-) {
-  require starts.size > 0, matches_repeating(machine, goal, starts, best?.size)
-  claim if first is some(inputs) and merges_by_repeating(machine, starts, inputs, inputs.size) {
-    matches_by_hand(machine, goal, starts[0], first, best)
-  }
-
-  if first is some(inputs) and merges_by_repeating(machine, starts, inputs, inputs.size) {
-    end = machine.run(starts[0], inputs)
-    prove every rest: Sequence {
-      if joins(machine, goal, end, end, rest.inputs) {
-        best is some(found) and found.size <= inputs.size + rest.inputs.size
-      }
-    } by {
-      whole = Sequence { inputs: inputs + rest.inputs }
-      by_hand_works(machine, goal, starts, inputs, rest.inputs)
-      prove merges_by_repeating(machine, starts, whole.inputs, inputs.size)
-      prove resets(machine, goal, starts, whole.inputs)
     }
   }
 }

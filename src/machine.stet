@@ -166,7 +166,7 @@ pub fn with_only_inputs(machine: Machine, is_kept: [Bool]) -> Machine {
 // Sorts the states and drops repeats, so that equal sets are equal lists.
 pub fn as_set(take states: List<State>) -> List<State> {
   claim is_ascending(result) and result.size <= (old states).size
-  claim have_same_states(result, old states)
+  claim have_same_states(result, old states) and (result.size > 0) == ((old states).size > 0)
   claim if result.size == (old states).size { (old states).all_distinct(state => state) }
 
   states.sort()

@@ -123,6 +123,7 @@ pub spec fn resets_safely(machine: Machine, goal: Goal, inputs: [Int]) -> Bool {
 }
 
 pub spec fn can_reset_safely(machine: Machine, goal: Goal) -> Bool {
+  opaque
   any sequence: Sequence { resets_safely(machine, goal, sequence.inputs) }
 }
 
@@ -141,6 +142,7 @@ pub spec fn merges_by_repeating(
 // Whether a plan of this length, or having none, is no worse than any reset that first merges the
 // states by repeating one input.
 pub spec fn matches_repeating(machine: Machine, goal: Goal, states: [Int], length: Int?) -> Bool {
+  opaque
   every sequence: Sequence {
     every count in 0..=sequence.inputs.size {
       if merges_by_repeating(machine, states, sequence.inputs, count)

@@ -87,6 +87,8 @@ spec fn lists_partners(machine: Machine, pairs: Pairs, partners: [List<Partner>]
 
 // The quick answer with no length to beat. Claims use it to compare calls that have different ones.
 pub spec fn quick_sequence(machine: Machine, pairs: Pairs, starts: [Int]) -> List<Int>? {
+  opaque
+
   require pairs.are_for(machine, :anywhere) and machine.has_states(starts) and is_ascending(starts)
 
   merges_from(machine, pairs, all_partners(machine, pairs), starts)

@@ -57,6 +57,8 @@ pub fn safe_answer(
 
 // The safe answer with no length to beat.
 pub spec fn safe_sequence(machine: Machine, home_pairs: Pairs, starts: [Int]) -> List<Int>? {
+  opaque
+
   require home_pairs.are_for(machine, home_pairs.goal)
     and machine.has_states(starts)
     and is_ascending(starts)
