@@ -11,9 +11,10 @@ import ./src/goal { Goal }
 import ./src/homeward { lead_home, quick_home_length }
 import ./src/machine as machines { as_set, is_ascending }
 import ./src/merging {
-  Sequence, can_join, can_join_all, can_reset, can_reset_at_once, can_reset_safely, has_way_home,
-  joined_by_hand, joined_in_a_home, joins, matches_repeating, needs, no_traps_anywhere,
-  no_traps_if_reset, have_ways_home, reset_if_safe, same_repeating, anywhere_is_home, same_resets,
+  Sequence, anywhere_is_home, can_join, can_join_all, can_reset, can_reset_at_once,
+  can_reset_safely, has_way_home, have_ways_home, joined_by_hand, joined_in_a_home, joins,
+  matches_repeating, needs, no_traps_anywhere, no_traps_if_reset, reset_if_safe, same_repeating,
+  same_resets,
 }
 import ./src/pairs { Pairs, too_large }
 import ./src/plan as plans { follow, for_same_starts }

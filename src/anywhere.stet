@@ -1,6 +1,6 @@
 // Finds a sequence that may end in any state.
 
-import ./machine { Input, Machine, State, is_ascending }
+import ./machine { Machine, State, is_ascending }
 import ./merging {
   anywhere_is_home, can_reset_at_once, can_reset_safely, clear_if_no_traps, has_no_traps,
   matches_repeating, merges_by_repeating, reset_if_safe,

@@ -7,11 +7,10 @@ import ./anywhere { quick_length, reset_anywhere }
 import ./goal { Goal }
 import ./machine { Input, Machine, State, broken, confined, image, is_ascending }
 import ./merging {
-  Sequence, can_join, can_reset, can_reset_at_once, can_reset_safely, clear_if_no_traps,
-  has_no_dead_ends, has_no_traps, has_way_home, have_ways_home, matches_repeating,
-  merges_by_repeating, anywhere_is_home, no_dead_ends_if_all_homes, reset_if_safe, safe_anywhere,
-  in_two_parts, joins, needs, no_traps_anywhere, resets, same_in_whole, stays_broken,
-  stays_in_table,
+  Sequence, anywhere_is_home, can_reset, can_reset_at_once, can_reset_safely, clear_if_no_traps,
+  has_no_dead_ends, has_no_traps, have_ways_home, in_two_parts, joins, matches_repeating,
+  merges_by_repeating, needs, no_dead_ends_if_all_homes, no_traps_anywhere, reset_if_safe, resets,
+  safe_anywhere, same_in_whole, stays_broken, stays_in_table,
 }
 import ./pairs { Pairs }
 import ./quick { quick_answer }

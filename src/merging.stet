@@ -235,7 +235,7 @@ pub proof fn clear_if_no_traps(machine: Machine, states: [Int]) {
       haven.states[state] == state and haven.states.has(state)
     }
 
-    prove machine.has_states(haven.states)
+    // The whole machine is the haven.
     clear_in_haven(machine, haven, states)
   }
 }
@@ -253,14 +253,6 @@ pub proof fn clear_now(machine: Machine, states: [Int]) {
 pub proof fn clear_after(machine: Machine, before: [Int], input: Int, after: [Int]) {
   require machine.takes(before, input, after), not after.has(broken)
   claim if are_clear_of_traps(machine, before) { are_clear_of_traps(machine, after) }
-
-  prove every haven: Haven {
-    if haven.is_in(machine) and every state in before { haven.states.has(state) } {
-      are_clear_of_traps(machine, after)
-    }
-  } by {
-    clear_in_haven(machine, haven, after)
-  }
 }
 
 pub proof fn no_way_from_broken(machine: Machine, goal: Goal) {
@@ -292,9 +284,7 @@ pub proof fn same_repeating(
 }
 
 pub proof fn anywhere_is_home(machine: Machine) {
-  claim every state in 0..machine.state_count { has_way_home(machine, :anywhere, state) } by {
-    joined_by(machine, :anywhere, state, state, Sequence { inputs: [] })
-  }
+  claim every state in 0..machine.state_count { has_way_home(machine, :anywhere, state) }
 }
 
 pub proof fn reset_if_safe(machine: Machine, goal: Goal, states: [Int]) {
@@ -313,21 +303,10 @@ pub proof fn safe_anywhere(machine: Machine, goal: Goal) {
   claim if has_no_dead_ends(machine, goal) and can_reset_safely(machine, goal) {
     can_reset_safely(machine, :anywhere)
   }
-
-  anywhere_is_home(machine)
-  no_way_from_broken(machine, goal)
-  prove every sequence: Sequence {
-    if has_no_dead_ends(machine, goal) and resets_safely(machine, goal, sequence.inputs) {
-      resets_safely(machine, :anywhere, sequence.inputs)
-    }
-  }
 }
 
 pub proof fn no_dead_ends_if_all_homes(machine: Machine, goal: Goal) {
   claim if goal.accepts_all_of(machine) { has_no_dead_ends(machine, goal) }
-
-  anywhere_is_home(machine)
-  if goal.accepts_all_of(machine) { joined_in_a_home(machine, goal) }
 }
 
 pub proof fn first_input(machine: Machine, start: Int, first: Int, rest: [Int]) {

@@ -5,7 +5,7 @@ part proofs/repeating
 
 import ./machine { Input, Machine, State, broken, image, is_ascending }
 import ./merging {
-  Sequence, in_two_parts, joined_after, joins, matches_repeating, merges_by_repeating, resets,
+  Sequence, in_two_parts, joined_after, matches_repeating, merges_by_repeating, resets,
 }
 import ./pairs { Pairs }
 
@@ -29,6 +29,7 @@ pub fn repeating_answer(machine: Machine, home_pairs: Pairs, starts: [State]) ->
 
   var best: Stop? = none, fewest: Int? = none
   for input in 0..machine.input_count {
+    // None of the inputs so far does better than `best`, which takes `fewest` in all.
     invariant every done in 0..input { matches_input(machine, home_pairs, starts, done, fewest) }
     invariant match best {
       some(stop) => stop.is_reached_from(machine, starts)
@@ -109,7 +110,6 @@ fn jumps_of(machine: Machine, input: Input) -> List<Jump> {
     decreases machine.state_count - jump.count
     invariant are_doubling(machine, input, jumps) and jump.is_of(machine, input)
     invariant jump.count == if jumps.size == 0 { 1 } else { 2 * jumps[jumps.size - 1].count }
-    invariant jump.count <= machine.state_count
 
     proof twice_as_far(machine, input, jump.count)
     doubled = Jump {

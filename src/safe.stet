@@ -9,9 +9,8 @@ part proofs/safe
 import ./goal { Goal }
 import ./machine { Input, Machine, State, broken, is_ascending, with_only_inputs }
 import ./merging {
-  Haven, Sequence, are_clear_of_traps, can_join, can_join_all, can_reset_safely, clear_in_haven,
-  has_way_home, have_ways_home, is_safe, joins, no_way_from_broken, resets, resets_safely,
-  same_in_whole, stays_broken,
+  Haven, Sequence, are_clear_of_traps, can_join_all, can_reset_safely, clear_in_haven, has_way_home,
+  have_ways_home, is_safe, no_way_from_broken, resets, resets_safely, same_in_whole, stays_broken,
 }
 import ./pairs { Pairs, max_safe_states, too_large }
 import ./quick { if_under, quick_answer, quick_sequence }

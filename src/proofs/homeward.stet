@@ -53,9 +53,7 @@ proof fn unbeaten_by_hand(
         finding.inputs is some(found) and found.size <= inputs.size + rest.inputs.size
       }
     } by {
-      whole = Sequence { inputs: inputs + rest.inputs }
       by_hand_works(machine, goal, starts, inputs, rest.inputs)
-      prove resets(machine, goal, starts, whole.inputs)
     }
   }
 }
@@ -82,7 +80,6 @@ proof fn repeating_by_hand(
       whole = Sequence { inputs: inputs + rest.inputs }
       by_hand_works(machine, goal, starts, inputs, rest.inputs)
       prove merges_by_repeating(machine, starts, whole.inputs, inputs.size)
-      prove resets(machine, goal, starts, whole.inputs)
     }
   }
 }

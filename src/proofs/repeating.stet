@@ -203,8 +203,6 @@ proof fn in_a_cycle(machine: Machine, start: Int, input: Int, count: Int) {
   steps = range_list(0, count + 1)
   prove every step in 0..=count {
     end == repeated(machine, repeated(machine, start, input, step), input, count - step)
-  } by {
-    adds_up(machine, start, input, step, count - step)
   }
 
   if steps.all_distinct(step => repeated(machine, start, input, step)) {
@@ -225,7 +223,6 @@ proof fn in_a_cycle(machine: Machine, start: Int, input: Int, count: Int) {
   } by {
     adds_up(machine, start, input, count, late - early)
     adds_up(machine, start, input, late, count - early)
-    prove comes_round(machine, end, input, Times { count: late - early })
   }
 }
 
@@ -235,10 +232,6 @@ proof fn cycles_never_merge(machine: Machine, a: Int, b: Int, input: Int, p: Tim
   require repeated(machine, a, input, 1) == repeated(machine, b, input, 1)
   claim a == b
 
-  adds_up(machine, a, input, 1, p.count - 1)
-  adds_up(machine, b, input, 1, p.count - 1)
-  adds_up(machine, a, input, 1, q.count - 1)
-  adds_up(machine, b, input, 1, q.count - 1)
   adds_up(machine, a, input, p.count, q.count)
   adds_up(machine, a, input, q.count, p.count)
 }
@@ -257,7 +250,6 @@ proof fn merged_already(machine: Machine, starts: [Int], input: Int, early: Int,
     prove every start in starts { repeated(machine, start, input, late - 1) == first } by {
       other = repeated(machine, start, input, late - 1)
       in_a_cycle(machine, start, input, late - 1)
-      adds_up(machine, start, input, late - 1, 1)
       prove every p: Times {
         every q: Times {
           if comes_round(machine, first, input, p) and comes_round(machine, other, input, q) {
@@ -359,11 +351,6 @@ proof fn matches_every_input(machine: Machine, pairs: Pairs, starts: [Int], leng
     }
 
     prove are_merged(machine, starts, input, times.count)
-    prove 0 <= input < machine.input_count
-    end = machine.run(starts[0], first)
     in_two_parts(machine, starts[0], first, rest.inputs)
-    prove joins(machine, pairs.goal, end, end, rest.inputs)
-    prove pairs.have(end, end) and pairs.at(end, end) <= rest.inputs.size
-    prove matches_input(machine, pairs, starts, input, length)
   }
 }
