@@ -81,7 +81,8 @@ fn main() {
   match find_reset_within(wheel, wheel.states(), room: 8) {
     :as_usual(:shortest(plan) | :best_found(plan)) => Console.print("{plan.inputs}")
     :as_usual(other) => Console.print("there's no plan: {other}")
-    :no_sequence_fits(needed) => Console.print("no sequence fits, and one needs {needed}")  // 9
+    :no_sequence_fits(needed) =>
+      Console.print("no sequence fits, and one needs {needed}")  // no sequence fits, and one needs 9
     :none_found_to_fit(found) => Console.print("try more effort, or a room of {found}")
   }
 }
