@@ -67,6 +67,38 @@ pub type RoomOutcome<Answer> =
   // out of effort, so one that fits may exist.
   | none_found_to_fit(Size)
 
+// An outcome prints as any variant does. It needs these lines because it can hold a plan's lists,
+// which would make it unprintable for a program that adds the package.
+Outcome is Shown {
+  fn text(self) -> Text {
+    match self {
+      :shortest(plan) | :best_found(plan) => "{@name}({plan})"
+      :never_merge(a, b) => "{@name}({a}, {b})"
+      :impossible | :undecided => @name
+    }
+  }
+}
+
+HomeOutcome is Shown {
+  fn text(self) -> Text {
+    match self {
+      :shortest(plan) | :best_found(plan) => "{@name}({plan})"
+      :never_merge(a, b) | :never_home_together(a, b) => "{@name}({a}, {b})"
+      :no_way_home(start) => "{@name}({start})"
+      :impossible | :undecided => @name
+    }
+  }
+}
+
+RoomOutcome<Answer: Shown> is Shown {
+  fn text(self) -> Text {
+    match self {
+      :as_usual(answer) => "{@name}({answer})"
+      :no_sequence_fits(length) | :none_found_to_fit(length) => "{@name}({length})"
+    }
+  }
+}
+
 pub type StartsError = no_starts | unknown_start(State)
 
 StartsError is Shown {

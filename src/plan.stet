@@ -11,6 +11,13 @@ pub data Plan {
   final_state: State,
 }
 
+// Without this, a program that adds the package couldn't print a plan, since it holds lists.
+Plan is Shown {
+  fn text(self) -> Text {
+    "Plan \{ inputs: {@inputs}, possibilities: {@possibilities}, final_state: {@final_state} }"
+  }
+}
+
 // Follows the inputs from every start. Returns none if they make a forbidden move, or don't end in
 // one state.
 pub fn follow(machine: Machine, starts: [State], take inputs: List<Input>) -> Plan? {
