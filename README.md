@@ -1,7 +1,7 @@
 # resetword
 Finds an input sequence that brings a machine to one known state from wherever it started, without ever looking at it. Use it for a device that has lost its place, or for parts that arrive on a belt facing any way.
 
-Add it to your project with `stet add PATH/TO/THIS/FOLDER local/resetword`.
+Add it to your project with `stet add PATH/TO/THIS/FOLDER local/resetword`. That checks the package's proofs, which takes a minute or two the first time.
 
 ```stet
 import local/resetword { Machine, Move, find_reset }
@@ -96,20 +96,28 @@ They return a `RoomOutcome`.
 | `:no_sequence_fits(needed)` | The shortest sequence has `needed` inputs, which is more than your room. |
 | `:none_found_to_fit(found)` | The best sequence that was found has `found` inputs, which is more than your room. But the search ran out of effort, so one that fits may exist. |
 
-After either of the last two, asking again at the same effort, with that number as your room, gets you the plan. Only `:no_sequence_fits` says that no shorter belt will do. For example, the slider above with home 3 and a room of 5 gives `:none_found_to_fit(7)` at an effort of 0, and a plan of 5 inputs at the default. On a large machine the search seldom finishes, so expect `:none_found_to_fit` there.
+After either of the last two, asking again at the same effort, with that number as your room, gets you the plan. Only `:no_sequence_fits` says that no shorter belt will do. For example, the wheel above with a room of 9 gives `:none_found_to_fit(10)` at an effort of 0, and a plan of 9 inputs at the default. On a large machine the search seldom finishes, so expect `:none_found_to_fit` there.
 
 A room of 0 is allowed. A negative one fails with a `RoomError` that names it, after the starts and any homes are checked. The demo's third belt is too short.
+
+## Plans that it never misses
+These two hold at any effort, even 0, though a plan still has to fit your room.
+
+**Safe inputs.** An input is **safe** if, in every state that has a way home, it's allowed and leads to a state that has a way home. Without homes, every state counts as having a way home. If safe inputs alone can bring all those states to one state (a home, if you named any), you get a plan from any starts among them. So an extra input that's forbidden in some states, or that can drop a part in a scrap bin, doesn't lose your plan. The plan may still use it.
+
+**Driving to a stop.** If repeating one input brings every start to one state, with no forbidden move, your plan is no longer than doing that and then, with homes, taking the shortest way home. A slider of 1,200 states with its home at 1190 gets "up" 1,199 times, and then "down" 9 times.
 
 ## How it works, and what it costs
 1. It finds the shortest way to merge each pair of states. That takes up to about 6n² bytes for n states, and time proportional to n² times the number of inputs, however few the starts are. For 10,000 states and 2 inputs, that's 600 MB and 4 seconds.
 2. It builds a quick answer by shrinking the possibilities again and again: with the one input that leaves the fewest, or if none leaves fewer, by merging the nearest two. The effort doesn't limit this either, and a plan holds the possibilities after every input. Černý's hard case with 1,000 states gets 4 million inputs, which take 2.3 GB, and with 1,400 states it takes 6 GB. This step gives up if forbidden moves block the nearest pairs, or if it merges its way into a dead end.
-3. It searches sets of states for a shorter one. That can take exponential time, so `find_reset(machine, starts, effort: n)` limits it to about n table lookups. The default, `default_effort`, is a billion, which takes a second or two and up to a few hundred MB. Both grow with the effort. With 10,000 states a lookup is slower, and it can take ten seconds. An effort of 0 gives just the quick answer.
+3. It searches sets of states for a shorter one. That can take exponential time, so `find_reset(machine, starts, effort: n)` limits it to about n table lookups. The default, `default_effort`, is a billion, which takes a second or two and up to a few hundred MB. Both grow with the effort. With 10,000 states a lookup is slower, and it can take ten seconds. An effort of 0 skips the search.
+4. If the search didn't finish, it tries what you might by hand, and takes that only if it's shorter. Repeating an input takes time proportional to n log n for each input. And if step 2 gave up, it does steps 1 and 2 again with just the safe inputs, and stops as soon as that's no shorter than what it has. So with an input that isn't safe, allow up to twice the time and memory, besides what the plan needs. For 10,000 states, that's 770 MB in place of 580 MB.
 
 Each set that the search tries costs a lookup for every two of its states. So with 10,000 starts the default pays for only about 20 sets, and the search may add nothing to the quick answer.
 
 These are from bench/main.stet, with every state as a start.
 
-| Machine, with 2 inputs | Quick answer | With the default effort |
+| Machine, with 2 inputs | With an effort of 0 | With the default effort |
 |-|-|-|
 | Random, 100 states | 36 inputs | 25, shortest, in 0.03 s |
 | Random, 1,000 states | 133 inputs | 92, in 1.1 s |
@@ -119,9 +127,9 @@ These are from bench/main.stet, with every state as a start.
 **With homes, allow two or three times the time and memory,** besides what a longer plan needs. The limit on states is 92,681, which is one fewer.
 - It does all of the above, and follows that plan with the shortest way home. It makes a second table of pairs, for merges that end in a home, and then searches again for a shorter plan, with the same effort. A random machine of 10,000 states takes 770 MB in place of 580 MB, and twice as long.
 - If the quick answer ends where there's no way home, as in a scrap bin, it makes a third table and another quick answer, which keeps out of such states. For 10,000 states that's 960 MB.
-- The factor compares the most that each question can cost at your effort. One that's easy without homes can be hard with them, and then the second search uses all of its effort. The slider of 3,000 states takes 2 s with a home at 1500, for 4,499 inputs, or 0.2 s at an effort of 0.
+- The factor compares the most that each question can cost at your effort. One that's easy without homes can be hard with them, and then the second search uses all of its effort. The slider of 3,000 states takes 2 s with a home at 1500, for 4,498 inputs, or 0.2 s at an effort of 0.
 
-**A room costs nothing more, and saves nothing.** The plan is worked out just as it is without one, and then its inputs are counted.
+**A room costs nothing more, and a plan that's withheld takes no memory for its possibilities.** Its inputs are worked out just as they are without a room, and counted before any possibilities are listed. Černý's 1,400 states with a room of 100 take 85 MB, or 260 MB with a home.
 
 ## What's proved
 The claims are on `find_reset`, `find_reset_to` and their `_within` forms in resetword.stet, and on `Machine.new` in src/machine.stet. Those that compare two calls are in proved.stet.
@@ -133,6 +141,8 @@ The claims are on `find_reset`, `find_reset_to` and their `_within` forms in res
 - No sequence that works is shorter than one that's called `:shortest`.
 - If the outcome is `:impossible` or `:never_merge`, no sequence of any length works.
 - If nothing is forbidden and some sequence resets the machine from every state in its table, you get a plan from any starts and at any effort, even 0. If nothing is forbidden and every state is a start, you always get a plan or `:never_merge`.
+- If safe inputs alone can reset the machine from every state in its table, you get a plan from any starts and at any effort.
+- If repeating one input merges your starts with no forbidden move, you get a plan that's no longer than that, at any effort.
 - If a single input resets your starts, you get a plan that's no longer than that, at any effort.
 - If an effort of 0 gives a plan, so does every other effort, and it's no longer.
 - The same question gets the same outcome, whatever the order of the starts and of the forbidden moves, and however often they're repeated.
@@ -146,6 +156,8 @@ With homes, `find_reset_to` is proved to keep these rules at any effort, even 0.
 - A single start gets a plan that's called `:shortest`, unless it has no way home.
 - If one input takes every start to one home, you get a plan that's no longer than that.
 - If nothing is forbidden and some sequence takes every state in the table to one home, you get a plan.
+- If safe inputs alone can bring all the states that have a way home to one home, you get a plan from any starts among them.
+- If repeating one input merges your starts with no forbidden move, and there's a way home from there, you get a plan that's no longer than doing that and taking the shortest such way.
 - If an effort of 0 gives a plan, so does every other effort, and it's no longer.
 - You never do worse than by taking `find_reset`'s plan at the same effort, and then the shortest way from its final state to a home.
 - If every state is a home, you get exactly the answer that `find_reset` gives.
@@ -157,6 +169,7 @@ With a room, `find_reset_within` and `find_reset_to_within` are proved to keep t
 - If the plan that you get without a room fits, or you get no plan, you get exactly that answer.
 - Otherwise you're told that plan's length, by `:no_sequence_fits` if it's called `:shortest`, and by `:none_found_to_fit` if it isn't. Asking again with that room, at the same effort, gets you a plan of that length.
 - After `:no_sequence_fits(needed)`, every sequence that works (and ends in a home, if you named any) has at least `needed` inputs, so none fits.
+- The step that lists a plan's possibilities is never run for one that has more inputs than your room.
 - A room is refused only if it's negative, and then always. The refusal names it, and comes after those of the starts and the homes.
 - Every call ends, and none panics, up to the same numbers of states as without a room.
 
@@ -164,8 +177,8 @@ With a room, `find_reset_within` and `find_reset_to_within` are proved to keep t
 - They assume that memory doesn't run out, and don't say how long a call takes.
 - "Any effort" means a `Size`, from 0 to 2^56. Passing any other number, such as -1 or `Int.max_value()`, panics in your own code.
 - A machine with more states than the limits above is checked at run time, and panics only if one of its states or its pairs' distances doesn't fit in 32 bits. That's the one call of `panic` that `stet add` reports. No test reaches it, since such a table takes tens of gigabytes.
-- If some move is forbidden, or the machine can't be reset as a whole (to a home, if you name any), you can get `:undecided` even where a sequence exists. With thousands of starts, that can happen at the default effort though two inputs would do.
-- They don't say how near a `:best_found` plan is to the shortest, so the number in `:none_found_to_fit` can be far more than you need. A slider of 1,200 states with its home at the top gets 2,398 inputs at the default effort, though 1,199 are enough.
+- If safe inputs alone can't reset all the states that have a way home, you can get `:undecided` even where a sequence exists, and even if the states that they can't reset are ones that your starts never reach. That can happen at the default effort with 50 states, or with thousands of starts though two inputs would do.
+- They don't say how near a `:best_found` plan is to the shortest, so the number in `:none_found_to_fit` can be far more than you need. Černý's 50 states get 4,567 inputs at an effort of 0, though 2,401 are enough. Nor do they say that a plan is as short as it would be without one of your inputs.
 - More effort is only proved to be no worse than an effort of 0. With homes, raising the effort sometimes does give a longer plan, which may no longer fit your room.
 
-**Only tested,** against a slow model on thousands of small machines, and on a few chosen or large ones: that the search finishes when it has enough effort, that an unfinished search can still shorten the answer, that the quick answer takes a nearest pair and passes over a blocked one, that a quick answer keeps out of a scrap bin, which pair is blamed if several could be, what the effort pays for, and the wording of the errors. test/costs.stet checks the memory of step 1, that the work of step 2 grows like n², and that a home at most triples the work and the memory, on a few kinds of machine. It checks on a slider that a room adds at most 1% to either. The times and sizes above were measured by hand.
+**Only tested,** against a slow model on thousands of small machines, and on a few chosen or large ones: that the search finishes when it has enough effort, that an unfinished search can still shorten the answer, that the quick answer takes a nearest pair and passes over a blocked one, that a quick answer keeps out of a scrap bin, how long the safe inputs' plan is, which pair is blamed if several could be, what the effort pays for, and how errors and outcomes print. test/costs.stet checks the memory of step 1, that the work of step 2 grows like n², and that a home at most triples the work and the memory, on a few kinds of machine. It checks on a slider that a room adds at most 1% to either, and on a wheel that the safe inputs' plan is dropped once it's too long. test/withheld.stet checks that Černý's 1,400 states take under 500 MB when their plan is withheld. test/readme.stet runs the examples above in a program that adds the package. The other times and sizes above were measured by hand.

@@ -135,8 +135,8 @@ RoomError is Shown {
 pub const default_effort = 1_000_000_000
 
 // Finds inputs that take the machine from any of the starts to one state, with no forbidden move.
-// `effort` limits the search for a shorter sequence, in units of about one table lookup. The pairs
-// and the quick answer are always worked out.
+// `effort` limits the search for a shorter sequence, in units of about one table lookup. It doesn't
+// limit the pairs or the quick answer, or what's tried by hand if the search doesn't finish.
 pub fn find_reset(machine: Machine, starts: [State], effort: Size = default_effort) -> Outcome
     fails StartsError {
   claim terminates
@@ -202,7 +202,7 @@ pub fn find_reset(machine: Machine, starts: [State], effort: Size = default_effo
     matches_repeating(machine, :anywhere, starts, result.length())
   }
 
-  // An effort of 0 gives the quick answer, and no effort gives a longer one.
+  // No unfinished search gives a longer plan than an effort of 0 does.
   claim if succeeds and result is not :never_merge(_, _) {
     quick = quick_length(machine, Pairs.of(machine), as_set(starts))
     improves_on(result.length(), result is :shortest(_) | :impossible, quick, effort)
@@ -349,7 +349,7 @@ pub fn find_reset_to(
   // It's never longer than repeating one input until the starts merge, and then going home.
   claim if succeeds { matches_repeating(machine, goal, starts, result.length()) }
 
-  // An effort of 0 gives the quick answer, and no effort gives a longer one.
+  // No unfinished search gives a longer plan than an effort of 0 does.
   claim if succeeds and not result.is_fault() {
     quick = quick_home_length(machine, Pairs.of(machine), Pairs.of(machine, goal), as_set(starts))
     improves_on(result.length(), result is :shortest(_) | :impossible, quick, effort)

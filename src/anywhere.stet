@@ -1,4 +1,5 @@
-// Finds a sequence that may end in any state.
+// Finds a sequence that may end in any state. It searches for one that beats the quick answer, and
+// if that doesn't finish, it tries repeating one input, and using only the safe inputs.
 
 import ./machine { Machine, State, is_ascending }
 import ./merging {
@@ -52,7 +53,7 @@ pub fn reset_anywhere(machine: Machine, pairs: Pairs, starts: [State], effort: S
 
   var best = shorter(take finding.inputs, repeating_answer(machine, pairs, starts))
 
-  // This comes after the search, since it can take far longer than finding a short sequence does.
+  // The safe answer can be very long, so it waits until there may be a length to beat.
   if is_stuck {
     best = shorter(best, safe_answer(machine, pairs, starts, best?.size))
   }

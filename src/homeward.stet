@@ -1,5 +1,6 @@
 // Finds a sequence that ends in a home. It first does what a caller would do by hand, which is to
 // reset the machine anywhere and walk home from there, and then searches for something shorter.
+// If that doesn't finish, it tries repeating one input, and using only the safe inputs.
 
 part proofs/homeward
 
@@ -89,7 +90,7 @@ pub fn lead_home(
     best = or_safely(machine, home_pairs, home_pairs, starts, best)
   }
 
-  // The plan without homes may be this one.
+  // Without homes this may be the plan, and going home from it by hand mustn't do better.
   if quick is none { best = or_safely(machine, pairs, home_pairs, starts, best) }
 
   proof if reset_anywhere(machine, pairs, starts, effort) returns without_homes {
