@@ -1,5 +1,6 @@
 import random
-import ./tests/model { Sample, cerny, random_sample, small_sample, up_to }
+import ./samples/machines as samples { random_rows, two_bins, wheel }
+import ./tests/model { Sample, random_sample, small_sample, up_to }
 
 fn outcome_of(sample: Sample, effort: Size = default_effort) -> Outcome {
   find_reset(Machine(sample.rows, sample.forbidden), sample.starts, effort)
@@ -117,14 +118,14 @@ test "no effort gives a longer plan than an effort of 0 does" {
   }
 }
 
-test "Černý's machines take their known number of inputs" {
+test "a wheel takes its known number of inputs" {
   size = each(1..=14)
-  expect outcome_of(Sample { rows: cerny(size), starts: up_to(size) }) is :shortest(plan)
+  expect outcome_of(Sample { rows: wheel(size), starts: up_to(size) }) is :shortest(plan)
     and plan.inputs.size == (size - 1) * (size - 1)
 }
 
 test "the README's example gives the plan that it shows" {
-  machine = Machine([[1, 1], [2, 1], [3, 2], [0, 3]], forbidden: [Move { state: 2, input: 1 }])
+  machine = Machine(wheel(4), forbidden: [Move { state: 2, input: 1 }])
   expect find_reset(machine, starts: [2, 3]) == :shortest(Plan {
     inputs: [0, 0, 1],
     possibilities: [[2, 3], [0, 3], [0, 1], [1]],
@@ -146,8 +147,7 @@ test "states that can't be merged don't matter unless they're starts" {
 }
 
 test "it can be impossible though every two starts can be merged" {
-  // Each input sends two of the starts to the trap 3, and the other to the trap 4.
-  machine = Machine([[4, 3, 3], [3, 4, 3], [3, 3, 4], [3, 3, 3], [4, 4, 4]])
+  machine = Machine(two_bins)
   expect find_reset(machine, [0, 1, 2]) == :impossible
   expect find_reset(machine, [0, 1, 2], effort: 0) == :undecided
 }
@@ -165,7 +165,7 @@ test "the search finds a way where the quick answer falls into a trap" {
 }
 
 test "the starts have to be states, and there has to be one" {
-  machine = Machine(cerny(3))
+  machine = Machine(wheel(3))
   expect find_reset(machine, []) fails :no_starts
   expect find_reset(machine, [0, 3]) fails :unknown_start(3)
   expect find_reset(machine, [-1]) fails :unknown_start(-1)
@@ -208,7 +208,7 @@ test "a slider's home button is pressed, though a step merges a pair too" {
 
 test "a large machine gets a quick answer, whichever of its inputs has a forbidden move" {
   var rng = random.new(each(u64(1), 2, 3, 4, 5))
-  rows = List.filled_by(300, _ => List.filled_by(3, _ => Int(rng.below(300))))
+  rows = random_rows(300, 3, edit rng)
   move = Move { state: rng.below(300), input: each(0..3) }
   sample = Sample { rows, forbidden: [move], starts: up_to(300) }
   expect outcome_of(sample, 0) is :best_found(plan)

@@ -2,25 +2,16 @@
 
 import random
 import resetword { Machine, Move, Outcome, State, default_effort, find_reset, find_reset_to }
+import /samples/machines { random_rows, slider, wheel }
 
-fn random_rows(size: Size, input_count: Size) -> List<List<State>> {
+fn drawn(size: Size, input_count: Size) -> List<List<State>> {
   var rng = random.new(1)
-  List.filled_by(size, _ => List.filled_by(input_count, _ => rng.below(size)))
+  random_rows(size, input_count, edit rng)
 }
 
 // A random machine in which one state in ten forbids its last input.
 fn partly_forbidden(size: Size) -> Machine {
-  Machine(random_rows(size, 3), List.filled_by(size / 10, state => Move { state, input: 2 }))
-}
-
-// The hardest known kind that has no forbidden moves. It needs (size - 1)² inputs.
-fn cerny(size: Size) -> Machine {
-  Machine(List.filled_by(size, state => [(state + 1) % size, max(state, 1)]))
-}
-
-// A slider with a stop at each end.
-fn slider(size: Size) -> Machine {
-  Machine(List.filled_by(size, state => [max(state - 1, 0), min(state + 1, size - 1)]))
+  Machine(drawn(size, 3), List.filled_by(size / 10, state => Move { state, input: 2 }))
 }
 
 fn summary(outcome: Outcome) -> Text {
@@ -62,20 +53,20 @@ fn report_to(kind: Str, machine: Machine, home: State) {
 }
 
 fn main() {
-  for size in [50, 100, 150, 200, 1000, 10_000] { report("random", Machine(random_rows(size, 2))) }
-  report("random", Machine(random_rows(300, 20)))
+  for size in [50, 100, 150, 200, 1000, 10_000] { report("random", Machine(drawn(size, 2))) }
+  report("random", Machine(drawn(300, 20)))
   for size in [50, 1000] { report("forbidden", partly_forbidden(size)) }
-  for size in [20, 30, 300] { report("Cerny", cerny(size)) }
-  report("slider", slider(3000))
+  for size in [20, 30, 300] { report("wheel", Machine(wheel(size))) }
+  report("slider", Machine(slider(3000)))
 
   for size in [100, 1000, 10_000] {
     // Some states of a random machine can't be reached, but the end of a long walk can.
-    rows = random_rows(size, 2)
+    rows = drawn(size, 2)
     var home = 0
     for step in 0..100 { home = rows[home][step % 2] }
     report_to("random", Machine(rows), home)
   }
 
-  report_to("Cerny", cerny(30), 0)
-  report_to("slider", slider(3000), 1500)
+  report_to("wheel", Machine(wheel(30)), 0)
+  report_to("slider", Machine(slider(3000)), 1500)
 }

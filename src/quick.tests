@@ -1,4 +1,5 @@
-import /tests/model { Sample, cerny, small_sample, up_to }
+import /samples/machines { wheel }
+import /tests/model { Sample, small_sample, up_to }
 import ./machine { Move, as_set }
 
 fn answer_for(sample: Sample) -> List<Input>? {
@@ -47,12 +48,12 @@ test "an input that a third state forbids is passed over for one that's as good"
 }
 
 test "it resets a machine that has far too many sets to search" {
-  sample = Sample { rows: cerny(70), starts: up_to(70) }
+  sample = Sample { rows: wheel(70), starts: up_to(70) }
   expect answer_for(sample) is some(inputs) and sample.run_all(sample.starts, inputs)?.size == 1
 }
 
 test "it gives up on a sequence that wouldn't be shorter than the one to beat" {
-  machine = Machine(cerny(4))
+  machine = Machine(wheel(4))
   pairs = Pairs.of(machine)
   inputs = quick_answer(machine, pairs, machine.states()) else panic("no answer")
   expect quick_answer(machine, pairs, machine.states(), to_beat: inputs.size + 1) == inputs

@@ -1,5 +1,6 @@
 import random
-import /tests/model { Sample, cerny, small_sample, up_to }
+import /samples/machines { random_rows, slider, wheel }
+import /tests/model { Sample, small_sample, up_to }
 import ./machine { Move, as_set }
 
 fn search(sample: Sample, known: List<Input>?, effort: Size = 100_000_000) -> Finding {
@@ -32,28 +33,24 @@ test "with homes, it finds a shortest sequence that ends in one, or that there's
 }
 
 test "it beats a sequence that's just one input too long" {
-  sample = Sample { rows: cerny(3), starts: up_to(3) }
+  sample = Sample { rows: wheel(3), starts: up_to(3) }
   expect search(sample, [0, 1, 0, 0, 1]) == Finding { inputs: [1, 0, 0, 1], is_finished: true }
 }
 
 test "it confirms a sequence that's already shortest" {
-  sample = Sample { rows: cerny(3), starts: up_to(3) }
+  sample = Sample { rows: wheel(3), starts: up_to(3) }
   expect search(sample, [1, 0, 0, 1]) == Finding { inputs: [1, 0, 0, 1], is_finished: true }
 }
 
 test "when its effort runs out, it keeps what was known and isn't finished" {
-  sample = Sample { rows: cerny(3), starts: up_to(3) }
+  sample = Sample { rows: wheel(3), starts: up_to(3) }
   expect search(sample, [1, 0, 0, 1], 0) == Finding { inputs: [1, 0, 0, 1], is_finished: false }
   expect search(sample, none, 0) == Finding { inputs: none, is_finished: false }
 }
 
 test "more effort gives shorter sequences, even where the search can't finish" {
   var rng = random.new(1)
-  sample = Sample {
-    rows: List.filled_by(200, _ => [rng.below(200), rng.below(200)]),
-    starts: up_to(200),
-  }
-
+  sample = Sample { rows: random_rows(200, 2, edit rng), starts: up_to(200) }
   var longer = Int.max_value()
   for effort in [200_000, 10_000_000] {
     finding = search(sample, none, effort)
@@ -96,7 +93,7 @@ test "the narrow sweeps and the last one each get just half of the effort" {
 test "a set isn't followed if one of its pairs is too far apart to beat what's known" {
   // After either input the slider's ends are 18 apart, which only ties with the known sequence. So
   // it's enough to pay for those two sets.
-  sample = Sample { rows: up_to(20).map(n => [max(n - 1, 0), min(n + 1, 19)]), starts: up_to(20) }
+  sample = Sample { rows: slider(20), starts: up_to(20) }
   two_sets = 2 * (cost_of_a_set + 20 + 19 * 18 / 2)
   expect search(sample, List.filled(19, 0), 2 * two_sets).is_finished
 }

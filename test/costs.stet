@@ -6,6 +6,7 @@ import random
 import resetword {
   Machine, Move, State, find_reset, find_reset_to, find_reset_to_within, find_reset_within,
 }
+import /samples/machines { random_rows, slider, wheel, with_bin }
 
 data Cost { work: Int, bytes: Int }
 
@@ -64,36 +65,33 @@ pub fn slider_and_mode(size: Size, seed: u64) {
   reset_quickly(rows, List.filled_by(half / gap, n => names[half + gap * n]))
 }
 
-// A wheel whose first places can be nudged on to place `stop`. With a stop of 1 it's Černý's
-// machine, in which hardly any two pairs are equally far apart. With the last place, they all are.
+// A wheel whose first places can be nudged on to place `stop`. With a stop of 1 it's the usual
+// wheel, in which hardly any two pairs are equally far apart. With the last place, they all are.
 pub fn nudged_wheel(size: Size, stop: State) {
   reset_quickly(List.filled_by(size, n => [(n + 1) % size, max(n, stop)]), [0, 1])
 }
 
 pub fn random_machine(size: Size, seed: u64) {
   var rng = random.new(seed)
-  reset_quickly(List.filled_by(size, _ => [rng.below(size), rng.below(size)]), [0])
+  reset_quickly(random_rows(size, 2, edit rng), [0])
 }
 
-pub type Kind = slider | cerny | random
+pub type Kind = slider | wheel | random
 
 // Asks for a plan from every state but the scrap bin, which adds one state and one input.
 pub fn ask(kind: Kind, has_bin: Bool, has_home: Bool, effort: Size) {
-  size = if kind is :cerny { 100 } else { 500 }
+  size = if kind is :wheel { 100 } else { 500 }
   var rng = random.new(1)
-  var rows: List<List<State>> = List.filled_by(size, n => match kind {
-    :slider => [max(n - 1, 0), min(n + 1, size - 1)]
-    :cerny => [(n + 1) % size, max(n, 1)]
-    :random => [rng.below(size), rng.below(size)]
-  })
+  var rows = match kind {
+    :slider => slider(size)
+    :wheel => wheel(size)
+    :random => random_rows(size, 2, edit rng)
+  }
 
   // Some states of a random machine can't be reached, but the end of a long walk can.
   var home = size / 2
   for _ in 0..100 { home = rows[home][rng.below(2)] }
-  if has_bin {
-    for edit row in rows { row.push(size) }
-    rows.push([size, size, size])
-  }
+  if has_bin { rows = with_bin(rows) }
 
   starts = List.filled_by(size, n => n)
   if not has_home {
@@ -108,7 +106,7 @@ pub fn ask(kind: Kind, has_bin: Bool, has_home: Bool, effort: Size) {
 pub fn ask_slider(has_home: Bool, room: Int?) {
   size = 500
   effort = 1_000_000
-  machine = Machine(List.filled_by(size, n => [max(n - 1, 0), min(n + 1, size - 1)]))
+  machine = Machine(slider(size))
   starts = machine.states()
   match (has_home, room) {
     (false, none) => _ = find_reset(machine, starts, effort)
@@ -118,11 +116,11 @@ pub fn ask_slider(has_home: Bool, room: Int?) {
   }
 }
 
-// Černý's machine, with a clear that's forbidden in one state. The quick answer gets stuck, and the
+// A wheel, with a clear that's forbidden in one state. The quick answer gets stuck, and the
 // search finds a short plan but doesn't finish. The safe inputs would take a very long one.
 pub fn ask_wheel_with_clear(size: Size, has_home: Bool) {
   effort = 100 * size * size
-  rows: List<List<State>> = List.filled_by(size, n => [(n + 1) % size, max(n, 1), 0])
+  rows = wheel(size).map(row => row + [0])
   machine = Machine(rows, [Move { state: 20, input: 2 }])
   starts = machine.states()
   is_short = if has_home {

@@ -2,12 +2,13 @@
 
 import random
 import resetword { Machine, Move, find_reset }
+import /samples/machines { random_rows }
 
 const size = 2000
 
 fn main() {
   var rng = random.new(7)
-  rows = List.filled_by(size, _ => List.filled_by(3, _ => Int(rng.below(size))))
+  rows = random_rows(size, 3, edit rng)
   machine = Machine(rows, List.filled_by(size / 10, state => Move { state, input: 2 }))
 
   :best_found(quick) = find_reset(machine, machine.states(), 0) else panic("no quick answer")

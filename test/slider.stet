@@ -2,6 +2,7 @@
 // test that shares its processor can't.
 
 import resetword { HomeOutcome, Machine, State, default_effort, find_reset_to }
+import /samples/machines { slider }
 
 const size = 3000
 const home = 1500
@@ -22,7 +23,7 @@ fn expect_ends_home(rows: [List<State>], outcome: HomeOutcome) {
 }
 
 fn main() {
-  rows: List<List<State>> = List.filled_by(size, n => [max(n - 1, 0), min(n + 1, size - 1)])
+  rows = slider(size)
   machine = Machine(rows)
   for effort in [0, default_effort] {
     expect_ends_home(rows, find_reset_to(machine, machine.states(), [home], effort))

@@ -2,18 +2,19 @@
 
 import resetword { Machine, find_reset_to_within, find_reset_within }
 import unix
+import /samples/machines { wheel }
 
 const size = 1400
 const length = 7_923_382
 const max_bytes = 500_000_000
 
 fn main() {
-  wheel = Machine(List.filled_by(size, n => [(n + 1) % size, max(n, 1)]))
-  if find_reset_within(wheel, wheel.states(), room: 100) != :none_found_to_fit(length) {
+  machine = Machine(wheel(size))
+  if find_reset_within(machine, machine.states(), room: 100) != :none_found_to_fit(length) {
     panic("another answer without homes")
   }
 
-  if find_reset_to_within(wheel, wheel.states(), [1], room: 100) != :none_found_to_fit(length) {
+  if find_reset_to_within(machine, machine.states(), [1], room: 100) != :none_found_to_fit(length) {
     panic("another answer with a home")
   }
 

@@ -3,6 +3,7 @@
 import resetword {
   HomeOutcome, HomesError, Machine, Move, Plan, State, default_effort, find_reset, find_reset_to,
 }
+import /samples/machines { belt, slider, with_bin }
 import ./model { Sample, random_sample, small_sample, up_to }
 
 fn outcome_of(sample: Sample, homes: [State], effort: Size = default_effort) -> HomeOutcome {
@@ -183,13 +184,11 @@ test "a shortest plan without homes is still shortest if it ends in one, at the 
   }
 }
 
-const slider: List<List<State>> = [[0, 1], [0, 2], [1, 3], [2, 4], [3, 4]]
-
 test "a slider is sent to the stop that's nearer its home" {
-  expect_shortest(outcome_of(from_anywhere(slider), [3]), [1, 1, 1, 1, 0], 3)
+  expect_shortest(outcome_of(from_anywhere(slider(5)), [3]), [1, 1, 1, 1, 0], 3)
 
   homes: List<State> = each([1, 2], [2, 1, 2])
-  expect outcome_of(from_anywhere(slider), homes) == :shortest(Plan {
+  expect outcome_of(from_anywhere(slider(5)), homes) == :shortest(Plan {
     inputs: [0, 0, 0, 0, 1],
     possibilities: [[0, 1, 2, 3, 4], [0, 1, 2, 3], [0, 1, 2], [0, 1], [0], [1]],
     final_state: 1,
@@ -197,8 +196,8 @@ test "a slider is sent to the stop that's nearer its home" {
 }
 
 test "a single start goes to its nearest home, with no search" {
-  expect_shortest(find_reset_to(Machine(slider), [4], [0, 2], effort: 0), [0, 0], 2)
-  expect_shortest(find_reset_to(Machine(slider), [2], [0, 2], each(0, default_effort)), [], 2)
+  expect_shortest(find_reset_to(Machine(slider(5)), [4], [0, 2], effort: 0), [0, 0], 2)
+  expect_shortest(find_reset_to(Machine(slider(5)), [2], [0, 2], each(0, default_effort)), [], 2)
 }
 
 const jtag_port: List<List<State>> = [
@@ -225,9 +224,6 @@ test "a JTAG port ends in one of its two shift states, or anywhere if every stat
   expect_shortest(outcome_of(from_anywhere(jtag_port), up_to(16)), [1, 1, 1, 1, 1], 0)
 }
 
-// Input 0 sweeps every part into state 3, which is a scrap bin.
-const belt: List<List<State>> = [[3, 1, 1], [3, 2, 1], [3, 0, 2], [3, 3, 3]]
-
 test "a home keeps the parts out of the scrap bin" {
   expect find_reset(Machine(belt), [0, 1, 2]) is :shortest(plan)
     and plan.inputs == [0]
@@ -236,11 +232,7 @@ test "a home keeps the parts out of the scrap bin" {
 }
 
 test "it takes no search to keep out of a scrap bin" {
-  // A slider, whose third input sweeps everything into one more state.
-  bin = 50
-  var rows: List<List<State>> = up_to(bin).map(n => [max(n - 1, 0), min(n + 1, bin - 1), bin])
-  rows.push([bin, bin, bin])
-  sample = Sample { rows, starts: up_to(bin) }
+  sample = Sample { rows: with_bin(slider(50)), starts: up_to(50) }
   expect outcome_of(sample, [10], 0) is :best_found(plan) and plan.inputs.size == 49 + 10
   expect_true_of(sample, [10], outcome_of(sample, [10], 0))
 }
@@ -272,7 +264,7 @@ test "one input that leads home is found with no search, though another merges t
 }
 
 test "the homes have to be states, and are checked after the starts" {
-  machine = Machine(slider)
+  machine = Machine(slider(5))
   expect find_reset_to(machine, machine.states(), []) fails :no_homes
   expect find_reset_to(machine, machine.states(), [1, 7, -1]) fails :unknown_home(7)
   expect find_reset_to(machine, machine.states(), [-1, 5]) fails :unknown_home(-1)

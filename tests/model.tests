@@ -79,12 +79,6 @@ pub fn Sample.fewest_by_repeating(self, homes: [Int]) -> Int? {
 
 pub fn up_to(count: Size) -> List<Int> { List.filled_by(count, n => n) }
 
-// Černý's machine, whose shortest reset has (size - 1)² inputs. Input 0 turns a wheel by one
-// place, and input 1 only moves state 0 to state 1.
-pub fn cerny(size: Size) -> List<List<Int>> {
-  List.filled_by(size, state => [(state + 1) % size, max(state, 1) % size])
-}
-
 // A machine that's small enough for `fewest_inputs`.
 pub fn small_sample(seed: u64) -> Sample { random_sample(seed, max_states: 9) }
 

@@ -1,15 +1,12 @@
 // Tests that no plan is longer than repeating one input, and then taking the shortest way home.
 
 import resetword { Machine, default_effort, find_reset, find_reset_to, find_reset_to_within }
+import /samples/machines { slider }
 import ./model { random_sample, up_to }
-
-fn slider(size: Size) -> Machine {
-  Machine(List.filled_by(size, state => [max(state - 1, 0), min(state + 1, size - 1)]))
-}
 
 test "a long slider is driven to the stop by its home, and then backs off" {
   set_time_limit(120s)
-  machine = slider(1200)
+  machine = Machine(slider(1200))
   effort = each(0, default_effort)
   expect find_reset_to_within(machine, machine.states(), [1199], room: 1199, effort: effort)
       is :as_usual(:shortest(plan) | :best_found(plan))
@@ -20,7 +17,7 @@ test "a long slider is driven to the stop by its home, and then backs off" {
 }
 
 test "so is a short one, and that fits a room of its length" {
-  machine = slider(5)
+  machine = Machine(slider(5))
   effort = each(0, default_effort)
   expect find_reset_to(machine, machine.states(), [4], effort) is :shortest(plan)
       | :best_found(plan)
@@ -34,7 +31,7 @@ test "so is a short one, and that fits a room of its length" {
 
 test "driving to a stop is called shortest if nothing beats it even without homes" {
   // This effort finishes the search without homes, but not the one with them.
-  machine = slider(100)
+  machine = Machine(slider(100))
   expect find_reset_to_within(machine, machine.states(), [99], room: 98, effort: 100_000)
     == :no_sequence_fits(99)
 }

@@ -4,19 +4,14 @@ import resetword {
   HomeOutcome, Machine, Move, Outcome, Plan, RoomError, RoomOutcome, State, default_effort,
   find_reset, find_reset_to, find_reset_to_within, find_reset_within,
 }
-import ./model { cerny, small_sample }
-
-const wheel: List<List<State>> = [[1, 1], [2, 1], [3, 2], [0, 3]]
-const slider: List<List<State>> = [[0, 1], [0, 2], [1, 3], [2, 4], [3, 4]]
-
-// Input 0 sweeps every part into state 3, which is a scrap bin.
-const belt: List<List<State>> = [[3, 1, 1], [3, 2, 1], [3, 0, 2], [3, 3, 3]]
+import /samples/machines { belt, slider, two_bins, wheel }
+import ./model { small_sample }
 
 // These stop the search before it starts, in a narrow sweep, in a wide one, and not at all.
 const efforts: List<Size> = [0, 500, 5000, default_effort]
 
 test "a wheel's plan fits a room that's as long, and no shorter one" {
-  machine = Machine(wheel)
+  machine = Machine(wheel(4))
   for room in [9, 1_000_000, Int.max_value()] {
     expect find_reset_within(machine, machine.states(), room) is :as_usual(:shortest(plan))
       and plan.inputs == [1, 0, 0, 0, 1, 0, 0, 0, 1]
@@ -27,7 +22,7 @@ test "a wheel's plan fits a room that's as long, and no shorter one" {
 }
 
 test "a plan that fits keeps its possibilities, and keeps clear of a forbidden move" {
-  machine = Machine(wheel, forbidden: [Move { state: 2, input: 1 }])
+  machine = Machine(wheel(4), forbidden: [Move { state: 2, input: 1 }])
   expect find_reset_within(machine, [2, 3], room: 3) == :as_usual(:shortest(Plan {
     inputs: [0, 0, 1],
     possibilities: [[2, 3], [0, 3], [0, 1], [1]],
@@ -38,7 +33,8 @@ test "a plan that fits keeps its possibilities, and keeps clear of a forbidden m
 }
 
 test "without homes, a slider goes to a stop and a belt to its scrap bin" {
-  expect find_reset_within(Machine(slider), [0, 1, 2, 3, 4], room: 4) is :as_usual(:shortest(plan))
+  expect find_reset_within(Machine(slider(5)), [0, 1, 2, 3, 4], room: 4)
+      is :as_usual(:shortest(plan))
     and plan.inputs == [0, 0, 0, 0]
     and plan.final_state == 0
   expect find_reset_within(Machine(belt), [0, 1, 2], room: 5) is :as_usual(:shortest(sweep))
@@ -48,7 +44,7 @@ test "without homes, a slider goes to a stop and a belt to its scrap bin" {
 
 test "an unfinished search doesn't say that no sequence fits" {
   // The shortest reset of this machine has 25 inputs.
-  machine = Machine(cerny(6))
+  machine = Machine(wheel(6))
   :best_found(quick) = find_reset(machine, machine.states(), effort: 0) else panic("no plan")
   expect find_reset_within(machine, machine.states(), room: 25, effort: 0)
     == :none_found_to_fit(quick.inputs.size)
@@ -56,7 +52,7 @@ test "an unfinished search doesn't say that no sequence fits" {
 }
 
 test "with no search, a wheel's plan is one input too long for a room that the shortest fits" {
-  machine = Machine(wheel)
+  machine = Machine(wheel(4))
   expect find_reset_within(machine, machine.states(), room: 9, effort: 0) == :none_found_to_fit(10)
 }
 
@@ -64,14 +60,13 @@ test "where there's no plan, the room makes no difference" {
   room = each(0, 100)
   expect find_reset_within(Machine([[0], [1]]), [0, 1], room) == :as_usual(:never_merge(0, 1))
 
-  // Each input sends two of the starts to the trap 3, and the other to the trap 4.
-  traps = Machine([[4, 3, 3], [3, 4, 3], [3, 3, 4], [3, 3, 3], [4, 4, 4]])
-  expect find_reset_within(traps, [0, 1, 2], room) == :as_usual(:impossible)
-  expect find_reset_within(traps, [0, 1, 2], room, effort: 0) == :as_usual(:undecided)
+  machine = Machine(two_bins)
+  expect find_reset_within(machine, [0, 1, 2], room) == :as_usual(:impossible)
+  expect find_reset_within(machine, [0, 1, 2], room, effort: 0) == :as_usual(:undecided)
 }
 
 test "a negative room is refused, after the starts are checked" {
-  machine = Machine(slider)
+  machine = Machine(slider(5))
   expect find_reset_within(machine, machine.states(), -1) fails :negative_room(-1)
   expect find_reset_within(Machine([[0], [1]]), [0, 1], -2) fails :negative_room(-2)
   expect find_reset_within(machine, [9], -1) fails :unknown_start(9)
@@ -101,7 +96,7 @@ test "a room only ever withholds a plan that's too long, and says what the model
 }
 
 test "a home can make a slider's plan too long" {
-  machine = Machine(slider)
+  machine = Machine(slider(5))
   expect find_reset_to_within(machine, machine.states(), [3], room: 4) == :no_sequence_fits(5)
   expect find_reset_to_within(machine, machine.states(), [3], room: 5) is :as_usual(:shortest(plan))
     and plan.inputs == [1, 1, 1, 1, 0]
@@ -109,7 +104,7 @@ test "a home can make a slider's plan too long" {
 }
 
 test "with no search, a slider's way home has 5 inputs, and fewer aren't ruled out" {
-  machine = Machine(slider)
+  machine = Machine(slider(5))
   outcome = find_reset_to_within(machine, machine.states(), [3], room: 7, effort: 0)
   expect outcome == :as_usual(find_reset_to(machine, machine.states(), [3], effort: 0))
   expect outcome is :as_usual(:best_found(plan))
@@ -121,9 +116,9 @@ test "with no search, a slider's way home has 5 inputs, and fewer aren't ruled o
 
 test "a single start needs room for its shortest way home, at any effort" {
   effort = each(0, default_effort)
-  expect find_reset_to_within(Machine(slider), [2], [0, 2], room: 0, effort: effort)
+  expect find_reset_to_within(Machine(slider(5)), [2], [0, 2], room: 0, effort: effort)
     == :as_usual(:shortest(Plan { inputs: [], possibilities: [[2]], final_state: 2 }))
-  expect find_reset_to_within(Machine(slider), [4], [0, 2], room: 1, effort: effort)
+  expect find_reset_to_within(Machine(slider(5)), [4], [0, 2], room: 1, effort: effort)
     == :no_sequence_fits(2)
 }
 
@@ -143,7 +138,7 @@ test "where there's no plan that ends in a home, the room makes no difference" {
 }
 
 test "a negative room is refused, after the starts and the homes are checked" {
-  machine = Machine(slider)
+  machine = Machine(slider(5))
   expect find_reset_to_within(machine, machine.states(), [3], -1) fails :negative_room(-1)
   expect find_reset_to_within(machine, machine.states(), [7], -1) fails :unknown_home(7)
   expect find_reset_to_within(machine, machine.states(), [], -1) fails :no_homes

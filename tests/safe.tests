@@ -2,7 +2,8 @@
 
 import random
 import resetword { Machine, Move, Plan, State, default_effort, find_reset, find_reset_to }
-import ./model { Sample, cerny, small_sample, up_to }
+import /samples/machines { wheel }
+import ./model { Sample, small_sample, up_to }
 
 // Gives a machine one more input, which takes every state to 0 but is forbidden in some.
 fn with_clear(rows: [List<State>], forbidden_in: [State]) -> Sample {
@@ -15,7 +16,7 @@ fn with_clear(rows: [List<State>], forbidden_in: [State]) -> Sample {
 
 // A wheel whose third input takes its first half to 0, and the rest to a bin, which isn't a start.
 fn wheel_with_bin(size: Size) -> Sample {
-  var rows: List<List<State>> = cerny(size)
+  var rows = wheel(size)
   for state in 0..size {
     rows[state].push(if state < size / 2 { 0 } else { size })
   }
@@ -42,13 +43,14 @@ fn plan_to(sample: Sample, homes: [State], effort: Size) -> Plan? {
 test "a wheel keeps its plan beside a clear that's forbidden in half of its states" {
   set_time_limit(120s)
   (size, most) = each((50, 4567), (48, 4210), (6, 27))
-  sample = with_clear(cerny(size), forbidden_in: up_to(size)[size / 2..])
+  sample = with_clear(wheel(size), forbidden_in: up_to(size)[size / 2..])
   expect plan_for(sample, each(0, default_effort)) is some(plan) and plan.inputs.size <= most
 }
 
 test "one forbidden move doesn't lose the plan of a wheel that turns both ways" {
   set_time_limit(120s)
-  rows: List<List<State>> = up_to(1000).map(n => [(n + 1) % 1000, max(n, 1), (n + 999) % 1000])
+  var rows = wheel(1000)
+  for state, edit row in rows { row.push((state + 999) % 1000) }
   sample = with_clear(rows, forbidden_in: [500])
   expect plan_for(sample, each(0, default_effort)) is some(plan) and plan.inputs.size <= 1997
 }
