@@ -1,9 +1,12 @@
 import random
 import ./samples/machines as samples { random_rows, two_bins, wheel }
+import ./tests/helpers {
+  efforts, expect_works, from_anywhere, machine_of, plan_for, samples_of_three_states,
+}
 import ./tests/model { Sample, random_sample, small_sample, up_to }
 
 fn outcome_of(sample: Sample, effort: Size = default_effort) -> Outcome {
-  find_reset(Machine(sample.rows, sample.forbidden), sample.starts, effort)
+  find_reset(machine_of(sample), sample.starts, effort)
 }
 
 // Checks all that an outcome says against the model.
@@ -26,14 +29,6 @@ fn expect_true_of(sample: Sample, outcome: Outcome) {
   }
 }
 
-fn expect_works(sample: Sample, plan: Plan) {
-  expect sample.starts.all(start => sample.run(start, plan.inputs) == plan.final_state)
-  expect plan.possibilities.size == plan.inputs.size + 1
-  for step, states in plan.possibilities {
-    expect sample.run_all(sample.starts, plan.inputs[..step]) == states
-  }
-}
-
 test "small machines get a final answer, which the model agrees with" {
   for seed in 0..2000 {
     sample = small_sample(u64(seed))
@@ -49,23 +44,10 @@ test "an answer is true wherever the effort runs out" (seed: u64, effort: u16) {
 }
 
 test "every machine with three states and two inputs gets a true answer" {
-  // Each of the six moves takes two bits, which give its target or else forbid it.
-  for code in 0..1 << 12 {
-    var sample = Sample { rows: [[0, 0], [0, 0], [0, 0]], starts: [0, 1, 2] }
-    for at in 0..6 {
-      move = Move { state: at / 2, input: at % 2 }
-      match (code >> (2 * at)) & 3 {
-        3 => sample.forbidden.push(move)
-        target => sample.rows[move.state][move.input] = target
-      }
-    }
-
+  for sample in samples_of_three_states() {
     for effort in [0, 500, default_effort] { expect_true_of(sample, outcome_of(sample, effort)) }
   }
 }
-
-// These stop the search before it starts, in a narrow sweep and in a wide one.
-const efforts: List<Size> = [0, 500, 5000, 50_000]
 
 fn shuffled_with_repeats<T: Owned + Copy>(items: [T], edit rng: random.Rng) -> List<T> {
   var mixed = items + items.filter(_ => rng.below(2) == 0)
@@ -108,19 +90,16 @@ test "with nothing forbidden, a machine that can be reset gets a plan at any eff
 test "no effort gives a longer plan than an effort of 0 does" {
   for seed in 0..300 {
     sample = random_sample(u64(seed), max_states: 30)
-    if outcome_of(sample, 0) is :shortest(quick) | :best_found(quick) {
-      for effort in efforts {
-        expect outcome_of(sample, effort) is :shortest(plan) | :best_found(plan)
-          and plan.inputs.size <= quick.inputs.size
-          and sample.run_all(sample.starts, plan.inputs) == [plan.final_state]
-      }
+    unsearched = plan_for(sample, 0) else continue
+    for effort in efforts {
+      expect plan_for(sample, effort) is some(plan) and plan.inputs.size <= unsearched.inputs.size
     }
   }
 }
 
 test "a wheel takes its known number of inputs" {
   size = each(1..=14)
-  expect outcome_of(Sample { rows: wheel(size), starts: up_to(size) }) is :shortest(plan)
+  expect outcome_of(from_anywhere(wheel(size))) is :shortest(plan)
     and plan.inputs.size == (size - 1) * (size - 1)
 }
 
@@ -202,7 +181,7 @@ test "an input that's forbidden at first doesn't hide one that's allowed" {
 }
 
 test "a slider's home button is pressed, though a step merges a pair too" {
-  sample = Sample { rows: up_to(20).map(n => [min(n + 1, 19), 0]), starts: up_to(20) }
+  sample = from_anywhere(up_to(20).map(n => [min(n + 1, 19), 0]))
   expect outcome_of(sample, 0) is :shortest(plan) | :best_found(plan) and plan.inputs == [1]
 }
 

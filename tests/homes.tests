@@ -4,13 +4,14 @@ import resetword {
   HomeOutcome, HomesError, Machine, Move, Plan, State, default_effort, find_reset, find_reset_to,
 }
 import /samples/machines { belt, slider, with_bin }
+import ./helpers {
+  efforts, expect_works, from_anywhere, machine_of, plan_for, samples_of_three_states,
+}
 import ./model { Sample, random_sample, small_sample, up_to }
 
 fn outcome_of(sample: Sample, homes: [State], effort: Size = default_effort) -> HomeOutcome {
-  find_reset_to(Machine(sample.rows, sample.forbidden), sample.starts, homes, effort)
+  find_reset_to(machine_of(sample), sample.starts, homes, effort)
 }
-
-fn from_anywhere(rows: [List<State>]) -> Sample { Sample { rows, starts: up_to(rows.size) } }
 
 // Returns the first of the three faults that the model finds.
 fn first_fault(sample: Sample, homes: [State]) -> HomeOutcome? {
@@ -40,22 +41,13 @@ fn expect_true_of(sample: Sample, homes: [State], outcome: HomeOutcome) {
 
   match outcome {
     :shortest(plan) => {
-      expect_ends_home(sample, homes, plan)
+      expect_works(sample, plan, homes)
       expect sample.fewest_inputs_to(sample.starts, homes) == plan.inputs.size
     }
-    :best_found(plan) => expect_ends_home(sample, homes, plan)
+    :best_found(plan) => expect_works(sample, plan, homes)
     :never_merge(_, _) | :no_way_home(_) | :never_home_together(_, _) => panic("there's no fault")
     :impossible => expect sample.fewest_inputs_to(sample.starts, homes) is none
     :undecided => {}
-  }
-}
-
-fn expect_ends_home(sample: Sample, homes: [State], plan: Plan) {
-  expect homes.has(plan.final_state)
-  expect sample.starts.all(start => sample.run(start, plan.inputs) == plan.final_state)
-  expect plan.possibilities.size == plan.inputs.size + 1
-  for step, states in plan.possibilities {
-    expect sample.run_all(sample.starts, plan.inputs[..step]) == states
   }
 }
 
@@ -79,24 +71,15 @@ test "an answer is true wherever the effort runs out" (seed: u64, effort: u16) {
   expect_true_of(sample, homes, outcome_of(sample, homes, effort))
 }
 
-// These stop the searches before they start, in a narrow sweep and in a wide one.
-const efforts: List<Size> = [0, 500, 5000, 50_000]
-
-fn length_of(outcome: HomeOutcome) -> Int? {
-  if outcome is :shortest(plan) | :best_found(plan) { plan.inputs.size } else { none }
-}
-
 test "no plan is longer than the one without homes and the shortest way home from its end" {
   for seed in 0..500 {
     sample = random_sample(u64(seed), max_states: 30)
     homes = sample.random_homes(u64(seed))
-    machine = Machine(sample.rows, sample.forbidden)
     for effort in efforts {
-      if find_reset(machine, sample.starts, effort) is :shortest(plan) | :best_found(plan)
-          and sample.fewest_inputs_to([plan.final_state], homes) is some(rest) {
-        expect length_of(outcome_of(sample, homes, effort)) is some(length)
-          and length <= plan.inputs.size + rest
-      }
+      first = plan_for(sample, effort) else continue
+      rest = sample.fewest_inputs_to([first.final_state], homes) else continue
+      expect plan_for(sample, effort, homes) is some(plan)
+        and plan.inputs.size <= first.inputs.size + rest
     }
   }
 }
@@ -105,9 +88,10 @@ test "no effort gives a longer plan than an effort of 0 does" {
   for seed in 0..500 {
     sample = random_sample(u64(seed), max_states: 30)
     homes = sample.random_homes(u64(seed))
-    quick = length_of(outcome_of(sample, homes, 0)) else continue
+    unsearched = plan_for(sample, 0, homes) else continue
     for effort in efforts {
-      expect length_of(outcome_of(sample, homes, effort)) is some(length) and length <= quick
+      expect plan_for(sample, effort, homes) is some(plan)
+        and plan.inputs.size <= unsearched.inputs.size
     }
   }
 }
@@ -117,16 +101,14 @@ test "with nothing forbidden, a machine that can be reset to a home gets a plan 
     sample = Sample { ..small_sample(u64(seed)), forbidden: [] }
     homes = sample.random_homes(u64(seed))
     if sample.fewest_inputs_to(up_to(sample.rows.size), homes) is none { continue }
-    for effort in efforts {
-      expect length_of(outcome_of(sample, homes, effort)) is not none
-    }
+    for effort in efforts { expect plan_for(sample, effort, homes) is not none }
   }
 }
 
 test "if every state is a home, the answer is the one without homes" {
   for seed in 0..500 {
     sample = random_sample(u64(seed), max_states: 30)
-    machine = Machine(sample.rows, sample.forbidden)
+    machine = machine_of(sample)
     for effort in efforts {
       expected: HomeOutcome = match find_reset(machine, sample.starts, effort) {
         :shortest(plan) => :shortest(plan)
@@ -142,22 +124,14 @@ test "if every state is a home, the answer is the one without homes" {
 }
 
 test "every machine with three states and two inputs gets a true answer, and a short one at once" {
-  // Each of the six moves takes two bits, which give its target or else forbid it.
   homes: List<State> = each([0], [0, 1])
-  for code in 0..1 << 12 {
-    var sample = from_anywhere([[0, 0], [0, 0], [0, 0]])
-    for at in 0..6 {
-      move = Move { state: at / 2, input: at % 2 }
-      match (code >> (2 * at)) & 3 {
-        3 => sample.forbidden.push(move)
-        target => sample.rows[move.state][move.input] = target
-      }
-    }
-
+  for sample in samples_of_three_states() {
     for effort in [0, 500, default_effort] {
       outcome = outcome_of(sample, homes, effort)
       expect_true_of(sample, homes, outcome)
-      if sample.fewest_inputs_to(sample.starts, homes) == 1 { expect length_of(outcome) == 1 }
+      if sample.fewest_inputs_to(sample.starts, homes) == 1 {
+        expect outcome is :shortest(plan) | :best_found(plan) and plan.inputs.size == 1
+      }
     }
   }
 }
@@ -177,8 +151,7 @@ test "a shortest plan without homes is still shortest if it ends in one, at the 
   for seed in 0..500 {
     sample = random_sample(u64(seed), max_states: 30)
     for effort in efforts {
-      :shortest(plan) =
-        find_reset(Machine(sample.rows, sample.forbidden), sample.starts, effort) else continue
+      :shortest(plan) = find_reset(machine_of(sample), sample.starts, effort) else continue
       expect outcome_of(sample, [plan.final_state], effort) is :shortest(_)
     }
   }

@@ -1,7 +1,8 @@
 // Tests that no plan is longer than repeating one input, and then taking the shortest way home.
 
-import resetword { Machine, default_effort, find_reset, find_reset_to, find_reset_to_within }
+import resetword { Machine, default_effort, find_reset_to, find_reset_to_within }
 import /samples/machines { slider }
+import ./helpers { efforts, plan_for }
 import ./model { random_sample, up_to }
 
 test "a long slider is driven to the stop by its home, and then backs off" {
@@ -36,18 +37,12 @@ test "driving to a stop is called shortest if nothing beats it even without home
     == :no_sequence_fits(99)
 }
 
-// These stop the search before it starts, in a narrow sweep and in a wide one.
-const efforts: List<Size> = [0, 500, 5000, 50_000]
-
 test "no plan is longer than repeating one input until the starts merge" {
   for seed in 0..3000 {
     sample = random_sample(u64(seed), max_states: 20)
     most = sample.fewest_by_repeating(up_to(sample.rows.size)) else continue
     for effort in efforts {
-      outcome = find_reset(Machine(sample.rows, sample.forbidden), sample.starts, effort)
-      expect outcome is :shortest(plan) | :best_found(plan)
-        and plan.inputs.size <= most
-        and sample.run_all(sample.starts, plan.inputs) == [plan.final_state]
+      expect plan_for(sample, effort) is some(plan) and plan.inputs.size <= most
     }
   }
 }
@@ -58,11 +53,7 @@ test "with homes, none is longer than doing that and then taking the shortest wa
     homes = sample.random_homes(u64(seed))
     most = sample.fewest_by_repeating(homes) else continue
     for effort in efforts {
-      outcome = find_reset_to(Machine(sample.rows, sample.forbidden), sample.starts, homes, effort)
-      expect outcome is :shortest(plan) | :best_found(plan)
-        and plan.inputs.size <= most
-        and sample.run_all(sample.starts, plan.inputs) == [plan.final_state]
-        and homes.has(plan.final_state)
+      expect plan_for(sample, effort, homes) is some(plan) and plan.inputs.size <= most
     }
   }
 }

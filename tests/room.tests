@@ -5,10 +5,8 @@ import resetword {
   find_reset, find_reset_to, find_reset_to_within, find_reset_within,
 }
 import /samples/machines { belt, slider, two_bins, wheel }
+import ./helpers { efforts, machine_of }
 import ./model { small_sample }
-
-// These stop the search before it starts, in a narrow sweep, in a wide one, and not at all.
-const efforts: List<Size> = [0, 500, 5000, default_effort]
 
 test "a wheel's plan fits a room that's as long, and no shorter one" {
   machine = Machine(wheel(4))
@@ -77,9 +75,9 @@ test "a negative room is refused, after the starts are checked" {
 test "a room only ever withholds a plan that's too long, and says what the model does" {
   for seed in 0..500 {
     sample = small_sample(u64(seed))
-    machine = Machine(sample.rows, sample.forbidden)
+    machine = machine_of(sample)
     fewest = sample.fewest_inputs(sample.starts)
-    for effort in efforts {
+    for effort in efforts + [default_effort] {
       usual = find_reset(machine, sample.starts, effort)
       length = if usual is :shortest(plan) | :best_found(plan) { plan.inputs.size } else { 0 }
       for room in 0..=length + 1 {
@@ -149,9 +147,9 @@ test "with homes too, a room only withholds a plan that's too long, and says wha
   for seed in 0..500 {
     sample = small_sample(u64(seed))
     homes = sample.random_homes(u64(seed))
-    machine = Machine(sample.rows, sample.forbidden)
+    machine = machine_of(sample)
     fewest = sample.fewest_inputs_to(sample.starts, homes)
-    for effort in efforts {
+    for effort in efforts + [default_effort] {
       usual = find_reset_to(machine, sample.starts, homes, effort)
       length = if usual is :shortest(plan) | :best_found(plan) { plan.inputs.size } else { 0 }
       for room in 0..=length + 1 {

@@ -1,8 +1,9 @@
 // Tests that an input which isn't safe doesn't lose the plan that the safe ones give.
 
 import random
-import resetword { Machine, Move, Plan, State, default_effort, find_reset, find_reset_to }
+import resetword { Machine, Move, State, default_effort, find_reset_to }
 import /samples/machines { wheel }
+import ./helpers { efforts, plan_for }
 import ./model { Sample, small_sample, up_to }
 
 // Gives a machine one more input, which takes every state to 0 but is forbidden in some.
@@ -23,21 +24,6 @@ fn wheel_with_bin(size: Size) -> Sample {
 
   rows.push([size, size, size])
   Sample { rows, starts: up_to(size) }
-}
-
-fn plan_for(sample: Sample, effort: Size) -> Plan? {
-  outcome = find_reset(Machine(sample.rows, sample.forbidden), sample.starts, effort)
-  :shortest(plan) | :best_found(plan) = outcome else return none
-  expect sample.run_all(sample.starts, plan.inputs) == [plan.final_state]
-  plan
-}
-
-fn plan_to(sample: Sample, homes: [State], effort: Size) -> Plan? {
-  outcome = find_reset_to(Machine(sample.rows, sample.forbidden), sample.starts, homes, effort)
-  :shortest(plan) | :best_found(plan) = outcome else return none
-  expect sample.run_all(sample.starts, plan.inputs) == [plan.final_state]
-  expect homes.has(plan.final_state)
-  plan
 }
 
 test "a wheel keeps its plan beside a clear that's forbidden in half of its states" {
@@ -62,7 +48,8 @@ test "a wheel keeps its plan beside an input that can drop a part in a bin" {
     sample.forbidden = up_to(3).map(input => Move { state: 50, input })
   }
 
-  expect plan_to(sample, [1], each(0, default_effort)) is some(plan) and plan.inputs.size <= 4567
+  expect plan_for(sample, each(0, default_effort), homes: [1]) is some(plan)
+    and plan.inputs.size <= 4567
 }
 
 test "a part that may start in the bin still has no way home" {
@@ -97,9 +84,6 @@ fn tempting_sample(seed: u64) -> Sample {
   Sample { rows, forbidden, starts: up_to(size).filter(state => state == 0 or rng.below(5) > 0) }
 }
 
-// These stop the search before it starts, in a narrow sweep and in a wide one.
-const efforts: List<Size> = [0, 500, 5000, 50_000]
-
 test "if safe inputs can reset the machine, any starts get a plan, and effort never lengthens it" {
   for seed in 0..3000 {
     sample = tempting_sample(u64(seed))
@@ -116,7 +100,7 @@ test "so it is with homes, for any starts that have a way home" {
     with_way = sample.states_with_way_to(homes)
     sample.starts.retain(start => with_way.has(start))
     if sample.starts.is_empty() or not sample.can_reset_safely(homes) { continue }
-    lengths = efforts.map(effort => plan_to(sample, homes, effort)?.inputs.size)
+    lengths = efforts.map(effort => plan_for(sample, effort, homes)?.inputs.size)
     expect lengths[0] is some(most) and lengths.all(length => length is some(n) and n <= most)
   }
 }
