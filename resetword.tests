@@ -131,16 +131,18 @@ test "it can be impossible though every two starts can be merged" {
   expect find_reset(machine, [0, 1, 2], effort: 0) == :undecided
 }
 
-test "the search finds a way where the quick answer falls into a trap" {
+test "repeating one input finds a way where the quick answer strands a start" {
   // Input 0 merges 0 and 1 at once, but strands 2 in state 3. Input 1 takes the long way round.
   machine = Machine([[0, 0], [0, 4], [3, 1], [3, 3], [4, 0]])
   expect find_reset(machine, [0, 1, 2], effort: 0) is :best_found(plan) and plan.inputs == [1, 1, 1]
   expect find_reset(machine, [0, 1, 2]) is :shortest(plan) and plan.inputs.size == 3
+}
 
-  // Here that way has to end with input 0, so repeating input 1 doesn't find it.
-  winding = Machine([[0, 0], [0, 4], [3, 1], [3, 3], [0, 4]])
-  expect find_reset(winding, [0, 1, 2], effort: 0) == :undecided
-  expect find_reset(winding, [0, 1, 2]) is :shortest(plan) and plan.inputs == [1, 0]
+test "the search finds a way where the quick answer strands a start, and repeating doesn't help" {
+  // Input 0 merges 0 and 1 at once, but strands 2 in state 3. It has to come after input 1.
+  machine = Machine([[0, 0], [0, 4], [3, 1], [3, 3], [0, 4]])
+  expect find_reset(machine, [0, 1, 2], effort: 0) == :undecided
+  expect find_reset(machine, [0, 1, 2]) is :shortest(plan) and plan.inputs == [1, 0]
 }
 
 test "the starts have to be states, and there has to be one" {
@@ -154,7 +156,7 @@ test "the starts have to be states, and there has to be one" {
 
 test "the search finds a way where every pair's shortest merge is blocked" {
   // Input 0 merges every state but the last, which forbids it. Input 1 moves the last state to
-  // 0, but is forbidden in 1. Only input 2, which swaps 1 for a spare state, is safe at first.
+  // 0, but is forbidden in 1. Only input 2, which swaps 1 for a spare state, is allowed at first.
   spare = 20
   last = 21
   sample = Sample {

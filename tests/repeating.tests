@@ -17,7 +17,7 @@ test "a long slider is driven to the stop by its home, and then backs off" {
     and plan.inputs == List.filled(1199, 1) + List.filled(9, 0)
 }
 
-test "so is a short one, and that fits a room of its length" {
+test "a short slider is driven to the stop by its home, and that fits a room of its length" {
   machine = Machine(slider(5))
   effort = each(0, default_effort)
   expect find_reset_to(machine, machine.states(), [4], effort) is :shortest(plan)
@@ -47,7 +47,7 @@ test "no plan is longer than repeating one input until the starts merge" {
   }
 }
 
-test "with homes, none is longer than doing that and then taking the shortest way home" {
+test "no plan is longer than repeating one input, and then taking the shortest way home" {
   for seed in 0..3000 {
     sample = random_sample(u64(seed), max_states: 20)
     homes = sample.random_homes(u64(seed))

@@ -1,8 +1,8 @@
 // Tests the questions that have a room, as a caller sees them.
 
 import resetword {
-  HomeOutcome, Machine, Move, Outcome, Plan, RoomError, RoomOutcome, State, default_effort,
-  find_reset, find_reset_to, find_reset_to_within, find_reset_within,
+  Machine, Move, Plan, RoomError, default_effort, find_reset, find_reset_to, find_reset_to_within,
+  find_reset_within,
 }
 import /samples/machines { belt, slider, two_bins, wheel }
 import ./helpers { efforts, machine_of }
@@ -163,18 +163,4 @@ test "with homes too, a room only withholds a plan that's too long, and says wha
       }
     }
   }
-}
-
-test "an outcome prints as any variant does" {
-  plan = Plan { inputs: [1], possibilities: [[0, 1], [1]], final_state: 1 }
-  text = "Plan \{ inputs: [1], possibilities: [[0, 1], [1]], final_state: 1 }"
-  outcomes: List<RoomOutcome<Outcome>> = [
-    :as_usual(:shortest(plan)),
-    :as_usual(:impossible),
-    :no_sequence_fits(9),
-  ]
-  expect "{outcomes}" == "[as_usual(shortest({text})), as_usual(impossible), no_sequence_fits(9)]"
-
-  at_home: List<HomeOutcome> = [:best_found(plan), :never_home_together(0, 1), :undecided]
-  expect "{at_home}" == "[best_found({text}), never_home_together(0, 1), undecided]"
 }

@@ -93,7 +93,7 @@ test "if safe inputs can reset the machine, any starts get a plan, and effort ne
   }
 }
 
-test "so it is with homes, for any starts that have a way home" {
+test "if safe inputs can lead home, starts with a way there get a plan that effort never lengthens" {
   for seed in 0..3000 {
     var sample = tempting_sample(u64(seed))
     homes = sample.random_homes(u64(seed))
