@@ -1,5 +1,5 @@
 import random
-import ./samples/machines as samples { random_rows, two_bins, wheel }
+import ./samples/machines as samples { random_rows, slider, two_bins, wheel }
 import ./tests/helpers {
   efforts, expect_works, from_anywhere, machine_of, plan_for, samples_of_three_states,
 }
@@ -121,6 +121,15 @@ test "two starts that only ever swap places are returned" {
   expect find_reset(Machine([[1], [2], [1]]), [2, 1]) == :never_merge(1, 2)
 }
 
+test "two starts can never be merged if the machine has no inputs" {
+  expect find_reset(Machine([[], []]), [0, 1]) == :never_merge(0, 1)
+}
+
+test "the greatest effort is allowed" {
+  expect outcome_of(from_anywhere(wheel(4)), 1 << 56) is :shortest(plan)
+    and plan.inputs == [1, 0, 0, 0, 1, 0, 0, 0, 1]
+}
+
 test "states that can't be merged don't matter unless they're starts" {
   expect find_reset(Machine([[0], [0], [2]]), [0, 1]) is :shortest(plan) and plan.inputs == [0]
 }
@@ -152,6 +161,11 @@ test "the starts have to be states, and there has to be one" {
   expect find_reset(machine, [-1]) fails :unknown_start(-1)
   expect "{StartsError.no_starts}" == "there are no starting states"
   expect "{StartsError.unknown_start(3)}" == "starting state 3 isn't in the table"
+}
+
+test "a refusal names the first start that's outside the table" {
+  expect find_reset(Machine(slider(5)), [0, 7, -1]) fails :unknown_start(7)
+  expect "{StartsError.unknown_start(7)}" == "starting state 7 isn't in the table"
 }
 
 test "the search finds a way where every pair's shortest merge is blocked" {

@@ -1,3 +1,5 @@
+import /samples/machines { slider }
+
 test "a move follows the table unless it's forbidden" {
   machine = Machine([[1, 0], [0, 0]], [Move { state: 1, input: 0 }])
   expect machine.states() == [0, 1] and machine.input_count == 2
@@ -21,6 +23,15 @@ test "a bad table is refused, with the place that's wrong" {
 test "a forbidden move has to be in the table" {
   (state, input) = each((-1, 0), (2, 0), (0, -1), (0, 1))
   expect Machine([[1], [0]], [Move { state, input }]) fails :unknown_forbidden_move(_)
+}
+
+test "a refusal names the first forbidden move that's outside the table" {
+  first = Move { state: 0, input: 3 }
+  expect Machine(slider(5), [first, Move { state: 9, input: 0 }]) fails :unknown_forbidden_move(
+    Move { state: 0, input: 3 }
+  )
+  expect "{TableError.unknown_forbidden_move(first)}"
+    == "input 3 is forbidden in state 0, but the table has no such move"
 }
 
 test "a refusal says what's wrong" {

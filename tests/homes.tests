@@ -168,6 +168,18 @@ test "a slider is sent to the stop that's nearer its home" {
   })
 }
 
+test "a slider whose stops are equally near its home is sent to the lower" {
+  sample = from_anywhere(slider(5))
+  expect outcome_of(sample, [2], 0) is :best_found(plan) and plan.inputs == [0, 0, 0, 0, 1, 1]
+  expect_shortest(outcome_of(sample, [2]), [0, 0, 0, 0, 1, 1], 2)
+}
+
+test "a slider is sent to its farther stop if the nearer mustn't be hit" {
+  sample = Sample { ..from_anywhere(slider(5)), forbidden: [Move { state: 4, input: 1 }] }
+  expect outcome_of(sample, [3], 0) is :best_found(plan) and plan.inputs == [0, 0, 0, 0, 1, 1, 1]
+  expect_shortest(outcome_of(sample, [3]), [0, 0, 0, 0, 1, 1, 1], 3)
+}
+
 test "a single start goes to its nearest home, with no search" {
   expect_shortest(find_reset_to(Machine(slider(5)), [4], [0, 2], effort: 0), [0, 0], 2)
   expect_shortest(find_reset_to(Machine(slider(5)), [2], [0, 2], each(0, default_effort)), [], 2)
@@ -217,6 +229,20 @@ test "the first of the three faults is given, at any effort" {
   jamming = Sample { rows: belt, forbidden: [Move { state: 0, input: 2 }], starts: [0, 1] }
   expect outcome_of(jamming, [0], effort) == :never_home_together(0, 1)
   expect outcome_of(from_anywhere([[0], [1]]), [0], effort) == :never_merge(0, 1)
+}
+
+test "the pair that's named is the one whose higher state is lowest, with or without homes" {
+  // Four pairs can never be merged, and 0 and 3 are one of them.
+  machine = Machine(
+    [[0, 0], [0, 1], [2, 0], [3, 3]],
+    [Move { state: 1, input: 1 }, Move { state: 2, input: 0 }],
+  )
+  expect find_reset(machine, machine.states()) == :never_merge(1, 2)
+  expect find_reset_to(machine, machine.states(), [0]) == :never_merge(1, 2)
+}
+
+test "a start has no way to another home if the machine has no inputs" {
+  expect find_reset_to(Machine([[], []]), [0], [1]) == :no_way_home(0)
 }
 
 test "it can be impossible though any two starts can end in a home" {

@@ -120,6 +120,11 @@ test "a single start needs room for its shortest way home, at any effort" {
     == :no_sequence_fits(2)
 }
 
+test "a start that's at home fits a room of 0, even if the machine has no inputs" {
+  expect find_reset_to_within(Machine([[], []]), [1], [1], room: 0)
+    == :as_usual(:shortest(Plan { inputs: [], possibilities: [[1]], final_state: 1 }))
+}
+
 test "a short way into the scrap bin doesn't count as fitting" {
   expect find_reset_to_within(Machine(belt), [0, 1, 2], [0], room: 5) == :no_sequence_fits(6)
 }

@@ -1,9 +1,11 @@
 // Tests that an input which isn't safe doesn't lose the plan that the safe ones give.
 
 import random
-import resetword { Machine, Move, State, default_effort, find_reset_to }
+import resetword {
+  Machine, Move, State, default_effort, find_reset, find_reset_to, find_reset_within,
+}
 import /samples/machines { wheel }
-import ./helpers { efforts, plan_for }
+import ./helpers { efforts, machine_of, plan_for }
 import ./model { Sample, small_sample, up_to }
 
 // Gives a machine one more input, which takes every state to 0 but is forbidden in some.
@@ -31,6 +33,28 @@ test "a wheel keeps its plan beside a clear that's forbidden in half of its stat
   (size, most) = each((50, 4567), (48, 4210), (6, 27))
   sample = with_clear(wheel(size), forbidden_in: up_to(size)[size / 2..])
   expect plan_for(sample, each(0, default_effort)) is some(plan) and plan.inputs.size <= most
+}
+
+test "the safe inputs' plan is measured against a room, and is followed by the way home" {
+  machine = machine_of(with_clear(wheel(6), forbidden_in: [3, 4, 5]))
+  expect find_reset_within(machine, machine.states(), room: 26, effort: 0) == :none_found_to_fit(27)
+  expect find_reset_within(machine, machine.states(), room: 18) == :no_sequence_fits(19)
+  expect find_reset_to(machine, machine.states(), [3], effort: 0) is :best_found(plan)
+    and plan.inputs.size == 29
+    and plan.final_state == 3
+}
+
+test "a state that no start reaches can lose the safe inputs' plan, unless it has no way home" {
+  var sample = with_clear(wheel(6), forbidden_in: [3, 4, 5])
+  sample.rows.push([6, 6, 6])
+  machine = machine_of(sample)
+  expect find_reset(machine, sample.starts, effort: 0) == :undecided
+  expect find_reset_to(machine, sample.starts, [1], effort: 0) is :best_found(plan)
+    and plan.inputs.size == 27
+    and plan.final_state == 1
+  expect find_reset(machine, sample.starts) is :shortest(searched)
+    and searched.inputs.size == 19
+    and searched.final_state == 0
 }
 
 test "one forbidden move doesn't lose the plan of a wheel that turns both ways" {
