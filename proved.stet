@@ -1,9 +1,15 @@
-// Rules that compare two calls. Nothing imports this file, but `stet prove` proves it.
+// Rules that compare two calls, or that follow from the claims in resetword.stet. Nothing imports
+// this file, but `stet prove` proves it.
 
 import ./resetword {
   Machine, Move, State, find_reset, find_reset_to, find_reset_to_within, find_reset_within,
 }
-import ./src/machine as machines { as_set, have_same_states, same_set }
+import ./src/goal { Goal }
+import ./src/machine as machines { as_set, broken, have_same_states, same_set }
+import ./src/merging {
+  Sequence, can_reset, can_reset_safely, has_way_home, is_safe, matches_repeating,
+  merges_by_repeating, resets, resets_safely, stays_broken,
+}
 
 // If an effort of 0 gives a plan, so does every other, and it's no longer.
 pub proof fn no_longer_than_at_effort_0(machine: Machine, starts: [State], effort: Size) {
@@ -12,6 +18,27 @@ pub proof fn no_longer_than_at_effort_0(machine: Machine, starts: [State], effor
       outcome is :shortest(plan) | :best_found(plan) and plan.inputs.size <= quick.inputs.size
     }
   }
+}
+
+// If one input resets the starts, the plan is no longer than that, at any effort.
+pub proof fn one_input_is_enough(machine: Machine, starts: [State], input: Int, effort: Size) {
+  require resets(machine, :anywhere, starts, [input])
+  claim if find_reset(machine, starts, effort) returns outcome {
+    outcome is :shortest(plan) | :best_found(plan) and plan.inputs.size <= 1
+  }
+
+  once_is_repeating(machine, :anywhere, starts, input)
+}
+
+// With nothing forbidden, a machine that can be reset as a whole gets a plan at any effort.
+pub proof fn a_whole_reset_is_enough(machine: Machine, starts: [State], effort: Size) {
+  require machine.forbids_nothing()
+  require can_reset(machine, :anywhere, range_list(0, machine.state_count))
+  claim if find_reset(machine, starts, effort) returns outcome {
+    outcome is :shortest(_) | :best_found(_)
+  }
+
+  whole_reset_is_safe(machine, :anywhere)
 }
 
 // The order of the starts doesn't matter, and nor do repeats.
@@ -61,6 +88,38 @@ pub proof fn no_longer_home_than_at_effort_0(
   }
 }
 
+// If one input takes every start to one home, the plan is no longer than that, at any effort.
+pub proof fn one_input_is_enough_with_homes(
+  machine: Machine,
+  starts: [State],
+  homes: [State],
+  input: Int,
+  effort: Size,
+) {
+  require resets(machine, Goal.one_of(as_set(homes)), starts, [input])
+  claim if find_reset_to(machine, starts, homes, effort) returns outcome {
+    outcome is :shortest(plan) | :best_found(plan) and plan.inputs.size <= 1
+  }
+
+  once_is_repeating(machine, Goal.one_of(as_set(homes)), starts, input)
+}
+
+// With nothing forbidden, a machine that can be reset to a home gets a plan at any effort.
+pub proof fn a_whole_reset_is_enough_with_homes(
+  machine: Machine,
+  starts: [State],
+  homes: [State],
+  effort: Size,
+) {
+  require machine.forbids_nothing()
+  require can_reset(machine, Goal.one_of(as_set(homes)), range_list(0, machine.state_count))
+  claim if find_reset_to(machine, starts, homes, effort) returns outcome {
+    outcome is :shortest(_) | :best_found(_)
+  }
+
+  whole_reset_is_safe(machine, Goal.one_of(as_set(homes)))
+}
+
 // The order of the starts and of the homes doesn't matter, and nor do repeats.
 pub proof fn homes_are_a_set(
   machine: Machine,
@@ -92,5 +151,51 @@ pub proof fn the_length_given_is_enough_with_homes(
     if find_reset_to_within(machine, starts, homes, length, effort) returns again {
       again is :as_usual(:shortest(plan) | :best_found(plan)) and plan.inputs.size == length
     }
+  }
+}
+
+// Giving an input once is the shortest case of repeating it.
+proof fn once_is_repeating(machine: Machine, goal: Goal, starts: [Int], input: Int) {
+  require resets(machine, goal, starts, [input])
+  claim not matches_repeating(machine, goal, starts, none)
+  claim every length: Int {
+    if matches_repeating(machine, goal, starts, length) { length <= 1 }
+  }
+
+  once = Sequence { inputs: [input] }
+  prove merges_by_repeating(machine, starts, once.inputs, 1)
+}
+
+// If every state can be reset, each has a way home. So every input is safe, unless it's forbidden.
+proof fn whole_reset_is_safe(machine: Machine, goal: Goal) {
+  require machine.forbids_nothing(), can_reset(machine, goal, range_list(0, machine.state_count))
+  claim every state in 0..machine.state_count { has_way_home(machine, goal, state) }
+  claim can_reset_safely(machine, goal)
+
+  if machine.state_count == 0 {
+    prove resets_safely(machine, goal, Sequence { inputs: [] }.inputs)
+    return
+  }
+
+  states = range_list(0, machine.state_count)
+  prove every state in 0..machine.state_count { states[state] == state and states.has(state) }
+  prove every state in 0..machine.state_count { has_way_home(machine, goal, state) }
+  prove every input in 0..machine.input_count { is_safe(machine, goal, input) }
+  prove every sequence: Sequence {
+    if resets(machine, goal, states, sequence.inputs) {
+      resets_safely(machine, goal, sequence.inputs)
+    }
+  } by {
+    inputs_in_table(machine, 0, sequence.inputs)
+  }
+}
+
+proof fn inputs_in_table(machine: Machine, start: Int, inputs: [Int]) {
+  require machine.run(start, inputs) != broken
+  claim every input in inputs { 0 <= input < machine.input_count }
+
+  if inputs.size > 0 {
+    stays_broken(machine, inputs[1..])
+    inputs_in_table(machine, machine.step(start, inputs[0]), inputs[1..])
   }
 }

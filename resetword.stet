@@ -11,10 +11,9 @@ import ./src/goal { Goal }
 import ./src/homeward { lead_home, quick_home_length }
 import ./src/machine as machines { as_set, is_ascending }
 import ./src/merging {
-  Sequence, anywhere_is_home, can_join, can_join_all, can_reset, can_reset_at_once,
-  can_reset_safely, has_way_home, have_ways_home, joined_by_hand, joined_in_a_home, joins,
-  matches_repeating, needs, no_traps_anywhere, no_traps_if_reset, reset_if_safe, same_repeating,
-  same_resets,
+  Sequence, anywhere_is_home, can_join, can_join_all, can_reset, can_reset_safely, clear_if_whole,
+  has_way_home, have_ways_home, joined_by_hand, joined_in_a_home, joins, matches_repeating, needs,
+  reset_if_safe, same_repeating, same_resets,
 }
 import ./src/pairs { Pairs, too_large }
 import ./src/plan as plans { follow, for_same_starts }
@@ -173,14 +172,7 @@ pub fn find_reset(machine: Machine, starts: [State], effort: Size = default_effo
     not can_reset(machine, :anywhere, starts)
   }
 
-  // With nothing forbidden, a machine that can be reset as a whole gets a plan at any effort. And
-  // if every state is a start, the only other outcome is a pair.
-  claim if succeeds
-      and machine.forbids_nothing()
-      and can_reset(machine, :anywhere, range_list(0, machine.state_count)) {
-    result is :shortest(_) | :best_found(_)
-  }
-
+  // If nothing is forbidden and every state is a start, it's a plan or a pair, at any effort.
   claim if succeeds
       and machine.forbids_nothing()
       and every state in 0..machine.state_count { starts.has(state) } {
@@ -190,11 +182,6 @@ pub fn find_reset(machine: Machine, starts: [State], effort: Size = default_effo
   // If safe inputs alone can reset the whole machine, no other input can lose the plan.
   claim if succeeds and can_reset_safely(machine, :anywhere) {
     result is :shortest(_) | :best_found(_)
-  }
-
-  // If one input resets the starts, the plan is no longer than that, at any effort.
-  claim if succeeds and can_reset_at_once(machine, :anywhere, starts) {
-    result is :shortest(plan) | :best_found(plan) and plan.inputs.size <= 1
   }
 
   // It's never longer than repeating one input until the starts merge.
@@ -212,9 +199,9 @@ pub fn find_reset(machine: Machine, starts: [State], effort: Size = default_effo
   claim if succeeds { result == outcome_for(machine, as_set(starts), effort) }
 
   check_starts(machine, starts)
-  proof no_traps_if_reset(machine, :anywhere)
   states = as_set(starts)
   outcome = outcome_for(machine, states, effort)
+  proof clear_if_whole(machine, states)
   proof anywhere_is_home(machine)
   proof reset_if_safe(machine, :anywhere, states)
   proof same_resets(machine, :anywhere, states, starts)
@@ -318,20 +305,9 @@ pub fn find_reset_to(
     not can_reset(machine, goal, starts)
   }
 
-  // At any effort, a single start gets its shortest way home, and one input is never overlooked.
+  // At any effort, a single start gets its shortest way home.
   claim if succeeds and every start in starts { start == starts[0] } {
     result is :shortest(_) | :no_way_home(_)
-  }
-
-  claim if succeeds and can_reset_at_once(machine, goal, starts) {
-    result is :shortest(plan) | :best_found(plan) and plan.inputs.size <= 1
-  }
-
-  // With nothing forbidden, a machine that can be reset to a home gets a plan at any effort.
-  claim if succeeds
-      and machine.forbids_nothing()
-      and can_reset(machine, goal, range_list(0, machine.state_count)) {
-    result is :shortest(_) | :best_found(_)
   }
 
   // If safe inputs alone can reset all the states that have a way home, any of those get a plan.
@@ -412,18 +388,8 @@ fn home_outcome_for(
     not can_reset(machine, goal, states)
   }
 
-  claim if machine.forbids_nothing()
-      and can_reset(machine, goal, range_list(0, machine.state_count)) {
-    result is :shortest(_) | :best_found(_)
-  }
-
   claim if states.size == 1 { result is :shortest(_) | :no_way_home(_) }
-  claim if can_reset_at_once(machine, goal, states) {
-    result is :shortest(plan) | :best_found(plan) and plan.inputs.size <= 1
-  }
 
-  proof no_traps_if_reset(machine, goal)
-  proof no_traps_anywhere(machine, goal)
   proof reset_if_safe(machine, goal, states)
   proof if goal.accepts_all_of(machine) { joined_in_a_home(machine, goal) }
   proof if outcome_for(machine, states, effort) returns :shortest(first) | :best_found(first) {

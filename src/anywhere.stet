@@ -3,8 +3,8 @@
 
 import ./machine { Machine, State, is_ascending }
 import ./merging {
-  anywhere_is_home, can_reset_at_once, can_reset_safely, clear_if_no_traps, has_no_traps,
-  matches_repeating, merges_by_repeating, reset_if_safe,
+  anywhere_is_home, can_reset_safely, are_clear_of_traps, matches_repeating, merges_by_repeating,
+  reset_if_safe,
 }
 import ./pairs { Pairs }
 import ./quick { quick_answer }
@@ -19,11 +19,8 @@ pub fn reset_anywhere(machine: Machine, pairs: Pairs, starts: [State], effort: S
     and is_ascending(starts)
   claim result.is_true_of(machine, :anywhere, starts)
   claim if starts.size == 1 { result.is_finished }
-  claim if can_reset_at_once(machine, :anywhere, starts) {
-    result.inputs is some(inputs) and inputs.size <= 1
-  }
 
-  claim if has_no_traps(machine, :anywhere) or can_reset_safely(machine, :anywhere) {
+  claim if are_clear_of_traps(machine, starts) or can_reset_safely(machine, :anywhere) {
     result.inputs is not none
   }
 
@@ -43,7 +40,6 @@ pub fn reset_anywhere(machine: Machine, pairs: Pairs, starts: [State], effort: S
       or (first is none and inputs == safe_sequence(machine, pairs, starts))
   }
 
-  proof clear_if_no_traps(machine, starts)
   proof anywhere_is_home(machine)
   proof reset_if_safe(machine, :anywhere, starts)
   quick = quick_answer(machine, pairs, starts)

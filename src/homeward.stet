@@ -8,10 +8,9 @@ import ./anywhere { quick_length, reset_anywhere }
 import ./goal { Goal }
 import ./machine { Input, Machine, State, broken, confined, image, is_ascending }
 import ./merging {
-  Sequence, anywhere_is_home, can_reset, can_reset_at_once, can_reset_safely, clear_if_no_traps,
-  has_no_dead_ends, has_no_traps, have_ways_home, in_two_parts, joins, matches_repeating,
-  merges_by_repeating, needs, no_dead_ends_if_all_homes, no_traps_anywhere, reset_if_safe, resets,
-  safe_anywhere, same_in_whole, stays_broken, stays_in_table,
+  Sequence, anywhere_is_home, can_reset, can_reset_safely, has_no_dead_ends, have_ways_home,
+  in_two_parts, joins, matches_repeating, merges_by_repeating, needs, no_dead_ends_if_all_homes,
+  reset_if_safe, resets, safe_anywhere, same_in_whole, stays_broken, stays_in_table,
 }
 import ./pairs { Pairs }
 import ./quick { quick_answer }
@@ -33,11 +32,7 @@ pub fn lead_home(
   proved require pairs.are_for(machine, :anywhere) and is_question(machine, home_pairs, starts)
   claim result.is_true_of(machine, goal, starts)
   claim if starts.size == 1 { result.is_finished }
-  claim if can_reset_at_once(machine, goal, starts) {
-    result.inputs is some(inputs) and inputs.size <= 1
-  }
 
-  claim if has_no_traps(machine, goal) { result.inputs is not none }
   claim if can_reset_safely(machine, goal) and have_ways_home(machine, goal, starts) {
     result.inputs is not none
   }
@@ -57,7 +52,6 @@ pub fn lead_home(
     effort,
   )
 
-  proof no_traps_anywhere(machine, goal)
   proof safe_anywhere(machine, goal)
 
   // A second search could do better than the first, and the answer has to be the same.
@@ -68,7 +62,6 @@ pub fn lead_home(
     return finding
   }
 
-  proof clear_if_no_traps(machine, starts)
   quick = quick_answer(machine, pairs, starts)
   anywhere = improve(machine, pairs, starts, quick, effort)
   proof bounds_every_goal(machine, goal, starts, anywhere)
@@ -203,9 +196,6 @@ fn quick_home_answer(
     and works_if_any(machine, :anywhere, starts, quick)
   claim works_if_any(machine, home_pairs.goal, starts, result)
   claim is_at_most(result?.size, length_home(machine, home_pairs, starts[0], quick))
-  claim if can_reset_at_once(machine, home_pairs.goal, starts) {
-    result is some(inputs) and inputs.size <= 1
-  }
 
   shorter(then_home(machine, home_pairs, starts, quick), home_at_once(machine, home_pairs, starts))
     else avoiding_dead_ends(machine, home_pairs, starts)
@@ -228,19 +218,13 @@ fn avoiding_dead_ends(machine: Machine, home_pairs: Pairs, starts: [State]) -> L
   then_home(machine, home_pairs, starts, inputs)
 }
 
-// Finds one input that takes all of the starts to the same home.
+// Finds one input that takes all of the starts to the same home. Repeating would find it too, but
+// only after the search, which can call it shortest at no cost.
 fn home_at_once(machine: Machine, home_pairs: Pairs, starts: [State]) -> List<Input>? {
   proved require is_question(machine, home_pairs, starts)
   claim works_if_any(machine, home_pairs.goal, starts, result)
-  claim if can_reset_at_once(machine, home_pairs.goal, starts) { result?.size == 1 }
 
   for input in 0..machine.input_count {
-    invariant every done in 0..input { not resets(machine, home_pairs.goal, starts, [done]) }
-
-    prove if image(machine, starts, input) is some(after) and after.size > 1 {
-      after[0] != after[1]
-    }
-
     if image(machine, starts, input) is some([only]) and home_pairs.is_home(only) { return [input] }
   }
 

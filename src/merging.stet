@@ -50,17 +50,6 @@ pub spec fn can_reset(machine: Machine, goal: Goal, states: [Int]) -> Bool {
   any sequence: Sequence { resets(machine, goal, states, sequence.inputs) }
 }
 
-pub spec fn can_reset_at_once(machine: Machine, goal: Goal, states: [Int]) -> Bool {
-  any input in 0..machine.input_count { resets(machine, goal, states, [input]) }
-}
-
-// Whether no input is ever forbidden, and no input leads to a pair that can't be merged.
-pub spec fn has_no_traps(machine: Machine, goal: Goal) -> Bool {
-  machine.forbids_nothing() and every a in 0..machine.state_count {
-    every b in 0..machine.state_count { can_join(machine, goal, a, b) }
-  }
-}
-
 // Some states that a machine can be kept among.
 pub spec data Haven { states: List<Int> }
 
@@ -209,34 +198,20 @@ pub proof fn joined_in_a_home(machine: Machine, goal: Goal) {
   }
 }
 
-pub proof fn no_traps_if_reset(machine: Machine, goal: Goal) {
-  claim if machine.forbids_nothing()
-      and can_reset(machine, goal, range_list(0, machine.state_count)) {
-    has_no_traps(machine, goal)
-  }
-}
-
-pub proof fn no_traps_anywhere(machine: Machine, goal: Goal) {
-  claim if has_no_traps(machine, goal) { has_no_traps(machine, :anywhere) }
-}
-
 pub proof fn clear_in_haven(machine: Machine, haven: Haven, states: [Int]) {
   require haven.is_in(machine), every state in states { haven.states.has(state) }
   claim are_clear_of_traps(machine, states)
 }
 
-pub proof fn clear_if_no_traps(machine: Machine, states: [Int]) {
-  require machine.has_states(states)
-  claim if has_no_traps(machine, :anywhere) { are_clear_of_traps(machine, states) }
-
-  if has_no_traps(machine, :anywhere) {
-    haven = Haven { states: range_list(0, machine.state_count) }
-    prove every state in 0..machine.state_count {
-      haven.states[state] == state and haven.states.has(state)
-    }
-
-    // The whole machine is the haven.
-    clear_in_haven(machine, haven, states)
+// If nothing is forbidden, and every two states can be merged, the whole machine is a haven.
+pub proof fn clear_if_whole(machine: Machine, states: [Int]) {
+  claim if machine.forbids_nothing()
+      and (every state in 0..machine.state_count { states.has(state) })
+      and machine.has_states(states)
+      and can_join_all(machine, :anywhere, states) {
+    are_clear_of_traps(machine, states)
+  } by {
+    clear_in_haven(machine, Haven { states }, states)
   }
 }
 
@@ -268,8 +243,6 @@ pub proof fn same_resets(machine: Machine, goal: Goal, states: [Int], others: [I
   claim every sequence: Sequence {
     resets(machine, goal, states, sequence.inputs) == resets(machine, goal, others, sequence.inputs)
   }
-
-  claim can_reset_at_once(machine, goal, states) == can_reset_at_once(machine, goal, others)
 }
 
 pub proof fn same_repeating(

@@ -2,8 +2,7 @@
 
 import ./machine { Input, Machine, State, broken, image, is_ascending }
 import ./merging {
-  allow_the_same_inputs, are_clear_of_traps, can_reset_at_once, carried_on, carries, clear_after,
-  clear_now, resets,
+  allow_the_same_inputs, are_clear_of_traps, carried_on, carries, clear_after, clear_now, resets,
 }
 import ./pairs { Pairs, Partner, one_nearer }
 
@@ -35,9 +34,6 @@ pub fn quick_answer(
   claim if to_beat is none and are_clear_of_traps(machine, starts) { result is not none }
   claim if result is some(inputs) { resets(machine, :anywhere, starts, inputs) }
   claim if starts.size <= 1 { result is some(inputs) and inputs.size == 0 }
-  claim if to_beat is none and can_reset_at_once(machine, :anywhere, starts) {
-    result is some(inputs) and inputs.size <= 1
-  }
 
   // A length to beat can only withhold the answer, and never changes it.
   claim if starts.size > 1 {
@@ -54,13 +50,6 @@ pub fn quick_answer(
     invariant merges_from(machine, pairs, partners, starts)
       == followed_by(inputs, merges_from(machine, pairs, partners, states))
     invariant if merges == 0 { states == starts } else { if_under(inputs, to_beat) is not none }
-    invariant if can_reset_at_once(machine, :anywhere, starts) {
-      if merges == 0 {
-        states == starts and inputs.size == 0
-      } else {
-        states.size <= 1 and inputs.size <= 1
-      }
-    }
 
     if states.size <= 1 { break }
     merge = try merge_nearest(machine, pairs, partners, states)
@@ -142,10 +131,6 @@ fn merge_nearest(
     }
   }
 
-  claim if can_reset_at_once(machine, :anywhere, states) {
-    result is some(merge) and merge.inputs.size == 1 and merge.states.size <= 1
-  }
-
   // Trying the inputs themselves is cheap, and no number of blocked pairs can get in its way.
   if merge_at_once(machine, states) is some(merge) { return merge }
 
@@ -208,14 +193,9 @@ fn merge_at_once(machine: Machine, states: [State]) -> Stretch? {
     }
   }
 
-  claim if can_reset_at_once(machine, :anywhere, states) {
-    (result?.states.size else states.size) <= 1
-  }
-
   var best: Stretch? = none
   for input in 0..machine.input_count {
     after = image(machine, states, input) else continue
-    prove if after.size > 1 { after[0] != after[1] }
     proof clear_after(machine, states, input, after)
     if after.size < (best?.states.size else states.size) {
       best = Stretch { inputs: [input], states: after }

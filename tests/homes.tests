@@ -252,9 +252,7 @@ test "it can be impossible though any two starts can end in a home" {
 }
 
 test "one input that leads home is found with no search, though another merges the starts too" {
-  expect outcome_of(from_anywhere([[0, 2], [0, 2], [0, 2]]), [2], 0) is :shortest(plan)
-      | :best_found(plan)
-    and plan.inputs == [1]
+  expect_shortest(outcome_of(from_anywhere([[0, 2], [0, 2], [0, 2]]), [2], 0), [1], 2)
   expect_shortest(
     outcome_of(Sample { rows: [[0, 0], [0, 2], [0, 2]], starts: [1, 2] }, [2], 0),
     [1],
