@@ -5,11 +5,10 @@ import ./resetword {
   Machine, Move, State, find_reset, find_reset_to, find_reset_to_within, find_reset_within,
 }
 import ./src/goal { Goal }
-import ./src/machine as machines { as_set, broken, have_same_states, same_set }
-import ./src/merging {
-  Sequence, can_reset, can_reset_safely, has_way_home, is_safe, matches_repeating,
-  merges_by_repeating, resets, resets_safely, stays_broken,
-}
+import ./src/machine as machines { as_set, broken, have_same_states, same_set, stays_broken }
+import ./src/merging { Sequence, can_reset, has_way_home, resets }
+import ./src/repeating { matches_repeating, merges_by_repeating }
+import ./src/safe { can_reset_safely, is_safe, resets_safely }
 
 // If an effort of 0 gives a plan, so does every other, and it's no longer.
 pub proof fn no_longer_than_at_effort_0(machine: Machine, starts: [State], effort: Size) {

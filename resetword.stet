@@ -8,15 +8,17 @@ must terminate
 
 import ./src/anywhere { quick_length, reset_anywhere }
 import ./src/goal { Goal }
-import ./src/homeward { lead_home, quick_home_length }
+import ./src/haven { clear_if_whole }
+import ./src/homeward { joined_by_hand, joined_in_a_home, lead_home, quick_home_length }
 import ./src/machine as machines { as_set, is_ascending }
 import ./src/merging {
-  Sequence, anywhere_is_home, can_join, can_join_all, can_reset, can_reset_safely, clear_if_whole,
-  has_way_home, have_ways_home, joined_by_hand, joined_in_a_home, joins, matches_repeating, needs,
-  reset_if_safe, same_repeating, same_resets,
+  Sequence, anywhere_is_home, can_join, can_join_all, can_reset, has_way_home, have_ways_home,
+  joins, needs, same_resets,
 }
 import ./src/pairs { Pairs, too_large }
 import ./src/plan as plans { follow, for_same_starts }
+import ./src/repeating { matches_repeating, same_repeating }
+import ./src/safe { can_reset_safely, reset_if_safe }
 import ./src/search { Finding, improves_on, works_if_any }
 
 pub type State = machines.State

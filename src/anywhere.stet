@@ -1,15 +1,13 @@
 // Finds a sequence that may end in any state. It searches for one that beats the quick answer, and
 // if that doesn't finish, it tries repeating one input, and using only the safe inputs.
 
+import ./haven { are_clear_of_traps }
 import ./machine { Machine, State, is_ascending }
-import ./merging {
-  anywhere_is_home, can_reset_safely, are_clear_of_traps, matches_repeating, merges_by_repeating,
-  reset_if_safe,
-}
+import ./merging { anywhere_is_home }
 import ./pairs { Pairs }
 import ./quick { quick_answer }
-import ./repeating { repeating_answer }
-import ./safe { safe_answer, safe_sequence }
+import ./repeating { matches_repeating, merges_by_repeating, repeating_answer }
+import ./safe { can_reset_safely, reset_if_safe, safe_answer, safe_sequence }
 import ./search { Finding, improve, improves_on, least, shorter }
 
 pub fn reset_anywhere(machine: Machine, pairs: Pairs, starts: [State], effort: Size) -> Finding {

@@ -6,16 +6,18 @@ part proofs/homeward
 
 import ./anywhere { quick_length, reset_anywhere }
 import ./goal { Goal }
-import ./machine { Input, Machine, State, broken, confined, image, is_ascending }
+import ./machine {
+  Input, Machine, State, broken, confined, image, in_two_parts, is_ascending, same_in_whole,
+  stays_broken, stays_in_table,
+}
 import ./merging {
-  Sequence, anywhere_is_home, can_reset, can_reset_safely, has_no_dead_ends, have_ways_home,
-  in_two_parts, joins, matches_repeating, merges_by_repeating, needs, no_dead_ends_if_all_homes,
-  reset_if_safe, resets, safe_anywhere, same_in_whole, stays_broken, stays_in_table,
+  Sequence, anywhere_is_home, can_join, can_join_all, can_reset, has_way_home, have_ways_home,
+  joins, needs, resets,
 }
 import ./pairs { Pairs }
 import ./quick { quick_answer }
-import ./repeating { repeating_answer }
-import ./safe { safe_answer, safe_sequence }
+import ./repeating { matches_repeating, merges_by_repeating, repeating_answer }
+import ./safe { can_reset_safely, reset_if_safe, safe_answer, safe_sequence }
 import ./search { Finding, improve, improves_on, is_at_most, least, shorter, works_if_any }
 
 // `pairs` are for ending anywhere, and `home_pairs` say where the homes are. Each of the two
@@ -263,6 +265,10 @@ fn then_home(
   }
 
   inputs + rest
+}
+
+spec fn has_no_dead_ends(machine: Machine, goal: Goal) -> Bool {
+  every state in 0..machine.state_count { has_way_home(machine, goal, state) }
 }
 
 spec fn is_question(machine: Machine, home_pairs: Pairs, starts: [Int]) -> Bool {

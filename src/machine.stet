@@ -1,5 +1,7 @@
 // A machine's table of moves, and how a set of possible states follows an input.
 
+part proofs/machine
+
 // A row of the table, counted from 0.
 pub type State = Int
 
@@ -224,13 +226,6 @@ pub spec fn is_ascending(states: [Int]) -> Bool {
 
 pub spec fn have_same_states(a: [Int], b: [Int]) -> Bool {
   (every state in a { b.has(state) }) and every state in b { a.has(state) }
-}
-
-pub proof fn same_set(a: [Int], b: [Int]) {
-  require is_ascending(a), is_ascending(b), have_same_states(a, b)
-  claim a == b
-
-  same_members_sorted(a, b, (x, y) => x < y)
 }
 
 spec fn is_table(rows: [List<Int>], forbidden: [Move]) -> Bool {

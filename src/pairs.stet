@@ -7,11 +7,8 @@
 part proofs/pairs
 
 import ./goal { Goal }
-import ./machine { Input, Machine, State }
-import ./merging {
-  Sequence, can_join, can_join_in, in_two_parts, joined_after, joined_by, joins, needs,
-  stays_broken,
-}
+import ./machine { Input, Machine, State, in_two_parts, stays_broken }
+import ./merging { Sequence, can_join, can_join_in, joined_after, joins, needs }
 
 // Pairs and distances are narrow, since they're most of the memory that a large machine takes.
 data Pair { a: u32, b: u32 }

@@ -1,7 +1,10 @@
 // A reset sequence, with what's known about the machine after each of its steps.
 
-import ./machine { Input, Machine, State, as_set, broken, have_same_states, image, is_ascending }
-import ./merging { in_two_parts, resets, stays_broken }
+import ./machine {
+  Input, Machine, State, as_set, broken, have_same_states, image, in_two_parts, is_ascending,
+  stays_broken,
+}
+import ./merging { resets }
 
 pub data Plan {
   inputs: List<Input>,

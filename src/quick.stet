@@ -1,9 +1,8 @@
 // Builds a quick answer by merging the nearest possibilities, again and again.
 
-import ./machine { Input, Machine, State, broken, image, is_ascending }
-import ./merging {
-  allow_the_same_inputs, are_clear_of_traps, carried_on, carries, clear_after, clear_now, resets,
-}
+import ./haven { allow_the_same_inputs, are_clear_of_traps, clear_after, clear_now }
+import ./machine { Input, Machine, State, broken, image, in_two_parts, is_ascending }
+import ./merging { resets }
 import ./pairs { Pairs, Partner, one_nearer }
 
 // A pair's merge can be blocked by a move that's forbidden in some third state. After this many
@@ -270,4 +269,25 @@ fn input_toward(
 
 fn next_pair(machine: Machine, pair: (State, State), input: Input) -> (State, State)? {
   (try machine.next(pair.0, input), try machine.next(pair.1, input))
+}
+
+// Whether the inputs take each of the states in `before` to one that's in `after`.
+spec fn carries(machine: Machine, before: [Int], inputs: [Int], after: [Int]) -> Bool {
+  every state in before { after.has(machine.run(state, inputs)) }
+}
+
+proof fn carried_on(
+  machine: Machine,
+  starts: [Int],
+  first: [Int],
+  middle: [Int],
+  second: [Int],
+  ends: [Int],
+) {
+  require carries(machine, starts, first, middle), carries(machine, middle, second, ends)
+  claim carries(machine, starts, first + second, ends)
+
+  prove every start in starts { ends.has(machine.run(start, first + second)) } by {
+    in_two_parts(machine, start, first, second)
+  }
 }

@@ -3,10 +3,11 @@
 
 part proofs/repeating
 
-import ./machine { Input, Machine, State, broken, image, is_ascending }
-import ./merging {
-  Sequence, in_two_parts, joined_after, matches_repeating, merges_by_repeating, resets,
+import ./goal { Goal }
+import ./machine {
+  Input, Machine, State, broken, have_same_states, image, in_two_parts, is_ascending,
 }
+import ./merging { Sequence, joined_after, resets }
 import ./pairs { Pairs }
 
 // Giving an input `count` times leaves every start in `state`.
@@ -136,4 +137,30 @@ fn Jump.image(self, states: [State]) -> List<State>? {
   after.reserve(states.size)
   for state in states { after.push(try @targets[state]) }
   after
+}
+
+// Whether the first `count` inputs are all the same one, and merge the states.
+pub spec fn merges_by_repeating(
+  machine: Machine,
+  states: [Int],
+  inputs: [Int],
+  count: Int,
+) -> Bool {
+  0 <= count <= inputs.size
+    and (every at in 0..count { inputs[at] == inputs[0] })
+    and resets(machine, :anywhere, states, inputs[..count])
+}
+
+// Whether a plan of this length, or having none, is no worse than any reset that first merges the
+// states by repeating one input.
+pub spec fn matches_repeating(machine: Machine, goal: Goal, states: [Int], length: Int?) -> Bool {
+  opaque
+  every sequence: Sequence {
+    every count in 0..=sequence.inputs.size {
+      if merges_by_repeating(machine, states, sequence.inputs, count)
+          and resets(machine, goal, states, sequence.inputs) {
+        length is some(found) and found <= sequence.inputs.size
+      }
+    }
+  }
 }

@@ -7,13 +7,41 @@
 part proofs/safe
 
 import ./goal { Goal }
-import ./machine { Input, Machine, State, broken, is_ascending, with_only_inputs }
+import ./haven { Haven, are_clear_of_traps, clear_in_haven }
+import ./machine {
+  Input, Machine, State, broken, is_ascending, same_in_whole, stays_broken, with_only_inputs,
+}
 import ./merging {
-  Haven, Sequence, are_clear_of_traps, can_join_all, can_reset_safely, clear_in_haven, has_way_home,
-  have_ways_home, is_safe, no_way_from_broken, resets, resets_safely, same_in_whole, stays_broken,
+  Sequence, can_join_all, can_reset, has_way_home, have_ways_home, joins, no_way_from_broken,
+  resets,
 }
 import ./pairs { Pairs, max_safe_states, too_large }
 import ./quick { if_under, quick_answer, quick_sequence }
+
+// Whether, in every state that has a way home, the input is allowed and leads to one that has too.
+pub spec fn is_safe(machine: Machine, goal: Goal, input: Int) -> Bool {
+  every state in 0..machine.state_count {
+    if has_way_home(machine, goal, state) {
+      has_way_home(machine, goal, machine.step(state, input))
+    }
+  }
+}
+
+// Whether the inputs are all safe, and reset all the states that have a way home.
+pub spec fn resets_safely(machine: Machine, goal: Goal, inputs: [Int]) -> Bool {
+  (every input in inputs { is_safe(machine, goal, input) }) and every a in 0..machine.state_count {
+    every b in 0..machine.state_count {
+      if has_way_home(machine, goal, a) and has_way_home(machine, goal, b) {
+        joins(machine, goal, a, b, inputs)
+      }
+    }
+  }
+}
+
+pub spec fn can_reset_safely(machine: Machine, goal: Goal) -> Bool {
+  opaque
+  any sequence: Sequence { resets_safely(machine, goal, sequence.inputs) }
+}
 
 // Returns safe inputs that merge the starts, if there are fewer than `to_beat` of them.
 // `home_pairs` say which states have a way home, but the inputs may end in any of those.

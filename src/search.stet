@@ -4,14 +4,11 @@
 // half of the effort goes to sweeps that keep only the most promising sets at each length, each
 // wider than the last. The search is finished by the first sweep that has room for every set.
 
-part proofs/links, proofs/search
+part proofs/links, proofs/needs, proofs/search
 
 import ./goal { Goal }
-import ./machine { Input, Machine, State, broken, image, is_ascending }
-import ./merging {
-  Sequence, can_reset, has_way_to_go, needs, needs_after, needs_before, needs_by_first_input,
-  needs_through, no_way_through, reset_before, resets,
-}
+import ./machine { Input, Machine, State, broken, image, is_ascending, stays_broken }
+import ./merging { Sequence, can_reset, needs, resets }
 import ./pairs { Pairs, ruled_out }
 
 // How many times wider each sweep is than the last.

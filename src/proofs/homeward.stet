@@ -83,3 +83,49 @@ proof fn repeating_by_hand(
     }
   }
 }
+
+// If every state has a way home, the same inputs are safe as without homes.
+proof fn safe_anywhere(machine: Machine, goal: Goal) {
+  claim if has_no_dead_ends(machine, goal) and can_reset_safely(machine, goal) {
+    can_reset_safely(machine, :anywhere)
+  }
+}
+
+proof fn no_dead_ends_if_all_homes(machine: Machine, goal: Goal) {
+  claim if goal.accepts_all_of(machine) { has_no_dead_ends(machine, goal) }
+}
+
+// If inputs take all the states to one end, and that has a way home, so do any two of them.
+pub proof fn joined_by_hand(machine: Machine, goal: Goal, states: [Int], first: [Int], end: Int) {
+  require every state in states { machine.run(state, first) == end }
+  claim if can_join(machine, goal, end, end) { can_join_all(machine, goal, states) }
+
+  prove every rest: Sequence {
+    if joins(machine, goal, end, end, rest.inputs) { can_join_all(machine, goal, states) }
+  } by {
+    whole = Sequence { inputs: first + rest.inputs }
+    prove every state in states {
+      machine.run(state, whole.inputs) == machine.run(end, rest.inputs)
+    } by {
+      in_two_parts(machine, state, first, rest.inputs)
+    }
+  }
+}
+
+// If every state is a home, any merge ends in one.
+pub proof fn joined_in_a_home(machine: Machine, goal: Goal) {
+  require goal.accepts_all_of(machine)
+  claim every a in 0..machine.state_count {
+    every b in 0..machine.state_count {
+      if can_join(machine, :anywhere, a, b) { can_join(machine, goal, a, b) }
+    }
+  }
+
+  prove every a in 0..machine.state_count {
+    every sequence: Sequence {
+      broken <= machine.run(a, sequence.inputs) < machine.state_count
+    }
+  } by {
+    stays_in_table(machine, a, sequence.inputs)
+  }
+}

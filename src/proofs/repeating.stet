@@ -354,3 +354,14 @@ proof fn matches_every_input(machine: Machine, pairs: Pairs, starts: [Int], leng
     in_two_parts(machine, starts[0], first, rest.inputs)
   }
 }
+
+pub proof fn same_repeating(
+  machine: Machine,
+  goal: Goal,
+  states: [Int],
+  others: [Int],
+  length: Int?,
+) {
+  require have_same_states(states, others), matches_repeating(machine, goal, states, length)
+  claim matches_repeating(machine, goal, others, length)
+}

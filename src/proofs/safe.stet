@@ -69,3 +69,10 @@ proof fn clear_if_safe(machine: Machine, goal: Goal, part: Machine, starts: [Int
     clear_in_haven(part, Haven { states }, starts)
   }
 }
+
+pub proof fn reset_if_safe(machine: Machine, goal: Goal, states: [Int]) {
+  require machine.has_states(states)
+  claim if can_reset_safely(machine, goal) and have_ways_home(machine, goal, states) {
+    can_reset(machine, goal, states)
+  }
+}
