@@ -12,9 +12,9 @@ import ./src/safe { can_reset_safely, is_safe, resets_safely }
 
 // If an effort of 0 gives a plan, so does every other, and it's no longer.
 pub proof fn no_longer_than_at_effort_0(machine: Machine, starts: [State], effort: Size) {
-  claim if find_reset(machine, starts, 0) returns :shortest(quick) | :best_found(quick) {
+  claim if find_reset(machine, starts, 0) returns :shortest(first) | :best_found(first) {
     if find_reset(machine, starts, effort) returns outcome {
-      outcome is :shortest(plan) | :best_found(plan) and plan.inputs.size <= quick.inputs.size
+      outcome is :shortest(plan) | :best_found(plan) and plan.inputs.size <= first.inputs.size
     }
   }
 }
@@ -80,9 +80,9 @@ pub proof fn no_longer_home_than_at_effort_0(
   homes: [State],
   effort: Size,
 ) {
-  claim if find_reset_to(machine, starts, homes, 0) returns :shortest(quick) | :best_found(quick) {
+  claim if find_reset_to(machine, starts, homes, 0) returns :shortest(first) | :best_found(first) {
     if find_reset_to(machine, starts, homes, effort) returns outcome {
-      outcome is :shortest(plan) | :best_found(plan) and plan.inputs.size <= quick.inputs.size
+      outcome is :shortest(plan) | :best_found(plan) and plan.inputs.size <= first.inputs.size
     }
   }
 }

@@ -6,10 +6,10 @@ pub module
 must only panic explicitly
 must terminate
 
-import ./src/anywhere { quick_length, reset_anywhere }
+import ./src/anywhere { length_at_effort_0, reset_anywhere }
 import ./src/goal { Goal }
-import ./src/haven { clear_if_whole }
-import ./src/homeward { joined_by_hand, joined_in_a_home, lead_home, quick_home_length }
+import ./src/haven { whole_is_a_haven }
+import ./src/homeward { home_length_at_effort_0, joined_by_hand, joined_in_a_home, lead_home }
 import ./src/machine as machines { as_set, is_ascending }
 import ./src/merging {
   Sequence, anywhere_is_home, can_join, can_join_all, can_reset, has_way_home, have_ways_home,
@@ -193,8 +193,8 @@ pub fn find_reset(machine: Machine, starts: [State], effort: Size = default_effo
 
   // No unfinished search gives a longer plan than an effort of 0 does.
   claim if succeeds and result is not :never_merge(_, _) {
-    quick = quick_length(machine, Pairs.of(machine), as_set(starts))
-    improves_on(result.length(), result is :shortest(_) | :impossible, quick, effort)
+    baseline = length_at_effort_0(machine, Pairs.of(machine), as_set(starts))
+    improves_on(result.length(), result is :shortest(_) | :impossible, baseline, effort)
   }
 
   // Only the set of starts matters.
@@ -203,7 +203,7 @@ pub fn find_reset(machine: Machine, starts: [State], effort: Size = default_effo
   check_starts(machine, starts)
   states = as_set(starts)
   outcome = outcome_for(machine, states, effort)
-  proof clear_if_whole(machine, states)
+  proof whole_is_a_haven(machine, states)
   proof anywhere_is_home(machine)
   proof reset_if_safe(machine, :anywhere, states)
   proof same_resets(machine, :anywhere, states, starts)
@@ -329,8 +329,9 @@ pub fn find_reset_to(
 
   // No unfinished search gives a longer plan than an effort of 0 does.
   claim if succeeds and not result.is_fault() {
-    quick = quick_home_length(machine, Pairs.of(machine), Pairs.of(machine, goal), as_set(starts))
-    improves_on(result.length(), result is :shortest(_) | :impossible, quick, effort)
+    baseline =
+      home_length_at_effort_0(machine, Pairs.of(machine), Pairs.of(machine, goal), as_set(starts))
+    improves_on(result.length(), result is :shortest(_) | :impossible, baseline, effort)
   }
 
   // Only the sets of starts and homes matter.
@@ -370,8 +371,8 @@ fn home_outcome_for(
   }
 
   claim if not result.is_fault() {
-    quick = quick_home_length(machine, Pairs.of(machine), Pairs.of(machine, goal), states)
-    improves_on(result.length(), result is :shortest(_) | :impossible, quick, effort)
+    baseline = home_length_at_effort_0(machine, Pairs.of(machine), Pairs.of(machine, goal), states)
+    improves_on(result.length(), result is :shortest(_) | :impossible, baseline, effort)
   }
 
   claim matches_repeating(machine, goal, states, result.length())

@@ -1,7 +1,7 @@
 // Finds a sequence that may end in any state. It searches for one that beats the quick answer, and
 // if that doesn't finish, it tries repeating one input, and using only the safe inputs.
 
-import ./haven { are_clear_of_traps }
+import ./haven { are_in_a_haven }
 import ./machine { Machine, State, is_ascending }
 import ./merging { anywhere_is_home }
 import ./pairs { Pairs }
@@ -18,7 +18,7 @@ pub fn reset_anywhere(machine: Machine, pairs: Pairs, starts: [State], effort: S
   claim result.is_true_of(machine, :anywhere, starts)
   claim if starts.size == 1 { result.is_finished }
 
-  claim if are_clear_of_traps(machine, starts) or can_reset_safely(machine, :anywhere) {
+  claim if are_in_a_haven(machine, starts) or can_reset_safely(machine, :anywhere) {
     result.inputs is not none
   }
 
@@ -26,7 +26,7 @@ pub fn reset_anywhere(machine: Machine, pairs: Pairs, starts: [State], effort: S
   claim improves_on(
     result.inputs?.size,
     result.is_finished,
-    quick_length(machine, pairs, starts),
+    length_at_effort_0(machine, pairs, starts),
     effort,
   )
 
@@ -56,7 +56,7 @@ pub fn reset_anywhere(machine: Machine, pairs: Pairs, starts: [State], effort: S
 }
 
 // How many inputs an effort of 0 gives.
-pub spec fn quick_length(machine: Machine, pairs: Pairs, starts: [Int]) -> Int? {
+pub spec fn length_at_effort_0(machine: Machine, pairs: Pairs, starts: [Int]) -> Int? {
   opaque
 
   require pairs.are_for(machine, :anywhere) and machine.has_states(starts) and is_ascending(starts)

@@ -4,7 +4,7 @@
 
 part proofs/homeward
 
-import ./anywhere { quick_length, reset_anywhere }
+import ./anywhere { length_at_effort_0, reset_anywhere }
 import ./goal { Goal }
 import ./machine {
   Input, Machine, State, broken, confined, image, in_two_parts, is_ascending, same_in_whole,
@@ -50,7 +50,7 @@ pub fn lead_home(
   claim improves_on(
     result.inputs?.size,
     result.is_finished,
-    quick_home_length(machine, pairs, home_pairs, starts),
+    home_length_at_effort_0(machine, pairs, home_pairs, starts),
     effort,
   )
 
@@ -267,6 +267,7 @@ fn then_home(
   inputs + rest
 }
 
+// A dead end is a state that has no way home, such as a scrap bin.
 spec fn has_no_dead_ends(machine: Machine, goal: Goal) -> Bool {
   every state in 0..machine.state_count { has_way_home(machine, goal, state) }
 }
@@ -279,7 +280,7 @@ spec fn is_question(machine: Machine, home_pairs: Pairs, starts: [Int]) -> Bool 
 }
 
 // How many inputs an effort of 0 gives.
-pub spec fn quick_home_length(
+pub spec fn home_length_at_effort_0(
   machine: Machine,
   pairs: Pairs,
   home_pairs: Pairs,
@@ -290,7 +291,7 @@ pub spec fn quick_home_length(
   require pairs.are_for(machine, :anywhere) and is_question(machine, home_pairs, starts)
 
   if starts.size == 1 or home_pairs.goal.accepts_all_of(machine) {
-    return quick_length(machine, pairs, starts)
+    return length_at_effort_0(machine, pairs, starts)
   }
 
   quick = quick_answer(machine, pairs, starts)

@@ -20,14 +20,14 @@ const unreached: u32 = 0xffff_ffff
 
 // The most states whose pairs number less than `unreached`, so that every distance is sure to fit.
 // With homes it's one fewer, since a state is also paired with itself.
-pub spec fn max_safe_states(goal: Goal) -> Int {
+pub spec fn max_states_that_fit(goal: Goal) -> Int {
   if goal is :anywhere { 92_682 } else { 92_681 }
 }
 
 // Ends a call in which a state or a distance doesn't fit in 32 bits. A machine would have to need
 // tens of gigabytes to get here, so this is treated like running out of memory.
 pub fn too_large(machine: Machine, goal: Goal) -> never {
-  proved require machine.state_count > max_safe_states(goal)
+  proved require machine.state_count > max_states_that_fit(goal)
 
   panic("a machine of {machine.state_count} states is too large for the table of pairs")
 }
@@ -36,7 +36,7 @@ pub type Pairs { pub readonly goal: Goal, distances: Distances }
 
 pub fn Pairs.of(machine: Machine, goal: Goal = :anywhere) -> Pairs {
   claim result.are_for(machine, goal)
-  claim before too_large(_, _) { machine.state_count > max_safe_states(goal) }
+  claim before too_large(_, _) { machine.state_count > max_states_that_fit(goal) }
 
   if machine.state_count > unreached { too_large(machine, goal) }
   sources = sources_of(machine)

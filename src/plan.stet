@@ -34,7 +34,7 @@ pub fn follow(machine: Machine, starts: [State], take inputs: List<Input>) -> Pl
   for step, input in inputs {
     invariant are_possibilities(machine, starts, inputs, possibilities)
 
-    proof safe_so_far(machine, starts, inputs, step, possibilities[step])
+    proof allowed_so_far(machine, starts, inputs, step, possibilities[step])
     after = try image(machine, possibilities[step], input)
     proof one_step_on(machine, starts, inputs, step, possibilities[step], after)
     possibilities.push(after)
@@ -106,7 +106,7 @@ proof fn one_step_on(
 }
 
 // A forbidden move is never undone, so inputs that reset the starts make none on the way.
-proof fn safe_so_far(machine: Machine, starts: [Int], inputs: [Int], n: Int, states: [Int]) {
+proof fn allowed_so_far(machine: Machine, starts: [Int], inputs: [Int], n: Int, states: [Int]) {
   require 0 <= n < inputs.size, are_ends(machine, starts, inputs[..n], states)
   claim if resets(machine, :anywhere, starts, inputs) {
     every state in states { machine.step(state, inputs[n]) != broken }

@@ -1,6 +1,6 @@
 // Builds a quick answer by merging the nearest possibilities, again and again.
 
-import ./haven { allow_the_same_inputs, are_clear_of_traps, clear_after, clear_now }
+import ./haven { allow_the_same_inputs, are_in_a_haven, can_merge_in_haven, stays_in_haven }
 import ./machine { Input, Machine, State, broken, image, in_two_parts, is_ascending }
 import ./merging { resets }
 import ./pairs { Pairs, Partner, one_nearer }
@@ -16,7 +16,7 @@ spec fn Stretch.leads_from(self, machine: Machine, before: [Int]) -> Bool {
   carries(machine, before, @inputs, @states)
     and machine.has_states(@states)
     and is_ascending(@states)
-    and (not are_clear_of_traps(machine, before) or are_clear_of_traps(machine, @states))
+    and (not are_in_a_haven(machine, before) or are_in_a_haven(machine, @states))
 }
 
 // Returns a sequence that merges a set of states, or none if it got stuck, which doesn't mean that
@@ -30,7 +30,7 @@ pub fn quick_answer(
   proved require pairs.are_for(machine, :anywhere)
     and machine.has_states(starts)
     and is_ascending(starts)
-  claim if to_beat is none and are_clear_of_traps(machine, starts) { result is not none }
+  claim if to_beat is none and are_in_a_haven(machine, starts) { result is not none }
   claim if result is some(inputs) { resets(machine, :anywhere, starts, inputs) }
   claim if starts.size <= 1 { result is some(inputs) and inputs.size == 0 }
 
@@ -45,7 +45,7 @@ pub fn quick_answer(
     // The inputs so far take every start to one of the states, and each merge leaves fewer of them.
     invariant carries(machine, starts, inputs, states) and machine.has_states(states)
     invariant is_ascending(states) and states.size + merges <= starts.size
-    invariant if are_clear_of_traps(machine, starts) { are_clear_of_traps(machine, states) }
+    invariant if are_in_a_haven(machine, starts) { are_in_a_haven(machine, states) }
     invariant merges_from(machine, pairs, partners, starts)
       == followed_by(inputs, merges_from(machine, pairs, partners, states))
     invariant if merges == 0 { states == starts } else { if_under(inputs, to_beat) is not none }
@@ -118,7 +118,7 @@ fn merge_nearest(
     and machine.has_states(states)
     and is_ascending(states)
   proved require states.size > 1 and lists_partners(machine, pairs, partners)
-  claim if are_clear_of_traps(machine, states) { result is not none }
+  claim if are_in_a_haven(machine, states) { result is not none }
   claim if result is some(merge) {
     merge.leads_from(machine, states) and merge.states.size < states.size
   }
@@ -133,7 +133,7 @@ fn merge_nearest(
   // Trying the inputs themselves is cheap, and no number of blocked pairs can get in its way.
   if merge_at_once(machine, states) is some(merge) { return merge }
 
-  proof clear_now(machine, states)
+  proof can_merge_in_haven(machine, states)
   var is_possible = List.filled(machine.state_count, false), blocked = 0
   for state in states { is_possible[state] = true }
   prove every state in 0..machine.state_count { is_possible[state] == states.has(state) }
@@ -145,8 +145,8 @@ fn merge_nearest(
     decreases u32.max_value() - distance
     invariant every at, a in states { 0 <= passed[at] <= partners[a].size }
 
-    // With no traps, the first pair that's tried is merged.
-    invariant if are_clear_of_traps(machine, states) {
+    // In a haven, the first pair that's tried is merged.
+    invariant if are_in_a_haven(machine, states) {
       has_none_of(states, partners[states[1]][..passed[1]])
     }
 
@@ -195,7 +195,7 @@ fn merge_at_once(machine: Machine, states: [State]) -> Stretch? {
   var best: Stretch? = none
   for input in 0..machine.input_count {
     after = image(machine, states, input) else continue
-    proof clear_after(machine, states, input, after)
+    proof stays_in_haven(machine, states, input, after)
     if after.size < (best?.states.size else states.size) {
       best = Stretch { inputs: [input], states: after }
     }
@@ -210,12 +210,12 @@ fn merge_pair(machine: Machine, pairs: Pairs, states: [State], a: State, b: Stat
     and machine.has_states(states)
     and is_ascending(states)
   proved require states.has(a) and states.has(b) and a != b
-  claim if are_clear_of_traps(machine, states) { result is not none }
+  claim if are_in_a_haven(machine, states) { result is not none }
   claim if result is some(merge) {
     merge.leads_from(machine, states) and merge.states.size < states.size
   }
 
-  proof clear_now(machine, states)
+  proof can_merge_in_haven(machine, states)
   var merge = Stretch { inputs: [], states }, pair = (a, b)
   for remaining in reverse 0..try pairs.distance(a, b) {
     // The pair gets one nearer each time, and when it meets there's one possibility fewer.
@@ -225,13 +225,13 @@ fn merge_pair(machine: Machine, pairs: Pairs, states: [State], a: State, b: Stat
     invariant merge.states.size + Int(pair.0 == pair.1) <= states.size
 
     spec before = merge
-    proof clear_now(machine, merge.states)
+    proof can_merge_in_haven(machine, merge.states)
     proof one_nearer(machine, pairs, pair.0, pair.1)
     input = try input_toward(machine, pairs, merge.states, pair, remaining)
     pair = try next_pair(machine, pair, input)
     merge.states = try image(machine, merge.states, input)
     merge.inputs.push(input)
-    proof clear_after(machine, before.states, input, merge.states)
+    proof stays_in_haven(machine, before.states, input, merge.states)
     proof carried_on(machine, states, before.inputs, before.states, [input], merge.states)
   }
 

@@ -16,42 +16,42 @@ data Stop { input: Input, count: Size, state: State }
 // Where each state is after an input is given `count` times, or none if that's forbidden.
 data Jump { count: Size, targets: List<State?> }
 
-// `home_pairs` say where the homes are. If any state will do, there's no way home to add.
-pub fn repeating_answer(machine: Machine, home_pairs: Pairs, starts: [State]) -> List<Input>? {
-  proved require home_pairs.are_for(machine, home_pairs.goal)
+// It ends where the pairs' goal says. If any state will do, there's no way home to add.
+pub fn repeating_answer(machine: Machine, pairs: Pairs, starts: [State]) -> List<Input>? {
+  proved require pairs.are_for(machine, pairs.goal)
     and starts.size > 1
     and machine.has_states(starts)
     and is_ascending(starts)
-  claim matches_repeating(machine, home_pairs.goal, starts, result?.size)
-  claim if result is some(inputs) { resets(machine, home_pairs.goal, starts, inputs) }
-  claim if result is some(inputs) and home_pairs.goal is :anywhere {
+  claim matches_repeating(machine, pairs.goal, starts, result?.size)
+  claim if result is some(inputs) { resets(machine, pairs.goal, starts, inputs) }
+  claim if result is some(inputs) and pairs.goal is :anywhere {
     merges_by_repeating(machine, starts, inputs, inputs.size)
   }
 
   var best: Stop? = none, fewest: Int? = none
   for input in 0..machine.input_count {
     // None of the inputs so far does better than `best`, which takes `fewest` in all.
-    invariant every done in 0..input { matches_input(machine, home_pairs, starts, done, fewest) }
+    invariant every done in 0..input { matches_input(machine, pairs, starts, done, fewest) }
     invariant match best {
       some(stop) => stop.is_reached_from(machine, starts)
-        and home_pairs.have(stop.state, stop.state)
+        and pairs.have(stop.state, stop.state)
         and fewest is some(length)
-        and length == stop.count + home_pairs.at(stop.state, stop.state)
+        and length == stop.count + pairs.at(stop.state, stop.state)
       none => fewest is none
     }
 
     found = stop_of(machine, starts, input)
-    proof first_stop_is_best(machine, home_pairs, starts, input, found)
+    proof first_stop_is_best(machine, pairs, starts, input, found)
     stop = found else continue
-    length = stop.count + (home_pairs.distance(stop.state, stop.state) else continue)
+    length = stop.count + (pairs.distance(stop.state, stop.state) else continue)
     if fewest is some(most) and length >= most { continue }
     (best, fewest) = (stop, length)
   }
 
-  proof matches_every_input(machine, home_pairs, starts, fewest)
+  proof matches_every_input(machine, pairs, starts, fewest)
   stop = try best
   first = List.filled(stop.count, stop.input)
-  rest = home_pairs.way_home(machine, stop.state) else never
+  rest = pairs.way_home(machine, stop.state) else never
   prove every start in starts {
     machine.run(start, first + rest) == machine.run(stop.state, rest)
   } by {

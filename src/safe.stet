@@ -7,7 +7,7 @@
 part proofs/safe
 
 import ./goal { Goal }
-import ./haven { Haven, are_clear_of_traps, clear_in_haven }
+import ./haven { Haven, are_in_a_haven, in_this_haven }
 import ./machine {
   Input, Machine, State, broken, is_ascending, same_in_whole, stays_broken, with_only_inputs,
 }
@@ -15,7 +15,7 @@ import ./merging {
   Sequence, can_join_all, can_reset, has_way_home, have_ways_home, joins, no_way_from_broken,
   resets,
 }
-import ./pairs { Pairs, max_safe_states, too_large }
+import ./pairs { Pairs, max_states_that_fit, too_large }
 import ./quick { if_under, quick_answer, quick_sequence }
 
 // Whether, in every state that has a way home, the input is allowed and leads to one that has too.
@@ -44,20 +44,20 @@ pub spec fn can_reset_safely(machine: Machine, goal: Goal) -> Bool {
 }
 
 // Returns safe inputs that merge the starts, if there are fewer than `to_beat` of them.
-// `home_pairs` say which states have a way home, but the inputs may end in any of those.
+// They're safe for the pairs' goal, but may end in any state that has a way home.
 pub fn safe_answer(
   machine: Machine,
-  home_pairs: Pairs,
+  pairs: Pairs,
   starts: [State],
   to_beat: Size?,
 ) -> List<Input>? {
-  spec goal = home_pairs.goal
+  spec goal = pairs.goal
 
-  proved require home_pairs.are_for(machine, goal)
+  proved require pairs.are_for(machine, goal)
     and starts.size > 1
     and machine.has_states(starts)
     and is_ascending(starts)
-  claim result == if_under(safe_sequence(machine, home_pairs, starts), to_beat)
+  claim result == if_under(safe_sequence(machine, pairs, starts), to_beat)
   claim if result is some(inputs) { resets(machine, :anywhere, starts, inputs) }
   claim if result is some(inputs) and have_ways_home(machine, goal, starts) {
     has_way_home(machine, goal, machine.run(starts[0], inputs))
@@ -69,8 +69,8 @@ pub fn safe_answer(
     result is not none
   }
 
-  part = try safe_part(machine, home_pairs)
-  proof clear_if_safe(machine, goal, part.machine, starts)
+  part = try safe_part(machine, pairs)
+  proof in_haven_if_safe(machine, goal, part.machine, starts)
   inputs = try quick_answer(part.machine, part.pairs, starts, to_beat)
   prove every start in starts {
     machine.run(start, inputs) == part.machine.run(start, inputs)
@@ -83,14 +83,12 @@ pub fn safe_answer(
 }
 
 // The safe answer with no length to beat.
-pub spec fn safe_sequence(machine: Machine, home_pairs: Pairs, starts: [Int]) -> List<Int>? {
+pub spec fn safe_sequence(machine: Machine, pairs: Pairs, starts: [Int]) -> List<Int>? {
   opaque
 
-  require home_pairs.are_for(machine, home_pairs.goal)
-    and machine.has_states(starts)
-    and is_ascending(starts)
+  require pairs.are_for(machine, pairs.goal) and machine.has_states(starts) and is_ascending(starts)
 
-  part = try safe_part(machine, home_pairs)
+  part = try safe_part(machine, pairs)
   quick_sequence(part.machine, part.pairs, starts)
 }
 
@@ -99,36 +97,35 @@ data SafePart { machine: Machine, pairs: Pairs }
 
 // Returns none unless safe inputs can merge every two states that have a way home. Otherwise a long
 // quick answer could be built only to get stuck at its end.
-fn safe_part(machine: Machine, home_pairs: Pairs) -> SafePart? {
-  proved require home_pairs.are_for(machine, home_pairs.goal)
-  claim before too_large(_, _) { machine.state_count > max_safe_states(:anywhere) }
-  claim if can_reset_safely(machine, home_pairs.goal) { result is not none }
+fn safe_part(machine: Machine, pairs: Pairs) -> SafePart? {
+  proved require pairs.are_for(machine, pairs.goal)
+  claim before too_large(_, _) { machine.state_count > max_states_that_fit(:anywhere) }
+  claim if can_reset_safely(machine, pairs.goal) { result is not none }
   claim if result is some(part) {
-    is_safe_part(machine, home_pairs.goal, part.machine)
-      and part.pairs.are_for(part.machine, :anywhere)
+    is_safe_part(machine, pairs.goal, part.machine) and part.pairs.are_for(part.machine, :anywhere)
   }
 
   // What all of the inputs can't do, the safe ones can't either, and this saves making the table.
-  states = machine.states().filter(state => home_pairs.has_way_home(state))
+  states = machine.states().filter(state => pairs.has_way_home(state))
   prove every state in 0..machine.state_count {
-    states.has(state) == has_way_home(machine, home_pairs.goal, state)
+    states.has(state) == has_way_home(machine, pairs.goal, state)
   }
 
   prove machine.has_states(states)
-  if home_pairs.unmergeable(states) is not none { return none }
+  if pairs.unmergeable(states) is not none { return none }
 
   is_kept = List.filled_by(machine.input_count, input => {
-    states.all(state => machine.next(state, input) is some(next) and home_pairs.has_way_home(next))
+    states.all(state => machine.next(state, input) is some(next) and pairs.has_way_home(next))
   })
 
-  proof no_way_from_broken(machine, home_pairs.goal)
+  proof no_way_from_broken(machine, pairs.goal)
   prove every input in 0..machine.input_count {
-    is_kept[input] == is_safe(machine, home_pairs.goal, input)
+    is_kept[input] == is_safe(machine, pairs.goal, input)
   }
 
   safe = with_only_inputs(machine, is_kept)
-  proof joined_in_part(machine, home_pairs.goal, safe, states)
-  pairs = Pairs.of(safe)
-  if pairs.unmergeable(states) is not none { return none }
-  SafePart { machine: safe, pairs }
+  proof joined_in_part(machine, pairs.goal, safe, states)
+  safe_pairs = Pairs.of(safe)
+  if safe_pairs.unmergeable(states) is not none { return none }
+  SafePart { machine: safe, pairs: safe_pairs }
 }

@@ -43,10 +43,9 @@ pub spec fn is_at_most(a: Int?, b: Int?) -> Bool {
   if b is some(most) { a is some(length) and length <= most } else { true }
 }
 
-// Whether an effort of 0 does no better than `quick_length`, and an unfinished search no worse.
-pub spec fn improves_on(length: Int?, is_finished: Bool, quick_length: Int?, effort: Int) -> Bool {
-  (effort > 0 or is_at_most(quick_length, length))
-    and (is_finished or is_at_most(length, quick_length))
+// Whether an effort of 0 does no better than `baseline`, and an unfinished search no worse.
+pub spec fn improves_on(length: Int?, is_finished: Bool, baseline: Int?, effort: Int) -> Bool {
+  (effort > 0 or is_at_most(baseline, length)) and (is_finished or is_at_most(length, baseline))
 }
 
 // If they're equally long, it returns the first.

@@ -52,10 +52,10 @@ proof fn joined_in_part(machine: Machine, goal: Goal, part: Machine, states: [In
 }
 
 // The states that have a way home are a haven.
-proof fn clear_if_safe(machine: Machine, goal: Goal, part: Machine, starts: [Int]) {
+proof fn in_haven_if_safe(machine: Machine, goal: Goal, part: Machine, starts: [Int]) {
   require is_safe_part(machine, goal, part), machine.has_states(starts)
   claim if can_reset_safely(machine, goal) and have_ways_home(machine, goal, starts) {
-    are_clear_of_traps(part, starts)
+    are_in_a_haven(part, starts)
   }
 
   if can_reset_safely(machine, goal) and have_ways_home(machine, goal, starts) {
@@ -66,7 +66,7 @@ proof fn clear_if_safe(machine: Machine, goal: Goal, part: Machine, starts: [Int
 
     no_way_from_broken(machine, goal)
     joined_in_part(machine, goal, part, states)
-    clear_in_haven(part, Haven { states }, starts)
+    in_this_haven(part, Haven { states }, starts)
   }
 }
 

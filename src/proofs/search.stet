@@ -235,7 +235,7 @@ proof fn level_done(
 }
 
 // With an empty frontier, each length that's ruled out rules out the next.
-proof fn dead_end(
+proof fn no_frontier_left(
   machine: Machine,
   goal: Goal,
   starts: [Int],
@@ -251,7 +251,7 @@ proof fn dead_end(
   claim needs(machine, goal, starts, depth + rest + 1)
 
   if rest > 0 {
-    dead_end(machine, goal, starts, tree, depth, rest - 1, to_beat)
+    no_frontier_left(machine, goal, starts, tree, depth, rest - 1, to_beat)
   }
 }
 
@@ -273,7 +273,7 @@ proof fn last_level(
     prove every sequence: Sequence {
       if beats(sequence.inputs.size, to_beat) { not resets(machine, goal, starts, sequence.inputs) }
     } by {
-      dead_end(machine, goal, starts, tree, depth, sequence.inputs.size - depth, to_beat)
+      no_frontier_left(machine, goal, starts, tree, depth, sequence.inputs.size - depth, to_beat)
     }
   }
 }
