@@ -7,10 +7,11 @@ must only panic explicitly
 must terminate
 
 import ./src/anywhere { length_at_effort_0, reset_anywhere }
+import ./src/finding { Finding, improves_on, works_if_any }
 import ./src/goal { Goal }
 import ./src/haven { whole_is_a_haven }
 import ./src/homeward { home_length_at_effort_0, joined_by_hand, joined_in_a_home, lead_home }
-import ./src/machine as machines { as_set, is_ascending }
+import ./src/machine as machines { as_set, is_state_set }
 import ./src/merging {
   Sequence, anywhere_is_home, can_join, can_join_all, can_reset, has_way_home, have_ways_home,
   joins, needs, same_resets,
@@ -19,7 +20,6 @@ import ./src/pairs { Pairs, too_large }
 import ./src/plan as plans { follow, for_same_starts }
 import ./src/repeating { matches_repeating, same_repeating }
 import ./src/safe { can_reset_safely, reset_if_safe }
-import ./src/search { Finding, improves_on, works_if_any }
 
 pub type State = machines.State
 pub type Input = machines.Input
@@ -218,7 +218,7 @@ pub fn find_reset(machine: Machine, starts: [State], effort: Size = default_effo
 // It's given the starts as a set, so their order can't matter. It has no claims of its own, since
 // those of `find_reset` are proved by reading its code.
 fn outcome_for(machine: Machine, states: [State], effort: Size) -> Outcome {
-  proved require states.size > 0 and machine.has_states(states) and is_ascending(states)
+  proved require is_state_set(machine, states)
 
   outcome_from(machine, states, draft_for(machine, states, effort))
 }
@@ -228,7 +228,7 @@ fn outcome_for(machine: Machine, states: [State], effort: Size) -> Outcome {
 type Draft<Answer> = fault(Answer) | searched(Finding)
 
 fn draft_for(machine: Machine, states: [State], effort: Size) -> Draft<Outcome> {
-  proved require states.size > 0 and machine.has_states(states) and is_ascending(states)
+  proved require is_state_set(machine, states)
   claim result.is_true_of(machine, :anywhere, states)
   claim match result {
     :fault(outcome) => outcome is :never_merge(a, b)
@@ -244,7 +244,7 @@ fn draft_for(machine: Machine, states: [State], effort: Size) -> Draft<Outcome> 
 }
 
 fn outcome_from(machine: Machine, states: [State], take draft: Draft<Outcome>) -> Outcome {
-  proved require states.size > 0 and machine.has_states(states) and draft.works(machine, states)
+  proved require is_state_set(machine, states) and draft.works(machine, states)
   claim before follow(_, _, inputs) { old draft is :searched(finding) and finding.inputs == inputs }
   claim match old draft {
     :fault(outcome) => result == outcome
@@ -364,7 +364,7 @@ fn home_outcome_for(
 ) -> HomeOutcome {
   spec goal = Goal.one_of(homes)
 
-  proved require states.size > 0 and machine.has_states(states) and is_ascending(states)
+  proved require is_state_set(machine, states)
   claim result.names_first_fault(machine, goal, states)
   claim if outcome_for(machine, states, effort) returns without_homes {
     result.keeps_up_with(without_homes, machine, goal)
@@ -408,7 +408,7 @@ fn home_draft_for(
   homes: [State],
   effort: Size,
 ) -> Draft<HomeOutcome> {
-  proved require states.size > 0 and machine.has_states(states) and is_ascending(states)
+  proved require is_state_set(machine, states)
   claim result.is_true_of(machine, Goal.one_of(homes), states)
   claim match result {
     :fault(outcome) =>
@@ -434,7 +434,7 @@ fn home_outcome_from(
   states: [State],
   take draft: Draft<HomeOutcome>,
 ) -> HomeOutcome {
-  proved require states.size > 0 and machine.has_states(states) and draft.works(machine, states)
+  proved require is_state_set(machine, states) and draft.works(machine, states)
   claim before follow(_, _, inputs) { old draft is :searched(finding) and finding.inputs == inputs }
   claim match old draft {
     :fault(outcome) => result == outcome

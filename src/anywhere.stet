@@ -1,20 +1,18 @@
 // Finds a sequence that may end in any state. It searches for one that beats the quick answer, and
 // if that doesn't finish, it tries repeating one input, and using only the safe inputs.
 
+import ./finding { Finding, improves_on, least, shorter }
 import ./haven { are_in_a_haven }
-import ./machine { Machine, State, is_ascending }
+import ./machine { Machine, State }
 import ./merging { anywhere_is_home }
-import ./pairs { Pairs }
+import ./pairs { Pairs, is_question }
 import ./quick { quick_answer }
 import ./repeating { matches_repeating, merges_by_repeating, repeating_answer }
 import ./safe { can_reset_safely, reset_if_safe, safe_answer, safe_sequence }
-import ./search { Finding, improve, improves_on, least, shorter }
+import ./search { improve }
 
 pub fn reset_anywhere(machine: Machine, pairs: Pairs, starts: [State], effort: Size) -> Finding {
-  proved require pairs.are_for(machine, :anywhere)
-    and starts.size > 0
-    and machine.has_states(starts)
-    and is_ascending(starts)
+  proved require is_question(machine, pairs, starts) and pairs.goal is :anywhere
   claim result.is_true_of(machine, :anywhere, starts)
   claim if starts.size == 1 { result.is_finished }
 
@@ -59,7 +57,7 @@ pub fn reset_anywhere(machine: Machine, pairs: Pairs, starts: [State], effort: S
 pub spec fn length_at_effort_0(machine: Machine, pairs: Pairs, starts: [Int]) -> Int? {
   opaque
 
-  require pairs.are_for(machine, :anywhere) and machine.has_states(starts) and is_ascending(starts)
+  require is_question(machine, pairs, starts) and pairs.goal is :anywhere
 
   if starts.size <= 1 { return 0 }
   quick = quick_answer(machine, pairs, starts) else safe_sequence(machine, pairs, starts)

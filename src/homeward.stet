@@ -5,20 +5,21 @@
 part proofs/homeward
 
 import ./anywhere { length_at_effort_0, reset_anywhere }
+import ./finding { Finding, improves_on, is_at_most, least, shorter, works_if_any }
 import ./goal { Goal }
 import ./machine {
-  Input, Machine, State, broken, confined, image, in_two_parts, is_ascending, same_in_whole,
-  stays_broken, stays_in_table,
+  Input, Machine, State, broken, confined, image, in_two_parts, same_in_whole, stays_broken,
+  stays_in_table,
 }
 import ./merging {
   Sequence, anywhere_is_home, can_join, can_join_all, can_reset, has_way_home, have_ways_home,
   joins, needs, resets,
 }
-import ./pairs { Pairs }
+import ./pairs { Pairs, is_question }
 import ./quick { quick_answer }
 import ./repeating { matches_repeating, merges_by_repeating, repeating_answer }
 import ./safe { can_reset_safely, reset_if_safe, safe_answer, safe_sequence }
-import ./search { Finding, improve, improves_on, is_at_most, least, shorter, works_if_any }
+import ./search { improve }
 
 // `pairs` are for ending anywhere, and `home_pairs` say where the homes are. Each of the two
 // searches gets all of the effort, so the first finds just what it would without homes.
@@ -270,13 +271,6 @@ fn then_home(
 // A dead end is a state that has no way home, such as a scrap bin.
 spec fn has_no_dead_ends(machine: Machine, goal: Goal) -> Bool {
   every state in 0..machine.state_count { has_way_home(machine, goal, state) }
-}
-
-spec fn is_question(machine: Machine, home_pairs: Pairs, starts: [Int]) -> Bool {
-  home_pairs.are_for(machine, home_pairs.goal)
-    and starts.size > 0
-    and machine.has_states(starts)
-    and is_ascending(starts)
 }
 
 // How many inputs an effort of 0 gives.

@@ -224,6 +224,11 @@ pub spec fn is_ascending(states: [Int]) -> Bool {
   every at in 1..states.size { states[at - 1] < states[at] }
 }
 
+// Whether it's one or more of the machine's states, in the form that `as_set` gives.
+pub spec fn is_state_set(machine: Machine, states: [Int]) -> Bool {
+  states.size > 0 and machine.has_states(states) and is_ascending(states)
+}
+
 pub spec fn have_same_states(a: [Int], b: [Int]) -> Bool {
   (every state in a { b.has(state) }) and every state in b { a.has(state) }
 }

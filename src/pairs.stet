@@ -7,7 +7,7 @@
 part proofs/pairs
 
 import ./goal { Goal }
-import ./machine { Input, Machine, State, in_two_parts, stays_broken }
+import ./machine { Input, Machine, State, in_two_parts, is_state_set, stays_broken }
 import ./merging { Sequence, can_join, can_join_in, joined_after, joins, needs }
 
 // Pairs and distances are narrow, since they're most of the memory that a large machine takes.
@@ -33,6 +33,12 @@ pub fn too_large(machine: Machine, goal: Goal) -> never {
 }
 
 pub type Pairs { pub readonly goal: Goal, distances: Distances }
+
+// What each way of finding a sequence is given: a set of starts, and the machine's table of pairs,
+// which holds the goal.
+pub spec fn is_question(machine: Machine, pairs: Pairs, starts: [Int]) -> Bool {
+  pairs.are_for(machine, pairs.goal) and is_state_set(machine, starts)
+}
 
 pub fn Pairs.of(machine: Machine, goal: Goal = :anywhere) -> Pairs {
   claim result.are_for(machine, goal)

@@ -1,9 +1,9 @@
 // Builds a quick answer by merging the nearest possibilities, again and again.
 
 import ./haven { allow_the_same_inputs, are_in_a_haven, can_merge_in_haven, stays_in_haven }
-import ./machine { Input, Machine, State, broken, image, in_two_parts, is_ascending }
+import ./machine { Input, Machine, State, broken, image, in_two_parts, is_ascending, is_state_set }
 import ./merging { resets }
-import ./pairs { Pairs, Partner, one_nearer }
+import ./pairs { Pairs, Partner, is_question, one_nearer, one_state_at_0 }
 
 // A pair's merge can be blocked by a move that's forbidden in some third state. After this many
 // blocked pairs in a row the job is left to the search, since trying them all wouldn't be quick.
@@ -27,9 +27,7 @@ pub fn quick_answer(
   starts: [State],
   to_beat: Size? = none,
 ) -> List<Input>? {
-  proved require pairs.are_for(machine, :anywhere)
-    and machine.has_states(starts)
-    and is_ascending(starts)
+  proved require is_question(machine, pairs, starts) and pairs.goal is :anywhere
   claim if to_beat is none and are_in_a_haven(machine, starts) { result is not none }
   claim if result is some(inputs) { resets(machine, :anywhere, starts, inputs) }
   claim if starts.size <= 1 { result is some(inputs) and inputs.size == 0 }
@@ -43,8 +41,8 @@ pub fn quick_answer(
   var inputs = List<Input>(), states = copy starts
   for merges in 0..starts.size {
     // The inputs so far take every start to one of the states, and each merge leaves fewer of them.
-    invariant carries(machine, starts, inputs, states) and machine.has_states(states)
-    invariant is_ascending(states) and states.size + merges <= starts.size
+    invariant carries(machine, starts, inputs, states) and is_state_set(machine, states)
+    invariant states.size + merges <= starts.size
     invariant if are_in_a_haven(machine, starts) { are_in_a_haven(machine, states) }
     invariant merges_from(machine, pairs, partners, starts)
       == followed_by(inputs, merges_from(machine, pairs, partners, states))
@@ -77,7 +75,7 @@ spec fn lists_partners(machine: Machine, pairs: Pairs, partners: [List<Partner>]
 pub spec fn quick_sequence(machine: Machine, pairs: Pairs, starts: [Int]) -> List<Int>? {
   opaque
 
-  require pairs.are_for(machine, :anywhere) and machine.has_states(starts) and is_ascending(starts)
+  require is_question(machine, pairs, starts) and pairs.goal is :anywhere
 
   merges_from(machine, pairs, all_partners(machine, pairs), starts)
 }
@@ -88,8 +86,8 @@ spec fn merges_from(
   partners: [List<Partner>],
   states: [Int],
 ) -> List<Int>? {
-  require pairs.are_for(machine, :anywhere) and lists_partners(machine, pairs, partners)
-  require machine.has_states(states) and is_ascending(states)
+  require is_question(machine, pairs, states) and pairs.goal is :anywhere
+  require lists_partners(machine, pairs, partners)
   decreases states.size
 
   if states.size <= 1 { return [] }
@@ -114,9 +112,7 @@ fn merge_nearest(
   partners: [List<Partner>],
   states: [State],
 ) -> Stretch? {
-  proved require pairs.are_for(machine, :anywhere)
-    and machine.has_states(states)
-    and is_ascending(states)
+  proved require is_question(machine, pairs, states) and pairs.goal is :anywhere
   proved require states.size > 1 and lists_partners(machine, pairs, partners)
   claim if are_in_a_haven(machine, states) { result is not none }
   claim if result is some(merge) {
@@ -206,9 +202,7 @@ fn merge_at_once(machine: Machine, states: [State]) -> Stretch? {
 
 // Merges two of the states in the fewest inputs, using only those that all the states allow.
 fn merge_pair(machine: Machine, pairs: Pairs, states: [State], a: State, b: State) -> Stretch? {
-  proved require pairs.are_for(machine, :anywhere)
-    and machine.has_states(states)
-    and is_ascending(states)
+  proved require is_question(machine, pairs, states) and pairs.goal is :anywhere
   proved require states.has(a) and states.has(b) and a != b
   claim if are_in_a_haven(machine, states) { result is not none }
   claim if result is some(merge) {
@@ -235,6 +229,7 @@ fn merge_pair(machine: Machine, pairs: Pairs, states: [State], a: State, b: Stat
     proof carried_on(machine, states, before.inputs, before.states, [input], merge.states)
   }
 
+  proof one_state_at_0(machine, pairs, pair.0, pair.1)
   merge
 }
 

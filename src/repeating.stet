@@ -5,10 +5,10 @@ part proofs/repeating
 
 import ./goal { Goal }
 import ./machine {
-  Input, Machine, State, broken, have_same_states, image, in_two_parts, is_ascending,
+  Input, Machine, State, broken, have_same_states, image, in_two_parts, is_state_set,
 }
 import ./merging { Sequence, joined_after, resets }
-import ./pairs { Pairs }
+import ./pairs { Pairs, is_question }
 
 // Giving an input `count` times leaves every start in `state`.
 data Stop { input: Input, count: Size, state: State }
@@ -18,10 +18,7 @@ data Jump { count: Size, targets: List<State?> }
 
 // It ends where the pairs' goal says. If any state will do, there's no way home to add.
 pub fn repeating_answer(machine: Machine, pairs: Pairs, starts: [State]) -> List<Input>? {
-  proved require pairs.are_for(machine, pairs.goal)
-    and starts.size > 1
-    and machine.has_states(starts)
-    and is_ascending(starts)
+  proved require is_question(machine, pairs, starts) and starts.size > 1
   claim matches_repeating(machine, pairs.goal, starts, result?.size)
   claim if result is some(inputs) { resets(machine, pairs.goal, starts, inputs) }
   claim if result is some(inputs) and pairs.goal is :anywhere {
@@ -65,7 +62,7 @@ pub fn repeating_answer(machine: Machine, pairs: Pairs, starts: [State]) -> List
 // Finds how few times an input has to be given to merge the starts, with no forbidden move. It's a
 // binary search, since following every start one step at a time would cost as much as a plan does.
 fn stop_of(machine: Machine, starts: [State], input: Input) -> Stop? {
-  proved require starts.size > 1 and machine.has_states(starts) and is_ascending(starts)
+  proved require is_state_set(machine, starts) and starts.size > 1
   claim is_first_stop(machine, starts, input, result)
 
   jumps = jumps_of(machine, input)

@@ -8,14 +8,12 @@ part proofs/safe
 
 import ./goal { Goal }
 import ./haven { Haven, are_in_a_haven, in_this_haven }
-import ./machine {
-  Input, Machine, State, broken, is_ascending, same_in_whole, stays_broken, with_only_inputs,
-}
+import ./machine { Input, Machine, State, broken, same_in_whole, stays_broken, with_only_inputs }
 import ./merging {
   Sequence, can_join_all, can_reset, has_way_home, have_ways_home, joins, no_way_from_broken,
   resets,
 }
-import ./pairs { Pairs, max_states_that_fit, too_large }
+import ./pairs { Pairs, is_question, max_states_that_fit, too_large }
 import ./quick { if_under, quick_answer, quick_sequence }
 
 // Whether, in every state that has a way home, the input is allowed and leads to one that has too.
@@ -53,10 +51,7 @@ pub fn safe_answer(
 ) -> List<Input>? {
   spec goal = pairs.goal
 
-  proved require pairs.are_for(machine, goal)
-    and starts.size > 1
-    and machine.has_states(starts)
-    and is_ascending(starts)
+  proved require is_question(machine, pairs, starts) and starts.size > 1
   claim result == if_under(safe_sequence(machine, pairs, starts), to_beat)
   claim if result is some(inputs) { resets(machine, :anywhere, starts, inputs) }
   claim if result is some(inputs) and have_ways_home(machine, goal, starts) {
@@ -86,7 +81,7 @@ pub fn safe_answer(
 pub spec fn safe_sequence(machine: Machine, pairs: Pairs, starts: [Int]) -> List<Int>? {
   opaque
 
-  require pairs.are_for(machine, pairs.goal) and machine.has_states(starts) and is_ascending(starts)
+  require is_question(machine, pairs, starts)
 
   part = try safe_part(machine, pairs)
   quick_sequence(part.machine, part.pairs, starts)

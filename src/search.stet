@@ -6,54 +6,14 @@
 
 part proofs/links, proofs/needs, proofs/search
 
+import ./finding { Finding, is_at_most, works_if_any }
 import ./goal { Goal }
-import ./machine { Input, Machine, State, broken, image, is_ascending, stays_broken }
-import ./merging { Sequence, can_reset, needs, resets }
-import ./pairs { Pairs, ruled_out }
+import ./machine { Input, Machine, State, broken, image, stays_broken }
+import ./merging { Sequence, needs, resets }
+import ./pairs { Pairs, is_question, ruled_out }
 
 // How many times wider each sweep is than the last.
 const widening = 4
-
-// The best sequence that's known. If the search is finished, there's none shorter, and if it's
-// finished with no sequence, there's none at all.
-pub data Finding { inputs: List<Input>?, is_finished: Bool }
-
-pub spec fn Finding.is_true_of(self, machine: Machine, goal: Goal, starts: [Int]) -> Bool {
-  works_if_any(machine, goal, starts, @inputs)
-    and (not @is_finished or match @inputs {
-      some(inputs) => needs(machine, goal, starts, inputs.size)
-      none => not can_reset(machine, goal, starts)
-    })
-}
-
-pub spec fn works_if_any(machine: Machine, goal: Goal, starts: [Int], known: List<Int>?) -> Bool {
-  if known is some(inputs) { resets(machine, goal, starts, inputs) } else { true }
-}
-
-pub spec fn Finding.is_no_worse_than(self, known: List<Int>?) -> Bool {
-  if known is some(before) { @inputs is some(inputs) and inputs.size <= before.size } else { true }
-}
-
-// These compare lengths, where none stands for having no sequence, which is worse than any.
-pub spec fn least(a: Int?, b: Int?) -> Int? {
-  if is_at_most(a, b) { a } else { b }
-}
-
-pub spec fn is_at_most(a: Int?, b: Int?) -> Bool {
-  if b is some(most) { a is some(length) and length <= most } else { true }
-}
-
-// Whether an effort of 0 does no better than `baseline`, and an unfinished search no worse.
-pub spec fn improves_on(length: Int?, is_finished: Bool, baseline: Int?, effort: Int) -> Bool {
-  (effort > 0 or is_at_most(baseline, length)) and (is_finished or is_at_most(length, baseline))
-}
-
-// If they're equally long, it returns the first.
-pub fn shorter(take a: List<Input>?, take b: List<Input>?) -> List<Input>? {
-  claim (result == old a or result == old b) and result?.size == least((old a)?.size, (old b)?.size)
-
-  if a is some(first) and b is some(second) and second.size < first.size { b } else { a else b }
-}
 
 // Looks for a sequence that merges a set of states in fewer inputs than `known` does, and ends
 // where the pairs' goal says.
@@ -64,9 +24,10 @@ pub fn improve(
   take known: List<Input>?,
   effort: Size,
 ) -> Finding {
-  proved require pairs.are_for(machine, pairs.goal) and starts.size > 0 and is_ascending(starts)
-  proved require machine.has_states(starts) and works_if_any(machine, pairs.goal, starts, known)
-  claim result.is_true_of(machine, pairs.goal, starts) and result.is_no_worse_than(old known)
+  proved require is_question(machine, pairs, starts)
+    and works_if_any(machine, pairs.goal, starts, known)
+  claim result.is_true_of(machine, pairs.goal, starts)
+  claim is_at_most(result.inputs?.size, (old known)?.size)
   claim if starts.size == 1 { result.is_finished }
   claim if effort == 0 and starts.size > 1 { result.inputs == old known }
 
@@ -106,7 +67,7 @@ fn sweep(
     and starts[0] != starts[1]
     and works_if_any(machine, pairs.goal, starts, known)
   claim if succeeds {
-    result.is_true_of(machine, pairs.goal, starts) and result.is_no_worse_than(known)
+    result.is_true_of(machine, pairs.goal, starts) and is_at_most(result.inputs?.size, known?.size)
   }
 
   claim if succeeds and old budget.left == 0 { budget.left == 0 and result.inputs == known }
