@@ -14,7 +14,7 @@ import ./src/homeward { home_length_at_effort_0, joined_by_hand, joined_in_a_hom
 import ./src/machine as machines { as_set, is_state_set }
 import ./src/merging {
   Sequence, anywhere_is_home, can_join, can_join_all, can_reset, has_way_home, have_ways_home,
-  joins, needs, same_resets,
+  leads_home, needs, same_resets,
 }
 import ./src/pairs { Pairs, too_large }
 import ./src/plan as plans { follow, for_same_starts }
@@ -313,9 +313,7 @@ pub fn find_reset_to(
   }
 
   // If safe inputs alone can reset all the states that have a way home, any of those get a plan.
-  claim if succeeds
-      and can_reset_safely(machine, goal)
-      and every start in starts { has_way_home(machine, goal, start) } {
+  claim if succeeds and can_reset_safely(machine, goal) and have_ways_home(machine, goal, starts) {
     result is :shortest(_) | :best_found(_)
   }
 
@@ -619,16 +617,15 @@ spec fn HomeOutcome.length(self) -> Int? {
   if self is :shortest(plan) | :best_found(plan) { plan.inputs.size } else { none }
 }
 
-// Here a state that can be joined with itself is one that has a way home.
 spec fn HomeOutcome.names_first_fault(self, machine: Machine, goal: Goal, starts: [Int]) -> Bool {
   match self {
     :never_merge(a, b) => starts.has(a) and starts.has(b) and not can_join(machine, :anywhere, a, b)
     :no_way_home(start) => can_join_all(machine, :anywhere, starts)
       and starts.has(start)
-      and not can_join(machine, goal, start, start)
-      and every other in starts { other >= start or can_join(machine, goal, other, other) }
+      and not has_way_home(machine, goal, start)
+      and every other in starts { other >= start or has_way_home(machine, goal, other) }
     :never_home_together(a, b) => can_join_all(machine, :anywhere, starts)
-      and (every start in starts { can_join(machine, goal, start, start) })
+      and have_ways_home(machine, goal, starts)
       and starts.has(a)
       and starts.has(b)
       and not can_join(machine, goal, a, b)
@@ -654,7 +651,7 @@ spec fn HomeOutcome.is_no_worse_than_by_hand(
 ) -> Bool {
   :shortest(first) | :best_found(first) = without_homes else return true
   every rest: Sequence {
-    if joins(machine, goal, first.final_state, first.final_state, rest.inputs) {
+    if leads_home(machine, goal, first.final_state, rest.inputs) {
       self is :shortest(plan) | :best_found(plan)
         and plan.inputs.size <= first.inputs.size + rest.inputs.size
     }

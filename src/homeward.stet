@@ -13,7 +13,7 @@ import ./machine {
 }
 import ./merging {
   Sequence, anywhere_is_home, can_join, can_join_all, can_reset, has_way_home, have_ways_home,
-  joins, needs, resets,
+  leads_home, needs, resets,
 }
 import ./pairs { Pairs, is_question }
 import ./quick { quick_answer }
@@ -311,8 +311,7 @@ pub spec fn home_length_at_effort_0(
 // How many inputs the reset has together with the shortest way home from where it ends.
 spec fn length_home(machine: Machine, home_pairs: Pairs, start: Int, reset: List<Int>?) -> Int? {
   first = try reset
-  end = machine.run(start, first)
-  if home_pairs.have(end, end) { first.size + home_pairs.at(end, end) } else { none }
+  home_pairs.length_home(first.size, machine.run(start, first))
 }
 
 // Whether `found` is no longer than the reset followed by any way home from where that ends.
@@ -326,7 +325,7 @@ pub spec fn matches_by_hand(
   first = reset else return true
   end = machine.run(start, first)
   every rest: Sequence {
-    if joins(machine, goal, end, end, rest.inputs) {
+    if leads_home(machine, goal, end, rest.inputs) {
       found is some(inputs) and inputs.size <= first.size + rest.inputs.size
     }
   }

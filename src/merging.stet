@@ -51,9 +51,14 @@ pub spec fn can_reset(machine: Machine, goal: Goal, states: [Int]) -> Bool {
   any sequence: Sequence { resets(machine, goal, states, sequence.inputs) }
 }
 
+// Whether the inputs take a state to one that the goal accepts, with no forbidden move.
+pub spec fn leads_home(machine: Machine, goal: Goal, state: Int, inputs: [Int]) -> Bool {
+  joins(machine, goal, state, state, inputs)
+}
+
 // Without homes, every state in the table has one.
 pub spec fn has_way_home(machine: Machine, goal: Goal, state: Int) -> Bool {
-  can_join(machine, goal, state, state)
+  any sequence: Sequence { leads_home(machine, goal, state, sequence.inputs) }
 }
 
 pub spec fn have_ways_home(machine: Machine, goal: Goal, states: [Int]) -> Bool {

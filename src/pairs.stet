@@ -8,7 +8,9 @@ part proofs/pairs
 
 import ./goal { Goal }
 import ./machine { Input, Machine, State, in_two_parts, is_state_set, stays_broken }
-import ./merging { Sequence, can_join, can_join_in, joined_after, joins, needs }
+import ./merging {
+  Sequence, can_join, can_join_in, has_way_home, joined_after, joins, leads_home, needs,
+}
 
 // Pairs and distances are narrow, since they're most of the memory that a large machine takes.
 data Pair { a: u32, b: u32 }
@@ -115,31 +117,39 @@ pub fn Pairs.distance(self, a: State, b: State) -> Int? {
   if distance == unreached { none } else { Int(distance) }
 }
 
+// Returns the length of a state's shortest way home, or none if it has no way.
+pub fn Pairs.distance_home(self, state: State) -> Int? {
+  proved require @distances.include([state])
+  claim result == @length_home(0, state)
+
+  @distance(state, state)
+}
+
 // Whether the goal accepts a state. This takes one lookup, however many homes there are.
 pub fn Pairs.is_home(self, state: State) -> Bool {
   proved require @distances.include([state])
   claim result == (@at(state, state) == 0)
 
-  @distance(state, state) == 0
+  @distance_home(state) == 0
 }
 
 pub fn Pairs.has_way_home(self, state: State) -> Bool {
   proved require @distances.include([state])
   claim result == @have(state, state)
 
-  @distance(state, state) is not none
+  @distance_home(state) is not none
 }
 
 // Returns a shortest way from a state to one that the goal accepts, or none if there's no way.
 pub fn Pairs.way_home(self, machine: Machine, start: State) -> List<Input>? {
   proved require @are_for(machine, @goal) and machine.has_states([start])
-  claim (result is not none) == can_join(machine, @goal, start, start)
+  claim (result is not none) == has_way_home(machine, @goal, start)
   claim if result is some(inputs) {
-    joins(machine, @goal, start, start, inputs) and needs(machine, @goal, [start], inputs.size)
+    leads_home(machine, @goal, start, inputs) and needs(machine, @goal, [start], inputs.size)
   }
 
   var inputs = List<Input>(), state = start
-  for remaining in reverse 0..try @distance(start, start) {
+  for remaining in reverse 0..try @distance_home(start) {
     invariant machine.run(start, inputs) == state and @have(state, state)
     invariant @at(state, state) == remaining and inputs.size + remaining == @at(start, start)
 
@@ -162,7 +172,7 @@ fn Pairs.input_home(self, machine: Machine, state: State, distance: Int) -> Inpu
   }
 
   for input in 0..machine.input_count {
-    if machine.next(state, input) is some(next) and @distance(next, next) == distance {
+    if machine.next(state, input) is some(next) and @distance_home(next) == distance {
       return input
     }
   }
@@ -217,7 +227,7 @@ pub fn Pairs.spread(self, states: [State], limit: Int?) -> Int? {
   claim if result is none { @rule_out(states, limit) }
 
   if states is [only] {
-    distance = try @distance(only, only)
+    distance = try @distance_home(only)
     return if limit is some(most) and distance > most { none } else { distance }
   }
 

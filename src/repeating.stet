@@ -3,6 +3,7 @@
 
 part proofs/repeating
 
+import ./finding { is_at_most }
 import ./goal { Goal }
 import ./machine {
   Input, Machine, State, broken, have_same_states, image, in_two_parts, is_state_set,
@@ -29,18 +30,13 @@ pub fn repeating_answer(machine: Machine, pairs: Pairs, starts: [State]) -> List
   for input in 0..machine.input_count {
     // None of the inputs so far does better than `best`, which takes `fewest` in all.
     invariant every done in 0..input { matches_input(machine, pairs, starts, done, fewest) }
-    invariant match best {
-      some(stop) => stop.is_reached_from(machine, starts)
-        and pairs.have(stop.state, stop.state)
-        and fewest is some(length)
-        and length == stop.count + pairs.at(stop.state, stop.state)
-      none => fewest is none
-    }
+    invariant fewest == length_through(pairs, best)
+    invariant if best is some(stop) { stop.is_reached_from(machine, starts) and fewest is not none }
 
     found = stop_of(machine, starts, input)
     proof first_stop_is_best(machine, pairs, starts, input, found)
     stop = found else continue
-    length = stop.count + (pairs.distance(stop.state, stop.state) else continue)
+    length = stop.count + (pairs.distance_home(stop.state) else continue)
     if fewest is some(most) and length >= most { continue }
     (best, fewest) = (stop, length)
   }

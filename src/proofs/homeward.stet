@@ -23,7 +23,7 @@ proof fn bounds_every_goal(machine: Machine, goal: Goal, starts: [Int], anywhere
 // A reset and a way home from its end are together a reset that ends in a home.
 proof fn by_hand_works(machine: Machine, goal: Goal, starts: [Int], first: [Int], rest: [Int]) {
   require starts.size > 0, resets(machine, :anywhere, starts, first)
-  require joins(machine, goal, machine.run(starts[0], first), machine.run(starts[0], first), rest)
+  require leads_home(machine, goal, machine.run(starts[0], first), rest)
   claim resets(machine, goal, starts, first + rest)
 
   prove every start in starts {
@@ -49,7 +49,7 @@ proof fn unbeaten_by_hand(
   if finding.is_finished and first is some(inputs) {
     end = machine.run(starts[0], inputs)
     prove every rest: Sequence {
-      if joins(machine, goal, end, end, rest.inputs) {
+      if leads_home(machine, goal, end, rest.inputs) {
         finding.inputs is some(found) and found.size <= inputs.size + rest.inputs.size
       }
     } by {
@@ -73,7 +73,7 @@ proof fn repeating_by_hand(
   if first is some(inputs) and merges_by_repeating(machine, starts, inputs, inputs.size) {
     end = machine.run(starts[0], inputs)
     prove every rest: Sequence {
-      if joins(machine, goal, end, end, rest.inputs) {
+      if leads_home(machine, goal, end, rest.inputs) {
         best is some(found) and found.size <= inputs.size + rest.inputs.size
       }
     } by {
@@ -98,10 +98,10 @@ proof fn no_dead_ends_if_all_homes(machine: Machine, goal: Goal) {
 // If inputs take all the states to one end, and that has a way home, so do any two of them.
 pub proof fn joined_by_hand(machine: Machine, goal: Goal, states: [Int], first: [Int], end: Int) {
   require every state in states { machine.run(state, first) == end }
-  claim if can_join(machine, goal, end, end) { can_join_all(machine, goal, states) }
+  claim if has_way_home(machine, goal, end) { can_join_all(machine, goal, states) }
 
   prove every rest: Sequence {
-    if joins(machine, goal, end, end, rest.inputs) { can_join_all(machine, goal, states) }
+    if leads_home(machine, goal, end, rest.inputs) { can_join_all(machine, goal, states) }
   } by {
     whole = Sequence { inputs: first + rest.inputs }
     prove every state in states {

@@ -11,6 +11,12 @@ pub spec fn Pairs.are_for(self, machine: Machine, goal: Goal) -> Bool {
 pub spec fn Pairs.have(self, a: Int, b: Int) -> Bool { @distances.have(a, b) }
 pub spec fn Pairs.at(self, a: Int, b: Int) -> Int { @distances.at(a, b) }
 
+// How long a sequence is, if it's in `state` after `count` inputs and then takes the shortest way
+// home. It's none if there's no way.
+pub spec fn Pairs.length_home(self, count: Int, state: Int) -> Int? {
+  if @have(state, state) { count + @at(state, state) } else { none }
+}
+
 // The list has just the lower states that can be merged with this one, each at its distance.
 pub spec fn Pairs.are_partners(self, state: Int, partners: [Partner]) -> Bool {
   (every partner in partners {

@@ -87,19 +87,14 @@ spec fn matches_input(
   every times: Times {
     if are_merged(machine, starts, input, times.count) {
       end = repeated(machine, starts[0], input, times.count)
-      not pairs.have(end, end)
-        or (length is some(found) and found <= times.count + pairs.at(end, end))
+      is_at_most(length, pairs.length_home(times.count, end))
     }
   }
 }
 
 spec fn length_through(pairs: Pairs, found: Stop?) -> Int? {
   stop = try found
-  if pairs.have(stop.state, stop.state) {
-    stop.count + pairs.at(stop.state, stop.state)
-  } else {
-    none
-  }
+  pairs.length_home(stop.count, stop.state)
 }
 
 proof fn adds_up(machine: Machine, state: Int, input: Int, first: Int, second: Int) {
@@ -284,15 +279,13 @@ proof fn no_nearer_home(machine: Machine, pairs: Pairs, state: Int, input: Int, 
   decreases count
 
   spec end = repeated(machine, state, input, count)
-  claim if pairs.have(end, end) {
-    pairs.have(state, state) and pairs.at(state, state) <= count + pairs.at(end, end)
-  }
+  claim is_at_most(pairs.length_home(0, state), pairs.length_home(count, end))
 
   if count > 0 {
     next = machine.step(state, input)
     no_nearer_home(machine, pairs, next, input, count - 1)
-    if pairs.have(next, next) {
-      joined_after(machine, pairs.goal, state, state, input, pairs.at(next, next) + 1)
+    if pairs.length_home(1, next) is some(length) {
+      joined_after(machine, pairs.goal, state, state, input, length)
     }
   }
 }
@@ -311,9 +304,7 @@ proof fn first_stop_is_best(
     prove every times: Times {
       if are_merged(machine, starts, input, times.count) {
         end = repeated(machine, starts[0], input, times.count)
-        not pairs.have(end, end)
-          or (pairs.have(stop.state, stop.state)
-            and stop.count + pairs.at(stop.state, stop.state) <= times.count + pairs.at(end, end))
+        is_at_most(length_through(pairs, found), pairs.length_home(times.count, end))
       }
     } by {
       adds_up(machine, starts[0], input, stop.count, times.count - stop.count)
