@@ -8,8 +8,7 @@ import ./anywhere { length_at_effort_0, reset_anywhere }
 import ./finding { Finding, improves_on, is_at_most, least, shorter, works_if_any }
 import ./goal { Goal }
 import ./machine {
-  Input, Machine, State, broken, confined, image, in_two_parts, same_in_whole, stays_broken,
-  stays_in_table,
+  Input, Machine, State, broken, confined, image, in_two_parts, stays_broken, stays_in_table,
 }
 import ./merging {
   Sequence, anywhere_is_home, can_join, can_join_all, can_reset, has_way_home, have_ways_home,
@@ -18,6 +17,7 @@ import ./merging {
 import ./pairs { Pairs, is_question }
 import ./quick { quick_answer }
 import ./repeating { matches_repeating, merges_by_repeating, repeating_answer }
+import ./restricted { Restricted }
 import ./safe { can_reset_safely, reset_if_safe, safe_answer, safe_sequence }
 import ./search { improve }
 
@@ -213,12 +213,8 @@ fn avoiding_dead_ends(machine: Machine, home_pairs: Pairs, starts: [State]) -> L
   if not has_dead_ends(machine, home_pairs) { return none }
 
   careful = confined(machine, machine.states().map(state => home_pairs.has_way_home(state)))
-  inputs = try quick_answer(careful, Pairs.of(careful), starts)
-  prove every start in starts { machine.run(start, inputs) == careful.run(start, inputs) } by {
-    same_in_whole(careful, machine, start, inputs)
-  }
-
-  then_home(machine, home_pairs, starts, inputs)
+  reset = Restricted(machine, careful).answer(starts)
+  then_home(machine, home_pairs, starts, reset)
 }
 
 // Finds one input that takes all of the starts to the same home. Repeating would find it too, but

@@ -56,9 +56,9 @@ pub spec fn leads_home(machine: Machine, goal: Goal, state: Int, inputs: [Int]) 
   joins(machine, goal, state, state, inputs)
 }
 
-// Without homes, every state in the table has one.
+// Whether some inputs lead it home. Without homes, every state in the table has a way.
 pub spec fn has_way_home(machine: Machine, goal: Goal, state: Int) -> Bool {
-  any sequence: Sequence { leads_home(machine, goal, state, sequence.inputs) }
+  can_join(machine, goal, state, state)
 }
 
 pub spec fn have_ways_home(machine: Machine, goal: Goal, states: [Int]) -> Bool {

@@ -8,13 +8,14 @@ part proofs/safe
 
 import ./goal { Goal }
 import ./haven { Haven, are_in_a_haven, in_this_haven }
-import ./machine { Input, Machine, State, broken, same_in_whole, stays_broken, with_only_inputs }
+import ./machine { Input, Machine, State, broken, stays_broken, with_only_inputs }
 import ./merging {
   Sequence, can_join_all, can_reset, has_way_home, have_ways_home, joins, no_way_from_broken,
   resets,
 }
 import ./pairs { Pairs, is_question, max_states_that_fit, too_large }
-import ./quick { if_under, quick_answer, quick_sequence }
+import ./quick { if_under, quick_sequence }
+import ./restricted { Restricted }
 
 // Whether, in every state that has a way home, the input is allowed and leads to one that has too.
 pub spec fn is_safe(machine: Machine, goal: Goal, input: Int) -> Bool {
@@ -64,16 +65,10 @@ pub fn safe_answer(
     result is not none
   }
 
-  part = try safe_part(machine, pairs)
-  proof in_haven_if_safe(machine, goal, part.machine, starts)
-  inputs = try quick_answer(part.machine, part.pairs, starts, to_beat)
-  prove every start in starts {
-    machine.run(start, inputs) == part.machine.run(start, inputs)
-  } by {
-    same_in_whole(part.machine, machine, start, inputs)
-  }
-
-  proof keeps_way_home(machine, goal, part.machine, starts[0], inputs)
+  safe = try safe_part(machine, pairs)
+  proof in_haven_if_safe(machine, goal, safe.part, starts)
+  inputs = try safe.answer(starts, to_beat)
+  proof keeps_way_home(machine, goal, safe.part, starts[0], inputs)
   inputs
 }
 
@@ -83,21 +78,18 @@ pub spec fn safe_sequence(machine: Machine, pairs: Pairs, starts: [Int]) -> List
 
   require is_question(machine, pairs, starts)
 
-  part = try safe_part(machine, pairs)
-  quick_sequence(part.machine, part.pairs, starts)
+  safe = try safe_part(machine, pairs)
+  quick_sequence(safe.part, safe.pairs, starts)
 }
 
-// A machine in which only the safe inputs are allowed, and its own table of pairs.
-data SafePart { machine: Machine, pairs: Pairs }
-
-// Returns none unless safe inputs can merge every two states that have a way home. Otherwise a long
-// quick answer could be built only to get stuck at its end.
-fn safe_part(machine: Machine, pairs: Pairs) -> SafePart? {
+// Restricts the machine to its safe inputs. Returns none unless they can merge every two states
+// that have a way home, since a long quick answer could be built only to get stuck at its end.
+fn safe_part(machine: Machine, pairs: Pairs) -> Restricted? {
   proved require pairs.are_for(machine, pairs.goal)
   claim before too_large(_, _) { machine.state_count > max_states_that_fit(:anywhere) }
   claim if can_reset_safely(machine, pairs.goal) { result is not none }
-  claim if result is some(part) {
-    is_safe_part(machine, pairs.goal, part.machine) and part.pairs.are_for(part.machine, :anywhere)
+  claim if result is some(safe) {
+    safe.whole == machine and is_safe_part(machine, pairs.goal, safe.part)
   }
 
   // What all of the inputs can't do, the safe ones can't either, and this saves making the table.
@@ -118,9 +110,8 @@ fn safe_part(machine: Machine, pairs: Pairs) -> SafePart? {
     is_kept[input] == is_safe(machine, pairs.goal, input)
   }
 
-  safe = with_only_inputs(machine, is_kept)
-  proof joined_in_part(machine, pairs.goal, safe, states)
-  safe_pairs = Pairs.of(safe)
-  if safe_pairs.unmergeable(states) is not none { return none }
-  SafePart { machine: safe, pairs: safe_pairs }
+  safe = Restricted(machine, with_only_inputs(machine, is_kept))
+  proof joined_in_part(machine, pairs.goal, safe.part, states)
+  if safe.pairs.unmergeable(states) is not none { return none }
+  safe
 }

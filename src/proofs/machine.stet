@@ -29,17 +29,6 @@ pub proof fn in_two_parts(machine: Machine, start: Int, first: [Int], second: [I
   }
 }
 
-// What's allowed in a part of a machine leads to the same place in all of it.
-pub proof fn same_in_whole(part: Machine, whole: Machine, start: Int, inputs: [Int]) {
-  require part.is_part_of(whole), part.run(start, inputs) != broken
-  claim whole.run(start, inputs) == part.run(start, inputs)
-
-  if inputs.size > 0 {
-    stays_broken(part, inputs[1..])
-    same_in_whole(part, whole, part.step(start, inputs[0]), inputs[1..])
-  }
-}
-
 pub proof fn same_set(a: [Int], b: [Int]) {
   require is_ascending(a), is_ascending(b), have_same_states(a, b)
   claim a == b
