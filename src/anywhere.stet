@@ -1,9 +1,14 @@
-// Finds a sequence that may end in any state. It searches for one that beats the quick answer, and
-// if that doesn't finish, it tries repeating one input, and using only the safe inputs.
+// Finds a sequence that may end in any state. It keeps the shortest of these, or the earliest if
+// they're equally long:
+//
+// 1. The quick answer, which gives the search a length to beat.
+// 2. What the search finds. If it finishes, nothing more is tried.
+// 3. Repeating one input, which a search that ran out of effort can miss.
+// 4. The safe inputs' answer, if the quick answer got stuck.
 
 import ./finding { Finding, improves_on, least, shorter }
 import ./haven { are_in_a_haven }
-import ./machine { Machine, State }
+import ./machine { Input, Machine, State }
 import ./merging { anywhere_is_home }
 import ./pairs { Pairs, is_question }
 import ./quick { quick_answer }
@@ -30,27 +35,51 @@ pub fn reset_anywhere(machine: Machine, pairs: Pairs, starts: [State], effort: S
 
   // The sequence is the search's, or else it repeats one input, or else it's the safe answer.
   claim if result.inputs is some(inputs) {
-    first = quick_answer(machine, pairs, starts)
-    inputs == improve(machine, pairs, starts, first, effort).inputs
+    quick = quick_answer(machine, pairs, starts)
+    inputs == improve(machine, pairs, starts, quick, effort).inputs
       or merges_by_repeating(machine, starts, inputs, inputs.size)
-      or (first is none and inputs == safe_sequence(machine, pairs, starts))
+      or (quick is none and inputs == safe_sequence(machine, pairs, starts))
   }
 
   proof anywhere_is_home(machine)
   proof reset_if_safe(machine, :anywhere, starts)
-  quick = quick_answer(machine, pairs, starts)
-  is_stuck = quick is none
-  finding = improve(machine, pairs, starts, quick, effort)
-  if finding.is_finished { return finding }
+  first = first_search(machine, pairs, starts, effort)
+  if first.finding.is_finished { return take first.finding }
 
-  var best = shorter(take finding.inputs, repeating_answer(machine, pairs, starts))
+  var best = shorter(take first.finding.inputs, repeating_answer(machine, pairs, starts))
 
   // The safe answer can be very long, so it waits until there may be a length to beat.
-  if is_stuck {
+  if first.is_stuck {
     best = shorter(best, safe_answer(machine, pairs, starts, best?.size))
   }
 
   Finding { inputs: best, is_finished: false }
+}
+
+// What steps 1 and 2 give. A question with homes begins with them too.
+pub data FirstSearch {
+  // Whether there was no quick answer.
+  is_stuck: Bool,
+  // A copy of the quick answer, but only on request, since it can be most of a call's memory.
+  quick: List<Input>?,
+  finding: Finding,
+}
+
+pub fn first_search(
+  machine: Machine,
+  pairs: Pairs,
+  starts: [State],
+  effort: Size,
+  copy_quick: Bool = false,
+) -> FirstSearch {
+  proved require is_question(machine, pairs, starts) and pairs.goal is :anywhere
+
+  quick = quick_answer(machine, pairs, starts)
+  FirstSearch {
+    is_stuck: quick is none,
+    quick: if copy_quick { quick } else { none },
+    finding: improve(machine, pairs, starts, quick, effort),
+  }
 }
 
 // How many inputs an effort of 0 gives.

@@ -1,10 +1,20 @@
-// Finds a sequence that ends in a home. It first does what a caller would do by hand, which is to
-// reset the machine anywhere and walk home from there, and then searches for something shorter.
-// If that doesn't finish, it tries repeating one input, and using only the safe inputs.
+// Finds a sequence that ends in a home. It keeps the shortest of these, or the earliest if they're
+// equally long. Each one that merges the starts elsewhere is followed by the shortest way home.
+//
+// 1. The quick answer without homes, or one input that leads straight home. If neither gets there,
+//    it's a quick answer that keeps out of dead ends.
+// 2. What the search without homes finds.
+// 3. What a second search finds, which has to end in a home. If it finishes, nothing more is tried.
+// 4. Repeating one input, which a search that ran out of effort can miss.
+// 5. The inputs that are safe for these homes, if step 1 gave nothing and there are dead ends.
+// 6. The inputs that are safe without homes, if the quick answer got stuck.
+//
+// Steps 1, 2, 4 and 6 cover all that `reset_anywhere` tries, so a caller can't do better by taking
+// its plan and going home by hand.
 
 part proofs/homeward
 
-import ./anywhere { length_at_effort_0, reset_anywhere }
+import ./anywhere { first_search, length_at_effort_0, reset_anywhere }
 import ./finding { Finding, improves_on, is_at_most, least, shorter, works_if_any }
 import ./goal { Goal }
 import ./machine {
@@ -65,13 +75,11 @@ pub fn lead_home(
     return finding
   }
 
-  quick = quick_answer(machine, pairs, starts)
-  anywhere = improve(machine, pairs, starts, quick, effort)
-  proof bounds_every_goal(machine, goal, starts, anywhere)
-
-  quick_home = quick_home_answer(machine, home_pairs, starts, quick)
+  // Steps 1 to 3.
+  first = first_search(machine, pairs, starts, effort, copy_quick: true)
+  quick_home = quick_home_answer(machine, home_pairs, starts, first.quick)
   is_stuck_short_of_home = quick_home is none
-  finding = search_home(machine, home_pairs, starts, quick_home, anywhere, effort)
+  finding = search_home(machine, home_pairs, starts, quick_home, first.finding, effort)
   proof reset_if_safe(machine, goal, starts)
   proof if reset_anywhere(machine, pairs, starts, effort) returns without_homes {
     unbeaten_by_hand(machine, goal, starts, without_homes.inputs, finding)
@@ -79,21 +87,28 @@ pub fn lead_home(
 
   if finding.is_finished { return finding }
 
+  // Step 4.
   var best = shorter(take finding.inputs, repeating_answer(machine, home_pairs, starts))
 
-  // Which inputs are safe only depends on the homes if some state has no way to them.
+  // Step 5. With no dead ends, the same inputs are safe as in step 6.
   if is_stuck_short_of_home and has_dead_ends(machine, home_pairs) {
-    best = or_safely(machine, home_pairs, home_pairs, starts, best)
+    safe_for_homes = safe_answer(machine, home_pairs, starts, to_beat: best?.size)
+    best = shorter(best, then_home(machine, home_pairs, starts, safe_for_homes))
   }
 
-  // Without homes this may be the plan, and going home from it by hand mustn't do better.
-  if quick is none { best = or_safely(machine, pairs, home_pairs, starts, best) }
+  // Step 6.
+  if first.is_stuck {
+    proof anywhere_is_home(machine)
+    safe_without_homes = safe_answer(machine, pairs, starts, to_beat: best?.size)
+    best = shorter(best, then_home(machine, home_pairs, starts, safe_without_homes))
+  }
 
+  proof bounds_every_goal(machine, goal, starts, first.finding)
   proof if reset_anywhere(machine, pairs, starts, effort) returns without_homes {
     repeating_by_hand(machine, goal, starts, without_homes.inputs, best)
   }
 
-  Finding { is_finished: is_unbeatable(best, anywhere), inputs: best }
+  Finding { is_finished: is_unbeatable(best, first.finding), inputs: best }
 }
 
 // Searches for something shorter than both `quick_home` and going home from where `anywhere` ends.
@@ -128,40 +143,6 @@ fn search_home(
   known = shorter(quick_home, then_home(machine, home_pairs, starts, anywhere.inputs))
   if is_unbeatable(known, anywhere) { return Finding { inputs: known, is_finished: true } }
   improve(machine, home_pairs, starts, known, effort)
-}
-
-// Returns `known`, unless it's shorter to merge the starts by safe inputs and then go home.
-// `safe_pairs` are for the goal that the inputs are safe for.
-fn or_safely(
-  machine: Machine,
-  safe_pairs: Pairs,
-  home_pairs: Pairs,
-  starts: [State],
-  take known: List<Input>?,
-) -> List<Input>? {
-  spec goal = home_pairs.goal
-  spec sequence = safe_sequence(machine, safe_pairs, starts)
-
-  proved require is_question(machine, home_pairs, starts)
-    and starts.size > 1
-    and safe_pairs.are_for(machine, safe_pairs.goal)
-    and works_if_any(machine, goal, starts, known)
-  claim works_if_any(machine, goal, starts, result)
-  claim result?.size
-    == least((old known)?.size, length_home(machine, home_pairs, starts[0], sequence))
-  claim matches_by_hand(machine, goal, starts[0], sequence, result)
-  claim if can_reset_safely(machine, safe_pairs.goal)
-      and (if safe_pairs.goal == goal {
-        have_ways_home(machine, goal, starts)
-      } else {
-        safe_pairs.goal is :anywhere and has_no_dead_ends(machine, goal)
-      }) {
-    result is not none
-  }
-
-  proof anywhere_is_home(machine)
-  safe = safe_answer(machine, safe_pairs, starts, known?.size)
-  shorter(known, then_home(machine, home_pairs, starts, safe))
 }
 
 // What can't be done at all, or in fewer inputs, can't be done in a home either.
