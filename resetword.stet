@@ -3,6 +3,8 @@
 
 pub module
 
+part src/drafts, src/printing, src/promises, src/refusals
+
 must only panic explicitly
 must terminate
 
@@ -68,69 +70,11 @@ pub type RoomOutcome<Answer> =
   // out of effort, so one that fits may exist.
   | none_found_to_fit(Size)
 
-// An outcome prints as any variant does. It needs these lines because it can hold a plan's lists,
-// which would make it unprintable for a program that adds the package.
-Outcome is Shown {
-  fn text(self) -> Text {
-    match self {
-      :shortest(plan) | :best_found(plan) => "{@name}({plan})"
-      :never_merge(a, b) => "{@name}({a}, {b})"
-      :impossible | :undecided => @name
-    }
-  }
-}
-
-HomeOutcome is Shown {
-  fn text(self) -> Text {
-    match self {
-      :shortest(plan) | :best_found(plan) => "{@name}({plan})"
-      :never_merge(a, b) | :never_home_together(a, b) => "{@name}({a}, {b})"
-      :no_way_home(start) => "{@name}({start})"
-      :impossible | :undecided => @name
-    }
-  }
-}
-
-RoomOutcome<Answer: Shown> is Shown {
-  fn text(self) -> Text {
-    match self {
-      :as_usual(answer) => "{@name}({answer})"
-      :no_sequence_fits(length) | :none_found_to_fit(length) => "{@name}({length})"
-    }
-  }
-}
-
 pub type StartsError = no_starts | unknown_start(State)
-
-StartsError is Shown {
-  fn text(self) -> Text {
-    match self {
-      :no_starts => "there are no starting states"
-      :unknown_start(state) => "starting state {state} isn't in the table"
-    }
-  }
-}
 
 pub type HomesError = no_homes | unknown_home(State)
 
-HomesError is Shown {
-  fn text(self) -> Text {
-    match self {
-      :no_homes => "there are no homes"
-      :unknown_home(state) => "home {state} isn't in the table"
-    }
-  }
-}
-
 pub type RoomError = | negative_room(Int)
-
-RoomError is Shown {
-  fn text(self) -> Text {
-    match self {
-      :negative_room(room) => "a room of {room} is negative"
-    }
-  }
-}
 
 // Enough for a search of about a second, or up to ten on a machine of many thousands of states.
 pub const default_effort = 1_000_000_000
@@ -215,62 +159,6 @@ pub fn find_reset(machine: Machine, starts: [State], effort: Size = default_effo
   outcome
 }
 
-// It's given the starts as a set, so their order can't matter. It has no claims of its own, since
-// those of `find_reset` are proved by reading its code.
-fn outcome_for(machine: Machine, states: [State], effort: Size) -> Outcome {
-  proved require is_state_set(machine, states)
-
-  outcome_from(machine, states, draft_for(machine, states, effort))
-}
-
-// An answer whose plan is still just its inputs. The possibilities can take a hundred times as much
-// memory, so they wait until the plan is known to fit.
-type Draft<Answer> = fault(Answer) | searched(Finding)
-
-fn draft_for(machine: Machine, states: [State], effort: Size) -> Draft<Outcome> {
-  proved require is_state_set(machine, states)
-  claim result.is_true_of(machine, :anywhere, states)
-  claim match result {
-    :fault(outcome) => outcome is :never_merge(a, b)
-      and states.has(a)
-      and states.has(b)
-      and not can_join(machine, :anywhere, a, b)
-    :searched(_) => can_join_all(machine, :anywhere, states)
-  }
-
-  pairs = Pairs.of(machine)
-  if pairs.unmergeable(states) is some((a, b)) { return :fault(:never_merge(a, b)) }
-  :searched(reset_anywhere(machine, pairs, states, effort))
-}
-
-fn outcome_from(machine: Machine, states: [State], take draft: Draft<Outcome>) -> Outcome {
-  proved require is_state_set(machine, states) and draft.works(machine, states)
-  claim before follow(_, _, inputs) { old draft is :searched(finding) and finding.inputs == inputs }
-  claim match old draft {
-    :fault(outcome) => result == outcome
-    :searched(finding) => match result {
-      :shortest(plan) => finding.is_finished and is_plan_for(plan, finding, machine, states)
-      :best_found(plan) => not finding.is_finished and is_plan_for(plan, finding, machine, states)
-      :impossible => finding.is_finished and finding.inputs is none
-      :undecided => not finding.is_finished and finding.inputs is none
-      else => false
-    }
-  }
-
-  match take draft {
-    :fault(outcome) => outcome
-    :searched(Finding { inputs: none, is_finished }) => if is_finished {
-      :impossible
-    } else {
-      :undecided
-    }
-    :searched(Finding { inputs: some(inputs), is_finished }) => {
-      plan = follow(machine, states, inputs) else never
-      if is_finished { :shortest(plan) } else { :best_found(plan) }
-    }
-  }
-}
-
 // Like `find_reset`, but the one state that the machine ends in has to be one of the homes.
 // `effort` is spent up to twice: on the plan without homes, and then on one that ends in a home.
 pub fn find_reset_to(
@@ -350,113 +238,6 @@ pub fn find_reset_to(
   }
 
   outcome
-}
-
-// Like `outcome_for`, it's given sets, so that their order can't matter. It has too many paths to
-// be read by the proofs of `find_reset_to`, so it repeats their claims for sets.
-fn home_outcome_for(
-  machine: Machine,
-  states: [State],
-  homes: [State],
-  effort: Size,
-) -> HomeOutcome {
-  spec goal = Goal.one_of(homes)
-
-  proved require is_state_set(machine, states)
-  claim result.names_first_fault(machine, goal, states)
-  claim if outcome_for(machine, states, effort) returns without_homes {
-    result.keeps_up_with(without_homes, machine, goal)
-  }
-
-  claim if not result.is_fault() {
-    baseline = home_length_at_effort_0(machine, Pairs.of(machine), Pairs.of(machine, goal), states)
-    improves_on(result.length(), result is :shortest(_) | :impossible, baseline, effort)
-  }
-
-  claim matches_repeating(machine, goal, states, result.length())
-  claim if can_reset_safely(machine, goal) and have_ways_home(machine, goal, states) {
-    result is :shortest(_) | :best_found(_)
-  }
-
-  claim if result is :shortest(plan) | :best_found(plan) {
-    homes.has(plan.final_state)
-      and plan.works(machine, states)
-      and plan.shows_possibilities(machine, states)
-  }
-
-  claim if result is :shortest(plan) { needs(machine, goal, states, plan.inputs.size) }
-  claim if result is not :shortest(_) | :best_found(_) | :undecided {
-    not can_reset(machine, goal, states)
-  }
-
-  claim if states.size == 1 { result is :shortest(_) | :no_way_home(_) }
-
-  proof reset_if_safe(machine, goal, states)
-  proof if goal.accepts_all_of(machine) { joined_in_a_home(machine, goal) }
-  proof if outcome_for(machine, states, effort) returns :shortest(first) | :best_found(first) {
-    joined_by_hand(machine, goal, states, first.inputs, first.final_state)
-  }
-
-  home_outcome_from(machine, states, home_draft_for(machine, states, homes, effort))
-}
-
-fn home_draft_for(
-  machine: Machine,
-  states: [State],
-  homes: [State],
-  effort: Size,
-) -> Draft<HomeOutcome> {
-  proved require is_state_set(machine, states)
-  claim result.is_true_of(machine, Goal.one_of(homes), states)
-  claim match result {
-    :fault(outcome) =>
-      outcome.is_fault() and outcome.names_first_fault(machine, Goal.one_of(homes), states)
-    :searched(_) =>
-      can_join_all(machine, :anywhere, states) and can_join_all(machine, Goal.one_of(homes), states)
-  }
-
-  pairs = Pairs.of(machine)
-  if pairs.unmergeable(states) is some((a, b)) { return :fault(:never_merge(a, b)) }
-
-  home_pairs = Pairs.of(machine, :one_of(homes))
-  for start in states {
-    if not home_pairs.has_way_home(start) { return :fault(:no_way_home(start)) }
-  }
-
-  if home_pairs.unmergeable(states) is some((a, b)) { return :fault(:never_home_together(a, b)) }
-  :searched(lead_home(machine, pairs, home_pairs, states, effort))
-}
-
-fn home_outcome_from(
-  machine: Machine,
-  states: [State],
-  take draft: Draft<HomeOutcome>,
-) -> HomeOutcome {
-  proved require is_state_set(machine, states) and draft.works(machine, states)
-  claim before follow(_, _, inputs) { old draft is :searched(finding) and finding.inputs == inputs }
-  claim match old draft {
-    :fault(outcome) => result == outcome
-    :searched(finding) => match result {
-      :shortest(plan) => finding.is_finished and is_plan_for(plan, finding, machine, states)
-      :best_found(plan) => not finding.is_finished and is_plan_for(plan, finding, machine, states)
-      :impossible => finding.is_finished and finding.inputs is none
-      :undecided => not finding.is_finished and finding.inputs is none
-      else => false
-    }
-  }
-
-  match take draft {
-    :fault(outcome) => outcome
-    :searched(Finding { inputs: none, is_finished }) => if is_finished {
-      :impossible
-    } else {
-      :undecided
-    }
-    :searched(Finding { inputs: some(inputs), is_finished }) => {
-      plan = follow(machine, states, inputs) else never
-      if is_finished { :shortest(plan) } else { :best_found(plan) }
-    }
-  }
 }
 
 // Like `find_reset`, but it never gives a plan that has more than `room` inputs.
@@ -558,116 +339,4 @@ pub fn find_reset_to_within(
   states = as_set(starts)
   draft = home_draft_for(machine, states, as_set(homes), effort)
   draft.overrun(room) else :as_usual(home_outcome_from(machine, states, draft))
-}
-
-// Returns what to say in place of a plan that has more than `room` inputs.
-fn Draft.overrun(self, room: Int) -> RoomOutcome<Answer>? {
-  :searched(finding) = self else return none
-  length = try finding.inputs?.size
-  if length <= room { return none }
-  if finding.is_finished { :no_sequence_fits(length) } else { :none_found_to_fit(length) }
-}
-
-fn check_starts(machine: Machine, starts: [State]) fails StartsError {
-  if starts.is_empty() { fail :no_starts }
-  for start in starts {
-    if not machine.has_state(start) { fail :unknown_start(start) }
-  }
-}
-
-fn check_homes(machine: Machine, homes: [State]) fails HomesError {
-  if homes.is_empty() { fail :no_homes }
-  for home in homes {
-    if not machine.has_state(home) { fail :unknown_home(home) }
-  }
-}
-
-fn check_room(room: Int) fails RoomError {
-  if room < 0 { fail :negative_room(room) }
-}
-
-spec fn is_first_outside(machine: Machine, states: [Int], state: Int) -> Bool {
-  not 0 <= state < machine.state_count
-    and any at in 0..states.size { states[at] == state and machine.has_states(states[..at]) }
-}
-
-spec fn Draft.is_true_of(self, machine: Machine, goal: Goal, states: [Int]) -> Bool {
-  if self is :searched(finding) { finding.is_true_of(machine, goal, states) } else { true }
-}
-
-spec fn Draft.works(self, machine: Machine, states: [Int]) -> Bool {
-  if self is :searched(finding) {
-    works_if_any(machine, :anywhere, states, finding.inputs)
-  } else {
-    true
-  }
-}
-
-spec fn is_plan_for(plan: Plan, finding: Finding, machine: Machine, states: [Int]) -> Bool {
-  finding.inputs == plan.inputs
-    and plan.works(machine, states)
-    and plan.shows_possibilities(machine, states)
-}
-
-spec fn Outcome.length(self) -> Int? {
-  if self is :shortest(plan) | :best_found(plan) { plan.inputs.size } else { none }
-}
-
-spec fn HomeOutcome.length(self) -> Int? {
-  if self is :shortest(plan) | :best_found(plan) { plan.inputs.size } else { none }
-}
-
-spec fn HomeOutcome.names_first_fault(self, machine: Machine, goal: Goal, starts: [Int]) -> Bool {
-  match self {
-    :never_merge(a, b) => starts.has(a) and starts.has(b) and not can_join(machine, :anywhere, a, b)
-    :no_way_home(start) => can_join_all(machine, :anywhere, starts)
-      and starts.has(start)
-      and not has_way_home(machine, goal, start)
-      and every other in starts { other >= start or has_way_home(machine, goal, other) }
-    :never_home_together(a, b) => can_join_all(machine, :anywhere, starts)
-      and have_ways_home(machine, goal, starts)
-      and starts.has(a)
-      and starts.has(b)
-      and not can_join(machine, goal, a, b)
-    else => can_join_all(machine, :anywhere, starts) and can_join_all(machine, goal, starts)
-  }
-}
-
-spec fn HomeOutcome.keeps_up_with(
-  self,
-  without_homes: Outcome,
-  machine: Machine,
-  goal: Goal,
-) -> Bool {
-  @is_no_worse_than_by_hand(without_homes, machine, goal)
-    and (not goal.accepts_all_of(machine) or @is_same_as(without_homes))
-}
-
-spec fn HomeOutcome.is_no_worse_than_by_hand(
-  self,
-  without_homes: Outcome,
-  machine: Machine,
-  goal: Goal,
-) -> Bool {
-  :shortest(first) | :best_found(first) = without_homes else return true
-  every rest: Sequence {
-    if leads_home(machine, goal, first.final_state, rest.inputs) {
-      self is :shortest(plan) | :best_found(plan)
-        and plan.inputs.size <= first.inputs.size + rest.inputs.size
-    }
-  }
-}
-
-spec fn HomeOutcome.is_same_as(self, other: Outcome) -> Bool {
-  match other {
-    :shortest(plan) => self == :shortest(plan)
-    :best_found(plan) => self == :best_found(plan)
-    :never_merge(a, b) => self == :never_merge(a, b)
-    :impossible => self == :impossible
-    :undecided => self == :undecided
-  }
-}
-
-spec fn HomeOutcome.is_fault(self) -> Bool {
-  self is :never_merge(_, _) | :no_way_home(_) | :never_home_together(_, _)
 }
