@@ -84,14 +84,14 @@ pub const default_effort = 1_000_000_000
 // limit the pairs or the quick answer, or what's tried by hand if the search doesn't finish.
 pub fn find_reset(machine: Machine, starts: [State], effort: Size = default_effort) -> Outcome
     fails StartsError {
+  spec has_starts = are_accepted(machine, starts)
+
   claim terminates
   claim never panics except [too_large]
   claim before too_large(_, _) { machine.state_count > 92_682 }
-  claim succeeds == (starts.size > 0 and every start in starts { 0 <= start < machine.state_count })
+  claim succeeds == has_starts
   claim if fails :no_starts { starts.size == 0 }
-  claim if fails :unknown_start(start) {
-    starts.has(start) and not 0 <= start < machine.state_count
-  }
+  claim if fails :unknown_start(start) { is_first_outside(machine, starts, start) }
 
   // A sequence ends in one state with no forbidden move, and its possibilities are exact.
   claim if succeeds and result is :shortest(plan) | :best_found(plan) {
@@ -168,12 +168,13 @@ pub fn find_reset_to(
   effort: Size = default_effort,
 ) -> HomeOutcome fails StartsError | HomesError {
   spec goal = Goal.one_of(as_set(homes))
-  spec has_starts = starts.size > 0 and machine.has_states(starts)
+  spec has_starts = are_accepted(machine, starts)
+  spec has_homes = are_accepted(machine, homes)
 
   claim terminates
   claim never panics except [too_large]
   claim before too_large(_, _) { machine.state_count > 92_681 }
-  claim succeeds == (has_starts and homes.size > 0 and machine.has_states(homes))
+  claim succeeds == (has_starts and has_homes)
   claim if fails :no_starts { starts.size == 0 }
   claim if fails :unknown_start(start) { is_first_outside(machine, starts, start) }
   claim if fails :no_homes { has_starts and homes.size == 0 }
@@ -247,7 +248,7 @@ pub fn find_reset_within(
   room: Int,
   effort: Size = default_effort,
 ) -> RoomOutcome<Outcome> fails StartsError | RoomError {
-  spec has_starts = starts.size > 0 and machine.has_states(starts)
+  spec has_starts = are_accepted(machine, starts)
 
   claim terminates
   claim never panics except [too_large]
@@ -296,8 +297,8 @@ pub fn find_reset_to_within(
   room: Int,
   effort: Size = default_effort,
 ) -> RoomOutcome<HomeOutcome> fails StartsError | HomesError | RoomError {
-  spec has_starts = starts.size > 0 and machine.has_states(starts)
-  spec has_homes = homes.size > 0 and machine.has_states(homes)
+  spec has_starts = are_accepted(machine, starts)
+  spec has_homes = are_accepted(machine, homes)
 
   claim terminates
   claim never panics except [too_large]

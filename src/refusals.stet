@@ -20,6 +20,10 @@ fn check_room(room: Int) fails RoomError {
   if room < 0 { fail :negative_room(room) }
 }
 
+spec fn are_accepted(machine: Machine, states: [Int]) -> Bool {
+  states.size > 0 and machine.has_states(states)
+}
+
 spec fn is_first_outside(machine: Machine, states: [Int], state: Int) -> Bool {
   not 0 <= state < machine.state_count
     and any at in 0..states.size { states[at] == state and machine.has_states(states[..at]) }
