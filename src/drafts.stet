@@ -60,29 +60,10 @@ fn Draft.overrun(self, room: Int) -> RoomOutcome<Answer>? {
 
 fn outcome_from(machine: Machine, states: [State], take draft: Draft<Outcome>) -> Outcome {
   proved require is_state_set(machine, states) and draft.works(machine, states)
-  claim before follow(_, _, inputs) { old draft is :searched(finding) and finding.inputs == inputs }
-  claim match old draft {
-    :fault(outcome) => result == outcome
-    :searched(finding) => match result {
-      :shortest(plan) => finding.is_finished and is_plan_for(plan, finding, machine, states)
-      :best_found(plan) => not finding.is_finished and is_plan_for(plan, finding, machine, states)
-      :impossible => finding.is_finished and finding.inputs is none
-      :undecided => not finding.is_finished and finding.inputs is none
-      else => false
-    }
-  }
 
   match take draft {
     :fault(outcome) => outcome
-    :searched(Finding { inputs: none, is_finished }) => if is_finished {
-      :impossible
-    } else {
-      :undecided
-    }
-    :searched(Finding { inputs: some(inputs), is_finished }) => {
-      plan = follow(machine, states, inputs) else never
-      if is_finished { :shortest(plan) } else { :best_found(plan) }
-    }
+    :searched(finding) => with_plan(machine, states, finding)
   }
 }
 
@@ -92,29 +73,40 @@ fn home_outcome_from(
   take draft: Draft<HomeOutcome>,
 ) -> HomeOutcome {
   proved require is_state_set(machine, states) and draft.works(machine, states)
-  claim before follow(_, _, inputs) { old draft is :searched(finding) and finding.inputs == inputs }
-  claim match old draft {
-    :fault(outcome) => result == outcome
-    :searched(finding) => match result {
-      :shortest(plan) => finding.is_finished and is_plan_for(plan, finding, machine, states)
-      :best_found(plan) => not finding.is_finished and is_plan_for(plan, finding, machine, states)
-      :impossible => finding.is_finished and finding.inputs is none
-      :undecided => not finding.is_finished and finding.inputs is none
-      else => false
-    }
-  }
 
   match take draft {
     :fault(outcome) => outcome
-    :searched(Finding { inputs: none, is_finished }) => if is_finished {
-      :impossible
-    } else {
-      :undecided
-    }
-    :searched(Finding { inputs: some(inputs), is_finished }) => {
-      plan = follow(machine, states, inputs) else never
-      if is_finished { :shortest(plan) } else { :best_found(plan) }
-    }
+    :searched(finding) => as_home_outcome(with_plan(machine, states, finding))
+  }
+}
+
+// Turns a finding into an outcome. This is the one step that lists a plan's possibilities.
+fn with_plan(machine: Machine, states: [State], take finding: Finding) -> Outcome {
+  proved require is_state_set(machine, states)
+    and works_if_any(machine, :anywhere, states, finding.inputs)
+  claim before follow(_, _, inputs) { old finding.inputs == inputs }
+  claim (result is :shortest(_) | :impossible) == old finding.is_finished
+  claim match result {
+    :shortest(plan) | :best_found(plan) => old finding.inputs == plan.inputs
+      and plan.works(machine, states)
+      and plan.shows_possibilities(machine, states)
+    :impossible | :undecided => old finding.inputs is none
+    :never_merge(_, _) => false
+  }
+
+  Finding { inputs: found, is_finished } = take finding
+  inputs = found else return if is_finished { :impossible } else { :undecided }
+  plan = follow(machine, states, inputs) else never
+  if is_finished { :shortest(plan) } else { :best_found(plan) }
+}
+
+fn as_home_outcome(take outcome: Outcome) -> HomeOutcome {
+  match take outcome {
+    :shortest(plan) => :shortest(plan)
+    :best_found(plan) => :best_found(plan)
+    :never_merge(a, b) => :never_merge(a, b)
+    :impossible => :impossible
+    :undecided => :undecided
   }
 }
 
@@ -184,10 +176,4 @@ spec fn Draft.works(self, machine: Machine, states: [Int]) -> Bool {
   } else {
     true
   }
-}
-
-spec fn is_plan_for(plan: Plan, finding: Finding, machine: Machine, states: [Int]) -> Bool {
-  finding.inputs == plan.inputs
-    and plan.works(machine, states)
-    and plan.shows_possibilities(machine, states)
 }
