@@ -13,13 +13,13 @@ import ./src/finding { Finding, improves_on, works_if_any }
 import ./src/goal { Goal }
 import ./src/haven { whole_is_a_haven }
 import ./src/homeward { home_length_at_effort_0, joined_by_hand, joined_in_a_home, lead_home }
-import ./src/machine as machines { as_set, is_state_set }
+import ./src/machine as machines { as_set, have_same_states, is_state_set }
 import ./src/merging {
   Sequence, anywhere_is_home, can_join, can_join_all, can_reset, has_way_home, have_ways_home,
   leads_home, needs, same_resets,
 }
 import ./src/pairs { Pairs, too_large }
-import ./src/plan as plans { follow, for_same_starts }
+import ./src/plan as plans { ends_in_goal, follow, for_same_starts }
 import ./src/repeating { matches_repeating, same_repeating }
 import ./src/safe { can_reset_safely, reset_if_safe }
 
@@ -142,11 +142,14 @@ pub fn find_reset(machine: Machine, starts: [State], effort: Size = default_effo
   }
 
   // Only the set of starts matters.
-  claim if succeeds { result == outcome_for(machine, as_set(starts), effort) }
+  claim if succeeds {
+    set = as_set(starts)
+    result == outcome_from(machine, set, draft_for(machine, set, effort))
+  }
 
   check_starts(machine, starts)
   states = as_set(starts)
-  outcome = outcome_for(machine, states, effort)
+  outcome = outcome_from(machine, states, draft_for(machine, states, effort))
   proof whole_is_a_haven(machine, states)
   proof anywhere_is_home(machine)
   proof reset_if_safe(machine, :anywhere, states)
@@ -223,18 +226,31 @@ pub fn find_reset_to(
 
   // Only the sets of starts and homes matter.
   claim if succeeds {
-    result == home_outcome_for(machine, as_set(starts), as_set(homes), effort)
+    set = as_set(starts)
+    result == home_outcome_from(machine, set, home_draft_for(machine, set, as_set(homes), effort))
   }
 
   check_starts(machine, starts)
   check_homes(machine, homes)
 
   states = as_set(starts)
-  outcome = home_outcome_for(machine, states, as_set(homes), effort)
+  draft = home_draft_for(machine, states, as_set(homes), effort)
+  spec drafted = draft
+  outcome = home_outcome_from(machine, states, draft)
+  proof reset_if_safe(machine, goal, states)
+  proof if goal.accepts_all_of(machine) { joined_in_a_home(machine, goal) }
+  proof if find_reset(machine, starts, effort) returns :shortest(first) | :best_found(first) {
+    joined_by_hand(machine, goal, states, first.inputs, first.final_state)
+  }
+
+  prove if drafted is :searched(finding) { outcome.length() == finding.inputs?.size }
+  proof if outcome.is_fault() { fault_rules_out(outcome, machine, goal, states) }
+  proof same_fault(outcome, machine, goal, states, starts)
   proof same_resets(machine, goal, states, starts)
   proof same_repeating(machine, goal, states, starts, outcome.length())
   prove if states.size > 1 { states[0] != states[1] }
   proof if outcome is :shortest(plan) | :best_found(plan) {
+    ends_in_goal(plan, machine, goal, states)
     for_same_starts(plan, machine, states, starts)
   }
 

@@ -15,7 +15,8 @@ fn draft_for(machine: Machine, states: [State], effort: Size) -> Draft<Outcome> 
       and states.has(a)
       and states.has(b)
       and not can_join(machine, :anywhere, a, b)
-    :searched(_) => can_join_all(machine, :anywhere, states)
+    :searched(finding) => can_join_all(machine, :anywhere, states)
+      and finding == reset_anywhere(machine, Pairs.of(machine), states, effort)
   }
 
   pairs = Pairs.of(machine)
@@ -29,13 +30,15 @@ fn home_draft_for(
   homes: [State],
   effort: Size,
 ) -> Draft<HomeOutcome> {
+  spec goal = Goal.one_of(homes)
+
   proved require is_state_set(machine, states)
-  claim result.is_true_of(machine, Goal.one_of(homes), states)
+  claim result.is_true_of(machine, goal, states)
   claim match result {
-    :fault(outcome) =>
-      outcome.is_fault() and outcome.names_first_fault(machine, Goal.one_of(homes), states)
-    :searched(_) =>
-      can_join_all(machine, :anywhere, states) and can_join_all(machine, Goal.one_of(homes), states)
+    :fault(outcome) => outcome.is_fault() and outcome.names_first_fault(machine, goal, states)
+    :searched(finding) => can_join_all(machine, :anywhere, states)
+      and can_join_all(machine, goal, states)
+      and finding == lead_home(machine, Pairs.of(machine), Pairs.of(machine, goal), states, effort)
   }
 
   pairs = Pairs.of(machine)
@@ -73,6 +76,10 @@ fn home_outcome_from(
   take draft: Draft<HomeOutcome>,
 ) -> HomeOutcome {
   proved require is_state_set(machine, states) and draft.works(machine, states)
+  claim match old draft {
+    :fault(outcome) => result == outcome
+    :searched(finding) => result.is_same_as(with_plan(machine, states, finding))
+  }
 
   match take draft {
     :fault(outcome) => outcome
@@ -108,62 +115,6 @@ fn as_home_outcome(take outcome: Outcome) -> HomeOutcome {
     :impossible => :impossible
     :undecided => :undecided
   }
-}
-
-// It's given the starts as a set, so their order can't matter. It has no claims of its own, since
-// those of `find_reset` are proved by reading its code.
-fn outcome_for(machine: Machine, states: [State], effort: Size) -> Outcome {
-  proved require is_state_set(machine, states)
-
-  outcome_from(machine, states, draft_for(machine, states, effort))
-}
-
-// Like `outcome_for`, it's given sets, so that their order can't matter. It has too many paths to
-// be read by the proofs of `find_reset_to`, so it repeats their claims for sets.
-fn home_outcome_for(
-  machine: Machine,
-  states: [State],
-  homes: [State],
-  effort: Size,
-) -> HomeOutcome {
-  spec goal = Goal.one_of(homes)
-
-  proved require is_state_set(machine, states)
-  claim result.names_first_fault(machine, goal, states)
-  claim if outcome_for(machine, states, effort) returns without_homes {
-    result.keeps_up_with(without_homes, machine, goal)
-  }
-
-  claim if not result.is_fault() {
-    baseline = home_length_at_effort_0(machine, Pairs.of(machine), Pairs.of(machine, goal), states)
-    improves_on(result.length(), result is :shortest(_) | :impossible, baseline, effort)
-  }
-
-  claim matches_repeating(machine, goal, states, result.length())
-  claim if can_reset_safely(machine, goal) and have_ways_home(machine, goal, states) {
-    result is :shortest(_) | :best_found(_)
-  }
-
-  claim if result is :shortest(plan) | :best_found(plan) {
-    homes.has(plan.final_state)
-      and plan.works(machine, states)
-      and plan.shows_possibilities(machine, states)
-  }
-
-  claim if result is :shortest(plan) { needs(machine, goal, states, plan.inputs.size) }
-  claim if result is not :shortest(_) | :best_found(_) | :undecided {
-    not can_reset(machine, goal, states)
-  }
-
-  claim if states.size == 1 { result is :shortest(_) | :no_way_home(_) }
-
-  proof reset_if_safe(machine, goal, states)
-  proof if goal.accepts_all_of(machine) { joined_in_a_home(machine, goal) }
-  proof if outcome_for(machine, states, effort) returns :shortest(first) | :best_found(first) {
-    joined_by_hand(machine, goal, states, first.inputs, first.final_state)
-  }
-
-  home_outcome_from(machine, states, home_draft_for(machine, states, homes, effort))
 }
 
 spec fn Draft.is_true_of(self, machine: Machine, goal: Goal, states: [Int]) -> Bool {

@@ -1,5 +1,6 @@
 // A reset sequence, with what's known about the machine after each of its steps.
 
+import ./goal { Goal }
 import ./machine {
   Input, Machine, State, as_set, broken, have_same_states, image, in_two_parts, is_ascending,
   stays_broken,
@@ -62,6 +63,13 @@ pub proof fn for_same_starts(plan: Plan, machine: Machine, starts: [Int], others
   require have_same_states(starts, others)
   require plan.works(machine, starts), plan.shows_possibilities(machine, starts)
   claim plan.works(machine, others) and plan.shows_possibilities(machine, others)
+}
+
+pub proof fn ends_in_goal(plan: Plan, machine: Machine, goal: Goal, starts: [Int]) {
+  require starts.size > 0, plan.works(machine, starts), resets(machine, goal, starts, plan.inputs)
+  claim goal.accepts(plan.final_state)
+
+  prove starts.has(starts[0])
 }
 
 // Each list is right for the inputs before it, and is no longer than the last.

@@ -64,3 +64,20 @@ spec fn HomeOutcome.is_same_as(self, other: Outcome) -> Bool {
     :undecided => self == :undecided
   }
 }
+
+proof fn same_fault(
+  outcome: HomeOutcome,
+  machine: Machine,
+  goal: Goal,
+  states: [Int],
+  others: [Int],
+) {
+  require have_same_states(states, others), outcome.names_first_fault(machine, goal, states)
+  claim outcome.names_first_fault(machine, goal, others)
+}
+
+// Each fault rules out every sequence, and so those that repeat one input.
+proof fn fault_rules_out(outcome: HomeOutcome, machine: Machine, goal: Goal, states: [Int]) {
+  require outcome.is_fault(), outcome.names_first_fault(machine, goal, states)
+  claim not can_reset(machine, goal, states) and matches_repeating(machine, goal, states, none)
+}
