@@ -8,15 +8,18 @@ part src/drafts, src/printing, src/promises, src/refusals
 must only panic explicitly
 must terminate
 
-import ./src/anywhere { length_at_effort_0, reset_anywhere }
+import ./src/anywhere { length_at_effort_0, misses_no_easy_plan, reset_anywhere }
 import ./src/finding { Finding, improves_on, works_if_any }
 import ./src/goal { Goal }
 import ./src/haven { whole_is_a_haven }
-import ./src/homeward { home_length_at_effort_0, joined_by_hand, joined_in_a_home, lead_home }
+import ./src/homeward {
+  home_length_at_effort_0, is_no_worse_than_by_hand, joined_by_hand, joined_in_a_home, lead_home,
+  matches_by_hand,
+}
 import ./src/machine as machines { as_set, have_same_states, is_state_set }
 import ./src/merging {
-  Sequence, anywhere_is_home, can_join, can_join_all, can_reset, has_way_home, have_ways_home,
-  leads_home, needs, same_resets,
+  anywhere_is_home, can_join, can_join_all, can_reset, has_way_home, have_ways_home, needs,
+  same_resets,
 }
 import ./src/pairs { Pairs, too_large }
 import ./src/plan as plans { ends_in_goal, follow, for_same_starts }
@@ -209,9 +212,17 @@ pub fn find_reset_to(
     result is :shortest(_) | :best_found(_)
   }
 
-  // It's never worse than by hand, and if every state is a home it's the answer without homes.
-  claim if succeeds and find_reset(machine, starts, effort) returns without_homes {
-    result.keeps_up_with(without_homes, machine, goal)
+  // It's never worse than taking the plan without homes, and going home from its end by hand.
+  claim if succeeds
+      and find_reset(machine, starts, effort) returns :shortest(first) | :best_found(first) {
+    is_no_worse_than_by_hand(machine, goal, first.inputs.size, first.final_state, result.length())
+  }
+
+  // If every state is a home, it's the answer without homes.
+  claim if succeeds
+      and goal.accepts_all_of(machine)
+      and find_reset(machine, starts, effort) returns without_homes {
+    result.is_same_as(without_homes)
   }
 
   // It's never longer than repeating one input until the starts merge, and then going home.
@@ -238,17 +249,13 @@ pub fn find_reset_to(
   spec drafted = draft
   outcome = home_outcome_from(machine, states, draft)
   proof reset_if_safe(machine, goal, states)
-  proof if goal.accepts_all_of(machine) { joined_in_a_home(machine, goal) }
-  proof if find_reset(machine, starts, effort) returns :shortest(first) | :best_found(first) {
-    joined_by_hand(machine, goal, states, first.inputs, first.final_state)
-  }
-
+  prove states.has(states[0])
   prove if drafted is :searched(finding) { outcome.length() == finding.inputs?.size }
-  proof if outcome.is_fault() { fault_rules_out(outcome, machine, goal, states) }
   proof same_fault(outcome, machine, goal, states, starts)
+  proof what_faults_rule_out(outcome, machine, goal, states)
+  proof one_start(outcome, machine, goal, states, starts)
   proof same_resets(machine, goal, states, starts)
   proof same_repeating(machine, goal, states, starts, outcome.length())
-  prove if states.size > 1 { states[0] != states[1] }
   proof if outcome is :shortest(plan) | :best_found(plan) {
     ends_in_goal(plan, machine, goal, states)
     for_same_starts(plan, machine, states, starts)

@@ -7,9 +7,10 @@
 // 4. The safe inputs' answer, if the quick answer got stuck.
 
 import ./finding { Finding, improves_on, least, shorter }
+import ./goal { Goal }
 import ./haven { are_in_a_haven }
 import ./machine { Input, Machine, State }
-import ./merging { anywhere_is_home }
+import ./merging { anywhere_is_home, have_ways_home }
 import ./pairs { Pairs, is_question }
 import ./quick { quick_answer }
 import ./repeating { matches_repeating, merges_by_repeating, repeating_answer }
@@ -19,13 +20,8 @@ import ./search { improve }
 pub fn reset_anywhere(machine: Machine, pairs: Pairs, starts: [State], effort: Size) -> Finding {
   proved require is_question(machine, pairs, starts) and pairs.goal is :anywhere
   claim result.is_true_of(machine, :anywhere, starts)
-  claim if starts.size == 1 { result.is_finished }
-
-  claim if are_in_a_haven(machine, starts) or can_reset_safely(machine, :anywhere) {
-    result.inputs is not none
-  }
-
-  claim matches_repeating(machine, :anywhere, starts, result.inputs?.size)
+  claim misses_no_easy_plan(result, machine, :anywhere, starts)
+  claim if are_in_a_haven(machine, starts) { result.inputs is not none }
   claim improves_on(
     result.inputs?.size,
     result.is_finished,
@@ -80,6 +76,20 @@ pub fn first_search(
     quick: if copy_quick { quick } else { none },
     finding: improve(machine, pairs, starts, quick, effort),
   }
+}
+
+// What's found at any effort: a single start's shortest way, a plan if safe inputs give one, and
+// one that's no longer than repeating an input.
+pub spec fn misses_no_easy_plan(
+  finding: Finding,
+  machine: Machine,
+  goal: Goal,
+  starts: [Int],
+) -> Bool {
+  safe_is_enough = can_reset_safely(machine, goal) and have_ways_home(machine, goal, starts)
+  (starts.size > 1 or finding.is_finished)
+    and (not safe_is_enough or finding.inputs is not none)
+    and matches_repeating(machine, goal, starts, finding.inputs?.size)
 }
 
 // How many inputs an effort of 0 gives.

@@ -16,7 +16,7 @@ fn draft_for(machine: Machine, states: [State], effort: Size) -> Draft<Outcome> 
       and states.has(b)
       and not can_join(machine, :anywhere, a, b)
     :searched(finding) => can_join_all(machine, :anywhere, states)
-      and finding == reset_anywhere(machine, Pairs.of(machine), states, effort)
+      and misses_no_easy_plan(finding, machine, :anywhere, states)
   }
 
   pairs = Pairs.of(machine)
@@ -38,7 +38,24 @@ fn home_draft_for(
     :fault(outcome) => outcome.is_fault() and outcome.names_first_fault(machine, goal, states)
     :searched(finding) => can_join_all(machine, :anywhere, states)
       and can_join_all(machine, goal, states)
-      and finding == lead_home(machine, Pairs.of(machine), Pairs.of(machine, goal), states, effort)
+      and misses_no_easy_plan(finding, machine, goal, states)
+  }
+
+  claim if result is :searched(finding) {
+    baseline = home_length_at_effort_0(machine, Pairs.of(machine), Pairs.of(machine, goal), states)
+    improves_on(finding.inputs?.size, finding.is_finished, baseline, effort)
+  }
+
+  claim if draft_for(machine, states, effort) returns without_homes {
+    keeps_up(result, without_homes, machine, goal, states[0])
+  }
+
+  proof if goal.accepts_all_of(machine) { joined_in_a_home(machine, goal) }
+  proof if draft_for(machine, states, effort) returns :searched(Finding {
+    inputs: some(first),
+    ..,
+  }) {
+    joined_by_hand(machine, goal, states, first, machine.run(states[0], first))
   }
 
   pairs = Pairs.of(machine)
@@ -76,10 +93,6 @@ fn home_outcome_from(
   take draft: Draft<HomeOutcome>,
 ) -> HomeOutcome {
   proved require is_state_set(machine, states) and draft.works(machine, states)
-  claim match old draft {
-    :fault(outcome) => result == outcome
-    :searched(finding) => result.is_same_as(with_plan(machine, states, finding))
-  }
 
   match take draft {
     :fault(outcome) => outcome
@@ -126,5 +139,23 @@ spec fn Draft.works(self, machine: Machine, states: [Int]) -> Bool {
     works_if_any(machine, :anywhere, states, finding.inputs)
   } else {
     true
+  }
+}
+
+// Whether a draft with homes is no worse than by hand, and is the same if every state is a home.
+spec fn keeps_up(
+  draft: Draft<HomeOutcome>,
+  without_homes: Draft<Outcome>,
+  machine: Machine,
+  goal: Goal,
+  start: Int,
+) -> Bool {
+  match (draft, without_homes) {
+    (:searched(finding), :searched(first)) => matches_by_hand(
+      machine, goal, start, first.inputs, finding.inputs,
+    ) and (not goal.accepts_all_of(machine) or finding == first)
+    (:fault(_), :searched(first)) =>
+      matches_by_hand(machine, goal, start, first.inputs, none) and not goal.accepts_all_of(machine)
+    (_, :fault(first)) => draft is :fault(outcome) and outcome.is_same_as(first)
   }
 }

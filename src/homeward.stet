@@ -14,15 +14,15 @@
 
 part proofs/homeward
 
-import ./anywhere { first_search, length_at_effort_0, reset_anywhere }
+import ./anywhere { first_search, length_at_effort_0, misses_no_easy_plan, reset_anywhere }
 import ./finding { Finding, improves_on, is_at_most, least, shorter, works_if_any }
 import ./goal { Goal }
 import ./machine {
   Input, Machine, State, broken, confined, image, in_two_parts, stays_broken, stays_in_table,
 }
 import ./merging {
-  Sequence, anywhere_is_home, can_join, can_join_all, can_reset, has_way_home, have_ways_home,
-  leads_home, needs, resets,
+  Sequence, anywhere_is_home, can_join, can_join_all, can_reset, has_way_home, leads_home, needs,
+  resets,
 }
 import ./pairs { Pairs, is_question }
 import ./quick { quick_answer }
@@ -44,13 +44,7 @@ pub fn lead_home(
 
   proved require pairs.are_for(machine, :anywhere) and is_question(machine, home_pairs, starts)
   claim result.is_true_of(machine, goal, starts)
-  claim if starts.size == 1 { result.is_finished }
-
-  claim if can_reset_safely(machine, goal) and have_ways_home(machine, goal, starts) {
-    result.inputs is not none
-  }
-
-  claim matches_repeating(machine, goal, starts, result.inputs?.size)
+  claim misses_no_easy_plan(result, machine, goal, starts)
 
   // It's never worse than by hand, and if every state is a home it's just the same.
   claim if reset_anywhere(machine, pairs, starts, effort) returns without_homes {
@@ -291,7 +285,20 @@ spec fn length_home(machine: Machine, home_pairs: Pairs, start: Int, reset: List
   home_pairs.length_home(first.size, machine.run(start, first))
 }
 
-// Whether `found` is no longer than the reset followed by any way home from where that ends.
+// Whether `length` is no worse than taking `count` inputs to `end`, and any way home from there.
+pub spec fn is_no_worse_than_by_hand(
+  machine: Machine,
+  goal: Goal,
+  count: Int,
+  end: Int,
+  length: Int?,
+) -> Bool {
+  every rest: Sequence {
+    if leads_home(machine, goal, end, rest.inputs) { is_at_most(length, count + rest.inputs.size) }
+  }
+}
+
+// The same, for the sequence that was found and a reset that may end anywhere, if there is one.
 pub spec fn matches_by_hand(
   machine: Machine,
   goal: Goal,
@@ -300,10 +307,5 @@ pub spec fn matches_by_hand(
   found: List<Int>?,
 ) -> Bool {
   first = reset else return true
-  end = machine.run(start, first)
-  every rest: Sequence {
-    if leads_home(machine, goal, end, rest.inputs) {
-      found is some(inputs) and inputs.size <= first.size + rest.inputs.size
-    }
-  }
+  is_no_worse_than_by_hand(machine, goal, first.size, machine.run(start, first), found?.size)
 }

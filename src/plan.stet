@@ -43,6 +43,7 @@ pub fn follow(machine: Machine, starts: [State], take inputs: List<Input>) -> Pl
 
   proof one_end(machine, starts, inputs, possibilities[inputs.size])
   [final_state] = possibilities[inputs.size] else return none
+  proof never_broken(machine, starts, inputs, possibilities)
   Plan { inputs, possibilities, final_state }
 }
 
@@ -136,4 +137,13 @@ proof fn one_end(machine: Machine, starts: [Int], inputs: [Int], ends: [Int]) {
 
   // Two ends would be different states, each reached from some start.
   if ends.size > 1 { prove ends[0] != ends[1] }
+}
+
+proof fn never_broken(machine: Machine, starts: [Int], inputs: [Int], lists: [List<Int>]) {
+  require lists.size == inputs.size + 1, are_possibilities(machine, starts, inputs, lists)
+  claim every n in 0..=inputs.size {
+    every start in starts { machine.run(start, inputs[..n]) != broken }
+  } by {
+    prove are_ends(machine, starts, inputs[..n], lists[n])
+  }
 }

@@ -30,31 +30,6 @@ spec fn HomeOutcome.names_first_fault(self, machine: Machine, goal: Goal, starts
   }
 }
 
-spec fn HomeOutcome.keeps_up_with(
-  self,
-  without_homes: Outcome,
-  machine: Machine,
-  goal: Goal,
-) -> Bool {
-  @is_no_worse_than_by_hand(without_homes, machine, goal)
-    and (not goal.accepts_all_of(machine) or @is_same_as(without_homes))
-}
-
-spec fn HomeOutcome.is_no_worse_than_by_hand(
-  self,
-  without_homes: Outcome,
-  machine: Machine,
-  goal: Goal,
-) -> Bool {
-  :shortest(first) | :best_found(first) = without_homes else return true
-  every rest: Sequence {
-    if leads_home(machine, goal, first.final_state, rest.inputs) {
-      self is :shortest(plan) | :best_found(plan)
-        and plan.inputs.size <= first.inputs.size + rest.inputs.size
-    }
-  }
-}
-
 spec fn HomeOutcome.is_same_as(self, other: Outcome) -> Bool {
   match other {
     :shortest(plan) => self == :shortest(plan)
@@ -77,7 +52,29 @@ proof fn same_fault(
 }
 
 // Each fault rules out every sequence, and so those that repeat one input.
-proof fn fault_rules_out(outcome: HomeOutcome, machine: Machine, goal: Goal, states: [Int]) {
-  require outcome.is_fault(), outcome.names_first_fault(machine, goal, states)
-  claim not can_reset(machine, goal, states) and matches_repeating(machine, goal, states, none)
+proof fn what_faults_rule_out(outcome: HomeOutcome, machine: Machine, goal: Goal, states: [Int]) {
+  require outcome.names_first_fault(machine, goal, states)
+  claim if outcome.is_fault() {
+    not can_reset(machine, goal, states) and matches_repeating(machine, goal, states, none)
+  }
+}
+
+// A single start can't be one of a pair, and its way home is a reset.
+proof fn one_start(
+  outcome: HomeOutcome,
+  machine: Machine,
+  goal: Goal,
+  states: [Int],
+  starts: [Int],
+) {
+  require is_state_set(machine, states), have_same_states(states, starts)
+  require outcome.names_first_fault(machine, goal, states)
+  claim if every start in starts { start == starts[0] } {
+    states.size == 1
+      and (outcome is :no_way_home(_)
+        or (not outcome.is_fault() and can_reset(machine, goal, states)))
+  }
+
+  anywhere_is_home(machine)
+  prove if states.size > 1 { states[0] != states[1] }
 }

@@ -3,6 +3,10 @@
 part of resetword
 
 fn check_starts(machine: Machine, starts: [State]) fails StartsError {
+  claim succeeds == are_accepted(machine, starts)
+  claim if fails :no_starts { starts.size == 0 }
+  claim if fails :unknown_start(start) { is_first_outside(machine, starts, start) }
+
   if starts.is_empty() { fail :no_starts }
   for start in starts {
     if not machine.has_state(start) { fail :unknown_start(start) }
@@ -10,6 +14,10 @@ fn check_starts(machine: Machine, starts: [State]) fails StartsError {
 }
 
 fn check_homes(machine: Machine, homes: [State]) fails HomesError {
+  claim succeeds == are_accepted(machine, homes)
+  claim if fails :no_homes { homes.size == 0 }
+  claim if fails :unknown_home(home) { is_first_outside(machine, homes, home) }
+
   if homes.is_empty() { fail :no_homes }
   for home in homes {
     if not machine.has_state(home) { fail :unknown_home(home) }
