@@ -8,7 +8,7 @@ import ./src/goal { Goal }
 import ./src/machine as machines { as_set, broken, have_same_states, same_set, stays_broken }
 import ./src/merging { Sequence, can_reset, has_way_home, resets }
 import ./src/repeating { matches_repeating, merges_by_repeating }
-import ./src/safe { can_reset_safely, is_safe, resets_safely }
+import ./src/safe { can_reset_safely, resets_safely }
 
 // If an effort of 0 gives a plan, so does every other, and it's no longer.
 pub proof fn no_longer_than_at_effort_0(machine: Machine, starts: [State], effort: Size) {
@@ -161,6 +161,7 @@ proof fn once_is_repeating(machine: Machine, goal: Goal, starts: [Int], input: I
     if matches_repeating(machine, goal, starts, length) { length <= 1 }
   }
 
+  // This is the sequence that the plan has to match.
   once = Sequence { inputs: [input] }
   prove merges_by_repeating(machine, starts, once.inputs, 1)
 }
@@ -171,15 +172,11 @@ proof fn whole_reset_is_safe(machine: Machine, goal: Goal) {
   claim every state in 0..machine.state_count { has_way_home(machine, goal, state) }
   claim can_reset_safely(machine, goal)
 
-  if machine.state_count == 0 {
-    prove resets_safely(machine, goal, Sequence { inputs: [] }.inputs)
-    return
-  }
+  if machine.state_count == 0 { return }
 
   states = range_list(0, machine.state_count)
   prove every state in 0..machine.state_count { states[state] == state and states.has(state) }
   prove every state in 0..machine.state_count { has_way_home(machine, goal, state) }
-  prove every input in 0..machine.input_count { is_safe(machine, goal, input) }
   prove every sequence: Sequence {
     if resets(machine, goal, states, sequence.inputs) {
       resets_safely(machine, goal, sequence.inputs)

@@ -157,10 +157,6 @@ pub fn find_reset(machine: Machine, starts: [State], effort: Size = default_effo
   proof anywhere_is_home(machine)
   proof reset_if_safe(machine, :anywhere, states)
   proof same_resets(machine, :anywhere, states, starts)
-  proof same_repeating(machine, :anywhere, states, starts, outcome.length())
-  proof if outcome is :shortest(plan) | :best_found(plan) {
-    for_same_starts(plan, machine, states, starts)
-  }
 
   outcome
 }
@@ -249,7 +245,6 @@ pub fn find_reset_to(
   spec drafted = draft
   outcome = home_outcome_from(machine, states, draft)
   proof reset_if_safe(machine, goal, states)
-  prove states.has(states[0])
   prove if drafted is :searched(finding) { outcome.length() == finding.inputs?.size }
   proof same_fault(outcome, machine, goal, states, starts)
   proof what_faults_rule_out(outcome, machine, goal, states)

@@ -10,11 +10,11 @@ import ./finding { Finding, improves_on, least, shorter }
 import ./goal { Goal }
 import ./haven { are_in_a_haven }
 import ./machine { Input, Machine, State }
-import ./merging { anywhere_is_home, have_ways_home }
+import ./merging { have_ways_home }
 import ./pairs { Pairs, is_question }
 import ./quick { quick_answer }
 import ./repeating { matches_repeating, merges_by_repeating, repeating_answer }
-import ./safe { can_reset_safely, reset_if_safe, safe_answer, safe_sequence }
+import ./safe { can_reset_safely, safe_answer, safe_sequence }
 import ./search { improve }
 
 pub fn reset_anywhere(machine: Machine, pairs: Pairs, starts: [State], effort: Size) -> Finding {
@@ -37,8 +37,6 @@ pub fn reset_anywhere(machine: Machine, pairs: Pairs, starts: [State], effort: S
       or (quick is none and inputs == safe_sequence(machine, pairs, starts))
   }
 
-  proof anywhere_is_home(machine)
-  proof reset_if_safe(machine, :anywhere, starts)
   first = first_search(machine, pairs, starts, effort)
   if first.finding.is_finished { return take first.finding }
 

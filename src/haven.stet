@@ -47,8 +47,6 @@ pub proof fn whole_is_a_haven(machine: Machine, states: [Int]) {
       and machine.has_states(states)
       and can_join_all(machine, :anywhere, states) {
     are_in_a_haven(machine, states)
-  } by {
-    in_this_haven(machine, Haven { states }, states)
   }
 }
 

@@ -63,7 +63,6 @@ pub fn lead_home(
 
   // A second search could do better than the first, and the answer has to be the same.
   if is_every_state_home(machine, home_pairs) {
-    proof no_dead_ends_if_all_homes(machine, goal)
     finding = reset_anywhere(machine, pairs, starts, effort)
     proof bounds_every_goal(machine, goal, starts, finding)
     return finding
@@ -75,9 +74,6 @@ pub fn lead_home(
   is_stuck_short_of_home = quick_home is none
   finding = search_home(machine, home_pairs, starts, quick_home, first.finding, effort)
   proof reset_if_safe(machine, goal, starts)
-  proof if reset_anywhere(machine, pairs, starts, effort) returns without_homes {
-    unbeaten_by_hand(machine, goal, starts, without_homes.inputs, finding)
-  }
 
   if finding.is_finished { return finding }
 

@@ -69,8 +69,6 @@ pub proof fn for_same_starts(plan: Plan, machine: Machine, starts: [Int], others
 pub proof fn ends_in_goal(plan: Plan, machine: Machine, goal: Goal, starts: [Int]) {
   require starts.size > 0, plan.works(machine, starts), resets(machine, goal, starts, plan.inputs)
   claim goal.accepts(plan.final_state)
-
-  prove starts.has(starts[0])
 }
 
 // Each list is right for the inputs before it, and is no longer than the last.
@@ -143,7 +141,5 @@ proof fn never_broken(machine: Machine, starts: [Int], inputs: [Int], lists: [Li
   require lists.size == inputs.size + 1, are_possibilities(machine, starts, inputs, lists)
   claim every n in 0..=inputs.size {
     every start in starts { machine.run(start, inputs[..n]) != broken }
-  } by {
-    prove are_ends(machine, starts, inputs[..n], lists[n])
   }
 }

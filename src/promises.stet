@@ -74,7 +74,4 @@ proof fn one_start(
       and (outcome is :no_way_home(_)
         or (not outcome.is_fault() and can_reset(machine, goal, states)))
   }
-
-  anywhere_is_home(machine)
-  prove if states.size > 1 { states[0] != states[1] }
 }

@@ -167,7 +167,6 @@ fn merge_nearest(
       }
     }
 
-    prove pairs.are_partners(states[1], partners[states[1]]) and states.has(states[0])
     distance = try farther
   }
 }
@@ -191,7 +190,6 @@ fn merge_at_once(machine: Machine, states: [State]) -> Stretch? {
   var best: Stretch? = none
   for input in 0..machine.input_count {
     after = image(machine, states, input) else continue
-    proof stays_in_haven(machine, states, input, after)
     if after.size < (best?.states.size else states.size) {
       best = Stretch { inputs: [input], states: after }
     }
@@ -209,7 +207,6 @@ fn merge_pair(machine: Machine, pairs: Pairs, states: [State], a: State, b: Stat
     merge.leads_from(machine, states) and merge.states.size < states.size
   }
 
-  proof can_merge_in_haven(machine, states)
   var merge = Stretch { inputs: [], states }, pair = (a, b)
   for remaining in reverse 0..try pairs.distance(a, b) {
     // The pair gets one nearer each time, and when it meets there's one possibility fewer.

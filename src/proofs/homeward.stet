@@ -33,31 +33,6 @@ proof fn by_hand_works(machine: Machine, goal: Goal, starts: [Int], first: [Int]
   }
 }
 
-proof fn unbeaten_by_hand(
-  machine: Machine,
-  goal: Goal,
-  starts: [Int],
-  first: List<Int>?,
-  finding: Finding,
-) {
-  require starts.size > 0, finding.is_true_of(machine, goal, starts)
-  require works_if_any(machine, :anywhere, starts, first)
-  claim if finding.is_finished {
-    matches_by_hand(machine, goal, starts[0], first, finding.inputs)
-  }
-
-  if finding.is_finished and first is some(inputs) {
-    end = machine.run(starts[0], inputs)
-    prove every rest: Sequence {
-      if leads_home(machine, goal, end, rest.inputs) {
-        finding.inputs is some(found) and found.size <= inputs.size + rest.inputs.size
-      }
-    } by {
-      by_hand_works(machine, goal, starts, inputs, rest.inputs)
-    }
-  }
-}
-
 proof fn repeating_by_hand(
   machine: Machine,
   goal: Goal,
@@ -89,10 +64,6 @@ proof fn safe_anywhere(machine: Machine, goal: Goal) {
   claim if has_no_dead_ends(machine, goal) and can_reset_safely(machine, goal) {
     can_reset_safely(machine, :anywhere)
   }
-}
-
-proof fn no_dead_ends_if_all_homes(machine: Machine, goal: Goal) {
-  claim if goal.accepts_all_of(machine) { has_no_dead_ends(machine, goal) }
 }
 
 // If inputs take all the states to one end, and that has a way home, so do any two of them.

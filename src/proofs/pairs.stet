@@ -83,8 +83,6 @@ pub proof fn one_nearer(machine: Machine, pairs: Pairs, a: Int, b: Int) {
 pub proof fn one_state_at_0(machine: Machine, pairs: Pairs, a: Int, b: Int) {
   require pairs.are_for(machine, pairs.goal), pairs.have(a, b), pairs.at(a, b) == 0
   claim a == b
-
-  prove can_join_in(machine, pairs.goal, a, b, 0)
 }
 
 spec fn Distances.are_for(self, machine: Machine, goal: Goal) -> Bool {
