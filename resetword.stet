@@ -1,9 +1,13 @@
 // Finds an input sequence that brings a machine to one known state from wherever it started,
 // without ever looking at it. Such a sequence is also called a reset word or a synchronizing word.
+//
+// This file has the types that callers use, and then the four functions, each with its claims:
+// `find_reset`, `find_reset_to` for homes, and their `_within` forms for a room. The work begins in
+// src/drafts.stet.
 
 pub module
 
-part src/drafts, src/printing, src/promises, src/refusals
+part src/drafts, src/printing, src/promises, src/proofs/promises, src/refusals
 
 must only panic explicitly
 must terminate
@@ -74,9 +78,7 @@ pub type RoomOutcome<Answer> =
   | none_found_to_fit(Size)
 
 pub type StartsError = no_starts | unknown_start(State)
-
 pub type HomesError = no_homes | unknown_home(State)
-
 pub type RoomError = | negative_room(Int)
 
 // Enough for a search of about a second, or up to ten on a machine of many thousands of states.
@@ -84,7 +86,7 @@ pub const default_effort = 1_000_000_000
 
 // Finds inputs that take the machine from any of the starts to one state, with no forbidden move.
 // `effort` limits the search for a shorter sequence, in units of about one table lookup. It doesn't
-// limit the pairs or the quick answer, or what's tried by hand if the search doesn't finish.
+// limit the steps before the search, or those after one that doesn't finish.
 pub fn find_reset(machine: Machine, starts: [State], effort: Size = default_effort) -> Outcome
     fails StartsError {
   spec has_starts = are_accepted(machine, starts)
@@ -106,9 +108,7 @@ pub fn find_reset(machine: Machine, starts: [State], effort: Size = default_effo
     if result is :never_merge(a, b) {
       starts.has(a) and starts.has(b) and not can_join(machine, :anywhere, a, b)
     } else {
-      every a in starts {
-        every b in starts { can_join(machine, :anywhere, a, b) }
-      }
+      can_join_all(machine, :anywhere, starts)
     }
   }
 

@@ -9,8 +9,8 @@ pub fn slider(size: Size) -> List<List<Int>> {
 }
 
 // Input 0 turns a wheel by one place, and input 1 only moves state 0 to state 1. This is Černý's
-// machine, whose shortest reset has (size - 1)² inputs. No machine is known to need more, unless it
-// has forbidden moves.
+// machine, whose shortest reset has (size - 1)² inputs. With no forbidden moves, no machine is
+// known to need more.
 pub fn wheel(size: Size) -> List<List<Int>> {
   List.filled_by(size, state => [(state + 1) % size, max(state, 1) % size])
 }

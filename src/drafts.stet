@@ -1,5 +1,7 @@
 // Works out an answer in two stages: first a draft, and then the outcome with its whole plan.
 // These functions are given the starts and the homes as sets, so that their order can't matter.
+// The drafts pass on what's claimed of a finding, since the prover takes far longer to find that in
+// their code, and every first `stet add` would wait for it.
 
 part of resetword
 
@@ -51,10 +53,8 @@ fn home_draft_for(
   }
 
   proof if goal.accepts_all_of(machine) { joined_in_a_home(machine, goal) }
-  proof if draft_for(machine, states, effort) returns :searched(Finding {
-    inputs: some(first),
-    ..,
-  }) {
+  proof if draft_for(machine, states, effort) returns :searched(finding)
+      and finding.inputs is some(first) {
     joined_by_hand(machine, goal, states, first, machine.run(states[0], first))
   }
 
@@ -150,12 +150,12 @@ spec fn keeps_up(
   goal: Goal,
   start: Int,
 ) -> Bool {
-  match (draft, without_homes) {
-    (:searched(finding), :searched(first)) => matches_by_hand(
-      machine, goal, start, first.inputs, finding.inputs,
-    ) and (not goal.accepts_all_of(machine) or finding == first)
-    (:fault(_), :searched(first)) =>
-      matches_by_hand(machine, goal, start, first.inputs, none) and not goal.accepts_all_of(machine)
-    (_, :fault(first)) => draft is :fault(outcome) and outcome.is_same_as(first)
+  match without_homes {
+    :fault(first) => draft is :fault(outcome) and outcome.is_same_as(first)
+    :searched(first) => {
+      found = if draft is :searched(finding) { finding.inputs } else { none }
+      matches_by_hand(machine, goal, start, first.inputs, found)
+        and (not goal.accepts_all_of(machine) or draft == :searched(first))
+    }
   }
 }

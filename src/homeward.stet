@@ -9,6 +9,7 @@
 // 5. The inputs that are safe for these homes, if step 1 gave nothing and there are dead ends.
 // 6. The inputs that are safe without homes, if the quick answer got stuck.
 //
+// The last three come after the search because they're only worth their cost if it doesn't finish.
 // Steps 1, 2, 4 and 6 cover all that `reset_anywhere` tries, so a caller can't do better by taking
 // its plan and going home by hand.
 
@@ -74,7 +75,6 @@ pub fn lead_home(
   is_stuck_short_of_home = quick_home is none
   finding = search_home(machine, home_pairs, starts, quick_home, first.finding, effort)
   proof reset_if_safe(machine, goal, starts)
-
   if finding.is_finished { return finding }
 
   // Step 4.
@@ -123,7 +123,7 @@ fn search_home(
   }
 
   spec to_beat =
-    least((old quick_home)?.size, length_home(machine, home_pairs, starts[0], anywhere.inputs))
+    least((old quick_home)?.size, length_then_home(machine, home_pairs, starts[0], anywhere.inputs))
   claim is_at_most(result.inputs?.size, to_beat)
   claim if effort == 0 and starts.size > 1 { result.inputs?.size == to_beat }
 
@@ -169,7 +169,7 @@ fn quick_home_answer(
   proved require is_question(machine, home_pairs, starts)
     and works_if_any(machine, :anywhere, starts, quick)
   claim works_if_any(machine, home_pairs.goal, starts, result)
-  claim is_at_most(result?.size, length_home(machine, home_pairs, starts[0], quick))
+  claim is_at_most(result?.size, length_then_home(machine, home_pairs, starts[0], quick))
 
   shorter(then_home(machine, home_pairs, starts, quick), home_at_once(machine, home_pairs, starts))
     else avoiding_dead_ends(machine, home_pairs, starts)
@@ -189,7 +189,7 @@ fn avoiding_dead_ends(machine: Machine, home_pairs: Pairs, starts: [State]) -> L
 }
 
 // Finds one input that takes all of the starts to the same home. Repeating would find it too, but
-// only after the search, which can call it shortest at no cost.
+// it has to be known before the search to be called shortest at any effort.
 fn home_at_once(machine: Machine, home_pairs: Pairs, starts: [State]) -> List<Input>? {
   proved require is_question(machine, home_pairs, starts)
   claim works_if_any(machine, home_pairs.goal, starts, result)
@@ -212,7 +212,7 @@ fn then_home(
     and works_if_any(machine, :anywhere, starts, reset)
   claim works_if_any(machine, home_pairs.goal, starts, result)
   claim matches_by_hand(machine, home_pairs.goal, starts[0], reset, result)
-  claim result?.size == length_home(machine, home_pairs, starts[0], reset)
+  claim result?.size == length_then_home(machine, home_pairs, starts[0], reset)
   claim if has_no_dead_ends(machine, home_pairs.goal) and reset is not none { result is not none }
 
   inputs = try reset
@@ -261,14 +261,14 @@ pub spec fn home_length_at_effort_0(
   if quick_home is none and not has_no_dead_ends(machine, home_pairs.goal) {
     length = least(
       length,
-      length_home(machine, home_pairs, starts[0], safe_sequence(machine, home_pairs, starts)),
+      length_then_home(machine, home_pairs, starts[0], safe_sequence(machine, home_pairs, starts)),
     )
   }
 
   if quick is none {
     length = least(
       length,
-      length_home(machine, home_pairs, starts[0], safe_sequence(machine, pairs, starts)),
+      length_then_home(machine, home_pairs, starts[0], safe_sequence(machine, pairs, starts)),
     )
   }
 
@@ -276,7 +276,12 @@ pub spec fn home_length_at_effort_0(
 }
 
 // How many inputs the reset has together with the shortest way home from where it ends.
-spec fn length_home(machine: Machine, home_pairs: Pairs, start: Int, reset: List<Int>?) -> Int? {
+spec fn length_then_home(
+  machine: Machine,
+  home_pairs: Pairs,
+  start: Int,
+  reset: List<Int>?,
+) -> Int? {
   first = try reset
   home_pairs.length_home(first.size, machine.run(start, first))
 }

@@ -117,7 +117,7 @@ test "if safe inputs can reset the machine, any starts get a plan, and effort ne
   }
 }
 
-test "if safe inputs can lead home, starts with a way there get a plan that effort never lengthens" {
+test "if safe inputs can lead home, starts with a way get a plan that effort never lengthens" {
   for seed in 0..3000 {
     var sample = tempting_sample(u64(seed))
     homes = sample.random_homes(u64(seed))
